@@ -1,0 +1,79 @@
+// Coefficients of inbreeding as exact fractions, and the breeder's limit on them.
+import ./descent { max_generations }
+
+// Every score is a sum of powers of a half. The smallest comes from an ancestor that's 0 steps from
+// one mate and 6 from the other, whose own parents are 0 and 5 steps from a shared one, and so on.
+// That's 7 + 6 + ... + 1 = 28 halvings.
+const fraction_bits = (max_generations + 1) * (max_generations + 2) / 2
+
+// The number of units in a score of 1.
+pub const whole = 1 << fraction_bits
+
+pub type Score = Int where 0 <= it <= whole
+
+// Appends the score in its lowest terms, as in 3/32.
+pub fn add_fraction(edit out: Text, score: Score) {
+  (numerator, denominator) = lowest_terms(score)
+  if denominator == 1 { out.add("{numerator}") } else { out.add("{numerator}/{denominator}") }
+}
+
+fn lowest_terms(score: Score) -> (Int, Int) {
+  claim result.1 > 0 and result.0 * whole == score * result.1 by bits
+  claim result.0 % 2 == 1 or result.1 == 1 by bits
+
+  halvings = u32(score | whole).trailing_zeros()
+  (score >> halvings, whole >> halvings)
+}
+
+// Appends the fraction and its percentage, as in 1/16 (6.25%). A ~ marks a rounded percentage.
+pub fn add_with_percent(edit out: Text, score: Score) {
+  add_fraction(edit out, score)
+  if score == 0 { return }
+
+  hundredths = (score * 10_000 + whole / 2) / whole
+  mark = if hundredths * whole == score * 10_000 { "" } else { "~" }
+  out.add(" ({mark}{hundredths / 100}.{hundredths / 10 % 10}{hundredths % 10}%)")
+}
+
+// The highest score that the breeder accepts. It's kept as it was written, and never rounded.
+pub data Limit { numerator: Int, denominator: Int, written: Text }
+  where 0 <= numerator <= denominator, denominator > 0
+
+pub fn Limit.allows(self, score: Score) -> Bool {
+  claim result == (score * @denominator <= @numerator * whole)
+
+  i128(score) * @denominator <= i128(@numerator) * whole
+}
+
+pub Limit is Shown {
+  fn text(self) -> Text { @written }
+}
+
+pub Limit is FromText {
+  misfit = "must be a fraction such as 1/16 or a percentage such as 6.25%, up to 100%"
+
+  // A bare number is refused, since a breeder who meant 0.5% by 0.5 would be offered close kin.
+  fn read(text: Str) -> Limit? {
+    (numerator, denominator) = if text == "0" {
+      (0, 1)
+    } else if text.strip_suffix("%") is some(number) {
+      try parse_percent(number)
+    } else {
+      try parse_fraction(text)
+    }
+
+    if denominator == 0 or numerator > denominator { return none }
+    Limit { numerator, denominator, written: text }
+  }
+}
+
+fn parse_fraction(text: Str) -> (Int, Int)? {
+  (numerator, some(denominator)) = text.cut('/') else return none
+  (try numerator.parse_digits(10), try denominator.parse_digits(10))
+}
+
+fn parse_percent(number: Str) -> (Int, Int)? {
+  (integer, after_point) = number.cut('.')
+  decimals = after_point else ""
+  (try "{integer}{decimals}".parse_digits(10), try 10.checked_pow(decimals.size + 2))
+}
