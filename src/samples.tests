@@ -17,3 +17,14 @@ pub fn csv_of(entries: Str) -> Text {
 pub fn flock_of(entries: Str) -> Flock { Flock.new(records.parse(csv_of(entries))) }
 
 pub fn id_of(flock: Flock, tag: Str) -> Id { flock.find(tag) else panic("the test made this tag") }
+
+// Mates brother to sister again and again. R0 and E0 have no parents, and the last two are Rn and
+// En.
+pub fn sibling_line(n: Int) -> Text {
+  var entries = "R0 - -; E0 - -"
+  for at in 0..n {
+    entries.add("; R{at + 1} R{at} E{at}; E{at + 1} R{at} E{at}")
+  }
+
+  entries
+}
