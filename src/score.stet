@@ -2,8 +2,8 @@
 import ./descent { max_generations }
 
 // Every score is a sum of powers of a half. The smallest comes from an ancestor that's 0 steps from
-// one mate and 6 from the other, whose own parents are 0 and 5 steps from a shared one, and so on.
-// That's 7 + 6 + ... + 1 = 28 halvings.
+// one mate and 6 from the other, whose own parents are 0 and 5 steps from a shared one, and so on
+// down to half siblings. That's 7 + 6 + 5 + 4 + 3 + 3 = 28 halvings.
 const fraction_bits = (max_generations + 1) * (max_generations + 2) / 2
 
 // The number of units in a score of 1.

@@ -1,0 +1,57 @@
+import ./samples { flock_of, id_of, sibling_line }
+
+fn score_of(entries: Str, ram: Str, ewe: Str) -> Text {
+  flock = flock_of(entries)
+  pair = charts(flock, [id_of(flock, ram), id_of(flock, ewe)])
+  var out = ""
+  score.add_fraction(edit out, pair_score(pair[0], pair[1]))
+  out
+}
+
+test "the textbook's relationships" {
+  expect score_of("R - -; E - -", "R", "E") == "0"
+  expect score_of("E R -", "R", "E") == "1/4"                                // father and daughter
+  expect score_of("R - E", "R", "E") == "1/4"                                // son and mother
+  expect score_of("R R0 E0; E R0 E0", "R", "E") == "1/4"                     // full siblings
+  expect score_of("R R0 -; E R0 -", "R", "E") == "1/8"                       // half siblings
+  expect score_of("R R1 -; E - E1; R1 R0 E0; E1 R0 E0", "R", "E") == "1/16"  // first cousins
+}
+
+test "lines that have already met aren't joined again further back" {
+  expect score_of("R R1 -; E R1 -; R1 R0 E0", "R", "E") == "1/8"
+}
+
+test "a shared ancestor's own inbreeding raises the score, but a mate's doesn't" {
+  expect score_of(sibling_line(2) + "; R R2 -; E R2 -", "R", "E") == "5/32"
+  expect score_of(sibling_line(2) + "; E - -", "R2", "E") == "0"
+}
+
+test "mating brother to sister gives Wright's series" {
+  for at, expected in ["1/4", "3/8", "1/2", "19/32", "43/64", "47/64"] {
+    expect score_of(sibling_line(6), "R{at + 1}", "E{at + 1}") == expected
+  }
+
+  expect score_of(sibling_line(20), "R20", "E20") == "47/64"
+}
+
+test "the sixth generation counts, and the seventh doesn't" {
+  entries = "R1 R0 -; E1 R0 -;"
+    + List.filled_by(6, n => "R{n + 2} R{n + 1} -; E{n + 2} - E{n + 1}").join(";")
+  expect score_of(entries, "R6", "E6") == "1/8192"
+  expect score_of(entries, "R0", "E6") == "1/128"
+  expect score_of(entries, "R7", "E1") == "0"
+  expect score_of(entries, "R0", "E7") == "0"
+}
+
+test "the finest score that six generations can make is exact" {
+  // R2's parents are half siblings. After that, each ram Rn sires the next on a ewe that's n steps
+  // below him.
+  var entries = "R2 R1 E1; R1 R0 -; E1 R0 -"
+  for n in 2..=6 {
+    entries.add("; E{n}.1 R{n} -; R{n + 1} R{n} E{n}.{n}")
+    for step in 1..n { entries.add("; E{n}.{step + 1} - E{n}.{step}") }
+  }
+
+  // This is (1 + (1 + (1 + (1 + (1 + 1/8) / 8) / 16) / 32) / 64) / 128.
+  expect score_of(entries, "R6", "E6.6") == "2131017/268435456"
+}
