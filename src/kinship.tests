@@ -1,4 +1,5 @@
-import ./samples { flock_of, id_of, sibling_line }
+import ./model
+import ./samples { Sheep, entries_of, flock_of, id_of, random_sheep, sibling_line }
 
 fn score_of(entries: Str, ram: Str, ewe: Str) -> Text {
   flock = flock_of(entries)
@@ -54,4 +55,35 @@ test "the finest score that six generations can make is exact" {
 
   // This is (1 + (1 + (1 + (1 + (1 + 1/8) / 8) / 16) / 32) / 64) / 128.
   expect score_of(entries, "R6", "E6.6") == "2131017/268435456"
+}
+
+fn charts_of(all: [Sheep]) -> List<Chart> {
+  flock = flock_of(entries_of(all))
+  charts(flock, all.map(sheep => id_of(flock, sheep.tag)))
+}
+
+test "scores match the tabular method, unless the records go past six generations" (seed: u64) {
+  all = random_sheep(seed, 24)
+  sheep_charts = charts_of(all)
+  kinship = model.kinship_table(all)
+  fits = List.filled_by(all.size, at => model.paths(all, at, 7).all(path => path.size <= 7))
+  for ram in 0..all.size by 2 {
+    for ewe in 1..all.size by 2 {
+      found = F64(pair_score(sheep_charts[ram], sheep_charts[ewe])) / F64(whole)
+      if fits[ram] and fits[ewe] {
+        expect found == kinship[ram][ewe]
+      } else {
+        expect found <= kinship[ram][ewe]
+      }
+    }
+  }
+}
+
+test "scores in a deep pedigree match a plain list of paths" (seed: u64, his: u8, hers: u8) {
+  all = random_sheep(seed, 50)
+  sheep_charts = charts_of(all)
+  ram = 48 - 2 * (Int(his) % 6)
+  ewe = 49 - 2 * (Int(hers) % 6)
+  expect F64(pair_score(sheep_charts[ram], sheep_charts[ewe])) / F64(whole)
+    == model.path_score(all, ram, ewe, 6)
 }

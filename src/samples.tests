@@ -1,4 +1,5 @@
 // Flocks for the other tests.
+import random
 import ./flock { Flock, Id }
 import ./records
 
@@ -27,4 +28,38 @@ pub fn sibling_line(n: Int) -> Text {
   }
 
   entries
+}
+
+// An animal in a generated flock. Parents are positions in the same list, and always earlier ones.
+pub data Sheep { tag: Text, is_ram: Bool, sire: Int?, dam: Int? }
+
+// The seed also chooses how closely bred the flock is, and how many parents are missing.
+pub fn random_sheep(seed: u64, count: Size) -> List<Sheep> {
+  var rng = random.new(seed), all = List<Sheep>()
+  reach = 1 + rng.below(5)
+  missing_percent = 10 * rng.below(3)
+  for at in 0..count {
+    // Rams and ewes alternate, and each parent comes from one of the last few couples.
+    var parents = List<Int?>()
+    for offset in 0..2 {
+      couple = at / 2 - 1 - rng.below(reach)
+      is_known = couple >= 0 and rng.below(100) >= missing_percent
+      parents.push(if is_known { 2 * couple + offset } else { none })
+    }
+
+    // The random digit keeps tag order from being the order of birth.
+    is_ram = at % 2 == 0
+    tag = "{if is_ram { "R" } else { "E" }}{rng.below(10)}{at.zero_pad(3)}"
+    all.push(Sheep { tag, is_ram, sire: parents[0], dam: parents[1] })
+  }
+
+  all
+}
+
+pub fn entries_of(all: [Sheep]) -> Text {
+  all.map(sheep => "{sheep.tag} {tag_of(all, sheep.sire)} {tag_of(all, sheep.dam)}").join(";")
+}
+
+fn tag_of(all: [Sheep], parent: Int?) -> Str {
+  if parent is some(at) { all[at].tag } else { "-" }
 }
