@@ -1,0 +1,53 @@
+// Writes the list of suitable rams for each ewe.
+import cli
+import parallel
+import ./flock { Flock }
+import ./matching { Mate }
+import ./score { Limit }
+
+// Ewes are matched in batches of about this many pairs, so that a long report isn't held in memory.
+const batch_pairs = 1 << 16
+
+// However many rams there are, a batch needs enough ewes to keep the cores busy.
+const min_batch_ewes = 16
+
+pub type Count = Int where it >= 1
+
+pub data Options {
+  limit: Limit,  // the highest inbreeding to accept in a lamb, such as 1/16 or 6.25%
+  top: Count?,   // list only the best N rams for each ewe
+}
+
+pub Options is cli.Cli { limit as "--limit LIMIT", top as "--top N" }
+
+pub fn write<E>(flock: Flock, options: Options, add: fn([u8]) fails E) {
+  ram_ids = flock.proposed(:ram)
+  mates = matching.prepare(flock, ram_ids + flock.proposed(:ewe))
+  rams = mates[..ram_ids.size]
+  ewes = mates[ram_ids.size..]
+
+  add("{ewes.size.with_noun("ewe")} and {rams.size.with_noun("ram")}, ")
+  add("with a limit of {options.limit} over six generations\n")
+  for batch in ewes.chunks(max(batch_pairs / (rams.size + 1), min_batch_ewes)) {
+    for section in parallel.map(batch, ewe => ewe_section(rams, ewe, options)) { add(section) }
+  }
+}
+
+fn ewe_section(rams: [Mate], ewe: Mate, options: Options) -> Text {
+  suitable = matching.suitable_rams(rams, ewe, options.limit)
+  listed = suitable.first_items(options.top else suitable.size)
+
+  var out =
+    "\nEwe {ewe.tag}: {suitable.size.with_commas()} of {rams.size.with_noun("ram")} suitable"
+  if listed.size < suitable.size { out.add(", best {listed.size.with_commas()} listed") }
+  out.push('\n')
+
+  for suggestion in listed {
+    ram = rams[suggestion.ram]
+    out.add("  Ram {ram.tag}: ")
+    score.add_with_percent(edit out, suggestion.score)
+    out.push('\n')
+  }
+
+  out
+}
