@@ -27,6 +27,24 @@ pub fn pair_score(ram: Chart, ewe: Chart) -> Score {
   total
 }
 
+// The part of a pair's score that comes through one ancestor.
+pub data Share { ancestor: Id, score: Score }
+
+// Returns the largest share first, and equal ones in tag order.
+pub fn shares(ram: Chart, ewe: Chart) -> List<Share> {
+  var found = List<Share>()
+  each_join(ram, ewe, joins => {
+    if edit found.first_where(share => share.ancestor == joins.ancestor) is some(share) {
+      share.score += joins.score
+    } else {
+      found.push(Share { ancestor: joins.ancestor, score: joins.score })
+    }
+  })
+
+  found.sort_by(share => (-share.score, share.ancestor))
+  found
+}
+
 // Each of the ram's lines is tested against all of the ewe's at once, so a pair takes at most 127
 // steps, however inbred the flock is.
 pub inline fn each_join(ram: Chart, ewe: Chart, visit: fn(Joins)) {

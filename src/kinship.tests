@@ -87,3 +87,12 @@ test "scores in a deep pedigree match a plain list of paths" (seed: u64, his: u8
   expect F64(pair_score(sheep_charts[ram], sheep_charts[ewe])) / F64(whole)
     == model.path_score(all, ram, ewe, 6)
 }
+
+test "a pair's shares add up to its score, with one for each ancestor" (seed: u64) {
+  [.., ram, ewe] = charts_of(random_sheep(seed, 50)) else panic("there are 50")
+  found = shares(ram, ewe)
+  expect found.sum(share => Int(share.score)) == pair_score(ram, ewe)
+  expect Set.of(found.map(share => share.ancestor)).size == found.size
+  expect found.map(share => -share.score).is_sorted()
+  expect found == shares(ewe, ram)
+}

@@ -1,6 +1,6 @@
 // These tests run the real main on a simulated machine.
 import server/scenarios { CommandResult, run_command }
-import ./samples { csv_of }
+import ./samples { csv_of, sibling_line }
 
 fn with_records(entries: Str, scene: fn()) {
   scenarios.run(main, autostart: false, files: [("in", csv_of(entries))], scene)
@@ -14,8 +14,8 @@ test "suggest lists the rams within the limit" with scenarios {
       1 ewe and 3 rams, with a limit of 1/16 over six generations
 
       Ewe E1: 2 of 3 rams suitable
-        Ram R3: 0
-        Ram R2: 1/16 (6.25%)
+        Ram R3: 0, no shared ancestor found
+        Ram R2: 1/16 (6.25%), through RA (1/16)
 
       """
     expect run_command("suggest in --limit 1/16") == CommandResult { stdout }
@@ -23,6 +23,14 @@ test "suggest lists the rams within the limit" with scenarios {
     best = run_command("suggest in --limit 1/16 --top 1").stdout
     expect best.contains("2 of 3 rams suitable, best 1 listed")
     expect best.contains("Ram R3") and not best.contains("Ram R2")
+  })
+}
+
+test "a reason names the three ancestors that add most" with scenarios {
+  with_records(sibling_line(6), () => {
+    expect run_command("suggest in --limit 100%").stdout.contains(
+      "  Ram R6: 47/64 (~73.44%), through E5 (51/256), R5 (51/256), E4 (3/32) and 9 more\n"
+    )
   })
 }
 

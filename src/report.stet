@@ -2,6 +2,7 @@
 import cli
 import parallel
 import ./flock { Flock }
+import ./kinship { Share }
 import ./matching { Mate }
 import ./score { Limit }
 
@@ -10,6 +11,9 @@ const batch_pairs = 1 << 16
 
 // However many rams there are, a batch needs enough ewes to keep the cores busy.
 const min_batch_ewes = 16
+
+// A ram's line names this many shared ancestors, and counts the rest.
+const named_ancestors = 3
 
 pub type Count = Int where it >= 1
 
@@ -29,11 +33,13 @@ pub fn write<E>(flock: Flock, options: Options, add: fn([u8]) fails E) {
   add("{ewes.size.with_noun("ewe")} and {rams.size.with_noun("ram")}, ")
   add("with a limit of {options.limit} over six generations\n")
   for batch in ewes.chunks(max(batch_pairs / (rams.size + 1), min_batch_ewes)) {
-    for section in parallel.map(batch, ewe => ewe_section(rams, ewe, options)) { add(section) }
+    for section in parallel.map(batch, ewe => ewe_section(flock, rams, ewe, options)) {
+      add(section)
+    }
   }
 }
 
-fn ewe_section(rams: [Mate], ewe: Mate, options: Options) -> Text {
+fn ewe_section(flock: Flock, rams: [Mate], ewe: Mate, options: Options) -> Text {
   suitable = matching.suitable_rams(rams, ewe, options.limit)
   listed = suitable.first_items(options.top else suitable.size)
 
@@ -46,8 +52,20 @@ fn ewe_section(rams: [Mate], ewe: Mate, options: Options) -> Text {
     ram = rams[suggestion.ram]
     out.add("  Ram {ram.tag}: ")
     score.add_with_percent(edit out, suggestion.score)
+    add_reason(edit out, flock, kinship.shares(ram.chart, ewe.chart))
     out.push('\n')
   }
 
   out
+}
+
+fn add_reason(edit out: Text, flock: Flock, shares: [Share]) {
+  if shares.is_empty() { out.add(", no shared ancestor found") }
+  for at, share in shares.first_items(named_ancestors) {
+    out.add("{if at == 0 { ", through" } else { "," }} {flock.animals[share.ancestor].tag} (")
+    score.add_fraction(edit out, share.score)
+    out.push(')')
+  }
+
+  if shares.size > named_ancestors { out.add(" and {shares.size - named_ancestors} more") }
 }
