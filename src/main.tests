@@ -6,16 +6,16 @@ fn with_records(entries: Str, scene: fn()) {
   scenarios.run(main, autostart: false, files: [("in", csv_of(entries))], scene)
 }
 
-const family = "E1 R1 EA; R1 RA EB; R2 RA EC; R3 - -"
+const family = "E1 R1 EA; R1 RA EB; R2 RA EC; R3 RB -"
 
 test "suggest lists the rams within the limit" with scenarios {
   with_records(family, () => {
     stdout = """
       1 ewe and 3 rams, with a limit of 1/16 over six generations
 
-      Ewe E1: 2 of 3 rams suitable
-        Ram R3: 0, no shared ancestor found
-        Ram R2: 1/16 (6.25%), through RA (1/16)
+      Ewe E1: 2 of 3 rams suitable  [missing: sire of EA (no row) in generation 2, and 5 more]
+        Ram R3: 0, no shared ancestor found  [missing: dam of R3 in generation 1, and 2 more]
+        Ram R2: 1/16 (6.25%), through RA (1/16)  [missing: sire of RA (no row) in generation 2, and 3 more]
 
       """
     expect run_command("suggest in --limit 1/16") == CommandResult { stdout }

@@ -39,3 +39,10 @@ pub fn gaps(flock: Flock, animal: Id) -> List<Gap> {
 
   found
 }
+
+// A child with no row of its own is pointed out, since its tag may have been mistyped.
+pub fn Gap.describe(self, flock: Flock) -> Text {
+  child = flock.animals[@child]
+  note = if child.has_record { "" } else { " (no row)" }
+  "{@parent} of {child.tag}{note} in generation {@generation}"
+}

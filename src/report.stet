@@ -4,6 +4,7 @@ import parallel
 import ./flock { Flock }
 import ./kinship { Share }
 import ./matching { Mate }
+import ./pedigree { Gap }
 import ./score { Limit }
 
 // Ewes are matched in batches of about this many pairs, so that a long report isn't held in memory.
@@ -29,31 +30,32 @@ pub fn write<E>(flock: Flock, options: Options, add: fn([u8]) fails E) {
   mates = matching.prepare(flock, ram_ids + flock.proposed(:ewe))
   rams = mates[..ram_ids.size]
   ewes = mates[ram_ids.size..]
+  ram_flags = rams.map(ram => flag(flock, ram.gaps))
 
   add("{ewes.size.with_noun("ewe")} and {rams.size.with_noun("ram")}, ")
   add("with a limit of {options.limit} over six generations\n")
   for batch in ewes.chunks(max(batch_pairs / (rams.size + 1), min_batch_ewes)) {
-    for section in parallel.map(batch, ewe => ewe_section(flock, rams, ewe, options)) {
+    for section in parallel.map(batch, ewe => ewe_section(flock, rams, ram_flags, ewe, options)) {
       add(section)
     }
   }
 }
 
-fn ewe_section(flock: Flock, rams: [Mate], ewe: Mate, options: Options) -> Text {
+fn ewe_section(flock: Flock, rams: [Mate], ram_flags: [Text], ewe: Mate, options: Options) -> Text {
   suitable = matching.suitable_rams(rams, ewe, options.limit)
   listed = suitable.first_items(options.top else suitable.size)
 
   var out =
     "\nEwe {ewe.tag}: {suitable.size.with_commas()} of {rams.size.with_noun("ram")} suitable"
   if listed.size < suitable.size { out.add(", best {listed.size.with_commas()} listed") }
-  out.push('\n')
+  out.add("{flag(flock, ewe.gaps)}\n")
 
   for suggestion in listed {
     ram = rams[suggestion.ram]
     out.add("  Ram {ram.tag}: ")
     score.add_with_percent(edit out, suggestion.score)
     add_reason(edit out, flock, kinship.shares(ram.chart, ewe.chart))
-    out.push('\n')
+    out.add("{ram_flags[suggestion.ram]}\n")
   }
 
   out
@@ -68,4 +70,11 @@ fn add_reason(edit out: Text, flock: Flock, shares: [Share]) {
   }
 
   if shares.size > named_ancestors { out.add(" and {shares.size - named_ancestors} more") }
+}
+
+// Names the nearest missing parent, and counts the rest. It's empty if none is missing.
+fn flag(flock: Flock, gaps: [Gap]) -> Text {
+  nearest = gaps.first() else return ""
+  others = if gaps.size > 1 { ", and {gaps.size - 1} more" } else { "" }
+  "  [missing: {nearest.describe(flock)}{others}]"
 }

@@ -1,0 +1,62 @@
+import random
+import ./model
+import ./records
+import ./samples { Sheep, csv_of, entries_of, flock_of, random_sheep }
+
+fn report_of(flock: Flock, limit: Str) -> Text {
+  var out = List<u8>()
+  options = Options { limit: Limit.read(limit) else panic("that's a limit"), top: none }
+  write(flock, options, bytes => out.extend(bytes))
+  out.utf8_lossy()
+}
+
+fn lacks_a_parent(all: [Sheep], start: Int) -> Bool {
+  model.paths(all, start, 5)
+    .any(path => path.any(at => all[at].sire is none or all[at].dam is none))
+}
+
+type Sixteenths = Int where 0 <= it <= 16
+
+test "a ewe's list has just the rams that the model allows, with its scores and flags" (
+  seed: u64,
+  limit: Sixteenths,
+) {
+  all = random_sheep(seed, 30)
+  ewe = 29
+  report = report_of(flock_of(entries_of(all)), "{limit}/16")
+  section = report.cut_text("Ewe {all[ewe].tag}: ").1 else panic("every ewe is listed")
+  lines = section.cut_text("\n\n").0.lines()
+  expect lines[0].contains("[missing") == lacks_a_parent(all, ewe)
+
+  for ram in 0..all.size by 2 {
+    expected = model.path_score(all, ram, ewe, 6)
+    listed = lines.filter_map(line => line.strip_prefix("  Ram {all[ram].tag}: "))
+    expect listed.size == Int(expected <= F64(limit) / 16.0)
+    for line in listed {
+      (numerator, denominator) = line.cut(',').0.cut(' ').0.cut('/')
+      expect numerator.to_float() == (denominator else "1").to_float().map(n => n * expected)
+      expect line.contains("[missing") == lacks_a_parent(all, ram)
+    }
+  }
+}
+
+test "shuffling the records changes nothing" (seed: u64) {
+  entries = entries_of(random_sheep(seed, 30))
+  var shuffled = entries.split(';').list(), rng = random.new(seed)
+  rng.shuffle(edit shuffled)
+  expect report_of(flock_of(shuffled.join(";")), "1/2") == report_of(flock_of(entries), "1/2")
+}
+
+test "a flock may have no rams, or no ewes" {
+  expect report_of(flock_of("E - -"), "0").contains("Ewe E: 0 of 0 rams suitable")
+  expect report_of(flock_of("R - -"), "0")
+    == "0 ewes and 1 ram, with a limit of 0 over six generations\n"
+}
+
+test "damaged records are refused or reported, and never cause a panic" (at: u8, new_byte: u8?) {
+  var input = copy csv_of("E1 R1 E2; R1 R2 E2; R2 - -; E2 R2 -").bytes
+  index = Int(at) % input.size
+  if new_byte is some(byte) { input[index] = byte } else { input.truncate(index) }
+  flock = Flock.new(records.parse(input.utf8_lossy())) catch _ { return }
+  _ = report_of(flock, "100%")
+}
