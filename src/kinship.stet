@@ -18,6 +18,10 @@ type Entry { line: Line, animal: Id, inbreeding: Score }
 // own ancestor.
 type Ancestor { fan: Fan, inbreeding: Score }
 
+pub fn Chart.lines_to(self, ancestor: Id) -> List<Line> {
+  @entries.filter(entry => entry.animal == ancestor).map(entry => entry.line)
+}
+
 // All the joins that one of the ram's lines makes, and what they add to the score.
 pub data Joins { ancestor: Id, inbreeding: Score, ram_line: Line, ewe_lines: Fan, score: Score }
 

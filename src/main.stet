@@ -1,9 +1,12 @@
 // flock suggest FILE --limit LIMIT [--top N]
+// flock explain FILE RAM EWE
 //
-// Exits with 1 if the records are rejected, and 2 for a bad command line or an unreadable file.
+// Exits with 1 if the records are rejected or lack the pair, and with 2 for a bad command line or a
+// file that can't be read.
 import cli
 import io
 import system
+import ./explain
 import ./flock { Flock }
 import ./records
 import ./report
@@ -11,7 +14,8 @@ import ./report
 // Measures how closely rams and ewes are related, over six generations.
 // FILE is CSV, with the columns tag, sex, sire and dam, and optionally mate.
 type Command =
-  | suggest(file: cli.File, report.Options)  // list the suitable rams for each ewe
+  | suggest(file: cli.File, report.Options)        // list the suitable rams for each ewe
+  | explain(file: cli.File, ram: Text, ewe: Text)  // show how one pair is scored
 
 Command is cli.Cli
 
@@ -23,6 +27,7 @@ fn run(command: Command) {
       flock = load(file)
       io.with_stdout(add => report.write(flock, options, add))
     }
+    :explain(file, ram, ewe) => io.with_stdout(add => add(explain.pair(load(file), ram, ewe)))
   }
 }
 

@@ -34,6 +34,14 @@ test "a reason names the three ancestors that add most" with scenarios {
   })
 }
 
+test "explain scores any pair that's in the records" with scenarios {
+  with_records(family, () => {
+    expect run_command("explain in R1 E1").stdout.starts_with("Ram R1 with ewe E1: 1/4 (25.00%)\n")
+    expect run_command("explain in R9 E1")
+      == CommandResult { exit_code: 1, stderr: "flock: the records have no ram with the tag R9\n" }
+  })
+}
+
 test "rejected records give no suggestions" with scenarios {
   with_records("E1 - -; R1 R2 -; R2 R1 -", () => {
     stderr = "flock: R1 is recorded as its own ancestor: R1, child of R2, child of R1\n"

@@ -1,0 +1,70 @@
+// Shows all of the working for one pair, so that a breeder can check a score by hand.
+import unicode
+import ./descent { max_generations }
+import ./flock { Flock, Id }
+import ./kinship { Chart }
+import ./pedigree
+import ./records { Sex }
+import ./score { Score }
+
+pub type NotFound { sex: Sex, tag: Text }
+
+pub NotFound is Shown {
+  fn text(self) -> Text { "the records have no {@sex} with the tag {@tag}" }
+}
+
+pub fn pair(flock: Flock, ram_tag: Str, ewe_tag: Str) -> Text {
+  ram = find(flock, :ram, ram_tag)
+  ewe = find(flock, :ewe, ewe_tag)
+  [his, hers] = kinship.charts(flock, [ram, ewe]) else panic("each mate has a chart")
+
+  var out = "Ram {flock.animals[ram].tag} with ewe {flock.animals[ewe].tag}: "
+  total = kinship.pair_score(his, hers)
+  score.add_with_percent(edit out, total)
+  if total == 0 {
+    out.add(", no shared ancestor found\n")
+  } else {
+    out.add("\n\nAfter a line's leading 1, each 0 steps to a sire and each 1 to a dam.\n")
+    out.add(join_table(flock, his, hers))
+  }
+
+  out + missing_parents(flock, ram) + missing_parents(flock, ewe)
+}
+
+fn find(flock: Flock, sex: Sex, tag: Str) -> Id {
+  if flock.find(records.normalize(tag)) is some(id) and flock.animals[id].sex == sex { return id }
+  fail NotFound { sex, tag }
+}
+
+fn join_table(flock: Flock, ram: Chart, ewe: Chart) -> Text {
+  var rows: List<List<Text>> = [["Ancestor", "Ram's line", "Ewe's line", "Own inbreeding", "Adds"]]
+  kinship.each_join(ram, ewe, joins => {
+    for ewe_line in ewe.lines_to(joins.ancestor) {
+      if ewe_line.fan() & joins.ewe_lines == 0 { continue }
+      rows.push([
+        flock.animals[joins.ancestor].tag,
+        "{joins.ram_line}",
+        "{ewe_line}",
+        fraction(joins.inbreeding),
+        fraction(kinship.weigh(joins.ram_line, ewe_line.fan(), joins.inbreeding)),
+      ])
+    }
+  })
+
+  unicode.format_table(rows, [])
+}
+
+fn fraction(value: Score) -> Text {
+  var out = ""
+  score.add_fraction(edit out, value)
+  out
+}
+
+fn missing_parents(flock: Flock, id: Id) -> Text {
+  gaps = pedigree.gaps(flock, id)
+  if gaps.is_empty() { return "" }
+
+  var out = "\nMissing behind {flock.animals[id].sex} {flock.animals[id].tag}:\n"
+  for gap in gaps { out.add("  {gap.describe(flock)}\n") }
+  out
+}

@@ -1,0 +1,40 @@
+import ./samples { flock_of, sibling_line }
+
+// R0 is also on the ewe's line 100, but that one goes through R1, as the ram's does.
+test "each join is listed, and an overlapping one isn't" {
+  expected = """
+    Ram R with ewe E: 5/32 (~15.63%)
+
+    After a line's leading 1, each 0 steps to a sire and each 1 to a dam.
+    Ancestor  Ram's line  Ewe's line  Own inbreeding  Adds
+    R1        10          10          0               1/8
+    R0        100         110         0               1/32
+
+    Missing behind ram R:
+      dam of R in generation 1
+      dam of R1 in generation 2
+      sire of R0 (no row) in generation 3
+      dam of R0 (no row) in generation 3
+
+    Missing behind ewe E:
+      dam of R1 in generation 2
+      dam of E1 in generation 2
+      sire of R0 (no row) in generation 3
+      dam of R0 (no row) in generation 3
+
+    """
+  expect pair(flock_of("R R1 -; E R1 E1; R1 R0 -; E1 R0 -"), "r", "e") == expected
+}
+
+test "complete records have nothing missing, and an ancestor's inbreeding is shown" {
+  text = pair(flock_of(sibling_line(6)), "R6", "E6")
+  expect text.contains("R5        10          10          19/32           51/256\n")
+  expect not text.contains("Missing")
+}
+
+test "it takes a ram and then a ewe" {
+  flock = flock_of("R - -; E - -")
+  expect pair(flock, "R", "E").starts_with("Ram R with ewe E: 0, no shared ancestor found\n")
+  expect pair(flock, "E", "R") fails NotFound { sex: :ram, tag: "E" }
+  expect pair(flock, "R", "E2") fails NotFound { sex: :ewe, tag: "E2" }
+}
