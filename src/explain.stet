@@ -16,7 +16,9 @@ pub NotFound is Shown {
 pub fn pair(flock: Flock, ram_tag: Str, ewe_tag: Str) -> Text {
   ram = find(flock, :ram, ram_tag)
   ewe = find(flock, :ewe, ewe_tag)
-  [his, hers] = kinship.charts(flock, [ram, ewe]) else panic("each mate has a chart")
+  inbreeding = kinship.Inbreeding.new(flock, [ram, ewe])
+  his = inbreeding.chart(flock, ram)
+  hers = inbreeding.chart(flock, ewe)
 
   var out = "Ram {flock.animals[ram].tag} with ewe {flock.animals[ewe].tag}: "
   total = kinship.pair_score(his, hers)

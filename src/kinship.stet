@@ -80,15 +80,15 @@ pub fn weigh(ram_line: Line, ewe_lines: Fan, inbreeding: Score) -> Score {
   score
 }
 
-// Returns a chart for each of the mates.
-//
-// Nothing that's more than six generations behind a mate counts, so an ancestor's own inbreeding
-// depends on how many of them are left behind it. That's worked out for the oldest generation
-// first, since each one needs those before it.
-pub fn charts(flock: Flock, mates: [Id]) -> List<Chart> {
+// The own inbreeding of some mates and their ancestors. Nothing that's more than six generations
+// behind a mate counts, so an ancestor's figure depends on how many of them are left behind it.
+pub type Inbreeding { by_generations_left: List<Map<Id, Score>> }
+
+// It starts with the oldest generation, since each one needs those before it.
+pub fn Inbreeding.new(flock: Flock, mates: [Id]) -> Inbreeding {
   var known = Inbreeding { by_generations_left: [] }
   for animals in reverse generations_behind(flock, mates) { known.add_generation(flock, animals) }
-  parallel.map(mates, mate => known.chart(flock, mate, max_generations))
+  known
 }
 
 // Returns the mates, then their parents, and so on to the sixth generation.
@@ -108,8 +108,6 @@ fn generations_behind(flock: Flock, mates: [Id]) -> List<List<Id>> {
   generations
 }
 
-type Inbreeding { by_generations_left: List<Map<Id, Score>> }
-
 fn Inbreeding.add_generation(edit self, flock: Flock, animals: [Id]) {
   generations_left = @by_generations_left.size
   scores = parallel.map(animals, id => (id, @score_parents(flock, id, generations_left)))
@@ -123,7 +121,13 @@ fn Inbreeding.score_parents(self, flock: Flock, child: Id, generations: Generati
   pair_score(@chart(flock, sire, generations - 1), @chart(flock, dam, generations - 1))
 }
 
-fn Inbreeding.chart(self, flock: Flock, animal: Id, generations: Generations) -> Chart {
+// A chart of all six generations can only be made for one of the mates.
+pub fn Inbreeding.chart(
+  self,
+  flock: Flock,
+  animal: Id,
+  generations: Generations = max_generations,
+) -> Chart {
   var chart = Chart { entries: [], ancestors: Map() }
   for place in pedigree.places(flock, animal, generations) {
     // An ancestor's nearest place comes first, and decides its inbreeding.

@@ -1,6 +1,11 @@
 import ./model
 import ./samples { Sheep, entries_of, flock_of, id_of, random_sheep, sibling_line }
 
+fn charts(flock: Flock, mates: [Id]) -> List<Chart> {
+  inbreeding = Inbreeding.new(flock, mates)
+  mates.map(mate => inbreeding.chart(flock, mate))
+}
+
 fn score_of(entries: Str, ram: Str, ewe: Str) -> Text {
   flock = flock_of(entries)
   pair = charts(flock, [id_of(flock, ram), id_of(flock, ewe)])

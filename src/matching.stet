@@ -1,21 +1,19 @@
 // Decides which rams suit a ewe, and in what order.
 import ./descent { max_generations }
 import ./flock { Flock, Id }
-import ./kinship { Chart }
+import ./kinship { Chart, Inbreeding }
 import ./pedigree { Gap }
 import ./score { Limit, Score }
 
 // A ram or a ewe, with all that's needed to pair it.
 pub data Mate { tag: Text, chart: Chart, gaps: List<Gap> }
 
-pub fn prepare(flock: Flock, ids: [Id]) -> List<Mate> {
-  var mates = List<Mate>()
-  for at, chart in take kinship.charts(flock, ids) {
-    mates.push(Mate { tag: flock.animals[ids[at]].tag, chart, gaps: [] })
+pub fn Mate.new(flock: Flock, inbreeding: Inbreeding, id: Id) -> Mate {
+  Mate {
+    tag: flock.animals[id].tag,
+    chart: inbreeding.chart(flock, id),
+    gaps: pedigree.gaps(flock, id),
   }
-
-  mates.parallel_each((at, edit mate) => { mate.gaps = pedigree.gaps(flock, ids[at]) })
-  mates
 }
 
 fn Mate.complete_generations(self) -> Int {

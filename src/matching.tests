@@ -6,9 +6,10 @@ const family = "E R1 -; R1 RA -; R2 R1 -; R3 - EA; EA RA -; R4 - -; R5 RB EB; R6
 
 fn tags_within(limit: Str) -> List<Text> {
   flock = flock_of(family)
-  rams = prepare(flock, flock.proposed(:ram))
-  ewes = prepare(flock, [id_of(flock, "E")])
-  suitable_rams(rams, ewes[0], Limit.read(limit) else panic("that's a limit"))
+  inbreeding = Inbreeding.new(flock, flock.proposed(:ram) + flock.proposed(:ewe))
+  rams = flock.proposed(:ram).map(id => Mate.new(flock, inbreeding, id))
+  ewe = Mate.new(flock, inbreeding, id_of(flock, "E"))
+  suitable_rams(rams, ewe, Limit.read(limit) else panic("that's a limit"))
     .map(suggestion => rams[suggestion.ram].tag)
 }
 

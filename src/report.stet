@@ -2,7 +2,7 @@
 import cli
 import parallel
 import ./flock { Flock }
-import ./kinship { Share }
+import ./kinship { Inbreeding, Share }
 import ./matching { Mate }
 import ./pedigree { Gap }
 import ./score { Limit }
@@ -27,17 +27,20 @@ pub Options is cli.Cli { limit as "--limit LIMIT", top as "--top N" }
 
 pub fn write<E>(flock: Flock, options: Options, add: fn([u8]) fails E) {
   ram_ids = flock.proposed(:ram)
-  mates = matching.prepare(flock, ram_ids + flock.proposed(:ewe))
-  rams = mates[..ram_ids.size]
-  ewes = mates[ram_ids.size..]
+  ewe_ids = flock.proposed(:ewe)
+  inbreeding = Inbreeding.new(flock, ram_ids + ewe_ids)
+  rams = parallel.map(ram_ids, id => Mate.new(flock, inbreeding, id))
   ram_flags = rams.map(ram => flag(flock, ram.gaps))
 
-  add("{ewes.size.with_noun("ewe")} and {rams.size.with_noun("ram")}, ")
+  add("{ewe_ids.size.with_noun("ewe")} and {rams.size.with_noun("ram")}, ")
   add("with a limit of {options.limit} over six generations\n")
-  for batch in ewes.chunks(max(batch_pairs / (rams.size + 1), min_batch_ewes)) {
-    for section in parallel.map(batch, ewe => ewe_section(flock, rams, ram_flags, ewe, options)) {
-      add(section)
-    }
+  for batch in ewe_ids.chunks(max(batch_pairs / (rams.size + 1), min_batch_ewes)) {
+    sections = parallel.map(batch, id => {
+      ewe = Mate.new(flock, inbreeding, id)
+      ewe_section(flock, rams, ram_flags, ewe, options)
+    })
+
+    for section in sections { add(section) }
   }
 }
 
