@@ -4,19 +4,16 @@
 // have no other animal in common. If they're m and n steps long, the join adds
 // (1/2)^(m + n + 1) * (1 + F) to the score, where F is the ancestor's own inbreeding.
 import parallel
+import ./ancestor_table { AncestorTable }
 import ./descent { Fan, Generations, Line, Parent, max_generations }
 import ./flock { Flock, Id }
 import ./pedigree
 import ./score { Score, whole }
 
 // One animal's pedigree, made ready to be compared with many others.
-pub type Chart { entries: List<Entry>, ancestors: Map<Id, Ancestor> }
+pub type Chart { entries: List<Entry>, ancestors: AncestorTable }
 
 type Entry { line: Line, animal: Id, inbreeding: Score }
-
-// The fan covers all of the lines that end at this ancestor. They can't overlap, or it would be its
-// own ancestor.
-type Ancestor { fan: Fan, inbreeding: Score }
 
 pub fn Chart.lines_to(self, ancestor: Id) -> List<Line> {
   @entries.filter(entry => entry.animal == ancestor).map(entry => entry.line)
@@ -38,6 +35,7 @@ pub data Share { ancestor: Id, score: Score }
 pub fn shares(ram: Chart, ewe: Chart) -> List<Share> {
   var found = List<Share>()
   each_join(ram, ewe, joins => {
+    if joins.score == 0 { return }
     if edit found.first_where(share => share.ancestor == joins.ancestor) is some(share) {
       share.score += joins.score
     } else {
@@ -50,19 +48,17 @@ pub fn shares(ram: Chart, ewe: Chart) -> List<Share> {
 }
 
 // Each of the ram's lines is tested against all of the ewe's at once, so a pair takes at most 127
-// steps, however inbred the flock is.
+// steps, however inbred the flock is. A line that joins nothing is visited too, with a score of 0,
+// which is quicker than a branch to skip it.
 pub inline fn each_join(ram: Chart, ewe: Chart, visit: fn(Joins)) {
   // For each of the ram's lines, the ewe's lines that pass through any animal on it. The item at 0
   // stays empty, and stands for what comes before the ram himself.
   var crossed = [Fan(0); descent.bits_bound]
   for entry in ram.entries {
     overlapping = crossed[entry.line.bits >> 1]
-    crossed[entry.line.bits] = overlapping
-    hers = ewe.ancestors.get(entry.animal) else continue
-    crossed[entry.line.bits] |= hers.fan
-
+    hers = ewe.ancestors.get(entry.animal)
+    crossed[entry.line.bits] = overlapping | hers.fan
     ewe_lines = hers.fan & ~overlapping
-    if ewe_lines == 0 { continue }
 
     // The side that's nearer to the ancestor sees more of its pedigree, so its figure is higher.
     inbreeding = max(entry.inbreeding, hers.inbreeding)
@@ -128,20 +124,16 @@ pub fn Inbreeding.chart(
   animal: Id,
   generations: Generations = max_generations,
 ) -> Chart {
-  var chart = Chart { entries: [], ancestors: Map() }
+  var chart = Chart { entries: [], ancestors: AncestorTable.new() }
   for place in pedigree.places(flock, animal, generations) {
     // An ancestor's nearest place comes first, and decides its inbreeding.
-    edit ancestor = chart.ancestors.get_or_insert_by(place.animal, () => Ancestor {
-      fan: 0,
-      inbreeding: @by_generations_left[generations - place.line.length()][place.animal],
-    })
-
-    ancestor.fan |= place.line.fan()
-    chart.entries.push(Entry {
-      line: place.line,
-      animal: place.animal,
-      inbreeding: ancestor.inbreeding,
-    })
+    generations_left = generations - place.line.length()
+    inbreeding = chart.ancestors.add(
+      place.animal,
+      place.line.fan(),
+      () => @by_generations_left[generations_left][place.animal],
+    )
+    chart.entries.push(Entry { line: place.line, animal: place.animal, inbreeding })
   }
 
   chart
