@@ -16,3 +16,23 @@
 4. Shuffling my records changes nothing in a report.
 5. If a parent is missing within those generations, I'm told.
 6. Records that make an animal its own ancestor are rejected, however long the loop.
+
+## Other rules that a user would notice
+- A line counts if it has at most six steps. A shared ancestor's own inbreeding counts too, over
+  what's left of the six generations behind its nearest place in either pedigree.
+- The limit has no default, and a pair that's exactly at it is suitable. A bare number other than 0
+  is refused, since 0.5 could mean 50% or 0.5%. A percentage may have up to 16 decimal places.
+- Rams are listed by lowest score, then by most complete generations of records, then by tag. Ewes
+  are listed by tag. Shorter tags come first, so 9 is before 10.
+- A ram above the limit is counted but not named. `explain` scores any ram and ewe, whatever their
+  `mate` cells say, and exits with 1 if it can't find them.
+- A reason names the three ancestors that add most, and a flag names the nearest missing parent.
+  Both count the rest.
+- A percentage is only for reading, and has a `~` if it's rounded.
+- Case and surrounding spaces are ignored, and tags are printed in capitals. Leading zeros matter,
+  so 007 isn't 7. Other columns and empty rows are ignored. The file has to be UTF-8.
+- `0`, `-`, `?`, `NA`, `N/A` and `unknown` mean a missing parent, and can't be tags. A sex may also
+  be `m`, `f`, `male` or `female`, and `mate` may be `y` or `n`.
+- A parent with no row still relates its lambs. It isn't up for mating, and its parents are missing.
+- The whole file is rejected for a tag with two rows, a sire that's a ewe, a dam that's a ram, or a
+  cell that can't be read. Only the first fault that's found is reported.
