@@ -20,7 +20,7 @@ pub fn pair(flock: Flock, ram_tag: Str, ewe_tag: Str) -> Text {
   his = inbreeding.chart(flock, ram)
   hers = inbreeding.chart(flock, ewe)
 
-  var out = "Ram {flock.animals[ram].tag} with ewe {flock.animals[ewe].tag}: "
+  var out = "Ram {flock.tag(ram)} with ewe {flock.tag(ewe)}: "
   total = kinship.pair_score(his, hers)
   score.add_with_percent(edit out, total)
   if total == 0 {
@@ -34,7 +34,7 @@ pub fn pair(flock: Flock, ram_tag: Str, ewe_tag: Str) -> Text {
 }
 
 fn find(flock: Flock, sex: Sex, tag: Str) -> Id {
-  if flock.find(records.normalize(tag)) is some(id) and flock.animals[id].sex == sex { return id }
+  if flock.find(records.normalize(tag)) is some(id) and flock.sex(id) == sex { return id }
   fail NotFound { sex, tag }
 }
 
@@ -44,7 +44,7 @@ fn join_table(flock: Flock, ram: Chart, ewe: Chart) -> Text {
     for ewe_line in ewe.lines_to(joins.ancestor) {
       if ewe_line.fan() & joins.ewe_lines == 0 { continue }
       rows.push([
-        flock.animals[joins.ancestor].tag,
+        flock.tag(joins.ancestor),
         "{joins.ram_line}",
         "{ewe_line}",
         fraction(joins.inbreeding),
@@ -66,7 +66,7 @@ fn missing_parents(flock: Flock, id: Id) -> Text {
   gaps = pedigree.gaps(flock, id)
   if gaps.is_empty() { return "" }
 
-  var out = "\nMissing behind {flock.animals[id].sex} {flock.animals[id].tag}:\n"
+  var out = "\nMissing behind {flock.sex(id)} {flock.tag(id)}:\n"
   for gap in gaps { out.add("  {gap.describe(flock)}\n") }
   out
 }

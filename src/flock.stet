@@ -1,128 +1,132 @@
-// Links the records into one pedigree, and rejects those that can't be true.
-import graph
+// Links the rows into one pedigree, and refuses those that can't be true.
+import parallel
+import ./batches { Batch }
 import ./descent { Parent }
-import ./records { Record, Sex }
+import ./records { Sex }
+import ./shard { Marks, Shard, Slots }
+import ./tags { LongTags, Tag, no_tag, shard_count }
 
-pub type Id = index of Flock.animals
+// A position in a Flock's lists. It depends on the order of the rows, so a report mustn't sort by
+// it. Use `sort_by_tag`.
+pub type Id = u32
 
-pub data Animal {
-  tag: Text,
-  sex: Sex,
-  sire: Id? = none,
-  dam: Id? = none,
-  has_record: Bool = false,  // It has none if it's only named as another's parent.
-  is_proposed: Bool = false,
+// Stands for a missing parent. Its own parents are missing too, so a trace needn't stop at it.
+pub const nobody: Id = 0
+
+// Has every parent, every animal that's up for mating, and any that was asked for by its tag.
+pub type Flock {
+  tags: List<Tag>,
+  marks: List<Marks>,
+  pub readonly parents: List<[Id; 2]>,  // The sire and then the dam.
+  long_tags: LongTags,
 }
 
-// The animals are in tag order, so nothing that uses a Flock can depend on the order of records.
-pub type Flock { pub readonly animals: List<Animal> }
+// Returns none if a tag has two rows or two sexes, or an animal is its own ancestor.
+pub fn Flock.new(take all: List<Batch>, wanted: [Text]) -> Flock? {
+  long_tags = batches.merge_long_tags(edit all)
+  shards = try check_shards(all, wanted.filter_map(text => long_tags.find(text)))
 
-pub type Problem =
-  | repeated_tag(tag: Text, first_line: Int, second_line: Int)
-  | wrong_sex(child: Text, parent: Parent, tag: Text, sex: Sex)
-  | own_ancestor(tags: List<Text>)  // Each is a child of the next, and the last of the first.
+  var flock = Flock { tags: [no_tag], marks: [0], parents: [], long_tags }, starts: List<Int> = [1]
+  flock.tags.reserve(shards.sum(each => each.tags.size))
+  for each in shards {
+    flock.tags.extend(each.tags[1..])
+    flock.marks.extend(each.marks[1..])
+    starts.push(flock.tags.size)
+  }
 
-pub Problem is Shown {
-  fn text(self) -> Text {
-    match self {
-      :repeated_tag(tag, first_line, second_line) =>
-        "{tag} is recorded twice, on lines {first_line} and {second_line}"
-      :wrong_sex(child, parent, tag, sex) =>
-        "{tag} is the {parent} of {child}, but a {sex} elsewhere"
-      :own_ancestor(tags) =>
-        "{tags[0]} is recorded as its own ancestor: {(tags + tags[..1]).join(", child of ")}"
+  flock.parents = link(shards, starts)
+  if has_loop(flock.parents) { none } else { flock }
+}
+
+fn check_shards(take all: List<Batch>, wanted: [Tag]) -> List<Shard>? {
+  checked = parallel.filled_by(shard_count, number => Shard.new(all, u8(number), wanted))
+  var shards = List<Shard>()
+  for each in take checked { shards.push(try each) }
+  shards
+}
+
+// Turns each animal's parents from tags into ids. `starts` has the first id of each shard.
+fn link(shards: [Shard], starts: [Int]) -> List<[Id; 2]> {
+  slots = parallel.map(shards, each => Slots.of(each.tags, 2 * each.tags.size))
+  var parents = List.filled(starts[shard_count], [nobody; 2])
+  parallel.parts(edit parents, starts, (number, edit part) => {
+    for child, parent_tags in shards[number].parents[1..] {
+      for side, tag in parent_tags {
+        home = tags.shard_of(tag)
+        at = slots[home].find(shards[home].tags, tag)
+        if at != 0 { part[child][side] = Id(starts[home] + at - 1) }
+      }
     }
-  }
+  })
+
+  parents
 }
 
-table sex_of(parent: Parent) -> Sex {
-  :sire => :ram
-  :dam  => :ewe
-}
-
-pub fn Flock.new(rows: [Record]) -> Flock {
-  sorted = rows.sorted_by(row => tag_order(row.tag))
-  var flock = Flock { animals: unlinked_animals(sorted) }
-  for row in sorted {
-    if row.sire is some(sire) { flock.link(row.tag, :sire, sire) }
-    if row.dam is some(dam) { flock.link(row.tag, :dam, dam) }
+// Takes away each animal that has no lambs left, which empties the flock unless there's a loop.
+// This looks through all of the records, and not just six generations.
+fn has_loop(parents: [[Id; 2]]) -> Bool {
+  var lambs = List.filled(parents.size, u32(0))
+  for pair in parents {
+    for parent in pair { lambs[parent] += 1 }
   }
 
-  flock.reject_loops()
-  flock
+  var queue = List.filled(parents.size, nobody), queued = 0, done = 0
+  for id, count in lambs {
+    queue[queued] = Id(id)
+    queued += Int(count == 0)
+  }
+
+  while done < queued {
+    for parent in parents[queue[done]] {
+      lambs[parent] -= 1
+      queue[queued] = parent
+      queued += Int(lambs[parent] == 0)
+    }
+
+    done += 1
+  }
+
+  // Nobody is its own parent, so it always stays.
+  queued < parents.size - 1
 }
 
-pub fn Flock.find(self, tag: Str) -> Id? {
-  at = @animals.partition_point(animal => tag_order(animal.tag) < tag_order(tag))
-  if at < @animals.size and @animals[at].tag == tag { Id.at(@animals, at) } else { none }
+pub fn Flock.find(self, text: Str) -> Id? {
+  at = try @tags.find(try @long_tags.find(text))
+  if at == nobody { none } else { Id(at) }
+}
+
+pub fn Flock.tag(self, id: Id) -> Text { @long_tags.text_of(@tags[id]) }
+
+pub fn Flock.sex(self, id: Id) -> Sex {
+  if @marks[id] & shard.ram != 0 { :ram } else { :ewe }
+}
+
+// An animal has no row if it's only named as another's parent.
+pub fn Flock.has_row(self, id: Id) -> Bool { @marks[id] & shard.has_row != 0 }
+
+pub fn Flock.parent(self, child: Id, parent: Parent) -> Id? {
+  id = @parents[child][parent.bit]
+  if id == nobody { none } else { id }
 }
 
 // Returns the rams or the ewes that are up for mating, in tag order.
 pub fn Flock.proposed(self, sex: Sex) -> List<Id> {
+  wanted = shard.proposed | shard.mark_of(sex)
   var ids = List<Id>()
-  for id: Id, animal in @animals {
-    if animal.is_proposed and animal.sex == sex { ids.push(id) }
+  for id, marks in @marks {
+    if marks & wanted == wanted { ids.push(Id(id)) }
   }
 
+  @sort_by_tag(edit ids)
   ids
 }
 
-pub fn Animal.parent(self, parent: Parent) -> Id? {
-  match parent {
-    :sire => @sire
-    :dam => @dam
-  }
-}
-
 // Shorter tags come first, so that 9 is before 10.
-fn tag_order(tag: Str) -> (Int, Str) { (tag.size, tag) }
-
-// Returns an animal for each tag that's mentioned. A parent needs one even if it has no row, or its
-// lambs wouldn't be related.
-fn unlinked_animals(sorted: [Record]) -> List<Animal> {
-  var animals = List<Animal>(), seen = Set<Text>()
-  for at, row in sorted {
-    if not seen.add(row.tag) {
-      fail Problem.repeated_tag(row.tag, sorted[at - 1].line_number, row.line_number)
-    }
-
-    animals.push(Animal {
-      tag: row.tag,
-      sex: row.sex,
-      has_record: true,
-      is_proposed: row.is_proposed,
-    })
-  }
-
-  for row in sorted {
-    if row.sire is some(tag) and seen.add(tag) { animals.push(Animal { tag, sex: :ram }) }
-    if row.dam is some(tag) and seen.add(tag) { animals.push(Animal { tag, sex: :ewe }) }
-  }
-
-  animals.sort_by(animal => tag_order(animal.tag))
-  animals
-}
-
-fn Flock.link(edit self, child_tag: Str, parent: Parent, parent_tag: Str) {
-  child_id = @find(child_tag) else panic("every tag has an animal")
-  parent_id = @find(parent_tag) else panic("every tag has an animal")
-  sex = @animals[parent_id].sex
-  if sex != sex_of(parent) { fail Problem.wrong_sex(child_tag, parent, parent_tag, sex) }
-  match parent {
-    :sire => @animals[child_id].sire = parent_id
-    :dam => @animals[child_id].dam = parent_id
-  }
-}
-
-// This looks through all of the records, and not just six generations.
-fn Flock.reject_loops(self) {
-  parents = graph.Graph.of(@animals, (edit edges, animal) => {
-    for parent in Parent.all {
-      if animal.parent(parent) is some(id) { edges.add(Int(id)) }
-    }
+pub fn Flock.sort_by_tag(self, edit ids: [Id]) {
+  ids.sort_by_int(id => Int.wrap(@tags[id] ^ (1 << 63)))
+  first_long = ids.partition_point(id => not tags.is_long(@tags[id]))
+  ids[first_long..].sort_by(id => {
+    text = @long_tags.long_text(@tags[id])
+    (text.size, text)
   })
-
-  _ = parents.reverse_toposort() catch cycle {
-    fail Problem.own_ancestor(cycle.nodes.map(node => @animals[node].tag))
-  }
 }

@@ -32,7 +32,7 @@ pub fn pair_score(ram: Chart, ewe: Chart) -> Score {
 pub data Share { ancestor: Id, score: Score }
 
 // Returns the largest share first, and equal ones in tag order.
-pub fn shares(ram: Chart, ewe: Chart) -> List<Share> {
+pub fn shares(flock: Flock, ram: Chart, ewe: Chart) -> List<Share> {
   var found = List<Share>()
   each_join(ram, ewe, joins => {
     if joins.score == 0 { return }
@@ -43,7 +43,11 @@ pub fn shares(ram: Chart, ewe: Chart) -> List<Share> {
     }
   })
 
-  found.sort_by(share => (-share.score, share.ancestor))
+  found.sort_by(share => {
+    tag = flock.tag(share.ancestor)
+    (-share.score, tag.size, tag)
+  })
+
   found
 }
 
@@ -94,7 +98,7 @@ fn generations_behind(flock: Flock, mates: [Id]) -> List<List<Id>> {
     var parents = Set<Id>()
     for child in generations[younger] {
       for parent in Parent.all {
-        if flock.animals[child].parent(parent) is some(id) { parents.add(id) }
+        if flock.parent(child, parent) is some(id) { parents.add(id) }
       }
     }
 
@@ -112,8 +116,8 @@ fn Inbreeding.add_generation(edit self, flock: Flock, animals: [Id]) {
 
 fn Inbreeding.score_parents(self, flock: Flock, child: Id, generations: Generations) -> Score {
   if generations == 0 { return 0 }
-  sire = flock.animals[child].sire else return 0
-  dam = flock.animals[child].dam else return 0
+  sire = flock.parent(child, :sire) else return 0
+  dam = flock.parent(child, :dam) else return 0
   pair_score(@chart(flock, sire, generations - 1), @chart(flock, dam, generations - 1))
 }
 

@@ -95,9 +95,10 @@ test "scores in a deep pedigree match a plain list of paths" (seed: u64, his: u8
 
 test "a pair's shares add up to its score, with one for each ancestor" (seed: u64) {
   [.., ram, ewe] = charts_of(random_sheep(seed, 50)) else panic("there are 50")
-  found = shares(ram, ewe)
+  flock = flock_of(entries_of(random_sheep(seed, 50)))
+  found = shares(flock, ram, ewe)
   expect found.sum(share => Int(share.score)) == pair_score(ram, ewe)
   expect Set.of(found.map(share => share.ancestor)).size == found.size
   expect found.map(share => -share.score).is_sorted()
-  expect found == shares(ewe, ram)
+  expect found == shares(flock, ewe, ram)
 }

@@ -6,8 +6,8 @@
 import cli
 import io
 import system
+import ./book
 import ./explain
-import ./flock { Flock }
 import ./records
 import ./report
 
@@ -19,15 +19,16 @@ type Command =
 
 Command is cli.Cli
 
-fn load(file: cli.File) -> Flock { Flock.new(records.parse(io.read_text(file.path()))) }
-
 fn run(command: Command) {
   match command {
     :suggest(file, options) => {
-      flock = load(file)
+      flock = book.load(file.path(), [])
       io.with_stdout(add => report.write(flock, options, add))
     }
-    :explain(file, ram, ewe) => io.with_stdout(add => add(explain.pair(load(file), ram, ewe)))
+    :explain(file, ram, ewe) => {
+      flock = book.load(file.path(), [records.normalize(ram), records.normalize(ewe)])
+      io.with_stdout(add => add(explain.pair(flock, ram, ewe)))
+    }
   }
 }
 

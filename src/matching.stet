@@ -9,11 +9,7 @@ import ./score { Limit, Score }
 pub data Mate { tag: Text, chart: Chart, gaps: List<Gap> }
 
 pub fn Mate.new(flock: Flock, inbreeding: Inbreeding, id: Id) -> Mate {
-  Mate {
-    tag: flock.animals[id].tag,
-    chart: inbreeding.chart(flock, id),
-    gaps: pedigree.gaps(flock, id),
-  }
+  Mate { tag: flock.tag(id), chart: inbreeding.chart(flock, id), gaps: pedigree.gaps(flock, id) }
 }
 
 fn Mate.complete_generations(self) -> Int {

@@ -14,7 +14,7 @@ pub fn places(flock: Flock, animal: Id, generations: Generations) -> List<Place>
     child = found[next]
     next += 1
     for parent in Parent.all {
-      if flock.animals[child.animal].parent(parent) is some(id) {
+      if flock.parent(child.animal, parent) is some(id) {
         found.push(Place { line: child.line.then(parent), animal: id })
       }
     }
@@ -31,7 +31,7 @@ pub fn gaps(flock: Flock, animal: Id) -> List<Gap> {
   var found = List<Gap>()
   for place in places(flock, animal, max_generations - 1) {
     for parent in Parent.all {
-      if flock.animals[place.animal].parent(parent) is not none { continue }
+      if flock.parent(place.animal, parent) is not none { continue }
       if found.any(gap => gap.child == place.animal and gap.parent == parent) { continue }
       found.push(Gap { child: place.animal, parent, generation: place.line.length() + 1 })
     }
@@ -42,7 +42,6 @@ pub fn gaps(flock: Flock, animal: Id) -> List<Gap> {
 
 // A child with no row of its own is pointed out, since its tag may have been mistyped.
 pub fn Gap.describe(self, flock: Flock) -> Text {
-  child = flock.animals[@child]
-  note = if child.has_record { "" } else { " (no row)" }
-  "{@parent} of {child.tag}{note} in generation {@generation}"
+  note = if flock.has_row(@child) { "" } else { " (no row)" }
+  "{@parent} of {flock.tag(@child)}{note} in generation {@generation}"
 }

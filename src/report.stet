@@ -57,7 +57,7 @@ fn ewe_section(flock: Flock, rams: [Mate], ram_flags: [Text], ewe: Mate, options
     ram = rams[suggestion.ram]
     out.add("  Ram {ram.tag}: ")
     score.add_with_percent(edit out, suggestion.score)
-    add_reason(edit out, flock, kinship.shares(ram.chart, ewe.chart))
+    add_reason(edit out, flock, kinship.shares(flock, ram.chart, ewe.chart))
     out.add("{ram_flags[suggestion.ram]}\n")
   }
 
@@ -67,7 +67,7 @@ fn ewe_section(flock: Flock, rams: [Mate], ram_flags: [Text], ewe: Mate, options
 fn add_reason(edit out: Text, flock: Flock, shares: [Share]) {
   if shares.is_empty() { out.add(", no shared ancestor found") }
   for at, share in shares.first_items(named_ancestors) {
-    out.add("{if at == 0 { ", through" } else { "," }} {flock.animals[share.ancestor].tag} (")
+    out.add("{if at == 0 { ", through" } else { "," }} {flock.tag(share.ancestor)} (")
     score.add_fraction(edit out, share.score)
     out.push(')')
   }

@@ -1,6 +1,6 @@
 import random
+import ./book
 import ./model
-import ./records
 import ./samples { Sheep, csv_of, entries_of, flock_of, random_sheep }
 
 fn report_of(flock: Flock, limit: Str) -> Text {
@@ -57,6 +57,6 @@ test "damaged records are refused or reported, and never cause a panic" (at: u8,
   var input = copy csv_of("E1 R1 E2; R1 R2 E2; R2 - -; E2 R2 -").bytes
   index = Int(at) % input.size
   if new_byte is some(byte) { input[index] = byte } else { input.truncate(index) }
-  flock = Flock.new(records.parse(input.utf8_lossy())) catch _ { return }
+  flock = book.parse(input.utf8_lossy(), []) catch _ { return }
   _ = report_of(flock, "100%")
 }

@@ -1,7 +1,10 @@
 // Flocks for the other tests.
 import random
+import ./book
+import ./descent { Parent }
 import ./flock { Flock, Id }
-import ./records
+import ./plain_flock { PlainFlock }
+import ./records { Sex }
 
 // Turns "R1 R2 E2; E1 - E2" into CSV. Each entry is a tag, its sire and its dam, and the tags that
 // start with R are rams.
@@ -15,7 +18,7 @@ pub fn csv_of(entries: Str) -> Text {
   text
 }
 
-pub fn flock_of(entries: Str) -> Flock { Flock.new(records.parse(csv_of(entries))) }
+pub fn flock_of(entries: Str) -> Flock { book.parse(csv_of(entries), []) }
 
 pub fn id_of(flock: Flock, tag: Str) -> Id { flock.find(tag) else panic("the test made this tag") }
 
@@ -62,4 +65,38 @@ pub fn entries_of(all: [Sheep]) -> Text {
 
 fn tag_of(all: [Sheep], parent: Int?) -> Str {
   if parent is some(at) { all[at].tag } else { "-" }
+}
+
+// Returns all that a flock knows, with a line for each animal, in tag order.
+pub fn listing(flock: Flock) -> Text {
+  var ids = List.filled_by(flock.parents.size - 1, at => Id(at + 1))
+  flock.sort_by_tag(edit ids)
+  mates = Set.of(flock.proposed(:ram) + flock.proposed(:ewe))
+  ids
+    .map(id => {
+      parents = Parent.all.map(parent => flock.parent(id, parent).map(at => flock.tag(at)) else "-")
+      listed(flock.tag(id), flock.sex(id), parents, flock.has_row(id), mates.has(id))
+    })
+    .join("")
+}
+
+// Returns the listing that a book should have, or else its fault, by the plain code alone.
+pub fn plain_listing(text: Str) -> Text {
+  plain = PlainFlock.new(records.parse(text)) catch e { return "{e}" }
+  breeders =
+    Set.of(plain.animals.flat_map(animal => Parent.all.filter_map(side => animal.parent(side))))
+  var out = ""
+  for child: plain_flock.Id, animal in plain.animals {
+    if not animal.is_proposed and not breeders.has(child) { continue }
+    parents =
+      Parent.all.map(parent => animal.parent(parent).map(id => plain.animals[id].tag) else "-")
+    out.add(listed(animal.tag, animal.sex, parents, animal.has_record, animal.is_proposed))
+  }
+
+  out
+}
+
+fn listed(tag: Str, sex: Sex, parents: [Text], has_row: Bool, is_proposed: Bool) -> Text {
+  notes = "{if has_row { " row" } else { "" }}{if is_proposed { " mate" } else { "" }}"
+  "{tag} {sex} {parents.join(" ")}{notes}\n"
 }

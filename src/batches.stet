@@ -1,0 +1,168 @@
+// Sorts rows into shards, so that all that's said about a tag can be checked in one place.
+import parallel
+import ./records { Record, Sex }
+import ./tags { LongTags, Tag, no_tag, shard_count }
+
+// Some rows of the book, as a list for each column.
+pub data Rows {
+  tags: List<Tag> = [],
+  sires: List<Tag> = [],
+  dams: List<Tag> = [],
+  sexes: List<Sex> = [],
+  are_proposed: List<Bool> = [],
+  long_tags: LongTags = LongTags {},
+}
+
+pub fn Rows.add(edit self, record: Record) {
+  @tags.push(@long_tags.add(record.tag))
+  @sires.push(@long_tags.add(record.sire else ""))
+  @dams.push(@long_tags.add(record.dam else ""))
+  @sexes.push(record.sex)
+  @are_proposed.push(record.is_proposed)
+}
+
+const position_bits = 15
+pub const max_rows = 1 << position_bits
+
+// The rest of a row, in 32 bits. Its parents are positions in its batch's columns.
+pub type Details { bits: u32 }
+
+fn Details.new(sire_at: u16, dam_at: u16, sex: Sex, is_proposed: Bool) -> Details {
+  parents = (u32(sire_at) << position_bits) | dam_at
+  Details { bits: (parents << 2) | u32(2 * Int(is_proposed) + Int(sex is :ewe)) }
+}
+
+pub fn Details.sex(self) -> Sex {
+  if @bits & 1 == 0 { :ram } else { :ewe }
+}
+
+pub fn Details.is_proposed(self) -> Bool { @bits & 2 != 0 }
+
+// Tags, in the order of their shards.
+pub type Column { tags: List<Tag>, starts: [u16; shard_count + 1] }
+
+// Calls `moved` with each tag's old position and its new one.
+inline fn Column.new(unsorted: [Tag], moved: fn(Int, u16)) -> Column {
+  var starts = [u16(0); shard_count + 1]
+  for tag in unsorted { starts[Int(tags.shard_of(tag)) + 1] += 1 }
+  for shard in 0..shard_count { starts[shard + 1] += starts[shard] }
+
+  var sorted = List.filled(unsorted.size, no_tag), next = copy starts
+  for from, tag in unsorted {
+    edit to = next[tags.shard_of(tag)]
+    sorted[to] = tag
+    moved(from, to)
+    to += 1
+  }
+
+  Column { tags: sorted, starts }
+}
+
+pub fn Column.in_shard(self, shard: u8) -> [Tag] { @tags[@starts[shard]..@starts[Int(shard) + 1]] }
+
+// `details` has an item for each of `animals`.
+pub type Batch {
+  pub readonly animals: Column,
+  pub readonly sires: Column,
+  pub readonly dams: Column,
+  details: List<Details>,
+  long_tags: LongTags,
+}
+
+// Leaves the rows empty.
+pub fn Rows.take_batch(edit self) -> Batch {
+  require @tags.size <= max_rows
+
+  var dam_at = List.filled(@dams.size, u16(0))
+  dams = Column.new(@dams, (row, to) => { dam_at[row] = to })
+
+  sire_of = merge_repeats(edit @sires)
+  var sire_at = List.filled(@sires.size, u16(0))
+  sires = Column.new(@sires, (from, to) => { sire_at[from] = to })
+
+  var details = List.filled(@tags.size, Details { bits: 0 })
+  animals = Column.new(@tags, (row, to) => {
+    details[to] = Details.new(sire_at[sire_of[row]], dam_at[row], @sexes[row], @are_proposed[row])
+  })
+
+  @resize(0)
+  Batch { animals, sires, dams, details, long_tags: replace(edit @long_tags, LongTags {}) }
+}
+
+// Drops the last rows, or adds blank ones.
+pub fn Rows.resize(edit self, size: Size) {
+  resize_list(edit @tags, size, no_tag)
+  resize_list(edit @sires, size, no_tag)
+  resize_list(edit @dams, size, no_tag)
+  resize_list(edit @sexes, size, Sex.ram)
+  resize_list(edit @are_proposed, size, false)
+}
+
+fn resize_list<T: Copy>(edit list: List<T>, size: Size, blank: T) {
+  from blank
+
+  list.truncate(size)
+  list.grow_to(size, blank)
+}
+
+const recent_bits = 15
+
+// A ram has many lambs, so this drops most repeats of a tag. It returns where each one is now.
+fn merge_repeats(edit sires: List<Tag>) -> List<u16> {
+  var recent = [u16(0); 1 << recent_bits], positions = List.filled(sires.size, u16(0))
+  var kept = min(sires.size, 1)
+  for row in 1..sires.size {
+    sire = sires[row]
+    edit position = recent[tags.slot_of(sire, recent_bits)]
+    is_new = sires[position] != sire
+    sires[kept] = sire
+    position = max(position, u16(kept * Int(is_new)))
+    positions[row] = position
+    kept += Int(is_new)
+  }
+
+  sires.truncate(kept)
+  positions
+}
+
+pub fn Batch.details_in_shard(self, shard: u8) -> [Details] {
+  @details[@animals.starts[shard]..@animals.starts[Int(shard) + 1]]
+}
+
+// Returns the sire and the dam.
+pub fn Batch.parents(self, details: Details) -> [Tag; 2] {
+  positions = details.bits >> 2
+  [@sires.tags[positions >> position_bits], @dams.tags[positions % max_rows]]
+}
+
+// Each batch numbered its own long tags. This renumbers them, so that all of the batches agree.
+pub fn merge_long_tags(edit batches: [Batch]) -> LongTags {
+  if batches.all(batch => batch.long_tags.shards.is_empty()) { return LongTags {} }
+
+  shards = parallel.filled_by(shard_count, shard => {
+    var texts = Set<Text>()
+    for batch in batches {
+      if batch.long_tags.shards.get(shard) is some(more) { texts.add_all(more) }
+    }
+
+    texts
+  })
+
+  merged = LongTags { shards }
+  batches.parallel_each((_, edit batch) => {
+    own = replace(edit batch.long_tags, LongTags {})
+    batch.animals.renumber(own, merged)
+    batch.sires.renumber(own, merged)
+    batch.dams.renumber(own, merged)
+  })
+
+  merged
+}
+
+fn Column.renumber(edit self, own: LongTags, merged: LongTags) {
+  for edit tag in @tags {
+    if tags.is_long(tag) {
+      tag = merged.find(own.long_text(tag)) else panic("it was merged")
+    }
+  }
+}
