@@ -29,15 +29,37 @@ pub Problem is Shown {
 
 // What flock books write for a parent that isn't known. If one of these were taken for a tag, the
 // parent wouldn't be flagged as missing.
-const unknown_marks: List<Text> = ["", "0", "-", "?", "NA", "N/A", "UNKNOWN"]
+pub const unknown_marks: List<Text> = ["", "0", "-", "?", "NA", "N/A", "UNKNOWN"]
 
-pub fn parse(text: Str) -> List<Record> {
+pub const ram_words: List<Text> = ["RAM", "MALE", "M"]
+pub const ewe_words: List<Text> = ["EWE", "FEMALE", "F"]
+pub const yes_words: List<Text> = ["YES", "Y"]
+pub const no_words: List<Text> = ["NO", "N", ""]
+
+// The number of cells in a row, and the positions of those that are used.
+pub data Columns { count: Size, tag: Size, sex: Size, sire: Size, dam: Size, mate: Size? }
+
+pub fn columns(header: Str) -> Columns {
+  names = read_header(header).names
+  [tag, sex, sire, dam] =
+    required_columns.filter_map(name => names.find(name)) else panic("the header was checked")
+  Columns { count: names.size, tag, sex, sire, dam, mate: names.find("mate") }
+}
+
+const required_columns: List<Text> = ["tag", "sex", "sire", "dam"]
+
+fn read_header(text: Str) -> csv.Reader {
   var reader = csv.named_reader(text, ',')
   reader.rename_columns(name => unicode.trim(name).lower_ascii())
-  for name in ["tag", "sex", "sire", "dam"] {
+  for name in required_columns {
     if not reader.names.has(name) { fail Problem.no_column(name) }
   }
 
+  reader
+}
+
+pub fn parse(text: Str) -> List<Record> {
+  var reader = read_header(text)
   var records = List<Record>()
   while reader.next() {
     if reader.row.all(cell => cell.is_blank()) { continue }
@@ -65,20 +87,18 @@ fn read_tag(reader: csv.Reader, column: Str) -> Text? {
 }
 
 fn read_sex(reader: csv.Reader) -> Sex {
-  match read_cell(reader, "sex") {
-    "RAM" | "MALE" | "M" => :ram
-    "EWE" | "FEMALE" | "F" => :ewe
-    else => fail bad_cell(reader, "sex", "ram or ewe")
-  }
+  word = read_cell(reader, "sex")
+  if ram_words.has(word) { return :ram }
+  if ewe_words.has(word) { return :ewe }
+  fail bad_cell(reader, "sex", "ram or ewe")
 }
 
 fn read_is_proposed(reader: csv.Reader) -> Bool {
   if not reader.names.has("mate") { return true }
-  match read_cell(reader, "mate") {
-    "YES" | "Y" => true
-    "NO" | "N" | "" => false
-    else => fail bad_cell(reader, "mate", "yes, no or blank")
-  }
+  word = read_cell(reader, "mate")
+  if yes_words.has(word) { return true }
+  if no_words.has(word) { return false }
+  fail bad_cell(reader, "mate", "yes, no or blank")
 }
 
 // A stray space or a small letter mustn't make one animal into two, and hide a relationship.
