@@ -1,4 +1,5 @@
 // Lines of descent as bit strings, and the masks that say where two of them overlap.
+import arrays
 
 pub const max_generations = 6
 
@@ -14,12 +15,14 @@ pub table Parent | bit: u8 {
 // sire's dam.
 pub type Line { pub readonly bits: Bits }
 
-type Bits = u8 where 1 <= it < bits_bound
+pub type Bits = u8 where 1 <= it < bits_bound
 
 // The size of a table that's indexed by a line's bits.
 pub const bits_bound = 2 << max_generations
 
 pub const own_line = Line { bits: 1 }
+
+pub fn Line.new(bits: Bits) -> Line { Line { bits } }
 
 pub Line is Shown {
   fn text(self) -> Text { Int(@bits).to_radix(2, 1) }
@@ -65,6 +68,10 @@ pub fn Line.fan(self) -> Fan {
   steps = Int(@bits) - (1 << @length())
   (u64.max_value() >> (64 - width)) << (steps * width)
 }
+
+// Each line's fan, by its bits.
+pub const fans: [Fan; bits_bound] =
+  arrays.filled_by(bits => if bits == 0 { 0 } else { Line(Bits(bits)).fan() })
 
 spec fn starts_with(line: Line, start: Line) -> Bool {
   any extra_steps in 0..7 { line.bits >> extra_steps == start.bits }

@@ -1,9 +1,8 @@
 // Shows all of the working for one pair, so that a breeder can check a score by hand.
 import unicode
-import ./descent { max_generations }
 import ./flock { Flock, Id }
-import ./kinship { Chart }
-import ./pedigree
+import ./kinship { Joins, Scorer }
+import ./pedigree { Pedigree }
 import ./records { Sex }
 import ./score { Score }
 
@@ -16,18 +15,18 @@ pub NotFound is Shown {
 pub fn pair(flock: Flock, ram_tag: Str, ewe_tag: Str) -> Text {
   ram = find(flock, :ram, ram_tag)
   ewe = find(flock, :ewe, ewe_tag)
-  inbreeding = kinship.Inbreeding.new(flock, [ram, ewe])
-  his = inbreeding.chart(flock, ram)
-  hers = inbreeding.chart(flock, ewe)
+  hers = Pedigree(flock, ewe)
+  var scorer = Scorer.new()
+  all_joins = scorer.joins(flock, Pedigree(flock, ram), hers)
 
   var out = "Ram {flock.tag(ram)} with ewe {flock.tag(ewe)}: "
-  total = kinship.pair_score(his, hers)
+  total = all_joins.sum(joins => Int(joins.score))
   score.add_with_percent(edit out, total)
   if total == 0 {
     out.add(", no shared ancestor found\n")
   } else {
     out.add("\n\nAfter a line's leading 1, each 0 steps to a sire and each 1 to a dam.\n")
-    out.add(join_table(flock, his, hers))
+    out.add(join_table(flock, all_joins, hers))
   }
 
   out + missing_parents(flock, ram) + missing_parents(flock, ewe)
@@ -38,9 +37,9 @@ fn find(flock: Flock, sex: Sex, tag: Str) -> Id {
   fail NotFound { sex, tag }
 }
 
-fn join_table(flock: Flock, ram: Chart, ewe: Chart) -> Text {
+fn join_table(flock: Flock, all_joins: [Joins], ewe: Pedigree) -> Text {
   var rows: List<List<Text>> = [["Ancestor", "Ram's line", "Ewe's line", "Own inbreeding", "Adds"]]
-  kinship.each_join(ram, ewe, joins => {
+  for joins in all_joins {
     for ewe_line in ewe.lines_to(joins.ancestor) {
       if ewe_line.fan() & joins.ewe_lines == 0 { continue }
       rows.push([
@@ -51,7 +50,7 @@ fn join_table(flock: Flock, ram: Chart, ewe: Chart) -> Text {
         fraction(kinship.weigh(joins.ram_line, ewe_line.fan(), joins.inbreeding)),
       ])
     }
-  })
+  }
 
   unicode.format_table(rows, [])
 }
@@ -63,7 +62,7 @@ fn fraction(value: Score) -> Text {
 }
 
 fn missing_parents(flock: Flock, id: Id) -> Text {
-  gaps = pedigree.gaps(flock, id)
+  gaps = Pedigree(flock, id).gaps()
   if gaps.is_empty() { return "" }
 
   var out = "\nMissing behind {flock.sex(id)} {flock.tag(id)}:\n"

@@ -1,16 +1,16 @@
 import ./model
 import ./samples { Sheep, entries_of, flock_of, id_of, random_sheep, sibling_line }
 
-fn charts(flock: Flock, mates: [Id]) -> List<Chart> {
-  inbreeding = Inbreeding.new(flock, mates)
-  mates.map(mate => inbreeding.chart(flock, mate))
+fn pedigree_of(flock: Flock, tag: Str) -> Pedigree { Pedigree(flock, id_of(flock, tag)) }
+
+fn score_in(flock: Flock, ram: Str, ewe: Str) -> Score {
+  var scorer = Scorer.new()
+  scorer.pair_score(flock, pedigree_of(flock, ram), pedigree_of(flock, ewe))
 }
 
 fn score_of(entries: Str, ram: Str, ewe: Str) -> Text {
-  flock = flock_of(entries)
-  pair = charts(flock, [id_of(flock, ram), id_of(flock, ewe)])
   var out = ""
-  score.add_fraction(edit out, pair_score(pair[0], pair[1]))
+  score.add_fraction(edit out, score_in(flock_of(entries), ram, ewe))
   out
 }
 
@@ -62,19 +62,14 @@ test "the finest score that six generations can make is exact" {
   expect score_of(entries, "R6", "E6.6") == "2131017/268435456"
 }
 
-fn charts_of(all: [Sheep]) -> List<Chart> {
-  flock = flock_of(entries_of(all))
-  charts(flock, all.map(sheep => id_of(flock, sheep.tag)))
-}
-
 test "scores match the tabular method, unless the records go past six generations" (seed: u64) {
   all = random_sheep(seed, 24)
-  sheep_charts = charts_of(all)
+  flock = flock_of(entries_of(all))
   kinship = model.kinship_table(all)
   fits = List.filled_by(all.size, at => model.paths(all, at, 7).all(path => path.size <= 7))
   for ram in 0..all.size by 2 {
     for ewe in 1..all.size by 2 {
-      found = F64(pair_score(sheep_charts[ram], sheep_charts[ewe])) / F64(whole)
+      found = F64(score_in(flock, all[ram].tag, all[ewe].tag)) / F64(whole)
       if fits[ram] and fits[ewe] {
         expect found == kinship[ram][ewe]
       } else {
@@ -86,19 +81,21 @@ test "scores match the tabular method, unless the records go past six generation
 
 test "scores in a deep pedigree match a plain list of paths" (seed: u64, his: u8, hers: u8) {
   all = random_sheep(seed, 50)
-  sheep_charts = charts_of(all)
+  flock = flock_of(entries_of(all))
   ram = 48 - 2 * (Int(his) % 6)
   ewe = 49 - 2 * (Int(hers) % 6)
-  expect F64(pair_score(sheep_charts[ram], sheep_charts[ewe])) / F64(whole)
+  expect F64(score_in(flock, all[ram].tag, all[ewe].tag)) / F64(whole)
     == model.path_score(all, ram, ewe, 6)
 }
 
 test "a pair's shares add up to its score, with one for each ancestor" (seed: u64) {
-  [.., ram, ewe] = charts_of(random_sheep(seed, 50)) else panic("there are 50")
-  flock = flock_of(entries_of(random_sheep(seed, 50)))
-  found = shares(flock, ram, ewe)
-  expect found.sum(share => Int(share.score)) == pair_score(ram, ewe)
+  all = random_sheep(seed, 50)
+  flock = flock_of(entries_of(all))
+  (ram, ewe) = (pedigree_of(flock, all[48].tag), pedigree_of(flock, all[49].tag))
+  var scorer = Scorer.new()
+  found = shares(flock, scorer.joins(flock, ram, ewe))
+  expect found.sum(share => Int(share.score)) == scorer.pair_score(flock, ram, ewe)
   expect Set.of(found.map(share => share.ancestor)).size == found.size
   expect found.map(share => -share.score).is_sorted()
-  expect found == shares(flock, ewe, ram)
+  expect found == shares(flock, scorer.joins(flock, ewe, ram))
 }

@@ -1,47 +1,61 @@
 // Decides which rams suit a ewe, and in what order.
+import sorted/numbers
 import ./descent { max_generations }
 import ./flock { Flock, Id }
-import ./kinship { Chart, Inbreeding }
-import ./pedigree { Gap }
-import ./score { Limit, Score }
+import ./pedigree { Pedigree }
+import ./score { Limit }
 
-// A ram or a ewe, with all that's needed to pair it.
-pub data Mate { tag: Text, chart: Chart, gaps: List<Gap> }
-
-pub fn Mate.new(flock: Flock, inbreeding: Inbreeding, id: Id) -> Mate {
-  Mate { tag: flock.tag(id), chart: inbreeding.chart(flock, id), gaps: pedigree.gaps(flock, id) }
+// Returns the rams that are up for mating, in the order that breaks ties. A ram with no records
+// scores 0 with anyone, so those with more complete generations come first.
+pub fn ranked_rams(flock: Flock) -> List<Id> {
+  var ranked = flock.proposed(:ram).map(ram => (complete_generations(Pedigree(flock, ram)), ram))
+  ranked.sort_by_int(((generations, _)) => -generations)
+  ranked.map(((_, ram)) => ram)
 }
 
-fn Mate.complete_generations(self) -> Int {
-  if @gaps.first() is some(nearest) { nearest.generation - 1 } else { max_generations }
+fn complete_generations(pedigree: Pedigree) -> Int {
+  if pedigree.gaps().first() is some(nearest) { nearest.generation - 1 } else { max_generations }
 }
 
-// `ram` is a position in the list of rams.
-pub data Suggestion { ram: Size, score: Score }
+pub simd fn count_suitable(scores: [u32], limit: Limit) -> Size {
+  highest = u32(limit.highest_score())
+  scores.count(each => each <= highest)
+}
 
-// Returns the rams that are within the limit, with the lowest score first. A ram with no records
-// scores 0 with anyone, so ties go to the one with more complete generations.
-pub fn suitable_rams(rams: [Mate], ewe: Mate, limit: Limit) -> List<Suggestion> {
-  // Each suggestion has that pair's own score, which isn't above the limit.
-  claim every suggestion in result {
-    suggestion.ram < rams.size
-      and suggestion.score == kinship.pair_score(rams[suggestion.ram].chart, ewe.chart)
-      and suggestion.score * limit.denominator <= limit.numerator * score.whole
+// Returns the positions of at most `top` scores that are within the limit, with the lowest first.
+pub simd fn best_rams(scores: [u32], limit: Limit, top: Int) -> List<u32> {
+  require top >= 0
+
+  // No ram's score is above the limit.
+  tested claim every ram in result {
+    ram < scores.size and scores[ram] * limit.denominator <= limit.numerator * score.whole
   }
 
-  // No ram within the limit is left out.
-  claim every at, ram in rams {
-    if limit.allows(kinship.pair_score(ram.chart, ewe.chart)) {
-      any suggestion in result { suggestion.ram == at }
+  // No ram within the limit is left out, unless the list is full.
+  tested claim every ram, each in scores {
+    if each * limit.denominator <= limit.numerator * score.whole {
+      result.has(u32(ram)) or result.size == top
     }
   }
 
-  var suggestions = List<Suggestion>()
-  for at, ram in rams {
-    pair_score = kinship.pair_score(ram.chart, ewe.chart)
-    if limit.allows(pair_score) { suggestions.push(Suggestion { ram: at, score: pair_score }) }
+  highest = u32(limit.highest_score())
+  var listed = List.filled(scores.size, u32(0)), count = 0
+  for ram, each in scores {
+    if count == top { break }
+    listed[count] = u32(ram)
+    count += Int(each == 0)
   }
 
-  suggestions.sort_by(each => (each.score, -rams[each.ram].complete_generations()))
-  suggestions
+  listed.truncate(count)
+  if count == top { return listed }
+
+  var keys = List.filled(scores.size, u64(0)), related = 0
+  for ram, each in scores {
+    keys[related] = (u64(each) << 32) | u32(ram)
+    related += Int((each != 0) & (each <= highest))
+  }
+
+  numbers.sort_u64s(edit keys[..related])
+  for key in keys[..related].first_items(top - count) { listed.push(u32.wrap(key)) }
+  listed
 }

@@ -1,39 +1,75 @@
 // Traces one animal's lines of descent, and finds where its records run out.
-import ./descent { Generations, Line, Parent, max_generations, own_line }
-import ./flock { Flock, Id }
+import masks
+import ./descent { Bits, Fan, Generations, Line, Parent, bits_bound, max_generations }
+import ./flock { Flock, Id, nobody }
 
-// A place in a pedigree, and who is in it. One ancestor can be in many places.
-pub data Place { line: Line, animal: Id }
+// Who is at the end of each line, by the line's bits. So nearer generations come first, and each
+// line comes after the one that it continues. One ancestor can be in many places.
+pub type Pedigree { pub readonly animals: [Id; bits_bound], pub readonly generations: Generations }
 
-// Returns the animal and its recorded ancestors in the order of their lines' bits. So nearer
-// generations come first, and each line comes after the one that it continues.
-pub fn places(flock: Flock, animal: Id, generations: Generations) -> List<Place> {
-  var found = List<Place>(), next = 0
-  found.push(Place { line: own_line, animal })
-  while next < found.size and found[next].line.length() < generations {
-    child = found[next]
-    next += 1
-    for parent in Parent.all {
-      if flock.parent(child.animal, parent) is some(id) {
-        found.push(Place { line: child.line.then(parent), animal: id })
-      }
-    }
+pub inline fn Pedigree.new(
+  flock: Flock,
+  animal: Id,
+  generations: Generations = max_generations,
+) -> Pedigree {
+  var animals = [nobody; bits_bound]
+  animals[1] = animal
+  for bits in 1..1 << generations {
+    animals[2 * bits..2 * bits + 2].copy_from(flock.parents[animals[bits]])
   }
 
-  found
+  Pedigree { animals, generations }
+}
+
+// Returns the nearest first.
+pub fn Pedigree.lines_to(self, ancestor: Id) -> List<Line> {
+  var lines = List<Line>()
+  for bits in 1..2 << @generations {
+    if @animals[bits] == ancestor { lines.push(Line(Bits(bits))) }
+  }
+
+  lines
+}
+
+// Covers all of the lines that end at this ancestor. They can't overlap, or it would be its own
+// ancestor.
+pub inline fn Pedigree.fan_of(self, ancestor: Id) -> Fan {
+  var fan: Fan = 0
+  for bits in 0..2 << @generations {
+    fan |= if @animals[bits] == ancestor { descent.fans[bits] } else { 0 }
+  }
+
+  fan
+}
+
+// Returns how many generations are left behind an ancestor's nearest place.
+pub fn Pedigree.generations_behind(self, ancestor: Id) -> Generations {
+  bits = @animals.find(ancestor) else panic("the ancestor is in this pedigree")
+  @generations - Line(Bits(bits)).length()
 }
 
 // A parent that's missing from the records, and the nearest generation that it would be in.
 pub data Gap { child: Id, parent: Parent, generation: Generations }
 
 // Returns each parent that's missing within six generations, once, and the nearest first.
-pub fn gaps(flock: Flock, animal: Id) -> List<Gap> {
+pub simd fn Pedigree.gaps(self) -> List<Gap> {
+  require @generations == max_generations
+
+  var children = masks.bitmask_x64(bits => {
+    (@animals[bits] != nobody) & (min(@animals[2 * bits], @animals[2 * bits + 1]) == nobody)
+  })
+
   var found = List<Gap>()
-  for place in places(flock, animal, max_generations - 1) {
+  found.reserve(2 * children.count_ones())
+  while children != 0 {
+    line = Line(Bits(masks.first_set_bit(children)))
+    children = masks.clear_first_set_bit(children)
+    child = @animals[line.bits]
+    if found.any(gap => gap.child == child) { continue }
     for parent in Parent.all {
-      if flock.parent(place.animal, parent) is not none { continue }
-      if found.any(gap => gap.child == place.animal and gap.parent == parent) { continue }
-      found.push(Gap { child: place.animal, parent, generation: place.line.length() + 1 })
+      if @animals[line.then(parent).bits] == nobody {
+        found.push(Gap { child, parent, generation: line.length() + 1 })
+      }
     }
   }
 

@@ -2,13 +2,19 @@ import ./samples { flock_of, id_of, sibling_line }
 
 fn places_of(entries: Str, tag: Str, generations: Generations) -> List<Text> {
   flock = flock_of(entries)
-  places(flock, id_of(flock, tag), generations)
-    .map(place => "{place.line} {flock.tag(place.animal)}")
+  var places = List<Text>()
+  for bits, animal in Pedigree(flock, id_of(flock, tag), generations).animals {
+    if animal != nobody { places.push("{Line(Bits(bits))} {flock.tag(animal)}") }
+  }
+
+  places
 }
 
 fn gaps_of(entries: Str, tag: Str) -> List<Text> {
   flock = flock_of(entries)
-  gaps(flock, id_of(flock, tag)).map(gap => "{gap.generation} {gap.parent} {flock.tag(gap.child)}")
+  Pedigree(flock, id_of(flock, tag))
+    .gaps()
+    .map(gap => "{gap.generation} {gap.parent} {flock.tag(gap.child)}")
 }
 
 test "an ancestor has a place for each line that leads to it" {

@@ -6,6 +6,8 @@ fn shown(score: Score) -> Text {
 
 fn limit(text: Str) -> Limit { Limit.read(text) else panic("that's a limit") }
 
+fn Limit.allows(self, score: Score) -> Bool { score <= @highest_score() }
+
 test "a score is shown in its lowest terms, and a rounded percentage is marked" {
   expect shown(0) == "0"
   expect shown(whole / 16) == "1/16 (6.25%)"

@@ -1,0 +1,44 @@
+// Finds the shared ancestors that add most to a pair's score.
+import ./ram_index { Join, Number }
+import ./score { Score }
+
+// A ram's line names this many shared ancestors, and counts the rest.
+pub const named_ancestors = 3
+
+// The part of a pair's score that comes through one ancestor. The score is in the high half, and
+// the ancestor's number is flipped, so the greater share has the higher score or the earlier tag.
+pub type Share = distinct u64
+
+const no_share = Share(0)
+
+pub fn Share.score(self) -> Score { Int(u64(self) >> 32) }
+
+pub fn Share.ancestor(self) -> Number { ~u32.wrap(self) }
+
+// `count` is the number of shared ancestors, and `latest` is the share that's being added up.
+pub type Reason {
+  pub readonly largest: [Share; named_ancestors] = [no_share; named_ancestors],
+  pub readonly count: Int = 0,
+  latest: Share = no_share,
+}
+
+pub fn Reason.new() -> Reason { Reason {} }
+
+// One ancestor's joins have to be added together.
+pub inline fn Reason.add(edit self, join: Join) {
+  if @latest.ancestor() != join.ancestor {
+    @finish()
+    @latest = Share(u64(~join.ancestor))
+    @count += 1
+  }
+
+  @latest += Share(u64(join.score) << 32)
+}
+
+// Ranks the latest share. Call it after the last join, before reading `largest`.
+pub inline fn Reason.finish(edit self) {
+  var smaller = replace(edit @latest, no_share)
+  for edit share in @largest {
+    (share, smaller) = (max(share, smaller), min(share, smaller))
+  }
+}
