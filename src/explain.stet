@@ -66,6 +66,11 @@ fn missing_parents(flock: Flock, id: Id) -> Text {
   if gaps.is_empty() { return "" }
 
   var out = "\nMissing behind {flock.sex(id)} {flock.tag(id)}:\n"
-  for gap in gaps { out.add("  {gap.describe(flock)}\n") }
+  for gap in gaps {
+    out.add("  ")
+    gap.describe(edit out, flock)
+    out.push('\n')
+  }
+
   out
 }

@@ -95,7 +95,13 @@ pub fn Flock.find(self, text: Str) -> Id? {
   if at == nobody { none } else { Id(at) }
 }
 
-pub fn Flock.tag(self, id: Id) -> Text { @long_tags.text_of(@tags[id]) }
+pub fn Flock.add_tag(self, edit out: Text, id: Id) { @long_tags.add_text(edit out, @tags[id]) }
+
+pub fn Flock.tag(self, id: Id) -> Text {
+  var text = ""
+  @add_tag(edit text, id)
+  text
+}
 
 pub fn Flock.sex(self, id: Id) -> Sex {
   if @marks[id] & shard.ram != 0 { :ram } else { :ewe }

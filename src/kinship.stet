@@ -58,28 +58,6 @@ pub fn Scorer.inbreeding(edit self, flock: Flock, animal: Id, generations: Gener
   @pair_score(flock, Pedigree(flock, sire, generations - 1), Pedigree(flock, dam, generations - 1))
 }
 
-// The part of a pair's score that comes through one ancestor.
-pub data Share { ancestor: Id, score: Score }
-
-// Returns the largest share first, and equal ones in tag order.
-pub fn shares(flock: Flock, all: [Joins]) -> List<Share> {
-  var found = List<Share>()
-  for joins in all {
-    if edit found.first_where(share => share.ancestor == joins.ancestor) is some(share) {
-      share.score += joins.score
-    } else {
-      found.push(Share { ancestor: joins.ancestor, score: joins.score })
-    }
-  }
-
-  found.sort_by(share => {
-    tag = flock.tag(share.ancestor)
-    (-share.score, tag.size, tag)
-  })
-
-  found
-}
-
 // A line of n steps has (1/2)^n of a fan's 64 bits, so counting bits adds up all the ewe's lines.
 pub fn weigh(ram_line: Line, ewe_lines: Fan, inbreeding: Score) -> Score {
   product = (whole + inbreeding) * ewe_lines.count_ones()

@@ -1,4 +1,5 @@
 import ./model
+import ./plain_report { shares }
 import ./samples { Sheep, entries_of, flock_of, id_of, random_sheep, sibling_line }
 
 fn pedigree_of(flock: Flock, tag: Str) -> Pedigree { Pedigree(flock, id_of(flock, tag)) }
@@ -95,7 +96,7 @@ test "a pair's shares add up to its score, with one for each ancestor" (seed: u6
   var scorer = Scorer.new()
   found = shares(flock, scorer.joins(flock, ram, ewe))
   expect found.sum(share => Int(share.score)) == scorer.pair_score(flock, ram, ewe)
-  expect Set.of(found.map(share => share.ancestor)).size == found.size
+  expect Set.of(found.map(share => share.tag)).size == found.size
   expect found.map(share => -share.score).is_sorted()
   expect found == shares(flock, scorer.joins(flock, ewe, ram))
 }

@@ -19,15 +19,17 @@ type Command =
 
 Command is cli.Cli
 
+fn print(bytes: [u8]) { io.with_stdout(add => add(bytes)) }
+
 fn run(command: Command) {
   match command {
     :suggest(file, options) => {
       flock = book.load(file.path(), [])
-      io.with_stdout(add => report.write(flock, options, add))
+      report.write(flock, options, print)
     }
     :explain(file, ram, ewe) => {
       flock = book.load(file.path(), [records.normalize(ram), records.normalize(ewe)])
-      io.with_stdout(add => add(explain.pair(flock, ram, ewe)))
+      print(explain.pair(flock, ram, ewe))
     }
   }
 }

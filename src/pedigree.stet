@@ -77,7 +77,9 @@ pub simd fn Pedigree.gaps(self) -> List<Gap> {
 }
 
 // A child with no row of its own is pointed out, since its tag may have been mistyped.
-pub fn Gap.describe(self, flock: Flock) -> Text {
-  note = if flock.has_row(@child) { "" } else { " (no row)" }
-  "{@parent} of {flock.tag(@child)}{note} in generation {@generation}"
+pub fn Gap.describe(self, edit out: Text, flock: Flock) {
+  out.add("{@parent.name} of ")
+  flock.add_tag(edit out, @child)
+  if not flock.has_row(@child) { out.add(" (no row)") }
+  out.add(" in generation {@generation}")
 }

@@ -15,9 +15,10 @@ pub fn Share.score(self) -> Score { Int(u64(self) >> 32) }
 
 pub fn Share.ancestor(self) -> Number { ~u32.wrap(self) }
 
-// `count` is the number of shared ancestors, and `latest` is the share that's being added up.
+// `count` is the number of shared ancestors, `latest` is the share that's being added up, and
+// `earlier` has the largest of the others.
 pub type Reason {
-  pub readonly largest: [Share; named_ancestors] = [no_share; named_ancestors],
+  earlier: [Share; named_ancestors] = [no_share; named_ancestors],
   pub readonly count: Int = 0,
   latest: Share = no_share,
 }
@@ -27,7 +28,7 @@ pub fn Reason.new() -> Reason { Reason {} }
 // One ancestor's joins have to be added together.
 pub inline fn Reason.add(edit self, join: Join) {
   if @latest.ancestor() != join.ancestor {
-    @finish()
+    @earlier = @largest()
     @latest = Share(u64(~join.ancestor))
     @count += 1
   }
@@ -35,10 +36,12 @@ pub inline fn Reason.add(edit self, join: Join) {
   @latest += Share(u64(join.score) << 32)
 }
 
-// Ranks the latest share. Call it after the last join, before reading `largest`.
-pub inline fn Reason.finish(edit self) {
-  var smaller = replace(edit @latest, no_share)
-  for edit share in @largest {
+// Returns the largest first. Any beyond `count` are blank.
+pub inline fn Reason.largest(self) -> [Share; named_ancestors] {
+  var ranked = @earlier, smaller = @latest
+  for edit share in ranked {
     (share, smaller) = (max(share, smaller), min(share, smaller))
   }
+
+  ranked
 }

@@ -3,16 +3,15 @@ import cli
 import parallel
 import ./flock { Flock, Id }
 import ./matching
-import ./pedigree { Gap, Pedigree }
+import ./pedigree { Pedigree }
 import ./ram_index { Pairings, RamIndex }
-import ./reasons { Reason, named_ancestors }
+import ./reasons { Reason }
 import ./score { Limit }
+import ./wording { Page, Wording }
 
-// Ewes are matched in batches of about this many pairs, so that a long report isn't held in memory.
-const batch_pairs = 1 << 16
-
-// However many rams there are, a batch needs enough ewes to keep the cores busy.
-const min_batch_ewes = 16
+// A long report isn't held in memory. It's made in rounds, in which each desk fills one page.
+const desk_count = 8
+const lines_per_page = 1 << 11
 
 pub type Count = Int where it >= 1
 
@@ -23,63 +22,60 @@ pub data Options {
 
 pub Options is cli.Cli { limit as "--limit LIMIT", top as "--top N" }
 
-pub fn write<E>(flock: Flock, options: Options, add: fn([u8]) fails E) {
-  rams = matching.ranked_rams(flock)
-  ewes = flock.proposed(:ewe)
-  index = RamIndex.new(flock, rams)
-  ram_flags = rams.map(ram => flag(flock, Pedigree(flock, ram).gaps()))
-
-  add("{ewes.size.with_noun("ewe")} and {rams.size.with_noun("ram")}, ")
+pub inline fn write<E>(flock: Flock, options: Options, add: nonblocking fn([u8]) fails E) {
+  index = RamIndex.new(flock, matching.ranked_rams(flock))
+  (ewes, wording) = parallel.both_complete(() => flock.proposed(:ewe), () => Wording(flock, index))
+  add("{ewes.size.with_noun("ewe")} and {index.rams.size.with_noun("ram")}, ")
   add("with a limit of {options.limit} over six generations\n")
-  for batch in ewes.chunks(max(batch_pairs / (rams.size + 1), min_batch_ewes)) {
-    sections = parallel.map(batch, ewe => ewe_section(flock, index, ram_flags, ewe, options))
-    for section in sections { add(section) }
-  }
-}
 
-fn ewe_section(
-  flock: Flock,
-  index: RamIndex,
-  ram_flags: [Text],
-  ewe: Id,
-  options: Options,
-) -> Text {
-  hers = Pedigree(flock, ewe)
-  var pairings = Pairings.new(index), all_reasons = List.filled(index.rams.size, Reason.new())
-  pairings.score(index, hers)
-  for join in pairings.joins() { all_reasons[join.ram].add(join) }
+  top = min(options.top else Int.max_value(), index.rams.size)
+  plan = Plan { flock, index, wording, limit: options.limit, top }
+  ewes_per_page = lines_per_page.ceil_div(top + 2)
+  var desks = List.filled_by(min(desk_count, ewes.size.ceil_div(ewes_per_page)), _ => Desk(index))
+  var finished = desks.map(_ => Page.new())
 
-  suitable = matching.count_suitable(pairings.scores, options.limit)
-  listed = matching.best_rams(pairings.scores, options.limit, options.top else suitable)
-  var out = "\nEwe {flock.tag(ewe)}: {suitable.with_commas()} of {index.rams.size.with_noun("ram")} suitable"
-  if listed.size < suitable { out.add(", best {listed.size.with_commas()} listed") }
-  out.add("{flag(flock, hers.gaps())}\n")
+  // One round's pages are written out while the next round's are filled.
+  for round in ewes.chunks(desk_count * ewes_per_page) {
+    _ = parallel.both_complete(
+      () => for page in finished { add(page.bytes()) },
+      () => desks.parallel_each((number, edit desk) => {
+        desk.page.clear()
+        for ewe in round[min(number * ewes_per_page, round.size)..].first_items(ewes_per_page) {
+          desk.add_section(plan, ewe)
+        }
+      }),
+    )
 
-  for ram in listed {
-    out.add("  Ram {flock.tag(index.rams[ram])}: ")
-    score.add_with_percent(edit out, pairings.scores[ram])
-    all_reasons[ram].finish()
-    add_reason(edit out, flock, index, all_reasons[ram])
-    out.add("{ram_flags[ram]}\n")
+    for number, edit desk in desks { swap(edit desk.page, edit finished[number]) }
   }
 
-  out
+  for page in finished { add(page.bytes()) }
 }
 
-fn add_reason(edit out: Text, flock: Flock, index: RamIndex, reason: Reason) {
-  if reason.count == 0 { out.add(", no shared ancestor found") }
-  for at, share in reason.largest.first_items(reason.count) {
-    out.add("{if at == 0 { ", through" } else { "," }} {flock.tag(index.ids[share.ancestor()])} (")
-    score.add_fraction(edit out, share.score())
-    out.push(')')
+// What every ewe's section is made from.
+type Plan { flock: read Flock, index: read RamIndex, wording: Wording, limit: Limit, top: Size }
+
+// The scratch space for one core's work.
+type Desk { pairings: Pairings, reasons: List<Reason>, page: Page }
+
+fn Desk.new(index: RamIndex) -> Desk {
+  Desk { pairings: Pairings(index), reasons: List.filled(index.rams.size, Reason()), page: Page() }
+}
+
+simd fn Desk.add_section(edit self, plan: Plan, ewe: Id) {
+  hers = Pedigree(plan.flock, ewe)
+  @pairings.score(plan.index, hers)
+  scores = @pairings.scores[..]
+  listed = matching.best_rams(scores, plan.limit, plan.top)
+
+  // A short list often has only unrelated rams, who need no reasons.
+  if listed.last() is some(closest) and scores[closest] != 0 {
+    edit reasons = @reasons[..]
+    reasons.fill(Reason())
+    for join in @pairings.joins() { reasons[join.ram].add(join) }
   }
 
-  if reason.count > named_ancestors { out.add(" and {reason.count - named_ancestors} more") }
-}
-
-// Names the nearest missing parent, and counts the rest. It's empty if none is missing.
-fn flag(flock: Flock, gaps: [Gap]) -> Text {
-  nearest = gaps.first() else return ""
-  others = if gaps.size > 1 { ", and {gaps.size - 1} more" } else { "" }
-  "  [missing: {nearest.describe(flock)}{others}]"
+  suitable = matching.count_suitable(scores, plan.limit)
+  @page.add_ewe(plan.wording, plan.flock, hers, suitable, listed.size)
+  @page.add_rams(plan.wording, listed, scores, @reasons)
 }

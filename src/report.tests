@@ -1,11 +1,12 @@
 import random
 import ./book
 import ./model
+import ./plain_report
 import ./samples { Sheep, csv_of, entries_of, flock_of, random_sheep }
 
-fn report_of(flock: Flock, limit: Str) -> Text {
+fn report_of(flock: Flock, limit: Str, top: Count? = none) -> Text {
   var out = List<u8>()
-  options = Options { limit: Limit.read(limit) else panic("that's a limit"), top: none }
+  options = Options { limit: Limit.read(limit) else panic("that's a limit"), top }
   write(flock, options, bytes => out.extend(bytes))
   out.utf8_lossy()
 }
@@ -38,6 +39,23 @@ test "a ewe's list has just the rams that the model allows, with its scores and 
       expect line.contains("[missing") == lacks_a_parent(all, ram)
     }
   }
+}
+
+test "a report is just what the plain code writes" (seed: u64, numerator: Sixteenths, top: u8?) {
+  var rng = random.new(seed), all = random_sheep(seed, 50)
+  for edit sheep in all { sheep.tag += "Ā".repeat([0, 0, 0, 2, 5, 70][rng.below(6)]) }
+
+  lines = csv_of(entries_of(all))
+  rows = lines.lines()[1..].map(row => "{row},{if rng.below(3) == 0 { "y" } else { "n" }}\n")
+  flock = book.parse("tag,sex,sire,dam,mate\n{rows.join("")}", [])
+  limit = Limit { numerator, denominator: 16, written: "{numerator}/16" }
+  count = top.map(n => Count(1 + n % 8))
+  expect report_of(flock, limit.written, count) == plain_report.report(flock, limit, count)
+}
+
+test "a count of a thousand rams has commas" {
+  flock = flock_of(List.filled_by(1001, n => "R{n} - -;").join("") + "E - -")
+  expect report_of(flock, "0", 1000).contains("1,001 of 1,001 rams suitable, best 1,000 listed")
 }
 
 test "shuffling the records changes nothing" (seed: u64) {

@@ -59,9 +59,12 @@ pub fn LongTags.find(self, text: Str) -> Tag? {
   long(shard, try @shards.get(shard)?.position(text))
 }
 
-pub fn LongTags.text_of(self, tag: Tag) -> Text {
-  if is_long(tag) { return @long_text(tag) }
-  tag.be_bytes()[tag.leading_zeros() / 8..].utf8() else panic("a tag is made from text")
+pub fn LongTags.add_text(self, edit out: Text, tag: Tag) {
+  if is_long(tag) {
+    out.add(@long_text(tag))
+  } else {
+    out.add(tag.be_bytes()[tag.leading_zeros() / 8..].utf8() else panic("a tag is made from text"))
+  }
 }
 
 pub fn LongTags.long_text(self, tag: Tag) -> Str {

@@ -3,7 +3,9 @@ test "a tag of any size can be found and read back, and no two share a number" (
   printable = texts.filter(text => not text.has(0)) + ["12345678", "123456789", "ĀĀĀĀ", "ĀĀĀĀ1"]
   numbers = printable.map(text => long_tags.add(text))
   for at, text in printable {
-    expect long_tags.find(text) == numbers[at] and long_tags.text_of(numbers[at]) == text
+    var read_back = ""
+    long_tags.add_text(edit read_back, numbers[at])
+    expect long_tags.find(text) == numbers[at] and read_back == text
   }
 }
 
