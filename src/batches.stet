@@ -8,16 +8,24 @@ pub data Rows {
   tags: List<Tag> = [],
   sires: List<Tag> = [],
   dams: List<Tag> = [],
-  sexes: List<Sex> = [],
+  are_rams: List<Bool> = [],
   are_proposed: List<Bool> = [],
   long_tags: LongTags = LongTags {},
+}
+
+pub fn Rows.new() -> Rows {
+  var rows = Rows {}
+  rows.tags.reserve(max_rows)
+  rows.sires.reserve(max_rows)
+  rows.dams.reserve(max_rows)
+  rows
 }
 
 pub fn Rows.add(edit self, record: Record) {
   @tags.push(@long_tags.add(record.tag))
   @sires.push(@long_tags.add(record.sire else ""))
   @dams.push(@long_tags.add(record.dam else ""))
-  @sexes.push(record.sex)
+  @are_rams.push(record.sex is :ram)
   @are_proposed.push(record.is_proposed)
 }
 
@@ -27,13 +35,13 @@ pub const max_rows = 1 << position_bits
 // The rest of a row, in 32 bits. Its parents are positions in its batch's columns.
 pub type Details { bits: u32 }
 
-fn Details.new(sire_at: u16, dam_at: u16, sex: Sex, is_proposed: Bool) -> Details {
+fn Details.new(sire_at: u16, dam_at: u16, is_ram: Bool, is_proposed: Bool) -> Details {
   parents = (u32(sire_at) << position_bits) | dam_at
-  Details { bits: (parents << 2) | u32(2 * Int(is_proposed) + Int(sex is :ewe)) }
+  Details { bits: (parents << 2) | u32(2 * Int(is_proposed) + Int(is_ram)) }
 }
 
 pub fn Details.sex(self) -> Sex {
-  if @bits & 1 == 0 { :ram } else { :ewe }
+  if @bits & 1 != 0 { :ram } else { :ewe }
 }
 
 pub fn Details.is_proposed(self) -> Bool { @bits & 2 != 0 }
@@ -44,12 +52,13 @@ pub type Column { tags: List<Tag>, starts: [u16; shard_count + 1] }
 // Calls `moved` with each tag's old position and its new one.
 inline fn Column.new(unsorted: [Tag], moved: fn(Int, u16)) -> Column {
   var starts = [u16(0); shard_count + 1]
-  for tag in unsorted { starts[Int(tags.shard_of(tag)) + 1] += 1 }
+  shards = unsorted.map(tag => tags.shard_of(tag))
+  for shard in shards { starts[Int(shard) + 1] += 1 }
   for shard in 0..shard_count { starts[shard + 1] += starts[shard] }
 
   var sorted = List.filled(unsorted.size, no_tag), next = copy starts
   for from, tag in unsorted {
-    edit to = next[tags.shard_of(tag)]
+    edit to = next[shards[from]]
     sorted[to] = tag
     moved(from, to)
     to += 1
@@ -70,7 +79,7 @@ pub type Batch {
 }
 
 // Leaves the rows empty.
-pub fn Rows.take_batch(edit self) -> Batch {
+pub simd fn Rows.take_batch(edit self) -> Batch {
   require @tags.size <= max_rows
 
   var dam_at = List.filled(@dams.size, u16(0))
@@ -82,7 +91,8 @@ pub fn Rows.take_batch(edit self) -> Batch {
 
   var details = List.filled(@tags.size, Details { bits: 0 })
   animals = Column.new(@tags, (row, to) => {
-    details[to] = Details.new(sire_at[sire_of[row]], dam_at[row], @sexes[row], @are_proposed[row])
+    details[to] =
+      Details.new(sire_at[sire_of[row]], dam_at[row], @are_rams[row], @are_proposed[row])
   })
 
   @resize(0)
@@ -94,7 +104,7 @@ pub fn Rows.resize(edit self, size: Size) {
   resize_list(edit @tags, size, no_tag)
   resize_list(edit @sires, size, no_tag)
   resize_list(edit @dams, size, no_tag)
-  resize_list(edit @sexes, size, Sex.ram)
+  resize_list(edit @are_rams, size, false)
   resize_list(edit @are_proposed, size, false)
 }
 

@@ -11,7 +11,7 @@ import ./simple_csv { Scanner }
 // Each core takes a piece of the file, and reads that a block at a time.
 type Sizes { piece: Size, block: u16 }
 
-const usual_sizes = Sizes { piece: 1 << 19, block: 1 << 15 }
+const usual_sizes = Sizes { piece: 3 << 18, block: 1 << 15 }
 
 // The size of "1,M,,\n".
 const min_row_size = 6
@@ -25,7 +25,7 @@ pub fn load(path: Path, wanted: [Text]) -> Flock {
 pub fn parse(text: Str, wanted: [Text]) -> Flock {
   all = records.parse(text)
   sorted = parallel.map(all.chunks(batches.max_rows).list(), chunk => {
-    var rows = Rows {}
+    var rows = Rows.new()
     for record in chunk { rows.add(record) }
     rows.take_batch()
   })
@@ -74,8 +74,8 @@ fn read_header(file: io.File, sizes: Sizes) -> Header {
 
 // Reads the lines that start in one piece.
 fn read_piece(file: io.File, header: Header, start: Int, sizes: Sizes) -> List<Batch> {
-  var scanner = Scanner.new(header.columns), rows = Rows {}, found = List<Batch>()
-  var buffer = List.filled(Int(sizes.block) + simple_csv.padding, u8(0))
+  var scanner = Scanner.new(header.columns), rows = Rows.new(), found = List<Batch>()
+  var buffer = List.filled(simple_csv.buffer_size, u8(0))
   first_size = file.read_at(start - 1, edit buffer[..sizes.block])
   var at = start + buffer[..first_size].find_or_end('\n')
   while at < start + sizes.piece {

@@ -26,16 +26,25 @@ pub fn Flock.new(take all: List<Batch>, wanted: [Text]) -> Flock? {
   long_tags = batches.merge_long_tags(edit all)
   shards = try check_shards(all, wanted.filter_map(text => long_tags.find(text)))
 
-  var flock = Flock { tags: [no_tag], marks: [0], parents: [], long_tags }, starts: List<Int> = [1]
-  flock.tags.reserve(shards.sum(each => each.tags.size))
+  var starts: List<Int> = [1]
+  for number, each in shards { starts.push(starts[number] + each.tags.size - 1) }
+
+  parents = link(shards, starts)
+  (is_looped, (all_tags, marks)) =
+    parallel.both_complete(() => has_loop(parents), () => gather(shards, parents.size))
+  if is_looped { none } else { Flock { tags: all_tags, marks, parents, long_tags } }
+}
+
+fn gather(shards: [Shard], count: Size) -> (List<Tag>, List<Marks>) {
+  var all_tags: List<Tag> = [no_tag], marks: List<Marks> = [0]
+  all_tags.reserve_exact(count)
+  marks.reserve_exact(count)
   for each in shards {
-    flock.tags.extend(each.tags[1..])
-    flock.marks.extend(each.marks[1..])
-    starts.push(flock.tags.size)
+    all_tags.extend(each.tags[1..])
+    marks.extend(each.marks[1..])
   }
 
-  flock.parents = link(shards, starts)
-  if has_loop(flock.parents) { none } else { flock }
+  (all_tags, marks)
 }
 
 fn check_shards(take all: List<Batch>, wanted: [Tag]) -> List<Shard>? {
@@ -50,6 +59,17 @@ fn link(shards: [Shard], starts: [Int]) -> List<[Id; 2]> {
   slots = parallel.map(shards, each => Slots.of(each.tags, 2 * each.tags.size))
   var parents = List.filled(starts[shard_count], [nobody; 2])
   parallel.parts(edit parents, starts, (number, edit part) => {
+    // The tables are in other cores' caches, so their slots and tags are all asked for first.
+    for pair in shards[number].parents {
+      for tag in pair { slots[tags.shard_of(tag)].prefetch_slot(tag) }
+    }
+
+    for pair in shards[number].parents {
+      for tag in pair {
+        slots[tags.shard_of(tag)].prefetch_tag(shards[tags.shard_of(tag)].tags, tag)
+      }
+    }
+
     for child, parent_tags in shards[number].parents[1..] {
       for side, tag in parent_tags {
         home = tags.shard_of(tag)

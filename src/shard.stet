@@ -36,6 +36,12 @@ pub fn Slots.of(known: [Tag], min_size: Size) -> Slots {
 // Returns 0 if the tag isn't known.
 pub inline fn Slots.find(self, known: [Tag], tag: Tag) -> u32 { @positions[@slot_for(known, tag)] }
 
+pub inline fn Slots.prefetch_slot(self, tag: Tag) { @positions.prefetch(tags.slot_of(tag, @bits)) }
+
+pub inline fn Slots.prefetch_tag(self, known: [Tag], tag: Tag) {
+  known.prefetch(@positions[tags.slot_of(tag, @bits)])
+}
+
 // Returns the tag's slot, or else the empty one where it belongs.
 inline fn Slots.slot_for(self, known: [Tag], tag: Tag) -> Int {
   var slot = tags.slot_of(tag, @bits)

@@ -1,195 +1,235 @@
 // Reads a block of rows quickly, if they're as simple as most books' are: printable ASCII with no
 // quotes, no empty rows and no mistakes. records.stet has the rules, and reads all other blocks.
 import arrays
-import hint
 import masks
+import cpu/simd512
 import ./batches { Rows }
-import ./records { Columns, Sex }
+import ./records { Columns }
 import ./tags { LongTags, Tag, max_short_size, no_tag }
 
-// Whole vectors are loaded, so a block needs this many bytes after it, which may hold anything.
-pub const padding = 128
+// A vector can be loaded from any offset that a u16 holds, with no test. It may go past the block.
+pub const buffer_size = (1 << 16) + 64
 
-// `starts` has the offset of each cell in a block, and then the block's size.
-pub type Scanner { columns: Columns, starts: List<u16> }
+pub type Scanner {
+  columns: Columns,
+  starts: List<u16> = [],  // The offset of each cell in a block, and then the block's size.
+  words: List<Word> = [],  // Each cell, trimmed.
+}
 
-pub fn Scanner.new(columns: Columns) -> Scanner { Scanner { columns, starts: [] } }
+// A cell as `tags.short` packs it, or else `too_long`.
+type Word = u64
 
-// Adds the whole lines in `text[..size]`, or else returns false and adds no row. Either way, it
-// puts their ASCII letters in capitals.
+const too_long: Word = u64.max_value()
+
+pub fn Scanner.new(columns: Columns) -> Scanner { Scanner { columns } }
+
+// Adds the whole lines in `text[..size]`, or else returns false and adds no row. Either way, it may
+// put their ASCII letters in capitals.
 pub fn Scanner.add_block(edit self, edit text: [u8], size: u16, edit rows: Rows) -> Bool {
-  require Int(size) + padding <= text.size
+  require text.size == buffer_size
 
   if not text[..size].ends_with("\n") { return false }
-  survey = capitalize(edit text[..size])
-  if survey.has_odd_byte or (survey.has_space and has_bare_cr(text[..size])) { return false }
+  is_tidy = capitalize(edit text[..size])
+  if not is_tidy and not is_simple(text[..size]) { return false }
 
-  @starts.grow_to(Int(size) + padding, 0)
-  if find_cells(text, size, edit @starts) != survey.line_count * @columns.count { return false }
+  @starts.grow_to(Int(size) + 2 * starts_per_step, 0)
+  (cell_count, line_count) = find_cells(text, size, edit @starts)
+  if cell_count != line_count * @columns.count { return false }
+  for cell in @columns.count..=cell_count by @columns.count {
+    if text[@starts[cell] - 1] != '\n' { return false }
+  }
+
+  @words.grow_to(cell_count, 0)
+  if is_tidy {
+    pack_cells(text, @starts[..cell_count + 1], edit @words[..cell_count])
+  } else {
+    pack_trimmed_cells(text, @starts[..cell_count + 1], edit @words[..cell_count])
+  }
 
   first_row = rows.tags.size
-  rows.resize(first_row + survey.line_count)
-  cells = Cells { text, starts: @starts, columns: @columns, has_space: survey.has_space }
-  is_read = cells.read_into(edit rows, first_row)
+  rows.resize(first_row + line_count)
+  is_read = @read_rows(text, edit rows, first_row)
   if not is_read { rows.resize(first_row) }
   is_read
 }
 
-// A CR counts as a space, since trimming a cell drops it.
-type Survey { line_count: Size, has_space: Bool, has_odd_byte: Bool }
-
-simd fn capitalize(edit text: [u8]) -> Survey {
-  var spaces = u8(0), odd_bytes = u8(0)
+// Returns true if a quick test shows that the text is simple, and has nothing to trim.
+simd fn capitalize(edit text: [u8]) -> Bool {
+  simd512.enable()
+  var furthest = u8(0)
   for edit byte in text {
-    is_control = (byte < ' ') & (byte != '\n') & (byte != '\r')
-    odd_bytes |= u8(is_control | (byte > '~') | (byte == '"'))
-    spaces |= u8((byte == ' ') | (byte == '\r'))
+    furthest = max(furthest, if byte == '\n' { 0 } else { byte -% '#' })
     byte = byte.upper_ascii()
   }
 
-  line_count = text.count(byte => byte == '\n')
-  Survey { line_count, has_space: spaces != 0, has_odd_byte: odd_bytes != 0 }
+  furthest <= '~' - '#'
 }
 
-simd fn has_bare_cr(text: [u8]) -> Bool {
-  var found = u8(0)
-  for at in 1..text.size { found |= u8((text[at - 1] == '\r') & (text[at] != '\n')) }
-  found != 0
+// The last byte has to be an LF.
+simd fn is_simple(text: [u8]) -> Bool {
+  var others = u8(0)
+  for at in 1..text.size {
+    byte = text[at - 1]
+    is_ending = (byte == '\n') | ((byte == '\r') & (text[at] == '\n'))
+    others |= u8(((byte < ' ') & (not is_ending)) | (byte > '~') | (byte == '"'))
+  }
+
+  others == 0
 }
 
-// Stores the offset after each comma and LF, from `starts[1]` on, and returns how many there are.
-simd fn find_cells(text: [u8], size: u16, edit starts: [u16]) -> Size {
-  var count: Size = 0
+const starts_per_step = 12
+
+// Stores the offset after each comma and LF, from `starts[1]` on. Returns the numbers of cells and
+// of lines.
+simd fn find_cells(text: [u8], size: u16, edit starts: [u16]) -> (Size, Size) {
+  require text.size == buffer_size
+
+  var cell_count: Size = 0, line_count: Size = 0
   for at in 0..Int(size) by 64 {
-    bytes = text[at..at + 64]
-    var ends = masks.bitmask_x64(k => (bytes[k] == ',') | (bytes[k] == '\n'))
-    if size - at < 64 { ends &= (u64(1) << (size - at)) - 1 }
+    inside = u64.max_value() >> max(at + 64 - size, 0)
+    line_ends = masks.bitmask_x64(k => text[at + k] == '\n') & inside
+    var ends = line_ends | (masks.bitmask_x64(k => text[at + k] == ',') & inside)
+    var next = cell_count + 1
+    cell_count += ends.count_ones()
+    line_count += line_ends.count_ones()
 
     // Storing a fixed number at a time saves a branch. The spare ones are never read.
-    var next = count + 1
-    count += ends.count_ones()
     while ends != 0 {
-      for edit start in starts[next..next + 12] {
-        start = u16.wrap(at + 1 + masks.first_set_bit(ends))
+      edit step = starts[next..next + starts_per_step]
+      for k in 0..starts_per_step {
+        step[k] = u16.wrap(at + 1 + masks.first_set_bit(ends))
         ends = masks.clear_first_set_bit(ends)
       }
 
-      next += 12
+      next += starts_per_step
     }
   }
 
-  count
+  (cell_count, line_count)
 }
 
-type Cells { text: [u8], starts: [u16], columns: Columns, has_space: Bool }
+// The loads have a loop of their own, so that the rest is vectorized.
+simd fn pack_cells(text: [u8], starts: [u16], edit words: [Word]) {
+  require text.size == buffer_size, starts.size == words.size + 1
+
+  simd512.enable()
+  for cell in 0..words.size { words[cell] = text.load_le64(starts[cell]) }
+  for cell in 0..words.size {
+    words[cell] = first_bytes(words[cell].swap_bytes(), u64(starts[cell + 1] -% starts[cell] -% 1))
+  }
+}
+
+// In a simple block, the only bytes up to a space are spaces and line endings.
+simd fn pack_trimmed_cells(text: [u8], starts: [u16], edit words: [Word]) {
+  require text.size == buffer_size, starts.size == words.size + 1
+
+  for cell in 0..words.size {
+    var start = Int(starts[cell]), end = Int(starts[cell + 1]) - 1
+    while start < end and text[end - 1] <= ' ' { end -= 1 }
+    while start < end and text[start] <= ' ' { start += 1 }
+    words[cell] = first_bytes(text.load_be64(start), u64(end - start))
+  }
+}
+
+inline fn first_bytes(eight: u64, size: u64) -> Word {
+  if size > max_short_size { too_long } else if size > 0 { eight >> (64 - 8 * size) } else { 0 }
+}
+
+const unknown_words = packed<7>(records.unknown_marks)
+const ram_words = packed<3>(records.ram_words)
+const ewe_words = packed<3>(records.ewe_words)
+const yes_words = packed<2>(records.yes_words)
+const no_words = packed<3>(records.no_words)
+
+fn packed<n>(texts: [Text]) -> [Word; n] {
+  require texts.size == n
+
+  arrays.filled_by(at => tags.short(texts[at]))
+}
 
 // Returns false if a row has a mistake.
-simd fn Cells.read_into(self, edit rows: Rows, first_row: Size) -> Bool {
-  var is_valid = true
-  for row in 1..=rows.tags.size - first_row {
-    is_valid &= @text[@starts[row * @columns.count] - 1] == '\n'
-  }
+simd fn Scanner.read_rows(self, text: [u8], edit rows: Rows, first_row: Size) -> Bool {
+  simd512.enable()
 
-  @read_column(@columns.tag, edit rows.tags[first_row..], (start, end) => {
-    @tag_at(start, end, edit rows.long_tags)
-  })
-
-  @read_column(@columns.sire, edit rows.sires[first_row..], (start, end) => {
-    @tag_at(start, end, edit rows.long_tags)
-  })
-
-  @read_column(@columns.dam, edit rows.dams[first_row..], (start, end) => {
-    @tag_at(start, end, edit rows.long_tags)
-  })
-
-  @read_column(@columns.sex, edit rows.sexes[first_row..], (start, end) => {
-    meaning = @meaning_at(start, end)
-    is_valid &= meaning is :ram | :ewe
-    if meaning is :ram { Sex.ram } else { Sex.ewe }
-  })
+  // The tags are read last, and until then their list holds the other columns' words.
+  edit words = rows.tags[first_row..]
+  @copy_column(@columns.sex, edit words)
+  if not choose(words, ram_words, ewe_words, edit rows.are_rams[first_row..]) { return false }
 
   if @columns.mate is some(column) {
-    @read_column(column, edit rows.are_proposed[first_row..], (start, end) => {
-      meaning = @meaning_at(start, end)
-      is_valid &= meaning is :yes | :no
-      meaning is :yes
-    })
+    @copy_column(column, edit words)
+    if not choose(words, yes_words, no_words, edit rows.are_proposed[first_row..]) { return false }
   } else {
     rows.are_proposed[first_row..].fill(true)
   }
 
-  is_valid and not rows.tags[first_row..].has(no_tag)
+  _ = @read_tags(text, @columns.sire, edit rows.sires[first_row..], edit rows.long_tags)
+  _ = @read_tags(text, @columns.dam, edit rows.dams[first_row..], edit rows.long_tags)
+  @read_tags(text, @columns.tag, edit words, edit rows.long_tags)
 }
 
-// Passes `read_cell` the bounds of each cell, without its surrounding spaces.
-inline fn Cells.read_column<T: Plain>(
+inline fn Scanner.copy_column(self, column: Size, edit out: [Word]) {
+  var cell = column
+  for edit word in out {
+    word = @words[cell]
+    cell += @columns.count
+  }
+}
+
+// Returns false if a word is in neither list.
+inline fn choose<m, n>(
+  words: [Word],
+  trues: [Word; m],
+  falses: [Word; n],
+  edit out: [Bool],
+) -> Bool {
+  require out.size == words.size
+
+  var highest = u64(0)
+  for row in 0..words.size {
+    var choice = u64(2)  // Bools would be narrowed after each comparison, which is slower.
+    for at in 0..m {
+      choice = if words[row] == trues[at] { 1 } else { choice }
+    }
+
+    for at in 0..n {
+      choice = if words[row] == falses[at] { 0 } else { choice }
+    }
+
+    out[row] = choice == 1
+    highest = max(highest, choice)
+  }
+
+  highest < 2
+}
+
+// Returns whether every cell has a tag.
+simd fn Scanner.read_tags(
   self,
+  text: [u8],
   column: Size,
-  edit values: [T],
-  read_cell: fn(Int, Int) -> T,
-) {
-  var at = column
-  for edit value in values {
-    bounds = @starts[at..at + 2]
-    var start = Int(bounds[0]), end = Int(bounds[1]) - 1
-    if @has_space {
-      while start < end and @text[end - 1] <= ' ' { end -= 1 }
-      while start < end and @text[start] <= ' ' { start += 1 }
-    }
-
-    value = read_cell(start, end)
-    at += @columns.count
+  edit out: [Tag],
+  edit long_tags: LongTags,
+) -> Bool {
+  simd512.enable()
+  @copy_column(column, edit out)
+  var unknowns = u64(0), long_ones = u64(0)
+  for edit tag in out {
+    var is_unknown = false
+    for mark in unknown_words { is_unknown |= tag == mark }
+    unknowns |= u64(is_unknown)
+    long_ones |= u64(tag == too_long)
+    tag = if is_unknown { no_tag } else { tag }
   }
-}
 
-inline fn Cells.tag_at(self, start: Int, end: Int, edit long_tags: LongTags) -> Tag {
-  if end - start > max_short_size { return long_tag(@text[start..end], edit long_tags) }
-  tag = @short_at(start, end)
-  if unknown_words[word_slot(tag)] == tag { no_tag } else { tag }
-}
-
-fn long_tag(cell: [u8], edit long_tags: LongTags) -> Tag {
-  hint.no_inline()
-  long_tags.add(cell.utf8() else panic("the block is ASCII"))
-}
-
-// This is `tags.short`, by one load. An empty cell needs a shift of 64, so that's done in halves.
-inline fn Cells.short_at(self, start: Int, end: Int) -> Tag {
-  half_shift = 4 * (max_short_size - (end - start))
-  (@text.load_be64(start) >> half_shift) >> half_shift
-}
-
-inline fn Cells.meaning_at(self, start: Int, end: Int) -> Meaning {
-  if end - start > max_short_size { return :other }
-  word = @short_at(start, end)
-  (known, meaning) = meanings[word_slot(word)]
-  if known == word { meaning } else { :other }
-}
-
-type Meaning = ram | ewe | yes | no | other
-
-const word_bits = 8
-
-fn word_slot(word: Tag) -> Int { Int((word *% 0x9e37_79b9_7f4a_7c15) >> (64 - word_bits)) }
-
-const meanings = word_table([
-  (records.ram_words, :ram),
-  (records.ewe_words, :ewe),
-  (records.yes_words, :yes),
-  (records.no_words, :no),
-])
-
-const unknown_words = arrays.map(word_table([(records.unknown_marks, :other)]), entry => entry.0)
-
-fn word_table(groups: [(List<Text>, Meaning)]) -> [(Tag, Meaning); 1 << word_bits] {
-  var entries = [(no_tag, Meaning.other); 1 << word_bits]
-  for (words, meaning) in groups {
-    for word in words {
-      edit entry = entries[word_slot(tags.short(word))]
-      if entry.0 != no_tag { panic("each word needs a slot of its own") }
-      entry = (tags.short(word), meaning)
+  if long_ones != 0 {
+    for row, edit tag in out {
+      if tag != too_long { continue }
+      cell = row * @columns.count + column
+      trimmed = text[@starts[cell]..@starts[cell + 1] - 1].trim()
+      tag = long_tags.add(trimmed.utf8() else panic("the block is ASCII"))
     }
   }
 
-  entries
+  unknowns == 0
 }

@@ -11,7 +11,8 @@ pub const max_short_size = 8
 const first_long: Tag = 0xff << 56
 
 // Tags are spread over shards by a hash, so that each core can link some in its own cache.
-pub const shard_count = 256
+pub const shard_count = 1 << shard_bits
+const shard_bits = 7
 
 pub fn is_long(tag: Tag) -> Bool { tag >= first_long }
 
@@ -24,16 +25,16 @@ pub fn short(text: [u8]) -> Tag {
 }
 
 pub fn shard_of(tag: Tag) -> u8 {
-  if is_long(tag) { u8.wrap(tag) } else { u8(mix(tag) >> 56) }
+  if is_long(tag) { u8.wrap(tag) } else { u8(mix(tag) >> (64 - shard_bits)) }
 }
 
 // Returns a hash of `bits` bits, which is independent of the tag's shard.
-pub fn slot_of(tag: Tag, bits: SlotBits) -> Int { Int((mix(tag) <<% 8) >> (64 - bits)) }
+pub fn slot_of(tag: Tag, bits: SlotBits) -> Int { Int((mix(tag) <<% shard_bits) >> (64 - bits)) }
 
 pub type SlotBits = Int where 1 <= it <= 56
 
-// The factor is 2^64 over the golden ratio. The shift lets a tag's first bytes reach every bit.
-fn mix(tag: Tag) -> u64 { (tag ^ (tag >> 36)) *% 0x9e37_79b9_7f4a_7c15 }
+// The factor is 2^64 over the golden ratio.
+fn mix(tag: Tag) -> u64 { tag *% 0x9e37_79b9_7f4a_7c15 }
 
 // The text of the tags that don't fit in a number. It has no shards until it has a tag.
 pub data LongTags { shards: List<Set<Text>> = [] }
@@ -71,6 +72,6 @@ pub fn LongTags.long_text(self, tag: Tag) -> Str {
   @shards[shard_of(tag)].key_at(Int((tag - first_long) >> 8))
 }
 
-fn shard_of_long(text: Str) -> u8 { u8.wrap(xxh.xxh64(text)) }
+fn shard_of_long(text: Str) -> u8 { u8(xxh.xxh64(text) % shard_count) }
 
 fn long(shard: u8, position: Int) -> Tag { first_long | (u64(position) << 8) | shard }
