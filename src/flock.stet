@@ -115,6 +115,11 @@ pub fn Flock.find(self, text: Str) -> Id? {
   if at == nobody { none } else { Id(at) }
 }
 
+pub fn Flock.prefetch_tag(self, id: Id) {
+  @tags.prefetch(id)
+  @marks.prefetch(id)
+}
+
 pub fn Flock.add_tag(self, edit out: Text, id: Id) { @long_tags.add_text(edit out, @tags[id]) }
 
 pub fn Flock.tag(self, id: Id) -> Text {

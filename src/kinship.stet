@@ -53,9 +53,19 @@ pub simd fn Scorer.joins(edit self, flock: Flock, ram: Pedigree, ewe: Pedigree) 
 // depends on how many of them are left behind it.
 pub fn Scorer.inbreeding(edit self, flock: Flock, animal: Id, generations: Generations) -> Score {
   if generations == 0 { return 0 }
+  @joins_of_parents(flock, animal, generations).sum(joins => Int(joins.score))
+}
+
+pub fn Scorer.joins_of_parents(
+  edit self,
+  flock: Flock,
+  animal: Id,
+  generations: Generations,
+) -> List<Joins> {
+  require generations > 0
 
   [sire, dam] = flock.parents[animal]
-  @pair_score(flock, Pedigree(flock, sire, generations - 1), Pedigree(flock, dam, generations - 1))
+  @joins(flock, Pedigree(flock, sire, generations - 1), Pedigree(flock, dam, generations - 1))
 }
 
 // A line of n steps has (1/2)^n of a fan's 64 bits, so counting bits adds up all the ewe's lines.

@@ -1,5 +1,6 @@
 import random
-import ./ram_index { Pairings, RamIndex }
+import ./pairings { Pairings }
+import ./ram_index { RamIndex }
 import ./samples { flock_of, id_of }
 
 // R1 is E's father, R2 her half brother and R3 her half cousin. R4 to R6 are unrelated to her, and

@@ -21,6 +21,24 @@ pub inline fn Pedigree.new(
   Pedigree { animals, generations }
 }
 
+// Each step of a trace waits for memory, so a few traces are quicker side by side.
+pub fn trace_together(flock: Flock, ids: [Id]) -> List<Pedigree> {
+  var all =
+    List.filled(ids.size, Pedigree { animals: [nobody; bits_bound], generations: max_generations })
+  for at, edit each in all { each.animals[1] = ids[at] }
+
+  parents = flock.parents[..]
+  for generation in 0..max_generations {
+    for edit each in all {
+      for bits in 1 << generation..2 << generation {
+        each.animals[2 * bits..2 * bits + 2].copy_from(parents[each.animals[bits]])
+      }
+    }
+  }
+
+  all
+}
+
 // Returns the nearest first.
 pub fn Pedigree.lines_to(self, ancestor: Id) -> List<Line> {
   var lines = List<Line>()

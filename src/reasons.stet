@@ -1,5 +1,5 @@
 // Finds the shared ancestors that add most to a pair's score.
-import ./ram_index { Join, Number }
+import ./ram_index { Number }
 import ./score { Score }
 
 // A ram's line names this many shared ancestors, and counts the rest.
@@ -26,14 +26,14 @@ pub type Reason {
 pub fn Reason.new() -> Reason { Reason {} }
 
 // One ancestor's joins have to be added together.
-pub inline fn Reason.add(edit self, join: Join) {
-  if @latest.ancestor() != join.ancestor {
+pub inline fn Reason.add(edit self, ancestor: Number, added: u32) {
+  if @latest.ancestor() != ancestor {
     @earlier = @largest()
-    @latest = Share(u64(~join.ancestor))
+    @latest = Share(u64(~ancestor))
     @count += 1
   }
 
-  @latest += Share(u64(join.score) << 32)
+  @latest += Share(u64(added) << 32)
 }
 
 // Returns the largest first. Any beyond `count` are blank.

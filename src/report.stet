@@ -1,10 +1,12 @@
 // Writes the list of suitable rams for each ewe.
 import cli
 import parallel
+import ./descent
 import ./flock { Flock, Id }
 import ./matching
+import ./pairings { Pairings }
 import ./pedigree { Pedigree }
-import ./ram_index { Pairings, RamIndex }
+import ./ram_index { RamIndex }
 import ./reasons { Reason }
 import ./score { Limit }
 import ./wording { Page, Wording }
@@ -40,9 +42,10 @@ pub inline fn write<E>(flock: Flock, options: Options, add: nonblocking fn([u8])
       () => for page in finished { add(page.bytes()) },
       () => desks.parallel_each((number, edit desk) => {
         desk.page.clear()
-        for ewe in round[min(number * ewes_per_page, round.size)..].first_items(ewes_per_page) {
-          desk.add_section(plan, ewe)
-        }
+        desk.add_sections(
+          plan,
+          round[min(number * ewes_per_page, round.size)..].first_items(ewes_per_page),
+        )
       }),
     )
 
@@ -62,8 +65,18 @@ fn Desk.new(index: RamIndex) -> Desk {
   Desk { pairings: Pairings(index), reasons: List.filled(index.rams.size, Reason()), page: Page() }
 }
 
-simd fn Desk.add_section(edit self, plan: Plan, ewe: Id) {
-  hers = Pedigree(plan.flock, ewe)
+fn Desk.add_sections(edit self, plan: Plan, ewes: [Id]) {
+  for group in ewes.chunks(8) {
+    for hers in pedigree.trace_together(plan.flock, group) { @add_section(plan, hers) }
+  }
+}
+
+simd fn Desk.add_section(edit self, plan: Plan, hers: Pedigree) {
+  gaps = hers.gaps()
+  ewe = hers.animals[descent.own_line.bits]
+  plan.flock.prefetch_tag(ewe)
+  if gaps.first() is some(nearest) { plan.flock.prefetch_tag(nearest.child) }
+
   @pairings.score(plan.index, hers)
   scores = @pairings.scores[..]
   listed = matching.best_rams(scores, plan.limit, plan.top)
@@ -72,10 +85,10 @@ simd fn Desk.add_section(edit self, plan: Plan, ewe: Id) {
   if listed.last() is some(closest) and scores[closest] != 0 {
     edit reasons = @reasons[..]
     reasons.fill(Reason())
-    for join in @pairings.joins() { reasons[join.ram].add(join) }
+    @pairings.each_join((ram, ancestor, added) => reasons[ram].add(ancestor, added))
   }
 
   suitable = matching.count_suitable(scores, plan.limit)
-  @page.add_ewe(plan.wording, plan.flock, hers, suitable, listed.size)
+  @page.add_ewe(plan.wording, plan.flock, ewe, gaps, suitable, listed.size)
   @page.add_rams(plan.wording, listed, scores, @reasons)
 }

@@ -2,7 +2,7 @@
 import hint
 import ./descent { bits_bound, max_generations }
 import ./flock { Flock, Id }
-import ./pedigree { Pedigree }
+import ./pedigree { Gap, Pedigree }
 import ./phrases { Phrases }
 import ./ram_index { RamIndex }
 import ./reasons { Reason, named_ancestors }
@@ -59,7 +59,7 @@ pub fn Wording.new(flock: Flock, index: RamIndex) -> Wording {
   openings = index.rams.map(ram => "  Ram {flock.tag(ram)}: ")
   endings = index.rams.map(ram => {
     var ending = ""
-    add_flag(edit ending, flock, Pedigree(flock, ram))
+    add_flag(edit ending, flock, Pedigree(flock, ram).gaps())
     ending
   })
 
@@ -86,8 +86,7 @@ pub fn Wording.new(flock: Flock, index: RamIndex) -> Wording {
 }
 
 // Ends a line, with a flag that names the nearest missing parent and counts the rest, if any.
-fn add_flag(edit out: Text, flock: Flock, pedigree: Pedigree) {
-  gaps = pedigree.gaps()
+fn add_flag(edit out: Text, flock: Flock, gaps: [Gap]) {
   if gaps.first() is some(nearest) {
     out.add("  [missing: ")
     nearest.describe(edit out, flock)
@@ -102,14 +101,15 @@ pub fn Page.add_ewe(
   edit self,
   wording: Wording,
   flock: Flock,
-  ewe: Pedigree,
+  ewe: Id,
+  gaps: [Gap],
   suitable: Size,
   listed: Size,
 ) {
   edit line = @scratch
   line.clear()
   line.add("\nEwe ")
-  flock.add_tag(edit line, ewe.animals[descent.own_line.bits])
+  flock.add_tag(edit line, ewe)
   line.add(": ")
   add_count(edit line, suitable)
   line.add(wording.out_of_rams)
@@ -119,7 +119,7 @@ pub fn Page.add_ewe(
     line.add(" listed")
   }
 
-  add_flag(edit line, flock, ewe)
+  add_flag(edit line, flock, gaps)
   @make_room(@scratch.size)
   @size = put(@scratch, edit @buffer, @size)
 }

@@ -1,3 +1,4 @@
+import ./kinship { Scorer }
 import ./samples { entries_of, flock_of, random_sheep }
 
 test "each ewe in turn gets the scores that she would pair by pair" (seed: u64, ram_count: u8) {
@@ -10,4 +11,13 @@ test "each ewe in turn gets the scores that she would pair by pair" (seed: u64, 
     expect pairings.scores
       == index.rams.map(ram => u32(scorer.pair_score(flock, Pedigree(flock, ram), hers)))
   }
+}
+
+// Both of E's lines to R0 go through E1, and one of them then goes through R's dam.
+test "a ewe's longer line to an ancestor can overlap a ram's that her nearest doesn't" {
+  flock = flock_of("E - E1; E1 R0 E2; E2 R0 -; R - E2")
+  index = RamIndex.new(flock, flock.proposed(:ram))
+  var pairings = Pairings.new(index)
+  pairings.score(index, Pedigree(flock, samples.id_of(flock, "E")))
+  expect pairings.scores == [u32(score.whole / 16 + score.whole / 32)]
 }
