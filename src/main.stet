@@ -19,17 +19,15 @@ type Command =
 
 Command is cli.Cli
 
-fn print(bytes: [u8]) { io.with_stdout(add => add(bytes)) }
-
 fn run(command: Command) {
   match command {
     :suggest(file, options) => {
       flock = book.load(file.path(), [])
-      report.write(flock, options, print)
+      report.write(flock, options)
     }
     :explain(file, ram, ewe) => {
       flock = book.load(file.path(), [records.normalize(ram), records.normalize(ewe)])
-      print(explain.pair(flock, ram, ewe))
+      report.print(explain.pair(flock, ram, ewe))
     }
   }
 }

@@ -1,6 +1,5 @@
 // Finds the shared ancestors that add most to a pair's score.
 import ./ram_index { Number }
-import ./score { Score }
 
 // A ram's line names this many shared ancestors, and counts the rest.
 pub const named_ancestors = 3
@@ -11,7 +10,7 @@ pub type Share = distinct u64
 
 const no_share = Share(0)
 
-pub fn Share.score(self) -> Score { Int(u64(self) >> 32) }
+pub fn Share.score(self) -> u32 { u32(u64(self) >> 32) }
 
 pub fn Share.ancestor(self) -> Number { ~u32.wrap(self) }
 

@@ -1,5 +1,7 @@
 // Writes the list of suitable rams for each ewe.
 import cli
+import cores
+import io
 import parallel
 import ./descent
 import ./flock { Flock, Id }
@@ -11,9 +13,10 @@ import ./reasons { Reason }
 import ./score { Limit }
 import ./wording { Page, Wording }
 
-// A long report isn't held in memory. It's made in rounds, in which each desk fills one page.
-const desk_count = 8
+// A long report isn't held in memory. Each core makes a page of about this many lines at a time.
 const lines_per_page = 1 << 11
+
+const ewes_per_trace = 8
 
 pub type Count = Int where it >= 1
 
@@ -24,62 +27,57 @@ pub data Options {
 
 pub Options is cli.Cli { limit as "--limit LIMIT", top as "--top N" }
 
-pub inline fn write<E>(flock: Flock, options: Options, add: nonblocking fn([u8]) fails E) {
+pub fn write(flock: Flock, options: Options) {
   index = RamIndex.new(flock, matching.ranked_rams(flock))
   (ewes, wording) = parallel.both_complete(() => flock.proposed(:ewe), () => Wording(flock, index))
-  add("{ewes.size.with_noun("ewe")} and {index.rams.size.with_noun("ram")}, ")
-  add("with a limit of {options.limit} over six generations\n")
+  print("{ewes.size.with_noun("ewe")} and {index.rams.size.with_noun("ram")}, ")
+  print("with a limit of {options.limit} over six generations\n")
 
   top = min(options.top else Int.max_value(), index.rams.size)
-  plan = Plan { flock, index, wording, limit: options.limit, top }
-  ewes_per_page = lines_per_page.ceil_div(top + 2)
-  var desks = List.filled_by(min(desk_count, ewes.size.ceil_div(ewes_per_page)), _ => Desk(index))
-  var finished = desks.map(_ => Page.new())
+  lines_per_ewe = top + 2
+  _ = cores.fold(
+    ewes.chunks(lines_per_page.ceil_div(lines_per_ewe)).list(),
+    :in_order,
+    0,
+    some_ewes => {
+      var desk = Desk(index), page = Page(flock, index, wording, some_ewes.size * lines_per_ewe)
+      for group in some_ewes.chunks(ewes_per_trace) {
+        for hers in pedigree.trace_together(flock, group) {
+          desk.add_section(edit page, flock, index, hers, options.limit, top)
+        }
+      }
 
-  // One round's pages are written out while the next round's are filled.
-  for round in ewes.chunks(desk_count * ewes_per_page) {
-    _ = parallel.both_complete(
-      () => for page in finished { add(page.bytes()) },
-      () => desks.parallel_each((number, edit desk) => {
-        desk.page.clear()
-        desk.add_sections(
-          plan,
-          round[min(number * ewes_per_page, round.size)..].first_items(ewes_per_page),
-        )
-      }),
-    )
-
-    for number, edit desk in desks { swap(edit desk.page, edit finished[number]) }
-  }
-
-  for page in finished { add(page.bytes()) }
+      page.into_bytes()
+    },
+    (edit _, take bytes) => print(bytes),
+  )
 }
 
-// What every ewe's section is made from.
-type Plan { flock: read Flock, index: read RamIndex, wording: Wording, limit: Limit, top: Size }
+pub fn print(bytes: [u8]) { io.with_stdout(add => add(bytes)) }
 
-// The scratch space for one core's work.
-type Desk { pairings: Pairings, reasons: List<Reason>, page: Page }
+// The scratch space for one page's work.
+type Desk { pairings: Pairings, reasons: List<Reason> }
 
 fn Desk.new(index: RamIndex) -> Desk {
-  Desk { pairings: Pairings(index), reasons: List.filled(index.rams.size, Reason()), page: Page() }
+  Desk { pairings: Pairings(index), reasons: List.filled(index.rams.size, Reason()) }
 }
 
-fn Desk.add_sections(edit self, plan: Plan, ewes: [Id]) {
-  for group in ewes.chunks(8) {
-    for hers in pedigree.trace_together(plan.flock, group) { @add_section(plan, hers) }
-  }
-}
+simd fn Desk.add_section(
+  edit self,
+  edit page: Page,
+  flock: Flock,
+  index: RamIndex,
+  hers: Pedigree,
+  limit: Limit,
+  top: Size,
+) {
+  (ewe, gaps) = (hers.animals[descent.own_line.bits], hers.gaps())
+  flock.prefetch_tag(ewe)
+  if gaps.first() is some(nearest) { flock.prefetch_tag(nearest.child) }
 
-simd fn Desk.add_section(edit self, plan: Plan, hers: Pedigree) {
-  gaps = hers.gaps()
-  ewe = hers.animals[descent.own_line.bits]
-  plan.flock.prefetch_tag(ewe)
-  if gaps.first() is some(nearest) { plan.flock.prefetch_tag(nearest.child) }
-
-  @pairings.score(plan.index, hers)
+  @pairings.score(index, hers)
   scores = @pairings.scores[..]
-  listed = matching.best_rams(scores, plan.limit, plan.top)
+  listed = matching.best_rams(scores, limit, top)
 
   // A short list often has only unrelated rams, who need no reasons.
   if listed.last() is some(closest) and scores[closest] != 0 {
@@ -88,7 +86,6 @@ simd fn Desk.add_section(edit self, plan: Plan, hers: Pedigree) {
     @pairings.each_join((ram, ancestor, added) => reasons[ram].add(ancestor, added))
   }
 
-  suitable = matching.count_suitable(scores, plan.limit)
-  @page.add_ewe(plan.wording, plan.flock, ewe, gaps, suitable, listed.size)
-  @page.add_rams(plan.wording, listed, scores, @reasons)
+  page.add_ewe(ewe, gaps, matching.count_suitable(scores, limit), listed.size)
+  page.add_rams(listed, scores, @reasons)
 }

@@ -1,14 +1,17 @@
 import random
+import system { FakeStdout }
 import ./book
 import ./model
 import ./plain_report
 import ./samples { Sheep, csv_of, entries_of, flock_of, random_sheep }
 
+with Stdout = FakeStdout.new()
+
 fn report_of(flock: Flock, limit: Str, top: Count? = none) -> Text {
-  var out = List<u8>()
+  start = Stdout.out.size
   options = Options { limit: Limit.read(limit) else panic("that's a limit"), top }
-  write(flock, options, bytes => out.extend(bytes))
-  out.utf8_lossy()
+  write(flock, options)
+  Stdout.out[start..].utf8_lossy()
 }
 
 fn lacks_a_parent(all: [Sheep], start: Int) -> Bool {

@@ -1,92 +1,44 @@
-// Writes the lines of a report. There can be millions, so they're put together from phrases.
+// Writes the lines of a report. There can be millions, so most are put together from phrases that
+// are made once.
 import hint
 import ./descent { bits_bound, max_generations }
 import ./flock { Flock, Id }
 import ./pedigree { Gap, Pedigree }
-import ./phrases { Phrases }
 import ./ram_index { RamIndex }
 import ./reasons { Reason, named_ancestors }
 import ./score { Score }
 
-// Part of a report. Its buffer never shrinks, so a page that's reused needn't be zeroed.
-pub type Page { buffer: List<u8> = [], size: Size = 0, scratch: Text = "" }
+// ## The parts of a ram's line
 
-pub fn Page.new() -> Page { Page {} }
-
-pub fn Page.bytes(self) -> [u8] { @buffer[..@size] }
-
-pub fn Page.clear(edit self) { @size = 0 }
-
-inline fn Page.make_room(edit self, more: Size) {
-  if @size + more > @buffer.size { @buffer.grow_to(@size + more + 4096, 0) }
-}
-
-// Unless a shared ancestor is inbred, a score is a multiple of this, which is 1/8192.
-const usual_step = score.whole >> (2 * max_generations + 1)
-
-const usual_totals = usual_phrases(add_total)
-const usual_shares = usual_phrases(add_share)
-
-fn usual_phrases(add: fn(edit Text, Score)) -> Phrases {
-  Phrases(score.whole / usual_step + 1, (edit out, steps) => add(edit out, steps * usual_step))
+fn add_opening(edit out: Text, flock: Flock, ram: Id) {
+  out.add("  Ram ")
+  flock.add_tag(edit out, ram)
+  out.add(": ")
 }
 
 fn add_total(edit out: Text, total: Score) {
   score.add_with_percent(edit out, total)
-  out.add(", through")
+  out.add(if total == 0 { ", no shared ancestor found" } else { ", through" })
 }
 
+fn add_ancestor(edit out: Text, flock: Flock, ancestor: Id) {
+  out.push(' ')
+  flock.add_tag(edit out, ancestor)
+  out.add(" (")
+}
+
+// The comma after a line's last share has to be dropped.
 fn add_share(edit out: Text, share: Score) {
   score.add_fraction(edit out, share)
   out.add("),")
 }
 
-const more_ancestors = Phrases(bits_bound, (edit out, count) => out.add(" and {count} more"))
-
-// This is more than any of the phrases above, for any score.
-const max_number_size = 64
-
-pub type Wording {
-  openings: Phrases,         // By ram.
-  endings: Phrases,          // By ram.
-  unrelated_lines: Phrases,  // By ram.
-  ancestors: Phrases,        // By number.
-  out_of_rams: Text,
-  line_room: Size,
-}
-
-pub fn Wording.new(flock: Flock, index: RamIndex) -> Wording {
-  openings = index.rams.map(ram => "  Ram {flock.tag(ram)}: ")
-  endings = index.rams.map(ram => {
-    var ending = ""
-    add_flag(edit ending, flock, Pedigree(flock, ram).gaps())
-    ending
-  })
-
-  count = index.rams.size
-  unrelated_lines = Phrases(count, (edit out, ram) => {
-    out.add("{openings[ram]}0, no shared ancestor found{endings[ram]}")
-  })
-
-  ancestors = Phrases(index.ids.size, (edit out, number) => {
-    out.push(' ')
-    flock.add_tag(edit out, index.ids[number])
-    out.add(" (")
-  })
-
-  reason_room = named_ancestors * ancestors.max_size + (named_ancestors + 2) * max_number_size
-  Wording {
-    line_room: unrelated_lines.max_size + reason_room + phrases.slack,
-    openings: Phrases(count, (edit out, ram) => out.add(openings[ram])),
-    endings: Phrases(count, (edit out, ram) => out.add(endings[ram])),
-    unrelated_lines,
-    ancestors,
-    out_of_rams: " of {count.with_noun("ram")} suitable",
-  }
+fn add_unnamed(edit out: Text, ancestors: Int) {
+  if ancestors > named_ancestors { out.add(" and {ancestors - named_ancestors} more") }
 }
 
 // Ends a line, with a flag that names the nearest missing parent and counts the rest, if any.
-fn add_flag(edit out: Text, flock: Flock, gaps: [Gap]) {
+fn add_ending(edit out: Text, flock: Flock, gaps: [Gap]) {
   if gaps.first() is some(nearest) {
     out.add("  [missing: ")
     nearest.describe(edit out, flock)
@@ -97,31 +49,132 @@ fn add_flag(edit out: Text, flock: Flock, gaps: [Gap]) {
   out.push('\n')
 }
 
-pub fn Page.add_ewe(
-  edit self,
-  wording: Wording,
-  flock: Flock,
-  ewe: Id,
-  gaps: [Gap],
-  suitable: Size,
-  listed: Size,
-) {
-  edit line = @scratch
-  line.clear()
-  line.add("\nEwe ")
-  flock.add_tag(edit line, ewe)
-  line.add(": ")
-  add_count(edit line, suitable)
-  line.add(wording.out_of_rams)
-  if listed < suitable {
-    line.add(", best ")
-    add_count(edit line, listed)
-    line.add(" listed")
+// ## Phrases
+
+// A text that's copied by one move. Its last byte is its size, or `too_long`.
+type Phrase<n> { bytes: [u8; n] }
+
+const too_long: u8 = 128
+
+// `write` appends the text that has the given number.
+fn phrases<n>(count: Size, write: fn(edit Text, Int)) -> List<Phrase<n>> {
+  var text = ""
+  List.filled_by(count, number => {
+    text.clear()
+    write(edit text, number)
+    var bytes = [too_long; n]
+    if text.size < n {
+      bytes[..text.size].copy_from(text.bytes)
+      bytes[n - 1] = u8(text.size)
+    }
+
+    Phrase { bytes }
+  })
+}
+
+// Where the next phrase goes in a line. `sizes` has the bits of each size so far.
+type Cursor { at: Int = 0, sizes: u8 = 0 }
+
+inline fn Cursor.put<n>(edit self, edit line: [u8], phrase: Phrase<n>) {
+  line[@at..@at + n].copy_from(phrase.bytes)
+  @at += phrase.bytes[n - 1]
+  @sizes |= phrase.bytes[n - 1]
+}
+
+// This holds a line whatever its phrases' last bytes are, so their moves need no tests.
+const line_room = (4 + 2 * named_ancestors) * 256
+
+// Unless a shared ancestor is inbred, a score is a multiple of this, which is 1/8192.
+const usual_step = score.whole >> (2 * max_generations + 1)
+const usual_count = score.whole / usual_step + 1
+
+const usual_totals = phrases<32>(usual_count, (edit out, n) => add_total(edit out, n * usual_step))
+const usual_shares = phrases<16>(usual_count, (edit out, n) => add_share(edit out, n * usual_step))
+const unnamed = phrases<16>(bits_bound, add_unnamed)
+
+pub type Wording {
+  openings: List<Phrase<32>>,   // By ram.
+  endings: List<Phrase<80>>,    // By ram.
+  gaps: List<List<Gap>>,        // By ram.
+  ancestors: List<Phrase<32>>,  // By number.
+  out_of_rams: Text,
+}
+
+pub fn Wording.new(flock: Flock, index: RamIndex) -> Wording {
+  count = index.rams.size
+  gaps = index.rams.map(ram => Pedigree(flock, ram).gaps())
+  Wording {
+    openings: phrases<32>(count, (edit out, ram) => add_opening(edit out, flock, index.rams[ram])),
+    endings: phrases<80>(count, (edit out, ram) => add_ending(edit out, flock, gaps[ram])),
+    gaps,
+    ancestors: phrases<32>(index.ids.size, (edit out, number) => {
+      add_ancestor(edit out, flock, index.ids[number])
+    }),
+    out_of_rams: " of {count.with_noun("ram")} suitable",
+  }
+}
+
+// Returns the line's size, or none if a part of it has no phrase.
+inline fn Wording.put_ram(self, edit line: [u8], ram: u32, total: u32, reason: Reason) -> Size? {
+  var cursor = Cursor {}, all_scores = total
+  cursor.put(edit line, @openings[ram])
+  cursor.put(edit line, usual_totals[total / usual_step])
+  if total != 0 {
+    largest = reason.largest()
+    for rank in 0..named_ancestors {
+      if rank < reason.count {
+        cursor.put(edit line, @ancestors[largest[rank].ancestor()])
+        cursor.put(edit line, usual_shares[largest[rank].score() / usual_step])
+        all_scores |= largest[rank].score()
+      }
+    }
+
+    cursor.at -= 1
+    if reason.count > named_ancestors { cursor.put(edit line, unnamed[reason.count]) }
   }
 
-  add_flag(edit line, flock, gaps)
-  @make_room(@scratch.size)
-  @size = put(@scratch, edit @buffer, @size)
+  cursor.put(edit line, @endings[ram])
+  if cursor.sizes < too_long and all_scores % usual_step == 0 { cursor.at } else { none }
+}
+
+// ## Pages
+
+// Part of a report.
+pub type Page {
+  flock: read Flock,
+  index: read RamIndex,
+  wording: read Wording,
+  bytes: List<u8> = [],
+  text: Text = "",                                      // Scratch space for a line.
+  lines: List<u8> = List.filled(2 * line_room, u8(0)),  // Scratch space for a few.
+}
+
+const usual_line_size = 128
+
+pub fn Page.new(flock: Flock, index: RamIndex, wording: Wording, line_count: Size) -> Page {
+  var page = Page { flock, index, wording }
+  page.bytes.reserve(line_count * usual_line_size)
+  page
+}
+
+pub fn Page.into_bytes(take self) -> List<u8> { @bytes }
+
+pub fn Page.add_ewe(edit self, ewe: Id, gaps: [Gap], suitable: Size, listed: Size) {
+  edit out = @text
+  out.clear()
+  out.add("\nEwe ")
+  @flock.add_tag(edit out, ewe)
+  out.add(": ")
+  add_count(edit out, suitable)
+  out.add(@wording.out_of_rams)
+  if listed < suitable {
+    out.add(", best ")
+    add_count(edit out, listed)
+    out.add(" listed")
+  }
+
+  add_ending(edit out, @flock, gaps)
+  @bytes.extend(@text)
 }
 
 fn add_count(edit out: Text, count: Size) {
@@ -129,56 +182,58 @@ fn add_count(edit out: Text, count: Size) {
 }
 
 // `scores` and `reasons` have an item for every ram, and `listed` has positions in them.
-pub simd fn Page.add_rams(
-  edit self,
-  wording: Wording,
-  listed: [u32],
-  scores: [u32],
-  reasons: [Reason],
-) {
-  for ram in listed {
-    @make_room(wording.line_room)
-    edit out = @buffer[..]
-    if scores[ram] == 0 {
-      @size = wording.unrelated_lines.put<128>(ram, edit out, @size)
-      continue
+pub fn Page.add_rams(edit self, listed: [u32], scores: [u32], reasons: [Reason]) {
+  var done = 0
+  while done < listed.size {
+    (count, size) = @wording.put_rams(edit @lines, listed[done..], scores, reasons)
+    @bytes.extend(@lines[..size])
+    done += count
+    if count == 0 {
+      ram = listed[done]
+      @add_ram(ram, scores[ram], reasons[ram])
+      done += 1
     }
-
-    var at = wording.openings.put<32>(ram, edit out, @size)
-    at = put_score(scores[ram], usual_totals, add_total, edit @scratch, edit out, at)
-    count = reasons[ram].count
-    largest = reasons[ram].largest()
-    for share in largest.first_items(count) {
-      at = wording.ancestors.put<16>(share.ancestor(), edit out, at)
-      at = put_score(share.score(), usual_shares, add_share, edit @scratch, edit out, at)
-    }
-
-    at -= 1  // The last share has no comma.
-    if count > named_ancestors {
-      at = more_ancestors.put<16>(count - named_ancestors, edit out, at)
-    }
-
-    @size = wording.endings.put<64>(ram, edit out, at)
   }
 }
 
-inline fn put_score(
-  value: Score,
-  usual: Phrases,
-  add: fn(edit Text, Score),
-  edit scratch: Text,
+// Stops when `out` is full or a line lacks a phrase, and returns the numbers of lines and of bytes.
+simd fn Wording.put_rams(
+  self,
   edit out: [u8],
-  at: Size,
-) -> Size {
-  if value % usual_step == 0 { return usual.put<32>(value / usual_step, edit out, at) }
+  listed: [u32],
+  scores: [u32],
+  reasons: [Reason],
+) -> (Size, Size) {
+  require scores.size == reasons.size, scores.size == @openings.size, scores.size == @endings.size
 
-  hint.cold_path()
-  scratch.clear()
-  add(edit scratch, value)
-  put(scratch, edit out, at)
+  hint.no_inline()
+  var size: Size = 0
+  for count, ram in listed {
+    if size + line_room > out.size { return (count, size) }
+    line_size = @put_ram(edit out[size..size + line_room], ram, scores[ram], reasons[ram])
+      else return (count, size)
+    size += line_size
+  }
+
+  (listed.size, size)
 }
 
-fn put(text: [u8], edit out: [u8], at: Size) -> Size {
-  out[at..at + text.size].copy_from(text)
-  at + text.size
+fn Page.add_ram(edit self, ram: u32, total: Score, reason: Reason) {
+  hint.no_inline()
+  edit out = @text
+  out.clear()
+  add_opening(edit out, @flock, @index.rams[ram])
+  add_total(edit out, total)
+  if total != 0 {
+    for share in reason.largest().first_items(reason.count) {
+      add_ancestor(edit out, @flock, @index.ids[share.ancestor()])
+      add_share(edit out, share.score())
+    }
+
+    out.truncate(out.size - 1)
+    add_unnamed(edit out, reason.count)
+  }
+
+  add_ending(edit out, @flock, @wording.gaps[ram])
+  @bytes.extend(@text)
 }
