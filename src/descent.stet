@@ -1,5 +1,4 @@
 // Lines of descent as bit strings, and the masks that say where two of them overlap.
-import arrays
 
 pub const max_generations = 6
 
@@ -70,8 +69,13 @@ pub fn Line.fan(self) -> Fan {
 }
 
 // Each line's fan, by its bits.
-pub const fans: [Fan; bits_bound] =
-  arrays.filled_by(bits => if bits == 0 { 0 } else { Line(Bits(bits)).fan() })
+pub const fans = fan_table()
+
+fn fan_table() -> [Fan; bits_bound] {
+  var all = [Fan(0); bits_bound]
+  for bits in 1..bits_bound { all[bits] = Line(Bits(bits)).fan() }
+  all
+}
 
 spec fn starts_with(line: Line, start: Line) -> Bool {
   any extra_steps in 0..7 { line.bits >> extra_steps == start.bits }

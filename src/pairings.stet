@@ -2,8 +2,6 @@
 //
 // A short list is made here by storing every item and counting some, since a branch on each would
 // be hard to predict.
-import arrays
-import hint
 import ./descent { Fan, Line, bits_bound, max_generations, own_line }
 import ./kinship
 import ./pedigree { Pedigree }
@@ -51,7 +49,7 @@ pub inline fn Pairings.each_join(self, visit: fn(u32, Number, u32)) {
 }
 
 pub simd fn Pairings.score(edit self, index: RamIndex, ewe: Pedigree) {
-  numbers = arrays.map(ewe.animals, id => index.numbers[id])
+  numbers = ram_index.renumber(ewe, index.numbers)
   count = find_meetings(index, numbers, edit @fans, edit @meetings)
   meetings = @meetings[..count]
   @joins.reset(meetings.sum(meeting => Int(meeting.lines.end - meeting.lines.start)) + lanes)
@@ -84,7 +82,6 @@ simd fn find_meetings(
 ) -> Size {
   require fans.size == index.inbreeding.size, fans.size == index.lines.spans.size
 
-  hint.no_inline()
   (inbreeding, spans) = (index.inbreeding[..], index.lines.spans[..])
   var nearest = [own_line; bits_bound], shared = 0
   var forks = [u32(0); bits_bound]  // Those of all the animals on each line.
@@ -136,7 +133,6 @@ simd fn JoinList.add_masked(
   inbreeding: u32,
   fans: [Fan],
 ) {
-  hint.no_inline()
   for at in meeting.lines.start..meeting.lines.end {
     (ram, line) = (his.rams[at], his.lines[at])
     var overlapping: Fan = 0

@@ -1,6 +1,5 @@
 // Files the rams' lines by the ancestor that they end at, so that a ewe only meets those that end
 // at her own ancestors.
-import arrays
 import parallel
 import ./descent { Bits, Line, bits_bound, max_generations, own_line }
 import ./flock { Flock, Id, nobody }
@@ -61,13 +60,19 @@ pub fn RamIndex.new(flock: Flock, rams: [Id]) -> RamIndex {
   flock.sort_by_tag(edit ids[1..])
   for number, id in ids { numbers[id] = Number(number) }
 
-  numbered = pedigrees.map(pedigree => arrays.map(pedigree.animals, id => numbers[id]))
+  numbered = pedigrees.map(pedigree => renumber(pedigree, numbers))
   (places, inbreeding) = parallel.both_complete(
     () => sorted_places(numbered, ids.size),
     () => find_inbreeding(flock, ids, numbers),
   )
 
   RamIndex { rams, ids, numbers, lines: RamLines(numbered, places, inbreeding), inbreeding }
+}
+
+pub inline fn renumber(pedigree: Pedigree, numbers: [Number]) -> [Number; bits_bound] {
+  var animals = [Number(0); bits_bound]
+  for bits, id in pedigree.animals { animals[bits] = numbers[id] }
+  animals
 }
 
 fn find_inbreeding(flock: Flock, ids: [Id], numbers: [Number]) -> List<Inbreeding> {

@@ -1,6 +1,5 @@
 // Checks all that the rows say about the tags in one shard, and drops the animals that no pedigree
 // can have. Most lambs never breed, so that's most of them.
-import hint
 import ./batches { Batch }
 import ./records { Sex }
 import ./tags { SlotBits, Tag, no_tag }
@@ -116,7 +115,6 @@ fn Roll.add_parents(edit self, parents: [Tag], sex: Marks) {
 
 // A parent needs an animal even if it has no row, or its lambs wouldn't be related.
 fn Roll.add_without_row(edit self, tag: Tag, marks: Marks) {
-  hint.no_inline()
   @slots.positions[@slots.slot_for(@tags, tag)] = u32(@tags.size)
   @tags.push(tag)
   @marks.push(marks)

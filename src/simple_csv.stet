@@ -1,6 +1,5 @@
 // Reads a block of rows quickly, if they're as simple as most books' are: printable ASCII with no
 // quotes, no empty rows and no mistakes. records.stet has the rules, and reads all other blocks.
-import arrays
 import masks
 import cpu/simd512
 import ./batches { Rows }
@@ -144,7 +143,9 @@ const no_words = packed<3>(records.no_words)
 fn packed<n>(texts: [Text]) -> [Word; n] {
   require texts.size == n
 
-  arrays.filled_by(at => tags.short(texts[at]))
+  var words = [Word(0); n]
+  for at, text in texts { words[at] = tags.short(text) }
+  words
 }
 
 // Returns false if a row has a mistake.

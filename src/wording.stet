@@ -1,6 +1,5 @@
 // Writes the lines of a report. There can be millions, so most are put together from phrases that
 // are made once.
-import hint
 import ./descent { bits_bound, max_generations }
 import ./flock { Flock, Id }
 import ./pedigree { Gap, Pedigree }
@@ -206,7 +205,6 @@ simd fn Wording.put_rams(
 ) -> (Size, Size) {
   require scores.size == reasons.size, scores.size == @openings.size, scores.size == @endings.size
 
-  hint.no_inline()
   var size: Size = 0
   for count, ram in listed {
     if size + line_room > out.size { return (count, size) }
@@ -219,7 +217,6 @@ simd fn Wording.put_rams(
 }
 
 fn Page.add_ram(edit self, ram: u32, total: Score, reason: Reason) {
-  hint.no_inline()
   edit out = @text
   out.clear()
   add_opening(edit out, @flock, @index.rams[ram])

@@ -1,0 +1,19 @@
+// book.tests compares what's read. It would still pass if every block went to the plain reader.
+test "usual rows are read the quick way, and others are left alone" {
+  (block, is_read) = each(
+    ("18466/26,ewe,7/20,,yes\n", true),
+    ("18466/26, F ,7/20,n/a,y\r\n", true),
+    ("18466/26,ewe,\"7/20\",,yes\n", false),
+  )
+
+  var text = List.filled(buffer_size, u8(',')), rows = Rows.new()
+  text[..block.size].copy_from(block.bytes)
+  var scanner = Scanner(records.columns("tag,sex,sire,dam,mate"))
+  expect scanner.add_block(edit text, u16(block.size), edit rows) == is_read
+  if is_read {
+    expect rows.tags == [tags.short("18466/26")] and rows.sires == [tags.short("7/20")]
+    expect rows.dams == [no_tag] and rows.are_rams == [false] and rows.are_proposed == [true]
+  } else {
+    expect rows.tags.is_empty()
+  }
+}
