@@ -56,14 +56,36 @@ the places in the sixth generation that lie behind it. For each of the ram's lin
 rejects all of the ewe's lines that overlap it, and a count of bits weighs the rest
 (src/descent.stet and src/kinship.stet).
 
-On four cores, the full report on 500,000 pairs from 51,000 records takes half a second and 24 MB.
-From a million records, it takes about 4 seconds and 400 MB.
+`suggest` files all of the rams' lines by their ancestor, so a ewe only meets the lines that end at
+hers, and only needs the masks where those could overlap (src/ram_index.stet and src/pairings.stet).
+
+The book is read in pieces on every core. Every row is checked, but only parents and mates are kept
+(src/book.stet, src/shard.stet and src/flock.stet).
+
+## Speed
+
+`awk -f test/book.awk` prints a book of a million rows, with 300 rams and 25,000 ewes up for mating.
+On four cores, with the output thrown away:
+
+| Command | Time | Memory |
+|-|-|-|
+| `suggest --limit 1/32` | 0.12 s | 32 MB |
+| `suggest --limit 1/32 --top 5` | 0.05 s | 32 MB |
+| `explain` | 0.03 s | 32 MB |
+
+The full report is 876 MB, so it takes about 0.3 s into a file, and 0.45 s into a pipe.
+
+Some books of that size cost more. With `--top 5`, quotes around every cell make it 0.12 s, and tags
+that are all over 8 bytes make it 0.4 s and 250 MB. A book that comes through a pipe is read whole,
+in 0.3 s and 200 MB, and one with line breaks inside cells may be. So is a rejected book, to name
+its first fault, which can take a few seconds and 400 MB.
 
 ## What's proved, and what's tested
 
 Proved, for all inputs:
-- The rams that are chosen for a ewe are just those whose computed score is at or below the limit,
-  and that comparison doesn't round. Reading the limit and printing the list are only tested.
+- No ram is chosen for a ewe if his computed score is above the limit, and none within it is left
+  out unless `--top` has filled the list. That comparison doesn't round. Reading the limit, and
+  ordering, counting and printing the rams, are only tested.
 - Putting a score in its lowest terms doesn't change its value.
 - A step that's added to a line can be read back. Two lines' masks overlap only when one line starts
   with the other, and then one holds all of the other. Each step halves a mask.
@@ -73,5 +95,7 @@ Checked at run time: no halving in a score drops a bit, and no score is above 1.
 Only tested:
 - The scores themselves, against textbook values, and on generated flocks against both the tabular
   method and a plain list of paths.
+- That the quick ways to read a book, link it and write a report agree with plain ones, on generated
+  books.
 - That the order of records makes no difference, and that missing parents are flagged.
 - That an animal recorded as its own ancestor is rejected, in loops of up to 200,000 generations.
