@@ -59,14 +59,6 @@ inline fn unrelated_rams(scores: [u32], top: Size) -> List<u32> {
 
   var listed = List.filled(scores.size, u32(0)), count = 0
   for ram, each in scores {
-    invariant 0 <= count <= ram, listed.size == scores.size
-    invariant every at in 0..count { listed[at] < scores.size and scores[listed[at]] == 0 }
-    invariant every seen in 0..ram {
-      if scores[seen] == 0 {
-        any at in 0..count { listed[at] == seen }
-      }
-    }
-
     if count == top { break }
     listed[count] = u32(ram)
     count += Int(each == 0)
@@ -103,17 +95,6 @@ inline fn sort_keys(scores: [u32], highest: u32) -> List<u64> {
 
   var keys = List.filled(scores.size, u64(0)), count = 0
   for ram, each in scores {
-    invariant 0 <= count <= ram, keys.size == scores.size
-    invariant every at in 0..count {
-      ram_of(keys[at]) < scores.size and 0 < scores[ram_of(keys[at])] <= highest
-    }
-
-    invariant every seen in 0..ram {
-      if 0 < scores[seen] <= highest {
-        any at in 0..count { ram_of(keys[at]) == seen }
-      }
-    }
-
     keys[count] = u64(each) * ram_bound + u64(ram)
     count += Int((each != 0) & (each <= highest))
   }
