@@ -57,6 +57,19 @@ pub Limit is FromText {
 
   // A bare number is refused, since a breeder who meant 0.5% by 0.5 would be offered close kin.
   fn read(text: Str) -> Limit? {
+    // The limit is exactly the number that was written, and the report repeats those words.
+    claim if result is some(limit) {
+      limit.written == text
+        and written_value(text.bytes) is some((numerator, denominator))
+        and limit.numerator == numerator
+        and limit.denominator == denominator
+    }
+
+    // A limit of up to 100% is accepted, unless it has too many digits.
+    claim if written_value(text.bytes) is some((numerator, denominator)) {
+      (result is not none) == (numerator <= denominator and 0 < denominator <= Int.max_value())
+    }
+
     (numerator, denominator) = if text == "0" {
       (0, 1)
     } else if text.strip_suffix("%") is some(number) {
@@ -68,6 +81,25 @@ pub Limit is FromText {
     if denominator == 0 or numerator > denominator { return none }
     Limit { numerator, denominator, written: text }
   }
+}
+
+// What a limit's text means, as a numerator and a denominator.
+spec fn written_value(text: [u8]) -> (Int, Int)? {
+  if text == "0" { return (0, 1) }
+  if text.last() == '%' {
+    (integer, after_point) = text[..text.size - 1].cut('.')
+    decimals = after_point else []
+    if not is_number(integer + decimals) { return none }
+    return (value_of_digits(integer + decimals, 10), 100 * 10.power(decimals.size))
+  }
+
+  (above, some(below)) = text.cut('/') else return none
+  if not is_number(above) or not is_number(below) { return none }
+  (value_of_digits(above, 10), value_of_digits(below, 10))
+}
+
+spec fn is_number(text: [u8]) -> Bool {
+  text.size > 0 and every byte in text { '0' <= byte <= '9' }
 }
 
 fn parse_fraction(text: Str) -> (Int, Int)? {

@@ -34,3 +34,8 @@ test "a limit that's unclear or out of range is refused" {
   expect Limit.read(each("", "5", "0.5", "1", "%", ".%", "1.2.3%", "1/", "/2", "1/2%")) is none
   expect Limit.read(each("-1%", "100.1%", "3/2", "1/0", "0/0", "1/99999999999999999999")) is none
 }
+
+test "a percentage may have 16 decimal places, and no more" {
+  expect limit("100.0000000000000000%").allows(whole)
+  expect Limit.read("0.00000000000000000%") is none
+}
