@@ -18,6 +18,8 @@ fn complete_generations(pedigree: Pedigree) -> Int {
 }
 
 pub simd fn count_suitable(scores: [u32], limit: Limit) -> Size {
+  claim result == scores.count(each => limit.admits(each))
+
   highest = u32(limit.highest_score())
   scores.count(each => each <= highest)
 }
@@ -25,26 +27,49 @@ pub simd fn count_suitable(scores: [u32], limit: Limit) -> Size {
 // A ram's position fits in a u32, as its Id does.
 const ram_bound = 1 << 32
 
+// The lower score is better, and in a tie, the earlier position.
+pub spec fn is_better(scores: [u32], ram: Int, other: Int) -> Bool {
+  0 <= ram < scores.size
+    and 0 <= other < scores.size
+    and (scores[ram] < scores[other] or (scores[ram] == scores[other] and ram < other))
+}
+
+// Each ram is better than all those after him, so none is there twice.
+pub spec fn is_best_first(scores: [u32], listed: [u32]) -> Bool {
+  every later in 0..listed.size {
+    every earlier in 0..later { is_better(scores, listed[earlier], listed[later]) }
+  }
+}
+
+// Only one list meets all of these.
+pub spec fn is_best_list(listed: [u32], scores: [u32], limit: Limit, top: Int) -> Bool {
+  // No ram's score is above the limit.
+  is_safe = every ram in listed { ram < scores.size and limit.admits(scores[ram]) }
+
+  // No ram within the limit is left out, unless the list is full of better ones.
+  is_complete = every ram, each in scores {
+    if limit.admits(each) and not listed.any(other => other == ram) {
+      listed.size == top and every other in listed { is_better(scores, other, ram) }
+    }
+  }
+
+  is_safe and is_complete and is_best_first(scores, listed) and listed.size <= top
+}
+
 // Returns the positions of at most `top` scores that are within the limit, with the lowest first.
 pub simd fn best_rams(scores: [u32], limit: Limit, top: Size) -> List<u32> {
   require scores.size <= ram_bound
-
-  // No ram's score is above the limit.
-  claim every ram in result {
-    ram < scores.size and scores[ram] * limit.denominator <= limit.numerator * score.whole
-  }
-
-  // No ram within the limit is left out, unless the list is full.
-  claim every ram, each in scores {
-    if each * limit.denominator <= limit.numerator * score.whole {
-      result.has(u32(ram)) or result.size == top
-    }
-  }
+  claim is_best_list(result, scores, limit, top)
 
   var listed = unrelated_rams(scores, top)
   if listed.size == top { return listed }
 
   listed.append(related_rams(scores, u32(limit.highest_score())))
+  prove is_best_first(scores, listed)
+  prove every ram, each in scores {
+    if limit.admits(each) { listed.has(u32(ram)) }
+  }
+
   listed.truncate(top)
   listed
 }
@@ -53,12 +78,25 @@ pub simd fn best_rams(scores: [u32], limit: Limit, top: Size) -> List<u32> {
 inline fn unrelated_rams(scores: [u32], top: Size) -> List<u32> {
   require scores.size <= ram_bound
   claim every ram in result { ram < scores.size and scores[ram] == 0 }
+  claim is_best_first(scores, result) and result.size <= top
   claim every ram, each in scores {
-    if each == 0 { result.has(u32(ram)) or result.size == top }
+    if each == 0 and not result.has(u32(ram)) {
+      result.size == top and every other in result { other < ram }
+    }
   }
 
   var listed = List.filled(scores.size, u32(0)), count = 0
   for ram, each in scores {
+    invariant 0 <= count <= min(ram, top), listed.size == scores.size
+    invariant every at in 0..count { listed[at] < ram and scores[listed[at]] == 0 }
+    invariant every later in 0..count {
+      every earlier in 0..later { listed[earlier] < listed[later] }
+    }
+
+    invariant every other in 0..ram {
+      if scores[other] == 0 { listed[..count].has(u32(other)) }
+    }
+
     if count == top { break }
     listed[count] = u32(ram)
     count += Int(each == 0)
@@ -71,12 +109,25 @@ inline fn unrelated_rams(scores: [u32], top: Size) -> List<u32> {
 inline fn related_rams(scores: [u32], highest: u32) -> List<u32> {
   require scores.size <= ram_bound
   claim every ram in result { ram < scores.size and 0 < scores[ram] <= highest }
+  claim is_best_first(scores, result)
   claim every ram, each in scores {
     if 0 < each <= highest { result.has(u32(ram)) }
   }
 
   var keys = sort_keys(scores, highest)
   numbers.sort_u64s(edit keys)
+  prove every later in 0..keys.size {
+    every earlier in 0..later { keys[earlier] != keys[later] }
+  }
+
+  prove every later in 0..keys.size {
+    every earlier in 0..later { keys[earlier] <= keys[later] }
+  }
+
+  prove every key in keys {
+    ram_of(key) < scores.size and key / ram_bound == scores[ram_of(key)]
+  }
+
   keys.map(key => ram_of(key))
 }
 
@@ -84,7 +135,13 @@ inline fn related_rams(scores: [u32], highest: u32) -> List<u32> {
 inline fn sort_keys(scores: [u32], highest: u32) -> List<u64> {
   require scores.size <= ram_bound
   claim every key in result {
-    ram_of(key) < scores.size and 0 < scores[ram_of(key)] <= highest
+    ram_of(key) < scores.size
+      and 0 < scores[ram_of(key)] <= highest
+      and key / ram_bound == scores[ram_of(key)]
+  }
+
+  claim every later in 0..result.size {
+    every earlier in 0..later { result[earlier] != result[later] }
   }
 
   claim every ram, each in scores {
@@ -95,6 +152,9 @@ inline fn sort_keys(scores: [u32], highest: u32) -> List<u64> {
 
   var keys = List.filled(scores.size, u64(0)), count = 0
   for ram, each in scores {
+    invariant 0 <= count <= ram, keys.size == scores.size
+    invariant every at in 0..count { ram_of(keys[at]) < ram }
+
     keys[count] = u64(each) * ram_bound + u64(ram)
     count += Int((each != 0) & (each <= highest))
   }

@@ -39,11 +39,11 @@ pub fn add_with_percent(edit out: Text, score: Score) {
 pub data Limit { numerator: Int, denominator: Int, written: Text }
   where 0 <= numerator <= denominator, denominator > 0
 
+pub spec fn Limit.admits(self, score: Int) -> Bool { score * @denominator <= @numerator * whole }
+
 // Every score is a whole number of units, so comparing one with this doesn't round.
 pub fn Limit.highest_score(self) -> Score {
-  claim every score: Score {
-    (score <= result) == (score * @denominator <= @numerator * whole)
-  }
+  claim every score: Score { (score <= result) == @admits(score) }
 
   Int(i128(@numerator) * whole / @denominator)
 }
