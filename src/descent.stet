@@ -27,8 +27,19 @@ pub Line is Shown {
   fn text(self) -> Text { Int(@bits).to_radix(2, 1) }
 }
 
+// The number of steps in a line of up to six, by its bits.
+pub spec fn steps(line: Int) -> Int {
+  Int(line >= 2)
+    + Int(line >= 4)
+    + Int(line >= 8)
+    + Int(line >= 16)
+    + Int(line >= 32)
+    + Int(line >= 64)
+}
+
 pub fn Line.length(self) -> Generations {
   claim @bits >> result == 1
+  claim result == steps(@bits)
 
   @bits.bit_width() - 1
 }
@@ -64,8 +75,8 @@ pub fn Line.fan(self) -> Fan {
   claim result.count_ones() << @length() == 64 by bits
 
   width = 64 >> @length()
-  steps = Int(@bits) - (1 << @length())
-  (u64.max_value() >> (64 - width)) << (steps * width)
+  wedge = Int(@bits) - (1 << @length())
+  (u64.max_value() >> (64 - width)) << (wedge * width)
 }
 
 // Each line's fan, by its bits.

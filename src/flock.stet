@@ -1,5 +1,6 @@
 // Links the rows into one pedigree, and refuses those that can't be true.
 import parallel
+import ./ancestry
 import ./batches { Batch }
 import ./descent { Parent }
 import ./records { Sex }
@@ -19,6 +20,11 @@ pub type Flock {
   marks: List<Marks>,
   pub readonly parents: List<[Id; 2]>,  // The sire and then the dam.
   long_tags: LongTags,
+}
+  claim @parents.size > 0 and @parents[nobody] == [nobody, nobody]
+
+pub spec fn Flock.follow(self, animal: Id, line: Int) -> Id {
+  ancestry.follow(@parents, animal, line)
 }
 
 // Returns none if a tag has two rows or two sexes, or an animal is its own ancestor.
@@ -48,6 +54,8 @@ fn gather(shards: [Shard], count: Size) -> (List<Tag>, List<Marks>) {
 }
 
 fn check_shards(take all: List<Batch>, wanted: [Tag]) -> List<Shard>? {
+  claim if result is some(shards) { shards.size == shard_count }
+
   checked = parallel.filled_by(shard_count, number => Shard.new(all, u8(number), wanted))
   var shards = List<Shard>()
   for each in take checked { shards.push(try each) }
@@ -56,6 +64,9 @@ fn check_shards(take all: List<Batch>, wanted: [Tag]) -> List<Shard>? {
 
 // Turns each animal's parents from tags into ids. `starts` has the first id of each shard.
 fn link(shards: [Shard], starts: [Int]) -> List<[Id; 2]> {
+  proved require starts.size == shard_count + 1 and every start in starts { start > nobody }
+  claim result.size > 0 and result[nobody] == [nobody, nobody]
+
   slots = parallel.map(shards, each => Slots.of(each.tags, 2 * each.tags.size))
   var parents = List.filled(starts[shard_count], [nobody; 2])
   parallel.parts(edit parents, starts, (number, edit part) => {

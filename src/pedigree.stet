@@ -1,20 +1,33 @@
 // Traces one animal's lines of descent, and finds where its records run out.
 import masks
-import ./descent { Bits, Fan, Generations, Line, Parent, bits_bound, max_generations }
+import ./descent { Bits, Fan, Generations, Line, Parent, bits_bound, max_generations, steps }
 import ./flock { Flock, Id, nobody }
 
 // Who is at the end of each line, by the line's bits. So nearer generations come first, and each
 // line comes after the one that it continues. One ancestor can be in many places.
 pub type Pedigree { pub readonly animals: [Id; bits_bound], pub readonly generations: Generations }
 
+// Every place in its generations has the animal that the recorded parents lead to.
+pub spec fn Pedigree.traces(self, flock: Flock, animal: Id, generations: Generations) -> Bool {
+  @generations == generations and every bits in 0..bits_bound {
+    @animals[bits] == if bits < 2 << generations { flock.follow(animal, bits) } else { nobody }
+  }
+}
+
 pub inline fn Pedigree.new(
   flock: Flock,
   animal: Id,
   generations: Generations = max_generations,
 ) -> Pedigree {
+  claim result.traces(flock, animal, generations)
+
   var animals = [nobody; bits_bound]
   animals[1] = animal
   for bits in 1..1 << generations {
+    invariant every line in 0..bits_bound {
+      animals[line] == if line < 2 * bits { flock.follow(animal, line) } else { nobody }
+    }
+
     animals[2 * bits..2 * bits + 2].copy_from(flock.parents[animals[bits]])
   }
 
@@ -23,20 +36,38 @@ pub inline fn Pedigree.new(
 
 // Each step of a trace waits for memory, so a few traces are quicker side by side.
 pub fn trace_together(flock: Flock, ids: [Id]) -> List<Pedigree> {
+  claim result.size == ids.size
+  claim every at, each in result { each.traces(flock, ids[at], max_generations) }
+
   var all =
     List.filled(ids.size, Pedigree { animals: [nobody; bits_bound], generations: max_generations })
   for at, edit each in all { each.animals[1] = ids[at] }
 
   parents = flock.parents[..]
   for generation in 0..max_generations {
-    for edit each in all {
+    invariant all.size == ids.size
+    invariant every at, each in all { each.is_traced_to(flock, ids[at], 2 << generation) }
+
+    for done, edit each in all {
+      invariant all.size == ids.size
+      invariant every at in 0..done { all[at].is_traced_to(flock, ids[at], 4 << generation) }
+      invariant every at in done..all.size { all[at].is_traced_to(flock, ids[at], 2 << generation) }
+
       for bits in 1 << generation..2 << generation {
+        invariant each.is_traced_to(flock, ids[done], 2 * bits)
+
         each.animals[2 * bits..2 * bits + 2].copy_from(parents[each.animals[bits]])
       }
     }
   }
 
   all
+}
+
+spec fn Pedigree.is_traced_to(self, flock: Flock, animal: Id, end: Int) -> Bool {
+  @generations == max_generations and every bits in 0..bits_bound {
+    if bits < end { @animals[bits] == flock.follow(animal, bits) }
+  }
 }
 
 // Returns the nearest first.

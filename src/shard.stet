@@ -53,6 +53,7 @@ inline fn Slots.slot_for(self, known: [Tag], tag: Tag) -> Int {
 
 // The animals that are kept. Each list starts with an item that stands for nobody.
 pub data Shard { tags: List<Tag>, marks: List<Marks>, parents: List<[Tag; 2]> }
+  where tags.size > 0, marks.size == tags.size, parents.size == tags.size
 
 // Keeps the parents, the animals that are up for mating and the `wanted` ones. Returns none if a
 // tag has two rows, or is both a ram and a ewe.
