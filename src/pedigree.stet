@@ -100,9 +100,68 @@ pub fn Pedigree.generations_behind(self, ancestor: Id) -> Generations {
 // A parent that's missing from the records, and the nearest generation that it would be in.
 pub data Gap { child: Id, parent: Parent, generation: Generations }
 
+// The gap's child is on this line, and its parent would be the last step.
+spec fn Gap.ends(self, pedigree: Pedigree, line: Int) -> Bool {
+  2 <= line < bits_bound and @child == pedigree.animals[line / 2] and @parent.bit == line % 2
+}
+
+// The records run out at this line's last step.
+spec fn Pedigree.lacks(self, line: Int) -> Bool {
+  2 <= line < bits_bound and @animals[line / 2] != nobody and @animals[line] == nobody
+}
+
+pub spec fn Pedigree.has_gaps(self, gaps: [Gap]) -> Bool {
+  // Every missing parent is listed, in its nearest generation.
+  is_complete = every line in 2..bits_bound {
+    if @lacks(line) {
+      any gap in gaps { gap.ends(self, line) and gap.generation <= steps(line) }
+    }
+  }
+
+  is_complete and @has_only_gaps(gaps)
+}
+
+spec fn Pedigree.has_only_gaps(self, gaps: [Gap]) -> Bool {
+  // Each parent that's listed really is missing, from the generation that's given.
+  are_real = every gap in gaps {
+    any line in 2..bits_bound {
+      @lacks(line) and gap.ends(self, line) and gap.generation == steps(line)
+    }
+  }
+
+  // The nearest comes first, and none is there twice.
+  are_real and every later in 0..gaps.size {
+    every earlier in 0..later {
+      gaps[earlier].generation <= gaps[later].generation
+        and (gaps[earlier].child != gaps[later].child or gaps[earlier].parent != gaps[later].parent)
+    }
+  }
+}
+
+// An animal has the same parents in all of its places.
+spec fn Pedigree.is_consistent(self) -> Bool {
+  every line in 2..bits_bound {
+    every other in 1..bits_bound / 2 {
+      if @animals[line / 2] == @animals[other] { @animals[line] == @animals[2 * other + line % 2] }
+    }
+  }
+}
+
+proof fn traced_is_consistent(pedigree: Pedigree, flock: Flock, animal: Id) {
+  require pedigree.traces(flock, animal, max_generations)
+  claim pedigree.is_consistent()
+}
+
 // Returns each parent that's missing within six generations, once, and the nearest first.
 pub simd fn Pedigree.gaps(self) -> List<Gap> {
   require @generations == max_generations
+  claim every flock: Flock {
+    if @traces(flock, @animals[1], max_generations) { @has_gaps(result) }
+  } by {
+    if @traces(flock, @animals[1], max_generations) {
+      traced_is_consistent(self, flock, @animals[1])
+    }
+  }
 
   var children = masks.bitmask_x64(bits => {
     (@animals[bits] != nobody) & (min(@animals[2 * bits], @animals[2 * bits + 1]) == nobody)
@@ -111,13 +170,41 @@ pub simd fn Pedigree.gaps(self) -> List<Gap> {
   var found = List<Gap>()
   found.reserve(2 * children.count_ones())
   while children != 0 {
+    invariant @has_only_gaps(found)
+    invariant every bits in 0..64 {
+      if has_bit(children, bits) {
+        @animals[bits] != nobody and every gap in found { gap.generation <= steps(bits) + 1 }
+      }
+    }
+
+    invariant every bits in 2..bits_bound {
+      if @is_consistent()
+          and @lacks(bits)
+          and (not has_bit(children, bits / 2)
+            or found.any(gap => gap.child == @animals[bits / 2])) {
+        any gap in found { gap.ends(self, bits) and gap.generation <= steps(bits) }
+      }
+    }
+
     line = Line(Bits(masks.first_set_bit(children)))
     children = masks.clear_first_set_bit(children)
     child = @animals[line.bits]
     if found.any(gap => gap.child == child) { continue }
+
+    spec before = found
     for parent in Parent.all {
       if @animals[line.then(parent).bits] == nobody {
         found.push(Gap { child, parent, generation: line.length() + 1 })
+      }
+    }
+
+    prove before.is_prefix_of(found)
+    prove every at in before.size..found.size { found[at].child == child }
+    prove every side in 0..2 {
+      if @lacks(2 * line.bits + side) {
+        any gap in found {
+          gap.child == child and gap.parent.bit == side and gap.generation == line.length() + 1
+        }
       }
     }
   }
