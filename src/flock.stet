@@ -22,6 +22,8 @@ pub type Flock {
   long_tags: LongTags,
 }
   claim @parents.size > 0 and @parents[nobody] == [nobody, nobody]
+  // No animal is its own ancestor, by a line of any length.
+  claim not ancestry.is_looped(@parents)
 
 pub spec fn Flock.follow(self, animal: Id, line: Int) -> Id {
   ancestry.follow(@parents, animal, line)
@@ -37,7 +39,7 @@ pub fn Flock.new(take all: List<Batch>, wanted: [Text]) -> Flock? {
 
   parents = link(shards, starts)
   (is_looped, (all_tags, marks)) =
-    parallel.both_complete(() => has_loop(parents), () => gather(shards, parents.size))
+    parallel.both_complete(() => ancestry.has_loop(parents), () => gather(shards, parents.size))
   if is_looped { none } else { Flock { tags: all_tags, marks, parents, long_tags } }
 }
 
@@ -91,34 +93,6 @@ fn link(shards: [Shard], starts: [Int]) -> List<[Id; 2]> {
   })
 
   parents
-}
-
-// Takes away each animal that has no lambs left, which empties the flock unless there's a loop.
-// This looks through all of the records, and not just six generations.
-fn has_loop(parents: [[Id; 2]]) -> Bool {
-  var lambs = List.filled(parents.size, u32(0))
-  for pair in parents {
-    for parent in pair { lambs[parent] += 1 }
-  }
-
-  var queue = List.filled(parents.size, nobody), queued = 0, done = 0
-  for id, count in lambs {
-    queue[queued] = Id(id)
-    queued += Int(count == 0)
-  }
-
-  while done < queued {
-    for parent in parents[queue[done]] {
-      lambs[parent] -= 1
-      queue[queued] = parent
-      queued += Int(lambs[parent] == 0)
-    }
-
-    done += 1
-  }
-
-  // Nobody is its own parent, so it always stays.
-  queued < parents.size - 1
 }
 
 pub fn Flock.find(self, text: Str) -> Id? {
