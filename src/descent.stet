@@ -75,8 +75,8 @@ pub fn Line.fan(self) -> Fan {
   claim result.count_ones() << @length() == 64 by bits
 
   width = 64 >> @length()
-  wedge = Int(@bits) - (1 << @length())
-  (u64.max_value() >> (64 - width)) << (wedge * width)
+  position = Int(@bits) - (1 << @length())
+  (u64.max_value() >> (64 - width)) << (position * width)
 }
 
 // Each line's fan, by its bits.
@@ -86,6 +86,17 @@ fn fan_table() -> [Fan; bits_bound] {
   var all = [Fan(0); bits_bound]
   for bits in 1..bits_bound { all[bits] = Line(Bits(bits)).fan() }
   all
+}
+
+// A line's fan, by its bits.
+pub spec fn wedge(line: Int) -> Fan {
+  opaque
+
+  if 1 <= line < bits_bound { Line { bits: Bits(line) }.fan() } else { 0 }
+}
+
+pub proof fn table_has_each_fan() {
+  claim every line in 0..bits_bound { fans[line] == wedge(line) }
 }
 
 spec fn starts_with(line: Line, start: Line) -> Bool {

@@ -2,6 +2,8 @@
 import masks
 import ./descent { Bits, Fan, Generations, Line, Parent, bits_bound, max_generations, steps }
 import ./flock { Flock, Id, nobody }
+import ./proofs/fans { fan_to }
+import ./wright { distance }
 
 // Who is at the end of each line, by the line's bits. So nearer generations come first, and each
 // line comes after the one that it continues. One ancestor can be in many places.
@@ -83,8 +85,21 @@ pub fn Pedigree.lines_to(self, ancestor: Id) -> List<Line> {
 // Covers all of the lines that end at this ancestor. They can't overlap, or it would be its own
 // ancestor.
 pub inline fn Pedigree.fan_of(self, ancestor: Id) -> Fan {
+  claim every flock: Flock {
+    if ancestor != nobody and @traces(flock, @animals[1], @generations) {
+      result == fan_to(flock, @animals[1], ancestor, 2 << @generations)
+    }
+  }
+
+  proof descent.table_has_each_fan()
   var fan: Fan = 0
   for bits in 0..2 << @generations {
+    invariant every flock: Flock {
+      if ancestor != nobody and @traces(flock, @animals[1], @generations) {
+        fan == fan_to(flock, @animals[1], ancestor, bits)
+      }
+    }
+
     fan |= if @animals[bits] == ancestor { descent.fans[bits] } else { 0 }
   }
 
@@ -93,7 +108,21 @@ pub inline fn Pedigree.fan_of(self, ancestor: Id) -> Fan {
 
 // Returns how many generations are left behind an ancestor's nearest place.
 pub fn Pedigree.generations_behind(self, ancestor: Id) -> Generations {
+  claim every flock: Flock {
+    if @traces(flock, @animals[1], @generations) {
+      result == @generations - distance(flock, @animals[1], ancestor)
+    }
+  }
+
   bits = @animals.find(ancestor) else panic("the ancestor is in this pedigree")
+  prove every flock: Flock {
+    if bits > 0 and @traces(flock, @animals[1], @generations) {
+      distance(flock, @animals[1], ancestor) == steps(bits)
+    }
+  } by {
+    wright.first_line_is_shortest(flock, @animals[1], bits)
+  }
+
   @generations - Line(Bits(bits)).length()
 }
 
