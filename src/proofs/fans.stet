@@ -101,6 +101,7 @@ pub spec fn rest_of(flock: Flock, animal: Id, line: Int, start: Int) -> Int {
   require starts_with(line, start)
   decreases line
   claim result >= 1 and (result == 1) == (line == start)
+  claim result <= line and if line < bits_bound { steps(result) == steps(line) - steps(start) }
   claim flock.follow(flock.follow(animal, start), result) == flock.follow(animal, line)
 
   if line == start { 1 } else { 2 * rest_of(flock, animal, line / 2, start) + line % 2 }
