@@ -139,6 +139,8 @@ pub fn Flock.proposed(self, sex: Sex) -> List<Id> {
 
 // Shorter tags come first, so that 9 is before 10.
 pub fn Flock.sort_by_tag(self, edit ids: [Id]) {
+  claim is_permutation(ids, old ids)
+
   ids.sort_by_int(id => Int.wrap(@tags[id] ^ (1 << 63)))
   first_long = ids.partition_point(id => not tags.is_long(@tags[id]))
   ids[first_long..].sort_by(id => {

@@ -1,21 +1,35 @@
 // Files the rams' lines by the ancestor that they end at, so that a ewe only meets those that end
 // at her own ancestors.
+part proofs/filing
+
 import parallel
-import ./descent { Bits, Line, bits_bound, max_generations, own_line }
+import ./descent { Bits, Line, bits_bound, max_generations, own_line, steps }
 import ./flock { Flock, Id, nobody }
 import ./kinship { Scorer }
 import ./pedigree { Pedigree }
+import ./proofs/shortcuts { forks_to, inbreeding_grows }
+import ./wright
 
 // The rams and their ancestors are numbered from 1, in tag order. Every other animal is 0.
 pub type Number = u32
 
-pub data RamIndex {
-  rams: List<Id>,
-  ids: List<Id>,                 // By number.
-  numbers: List<Number>,         // By id.
-  inbreeding: List<Inbreeding>,  // By number.
-  lines: RamLines,
+pub type RamIndex {
+  pub readonly flock: ProofOnly<Flock>,
+  pub readonly rams: List<Id>,
+  pub readonly ids: List<Id>,                 // By number.
+  pub readonly numbers: List<Number>,         // By id.
+  pub readonly inbreeding: List<Inbreeding>,  // By number.
+  pub readonly lines: RamLines,
 }
+  claim is_numbering(@numbers, @ids)
+  claim are_pedigrees(@lines.pedigrees, @flock, @rams, @numbers)
+  claim is_inbreeding(@inbreeding, @flock, @ids, @numbers)
+  claim are_places(@lines.places, @lines.pedigrees)
+    and has_each_line_once(@lines.places, @lines.pedigrees)
+  claim is_in_order(@lines.places)
+  claim @lines.spans.size == @ids.size
+    and are_spans(@lines.spans, @lines.places, @lines.places.size)
+  claim @lines.has_columns(@inbreeding)
 
 pub data Inbreeding {
   by_generations_left: [u32; max_generations + 1] = [0; max_generations + 1],
@@ -35,6 +49,7 @@ pub data RamLines {
   spans: List<Spans>,                     // By number.
 
   // The rest have an item for each line, in order of its ancestor, and then of that one's child.
+  places: ProofOnly<List<Place>>,
   rams: List<u32>,
   lines: List<Line>,
   lengths: List<Length>,
@@ -49,53 +64,167 @@ pub data Spans { ending_here: Span = Span {}, to_parents: [Span; 2] = [Span {}; 
 pub data Span { start: u32 = 0, end: u32 = 0 }
 
 pub fn RamIndex.new(flock: Flock, rams: [Id]) -> RamIndex {
+  claim identical(result.flock, flock) and result.rams == rams
+
   pedigrees = rams.map(ram => Pedigree(flock, ram))
-  var numbers = List.filled(flock.parents.size, Number(0)), ids: List<Id> = [nobody]
-  for pedigree in pedigrees {
-    for id in pedigree.animals {
-      if id != nobody and replace(edit numbers[id], 1) == 0 { ids.push(id) }
-    }
-  }
-
-  flock.sort_by_tag(edit ids[1..])
-  for number, id in ids { numbers[id] = Number(number) }
-
+  (numbers, ids) = number_animals(flock, pedigrees)
   numbered = pedigrees.map(pedigree => renumber(pedigree, numbers))
+  prove every ram, pedigree in pedigrees { pedigree.traces(flock, rams[ram], max_generations) }
+  prove are_pedigrees(numbered, flock, rams, numbers)
+
   (places, inbreeding) = parallel.both_complete(
     () => sorted_places(numbered, ids.size),
     () => find_inbreeding(flock, ids, numbers),
   )
 
-  RamIndex { rams, ids, numbers, lines: RamLines(numbered, places, inbreeding), inbreeding }
+  lines = RamLines(numbered, places, inbreeding)
+  RamIndex { flock: proof_only(flock), rams, ids, numbers, inbreeding, lines }
+}
+
+// Returns each id's number, and each number's id.
+fn number_animals(flock: Flock, pedigrees: [Pedigree]) -> (List<Number>, List<Id>) {
+  claim is_numbering(result.0, result.1)
+  claim every pedigree in pedigrees {
+    every id in pedigree.animals { id == nobody or number_of(result.0, id) != 0 }
+  }
+
+  var numbers = List.filled(flock.parents.size, Number(0)), ids: List<Id> = [nobody]
+  for done, pedigree in pedigrees {
+    invariant are_marked(numbers, ids)
+    invariant every at in 0..done {
+      every id in pedigrees[at].animals { id == nobody or number_of(numbers, id) != 0 }
+    }
+
+    for bits, id in pedigree.animals {
+      invariant are_marked(numbers, ids)
+      invariant every at in 0..done {
+        every other in pedigrees[at].animals { other == nobody or number_of(numbers, other) != 0 }
+      }
+
+      invariant every at in 0..bits {
+        pedigree.animals[at] == nobody or number_of(numbers, pedigree.animals[at]) != 0
+      }
+
+      if id != nobody and replace(edit numbers[id], 1) == 0 { ids.push(id) }
+    }
+  }
+
+  spec (marks, unsorted) = (numbers, ids)
+  flock.sort_by_tag(edit ids[1..])
+  prove is_permutation(ids, unsorted)
+  prove every id in ids[1..] { id != nobody }
+  prove are_marked(marks, ids)
+  for number, id in ids {
+    invariant numbers.size == marks.size and numbers[nobody] == 0
+    invariant every other, given in numbers {
+      given == marks[other] or (0 < given < ids.size and ids[given] == other)
+    }
+
+    invariant every at in 0..number {
+      ids[at] < numbers.size and ids.get(numbers[ids[at]]) == ids[at]
+    }
+
+    numbers[id] = Number(number)
+  }
+
+  (numbers, ids)
 }
 
 pub inline fn renumber(pedigree: Pedigree, numbers: [Number]) -> [Number; bits_bound] {
+  claim every bits in 0..bits_bound { result[bits] == number_of(numbers, pedigree.animals[bits]) }
+
   var animals = [Number(0); bits_bound]
   for bits, id in pedigree.animals { animals[bits] = numbers[id] }
   animals
 }
 
 fn find_inbreeding(flock: Flock, ids: [Id], numbers: [Number]) -> List<Inbreeding> {
+  claim is_inbreeding(result, flock, ids, numbers)
+
   var all = List.filled(ids.size, Inbreeding {})
   all.parallel_chunks(256, (first, edit chunk) => {
+    invariant all.size == ids.size
+    invariant every number in 0..min(first, ids.size) {
+      all[number].describes(flock, ids[number], numbers)
+    }
+
     var scorer = Scorer.new()
     for at, edit own in chunk {
-      // Fewer generations never have more joins, so most animals take one pass.
-      for generations in reverse 1..=max_generations {
-        found = scorer.joins_of_parents(flock, ids[first + at], generations)
-        if found.is_empty() { break }
-        for joins in found {
-          own.by_generations_left[generations] += u32(joins.score)
-          own.forks |= fork_bit(numbers[joins.ancestor])
-        }
+      invariant scorer.is_right_about(flock)
+      invariant every done in 0..at {
+        first + done < ids.size and chunk[done].describes(flock, ids[first + done], numbers)
       }
+
+      own = Inbreeding.new(edit scorer, flock, ids[first + at], numbers)
     }
   })
 
   all
 }
 
-type Place {
+inline fn Inbreeding.new(
+  edit scorer: Scorer,
+  flock: Flock,
+  animal: Id,
+  numbers: [Number],
+) -> Inbreeding {
+  proved require scorer.is_right_about(flock)
+  claim scorer.is_right_about(flock) and result.describes(flock, animal, numbers)
+
+  // Fewer generations never have more joins, so most animals take one pass.
+  var own = Inbreeding {}
+  for generations in reverse 1..max_generations + 1 {
+    invariant scorer.is_right_about(flock)
+    invariant every left, known in own.by_generations_left {
+      known == if left < generations { 0 } else { wright.inbreeding(flock, animal, left) }
+    }
+
+    invariant generations > max_generations or has_forks(own.forks, flock, animal, numbers)
+
+    found = scorer.joins_of_parents(flock, animal, generations)
+    prove found.sum(joins => Int(joins.score)) == wright.inbreeding(flock, animal, generations)
+    if found.is_empty() {
+      prove every fewer in 0..=generations { wright.inbreeding(flock, animal, fewer) == 0 } by {
+        inbreeding_grows(flock, animal, fewer, generations)
+      }
+
+      break
+    }
+
+    spec before = own
+    for at, joins in found {
+      invariant every left, known in own.by_generations_left {
+        known
+          == if left == generations {
+            found[..at].sum(each => Int(each.score))
+          } else {
+            before.by_generations_left[left]
+          }
+      }
+
+      invariant every number: Number {
+        if has_fork(before.forks, number) { has_fork(own.forks, number) }
+      }
+
+      invariant every done in 0..at {
+        has_fork(own.forks, number_of(numbers, found[done].ancestor))
+      }
+
+      own.by_generations_left[generations] += u32(joins.score)
+      proof forks_combine(own.forks, fork_bit(number_of(numbers, joins.ancestor)))
+      prove has_fork(
+        fork_bit(number_of(numbers, joins.ancestor)),
+        number_of(numbers, joins.ancestor),
+      )
+      own.forks |= fork_bit(numbers[joins.ancestor])
+    }
+  }
+
+  own
+}
+
+// One of the rams' lines.
+pub data Place {
   ancestor: Number = 0,
   child: Number = 0,
   ram: u32 = 0,
@@ -104,10 +233,30 @@ type Place {
 }
 
 fn sorted_places(pedigrees: [[Number; bits_bound]], count: Size) -> List<Place> {
+  require count <= 1 << 31  // So that a sort key fits in an Int.
+  proved require every animals in pedigrees {
+    every number in animals { number < count }
+  }
+
+  claim are_places(result, pedigrees)
+    and has_each_line_once(result, pedigrees)
+    and is_in_order(result)
+
   var places = List<Place>(), latest = List.filled(count, (-1, own_line))
   places.reserve_exact(pedigrees.size * bits_bound + lanes)
   for ram, animals in pedigrees {
+    invariant are_places(places, pedigrees) and has_lines_before(places, pedigrees, ram, 0)
+    invariant latest.size == count and every seen in latest { seen.0 < ram }
+
     for bits, ancestor in animals {
+      invariant are_places(places, pedigrees) and has_lines_before(places, pedigrees, ram, bits)
+      invariant latest.size == count
+        and every at in 0..bits { animals[at] == 0 or latest[animals[at]].0 == ram }
+      invariant every number, seen in latest {
+        seen.0 < ram
+          or (seen.0 == ram and is_first(animals, seen.1) and animals[seen.1.bits] == number)
+      }
+
       if ancestor == 0 { continue }
 
       line = Line(Bits(bits))
@@ -117,7 +266,12 @@ fn sorted_places(pedigrees: [[Number; bits_bound]], count: Size) -> List<Place> 
     }
   }
 
+  prove has_each_line_once(places, pedigrees)
   places.sort_by_int(place => Int(place.ancestor) * count + place.child)
+  prove are_places(places, pedigrees)
+  prove every place in places { place.ancestor < count and place.child < count }
+  prove every place in places { 0 <= place.ancestor * count <= 1 << 62 }
+  proof keys_give_order(places, count)
   places
 }
 
@@ -126,18 +280,25 @@ fn RamLines.new(
   take places: List<Place>,
   inbreeding: [Inbreeding],
 ) -> RamLines {
+  claim result.pedigrees == pedigrees and result.places == places and result.has_columns(inbreeding)
+  claim result.spans.size == inbreeding.size and are_spans(result.spans, places, places.size)
+
   var spans = List.filled(inbreeding.size, Spans {})
   for at, place in places {
+    invariant spans.size == inbreeding.size and are_spans(spans, places, at)
+
     spans[place.ancestor].ending_here.include(u32(at))
     if place.line != own_line {
       spans[place.child].to_parents[place.line.last_step().bit].include(u32(at))
     }
   }
 
+  spec unpadded = places
   places.grow_by(lanes, Place {})
   RamLines {
     pedigrees,
     spans,
+    places: proof_only(unpadded),
     rams: places.map(place => place.ram),
     lines: places.map(place => place.line),
     lengths: places.map(place => Length(place.line.length())),
