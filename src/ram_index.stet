@@ -8,7 +8,7 @@ import ./flock { Flock, Id, nobody }
 import ./kinship { Scorer }
 import ./pedigree { Pedigree }
 import ./proofs/shortcuts { forks_to, inbreeding_grows }
-import ./wright
+import ./wright { Pair }
 
 // The rams and their ancestors are numbered from 1, in tag order. Every other animal is 0.
 pub type Number = u32
@@ -30,6 +30,15 @@ pub type RamIndex {
   claim @lines.spans.size == @ids.size
     and are_spans(@lines.spans, @lines.places, @lines.places.size)
   claim @lines.has_columns(@inbreeding)
+
+// `ram` is a position in `rams`.
+pub spec fn RamIndex.pair(self, ram: Int, ewe: Id) -> Pair {
+  Pair { flock: @flock, ram: @rams.get(ram) else nobody, ewe, generations: max_generations }
+}
+
+pub spec fn RamIndex.are_scores(self, scores: [u32], ewe: Id) -> Bool {
+  scores.size == @rams.size and every ram, each in scores { each == @pair(ram, ewe).score() }
+}
 
 pub data Inbreeding {
   by_generations_left: [u32; max_generations + 1] = [0; max_generations + 1],

@@ -71,6 +71,9 @@ simd fn Desk.add_section(
   limit: Limit,
   top: Size,
 ) {
+  proved require identical(index.flock, flock)
+    and hers.traces(flock, hers.animals[1], descent.max_generations)
+
   (ewe, gaps) = (hers.animals[descent.own_line.bits], hers.gaps())
   flock.prefetch_tag(ewe)
   if gaps.first() is some(nearest) { flock.prefetch_tag(nearest.child) }

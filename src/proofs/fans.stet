@@ -74,7 +74,7 @@ proof fn ones_add_up(a: Fan, b: Fan) {
   claim (a | b).count_ones() == a.count_ones() + b.count_ones() by bits
 }
 
-proof fn wedge_size(line: Int) {
+pub proof fn wedge_size(line: Int) {
   require 1 <= line < bits_bound
   claim wedge(line).count_ones() == 64 >> steps(line)
 }
@@ -86,7 +86,7 @@ pub spec fn starts_with(line: Int, start: Int) -> Bool {
   line >= 1 and (line == start or starts_with(line / 2, start))
 }
 
-proof fn wedges_nest(line: Int, other: Int) {
+pub proof fn wedges_nest(line: Int, other: Int) {
   require 1 <= line < bits_bound, 1 <= other < bits_bound
   claim if starts_with(line, other) { wedge(line) & ~wedge(other) == 0 }
   claim starts_with(line, other) or starts_with(other, line) or wedge(line) & wedge(other) == 0
