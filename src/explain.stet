@@ -1,10 +1,12 @@
 // Shows all of the working for one pair, so that a breeder can check a score by hand.
 import unicode
+import ./descent { max_generations }
 import ./flock { Flock, Id }
 import ./kinship { Joins, Scorer }
 import ./pedigree { Pedigree }
 import ./records { Sex }
 import ./score { Score }
+import ./wright { Pair }
 
 pub type NotFound { sex: Sex, tag: Text }
 
@@ -13,8 +15,15 @@ pub NotFound is Shown {
 }
 
 pub fn pair(flock: Flock, ram_tag: Str, ewe_tag: Str) -> Text {
-  ram = find(flock, :ram, ram_tag)
-  ewe = find(flock, :ewe, ewe_tag)
+  working(flock, find(flock, :ram, ram_tag), find(flock, :ewe, ewe_tag))
+}
+
+fn working(flock: Flock, ram: Id, ewe: Id) -> Text {
+  // The score that's shown is the one that `suggest` goes by.
+  claim before score.add_with_percent(_, shown) {
+    shown == Pair { flock, ram, ewe, generations: max_generations }.score()
+  }
+
   hers = Pedigree(flock, ewe)
   var scorer = Scorer.new()
   all_joins = scorer.joins(flock, Pedigree(flock, ram), hers)

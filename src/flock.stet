@@ -125,11 +125,26 @@ pub fn Flock.parent(self, child: Id, parent: Parent) -> Id? {
   if id == nobody { none } else { id }
 }
 
+spec fn Flock.proposes(self, sex: Sex, id: Int) -> Bool {
+  @marks.get(id) is some(marks) and marks & shard.proposed != 0 and marks & shard.mark_of(sex) != 0
+}
+
+// The list has each animal of this sex that's up for mating, once, and no others.
+pub spec fn Flock.proposes_just(self, sex: Sex, ids: [Id]) -> Bool {
+  every id: Id { ids.count_of(id) == Int(@proposes(sex, id)) }
+}
+
 // Returns the rams or the ewes that are up for mating, in tag order.
 pub fn Flock.proposed(self, sex: Sex) -> List<Id> {
+  claim @proposes_just(sex, result)
+
   wanted = shard.proposed | shard.mark_of(sex)
   var ids = List<Id>()
   for id, marks in @marks {
+    invariant every other: Id {
+      ids.count_of(other) == Int(other < id and @proposes(sex, other))
+    }
+
     if marks & wanted == wanted { ids.push(Id(id)) }
   }
 

@@ -8,6 +8,8 @@ import ./score { Limit }
 // Returns the rams that are up for mating, in the order that breaks ties. A ram with no records
 // scores 0 with anyone, so those with more complete generations come first.
 pub fn ranked_rams(flock: Flock) -> List<Id> {
+  claim flock.proposes_just(:ram, result)
+
   var ranked = flock.proposed(:ram).map(ram => (complete_generations(Pedigree(flock, ram)), ram))
   ranked.sort_by_int(((generations, _)) => -generations)
   ranked.map(((_, ram)) => ram)

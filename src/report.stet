@@ -28,6 +28,15 @@ pub data Options {
 pub Options is cli.Cli { limit as "--limit LIMIT", top as "--top N" }
 
 pub fn write(flock: Flock, options: Options) {
+  // Each ewe's list is chosen from just the rams that are up for mating, by the breeder's options.
+  claim never uses Page.add_rams except [Desk.add_section]
+  claim before Desk.add_section(_, _, _, rams, _, limit, most) {
+    identical(rams.flock, flock)
+      and flock.proposes_just(:ram, rams.rams)
+      and limit == options.limit
+      and most == min(options.top else rams.rams.size, rams.rams.size)
+  }
+
   index = RamIndex.new(flock, matching.ranked_rams(flock))
   (ewes, wording) = parallel.both_complete(() => flock.proposed(:ewe), () => Wording(flock, index))
   print("{ewes.size.with_noun("ewe")} and {index.rams.size.with_noun("ram")}, ")
@@ -71,8 +80,22 @@ simd fn Desk.add_section(
   limit: Limit,
   top: Size,
 ) {
-  proved require identical(index.flock, flock)
-    and hers.traces(flock, hers.animals[1], descent.max_generations)
+  spec her = hers.animals[1]
+  proved require identical(index.flock, flock) and hers.traces(flock, her, descent.max_generations)
+
+  // She's listed once, with her missing parents and the number of rams that are within the limit.
+  claim Page.add_ewe.calls.size == 1 and Page.add_rams.calls.size == 1
+  claim before Page.add_ewe(_, shown, her_gaps, suitable, _) {
+    shown == her
+      and hers.has_gaps(her_gaps)
+      and suitable
+        == range_list(0, index.rams.size).count(ram => limit.admits(index.pair(ram, her).score()))
+  }
+
+  // Each ram has his own score with her, and the ones that are listed are the best by those scores.
+  claim before Page.add_rams(_, rams, their_scores, _) {
+    index.are_scores(their_scores, her) and matching.is_best_list(rams, their_scores, limit, top)
+  }
 
   (ewe, gaps) = (hers.animals[descent.own_line.bits], hers.gaps())
   flock.prefetch_tag(ewe)
@@ -89,6 +112,8 @@ simd fn Desk.add_section(
     @pairings.each_join((ram, ancestor, added) => reasons[ram].add(ancestor, added))
   }
 
+  prove scores.count(each => limit.admits(each))
+    == range_list(0, scores.size).count(ram => limit.admits(index.pair(ram, her).score()))
   page.add_ewe(ewe, gaps, matching.count_suitable(scores, limit), listed.size)
   page.add_rams(listed, scores, @reasons)
 }

@@ -100,6 +100,10 @@ pub type Wording {
 }
 
 pub fn Wording.new(flock: Flock, index: RamIndex) -> Wording {
+  // Each ram's flag is made from his own missing parents.
+  claim result.gaps.size == index.rams.size
+  claim every at, ram in index.rams { Pedigree(flock, ram).has_gaps(result.gaps[at]) }
+
   count = index.rams.size
   gaps = index.rams.map(ram => Pedigree(flock, ram).gaps())
   Wording {
