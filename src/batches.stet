@@ -48,16 +48,45 @@ pub fn Details.is_proposed(self) -> Bool { @bits & 2 != 0 }
 
 // Tags, in the order of their shards.
 pub type Column { tags: List<Tag>, starts: [u16; shard_count + 1] }
+  claim are_bounds(@starts, @tags.size)
+  claim every shard in 0..shard_count {
+    every at in @starts[shard]..@starts[shard + 1] { tags.shard_of(@tags[at]) == shard }
+  }
+
+spec fn are_bounds(starts: [u16; shard_count + 1], size: Int) -> Bool {
+  starts[0] == 0 and starts[shard_count] == size and every later in 0..=shard_count {
+    every earlier in 0..later { starts[earlier] <= starts[later] }
+  }
+}
 
 // Calls `moved` with each tag's old position and its new one.
 inline fn Column.new(unsorted: [Tag], moved: fn(Int, u16)) -> Column {
-  var starts = [u16(0); shard_count + 1]
   shards = unsorted.map(tag => tags.shard_of(tag))
-  for shard in shards { starts[Int(shard) + 1] += 1 }
-  for shard in 0..shard_count { starts[shard + 1] += starts[shard] }
-
+  starts = shard_starts(shards)
   var sorted = List.filled(unsorted.size, no_tag), next = copy starts
   for from, tag in unsorted {
+    invariant sorted.size == unsorted.size
+    invariant every shard in 0..shard_count {
+      next[shard] == starts[shard] + shards[..from].count(each => each == shard)
+    }
+
+    invariant every shard in 0..shard_count { next[shard] <= starts[shard + 1] }
+    invariant every shard in 0..shard_count {
+      every at in starts[shard]..next[shard] { tags.shard_of(sorted[at]) == shard }
+    }
+
+    prove every shard in 0..shard_count {
+      shards[..from + 1].count(each => each == shard) <= shards.count(each => each == shard)
+    }
+
+    spec home = Int(shards[from])
+    prove home == tags.shard_of(tag)
+      and home < shard_count
+      and starts[home] <= next[home] < starts[home + 1]
+    prove every shard in 0..shard_count {
+      shard == home or starts[shard + 1] <= starts[home] or starts[home + 1] <= starts[shard]
+    }
+
     edit to = next[shards[from]]
     sorted[to] = tag
     moved(from, to)
@@ -67,7 +96,45 @@ inline fn Column.new(unsorted: [Tag], moved: fn(Int, u16)) -> Column {
   Column { tags: sorted, starts }
 }
 
-pub fn Column.in_shard(self, shard: u8) -> [Tag] { @tags[@starts[shard]..@starts[Int(shard) + 1]] }
+inline fn shard_starts(shards: [u8]) -> [u16; shard_count + 1] {
+  claim are_bounds(result, shards.size) and every shard in shards { shard < shard_count }
+  claim every shard in 0..shard_count {
+    result[shard + 1] == result[shard] + shards.count(each => each == shard)
+  }
+
+  var starts = [u16(0); shard_count + 1]
+  for done, shard in shards {
+    invariant starts[0] == 0 and starts.sum() == done
+    invariant every other in 0..shard_count {
+      starts[other + 1] == shards[..done].count(each => each == other)
+    }
+
+    starts[Int(shard) + 1] += 1
+  }
+
+  spec sizes = starts
+  for shard in 0..shard_count {
+    invariant starts[0] == 0 and starts[shard] == sizes[..shard + 1].sum()
+    invariant every at in 1..=shard_count {
+      starts[at] == sizes[at] + if at <= shard { starts[at - 1] } else { 0 }
+    }
+
+    invariant every later in 0..=shard {
+      every earlier in 0..later { starts[earlier] <= starts[later] }
+    }
+
+    starts[shard + 1] += starts[shard]
+  }
+
+  starts
+}
+
+pub fn Column.in_shard(self, shard: u8) -> [Tag] {
+  require shard < shard_count
+  claim every tag in result { tags.shard_of(tag) == shard }
+
+  @tags[@starts[shard]..@starts[Int(shard) + 1]]
+}
 
 // `details` has an item for each of `animals`.
 pub type Batch {
@@ -171,8 +238,13 @@ pub fn merge_long_tags(edit batches: [Batch]) -> LongTags {
 
 fn Column.renumber(edit self, own: LongTags, merged: LongTags) {
   for edit tag in @tags {
+    invariant @tags.size == old @tags.size
+      and every at, each in @tags { tags.shard_of(each) == tags.shard_of((old @tags)[at]) }
+
     if tags.is_long(tag) {
-      tag = merged.find(own.long_text(tag)) else panic("it was merged")
+      number = merged.find(own.long_text(tag)) else panic("it was merged")
+      if tags.shard_of(number) != tags.shard_of(tag) { panic("a tag's text decides its shard") }
+      tag = number
     }
   }
 }
