@@ -131,7 +131,18 @@ inline fn shard_starts(shards: [u8]) -> [u16; shard_count + 1] {
 
 pub fn Column.in_shard(self, shard: u8) -> [Tag] {
   require shard < shard_count
+  claim result == @positions(shard).map(at => @tags.get(at) else no_tag)
   claim every tag in result { tags.shard_of(tag) == shard }
+  claim every tag: Tag {
+    if @has(tag) and tags.shard_of(tag) == shard { result.has(tag) }
+  }
+
+  prove every at, tag in @tags { tags.shard_of(tag) == @shard_at(at, shard_count - 1) }
+  prove every at, tag in @tags {
+    if tags.shard_of(tag) == shard {
+      @tags[@starts[shard]..@starts[shard + 1]].get(at - @starts[shard]) == tag
+    }
+  }
 
   @tags[@starts[shard]..@starts[Int(shard) + 1]]
 }
@@ -203,13 +214,83 @@ fn merge_repeats(edit sires: List<Tag>) -> List<u16> {
 }
 
 pub fn Batch.details_in_shard(self, shard: u8) -> [Details] {
+  claim result.size == @rows_in(shard).size
+  claim every at, row in @rows_in(shard) {
+    row.parents == @named_by(result[at])
+      and row.sex == result[at].sex()
+      and row.is_proposed == result[at].is_proposed()
+  }
+
   @details[@animals.starts[shard]..@animals.starts[Int(shard) + 1]]
 }
 
 // Returns the sire and the dam.
 pub fn Batch.parents(self, details: Details) -> [Tag; 2] {
+  claim result == @named_by(details)
+
   positions = details.bits >> 2
   [@sires.tags[positions >> position_bits], @dams.tags[positions % max_rows]]
+}
+
+// What one row of the book says.
+pub spec data Row { tag: Tag, parents: [Tag; 2], sex: Sex, is_proposed: Bool }
+
+pub spec fn Batch.row(self, at: Int) -> Row {
+  details = @details.get(at) else Details { bits: 0 }
+  Row {
+    tag: @animals.tags.get(at) else no_tag,
+    parents: @named_by(details),
+    sex: details.sex(),
+    is_proposed: details.is_proposed(),
+  }
+}
+
+pub spec fn Batch.named_by(self, details: Details) -> [Tag; 2] {
+  positions = details.bits >> 2
+  [
+    @sires.tags.get(positions >> position_bits) else no_tag,
+    @dams.tags.get(positions % max_rows) else no_tag,
+  ]
+}
+
+pub spec fn Column.positions(self, shard: Int) -> [Int] {
+  if 0 <= shard < shard_count { range_list(@starts[shard], @starts[shard + 1]) } else { [] }
+}
+
+pub spec fn Batch.rows_in(self, shard: Int) -> [Row] {
+  claim every row in result { tags.shard_of(row.tag) == shard }
+
+  @animals.positions(shard).map(at => @row(at))
+}
+
+pub spec fn rows_in(all: [Batch], shard: Int) -> [Row] {
+  claim every row in result { tags.shard_of(row.tag) == shard }
+
+  last = all.last() else return []
+  rows_in(all[..all.size - 1], shard) + last.rows_in(shard)
+}
+
+pub spec fn Column.has(self, tag: Tag) -> Bool { @tags.has(tag) }
+
+// The tag is in some batch's column of sires or of dams.
+pub spec fn is_parent(all: [Batch], tag: Tag) -> Bool {
+  tag != no_tag and any batch in all { batch.sires.has(tag) or batch.dams.has(tag) }
+}
+
+pub proof fn rows_name_parents(all: [Batch], shard: Int) {
+  claim every row in rows_in(all, shard) {
+    every tag in row.parents { tag == no_tag or is_parent(all, tag) }
+  }
+
+  if all.size > 0 { rows_name_parents(all[..all.size - 1], shard) }
+}
+
+spec fn Column.shard_at(self, at: Int, shard: Int) -> Int {
+  require 0 <= shard < shard_count, 0 <= at < @starts[shard + 1]
+  decreases shard
+  claim 0 <= result <= shard and @starts[result] <= at < @starts[result + 1]
+
+  if @starts[shard] <= at { shard } else { @shard_at(at, shard - 1) }
 }
 
 // Each batch numbered its own long tags. This renumbers them, so that all of the batches agree.

@@ -55,8 +55,12 @@ fn gather(shards: [Shard], count: Size) -> (List<Tag>, List<Marks>) {
   (all_tags, marks)
 }
 
+spec fn are_shards_of(shards: [Shard], all: [Batch]) -> Bool {
+  shards.size == shard_count and every number, each in shards { each.is_true_to(all, number) }
+}
+
 fn check_shards(take all: List<Batch>, wanted: [Tag]) -> List<Shard>? {
-  claim if result is some(shards) { shards.size == shard_count }
+  claim if result is some(shards) { are_shards_of(shards, all) }
 
   checked = parallel.filled_by(shard_count, number => Shard.new(all, u8(number), wanted))
   var shards = List<Shard>()
@@ -67,9 +71,12 @@ fn check_shards(take all: List<Batch>, wanted: [Tag]) -> List<Shard>? {
 // Turns each animal's parents from tags into ids. `starts` has the first id of each shard.
 fn link(shards: [Shard], starts: [Int]) -> List<[Id; 2]> {
   proved require starts.size == shard_count + 1 and every start in starts { start > nobody }
+  proved require every each in shards { shard.has_no_repeats(each.tags) }
   claim result.size > 0 and result[nobody] == [nobody, nobody]
 
   slots = parallel.map(shards, each => Slots.of(each.tags, 2 * each.tags.size))
+  prove slots.size == shards.size
+    and every at, each in shards { slots[at].finds(each.tags, each.tags.size) }
   var parents = List.filled(starts[shard_count], [nobody; 2])
   parallel.parts(edit parents, starts, (number, edit part) => {
     // The tables are in other cores' caches, so their slots and tags are all asked for first.
