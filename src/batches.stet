@@ -277,12 +277,35 @@ pub spec fn is_parent(all: [Batch], tag: Tag) -> Bool {
   tag != no_tag and any batch in all { batch.sires.has(tag) or batch.dams.has(tag) }
 }
 
+// Each tag's row names the next tag as a parent, and the last is the first again.
+pub spec fn is_loop(all: [Batch], chain: [Tag]) -> Bool {
+  chain.size > 1
+    and chain.first() == chain.last()
+    and every at in 1..chain.size { names_parent(all, chain[at - 1], chain[at]) }
+}
+
+pub spec fn names_parent(all: [Batch], lamb: Tag, parent: Tag) -> Bool {
+  parent != no_tag
+    and any row in rows_in(all, tags.shard_of(lamb)) { row.tag == lamb and row.parents.has(parent) }
+}
+
 pub proof fn rows_name_parents(all: [Batch], shard: Int) {
   claim every row in rows_in(all, shard) {
     every tag in row.parents { tag == no_tag or is_parent(all, tag) }
   }
 
   if all.size > 0 { rows_name_parents(all[..all.size - 1], shard) }
+}
+
+pub proof fn has_a_shard(all: [Batch], tag: Tag) {
+  claim if is_parent(all, tag) or rows_in(all, tags.shard_of(tag)).size > 0 {
+    tags.shard_of(tag) < shard_count
+  }
+
+  if all.size > 0 { has_a_shard(all[..all.size - 1], tag) }
+  prove every column: Column {
+    every at, each in column.tags { tags.shard_of(each) == column.shard_at(at, shard_count - 1) }
+  }
 }
 
 spec fn Column.shard_at(self, at: Int, shard: Int) -> Int {

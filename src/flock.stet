@@ -1,7 +1,9 @@
 // Links the rows into one pedigree, and refuses those that can't be true.
+part proofs/linking
+
 import parallel
 import ./ancestry
-import ./batches { Batch }
+import ./batches { Batch, is_parent, rows_in }
 import ./descent { Parent }
 import ./records { Sex }
 import ./shard { Marks, Shard, Slots }
@@ -29,34 +31,88 @@ pub spec fn Flock.follow(self, animal: Id, line: Int) -> Id {
   ancestry.follow(@parents, animal, line)
 }
 
+spec fn Flock.keeps(self, tag: Tag) -> Bool {
+  any id in 1..@tags.size { @tags[id] == tag }
+}
+
+spec fn Flock.is_true_to(self, all: [Batch]) -> Bool {
+  // Each parent, and each animal that's up for mating, is here once.
+  is_complete = shard.has_no_repeats(@tags) and every tag: Tag {
+    is_mate = any row in rows_in(all, tags.shard_of(tag)) { row.tag == tag and row.is_proposed }
+    if is_mate or is_parent(all, tag) { @keeps(tag) }
+  }
+
+  is_complete
+    and @tags.get(nobody) == no_tag
+    and @marks.size == @tags.size
+    and @parents.size == @tags.size
+    and every id in 1..@tags.size { @is_as_recorded(all, id) }
+}
+
+// It has the sex, the sire and the dam that its row gives, and is up for mating if that says so.
+spec fn Flock.is_as_recorded(self, all: [Batch], id: Int) -> Bool {
+  @tags.get(id) is some(tag)
+    and @marks.get(id) is some(marks)
+    and @parents.get(id) is some(pair)
+    and @tags.get(pair[0]) is some(sire)
+    and @tags.get(pair[1]) is some(dam)
+    and shard.is_as_recorded(rows_in(all, tags.shard_of(tag)), tag, marks, [sire, dam])
+}
+
 // Returns none if a tag has two rows or two sexes, or an animal is its own ancestor.
 pub fn Flock.new(take all: List<Batch>, wanted: [Text]) -> Flock? {
   long_tags = batches.merge_long_tags(edit all)
-  shards = try check_shards(all, wanted.filter_map(text => long_tags.find(text)))
+  wanted_tags = wanted.filter_map(text => long_tags.find(text))
+  Flock.of_merged(all, wanted_tags, long_tags)
+}
+
+fn Flock.of_merged(take all: List<Batch>, wanted: [Tag], take long_tags: LongTags) -> Flock? {
+  claim if result is some(flock) { flock.is_true_to(all) }
+
+  // This is about all of the rows, and not just those of the animals that are kept.
+  claim every chain: List<Tag> {
+    if batches.is_loop(all, chain) { result is none }
+  }
+
+  spec rows = all
+  shards = try check_shards(all, wanted)
 
   var starts: List<Int> = [1]
-  for number, each in shards { starts.push(starts[number] + each.tags.size - 1) }
+  for number, each in shards {
+    invariant are_starts(starts, shards, number)
+
+    starts.push(starts[number] + each.tags.size - 1)
+  }
 
   parents = link(shards, starts)
   (is_looped, (all_tags, marks)) =
-    parallel.both_complete(() => ancestry.has_loop(parents), () => gather(shards, parents.size))
-  if is_looped { none } else { Flock { tags: all_tags, marks, parents, long_tags } }
+    parallel.both_complete(() => ancestry.has_loop(parents), () => gather(shards, starts))
+  if is_looped { return none }
+
+  linked = Flock { tags: all_tags, marks, parents, long_tags }
+  proof shards_make_a_true_flock(linked, shards, starts, rows)
+  prove every chain: List<Tag> { not batches.is_loop(rows, chain) } by {
+    true_flock_rules_out_loops(linked, rows, chain)
+  }
+
+  linked
 }
 
-fn gather(shards: [Shard], count: Size) -> (List<Tag>, List<Marks>) {
+fn gather(shards: [Shard], starts: [Int]) -> (List<Tag>, List<Marks>) {
+  proved require shards.size == shard_count and are_starts(starts, shards, shard_count)
+  claim are_gathered(result.0, result.1, shards, starts, shard_count)
+
   var all_tags: List<Tag> = [no_tag], marks: List<Marks> = [0]
-  all_tags.reserve_exact(count)
-  marks.reserve_exact(count)
-  for each in shards {
+  all_tags.reserve_exact(starts[shard_count])
+  marks.reserve_exact(starts[shard_count])
+  for number, each in shards {
+    invariant are_gathered(all_tags, marks, shards, starts, number)
+
     all_tags.extend(each.tags[1..])
     marks.extend(each.marks[1..])
   }
 
   (all_tags, marks)
-}
-
-spec fn are_shards_of(shards: [Shard], all: [Batch]) -> Bool {
-  shards.size == shard_count and every number, each in shards { each.is_true_to(all, number) }
 }
 
 fn check_shards(take all: List<Batch>, wanted: [Tag]) -> List<Shard>? {
@@ -70,15 +126,18 @@ fn check_shards(take all: List<Batch>, wanted: [Tag]) -> List<Shard>? {
 
 // Turns each animal's parents from tags into ids. `starts` has the first id of each shard.
 fn link(shards: [Shard], starts: [Int]) -> List<[Id; 2]> {
-  proved require starts.size == shard_count + 1 and every start in starts { start > nobody }
+  require starts[shard_count] <= Id.max_value()
+  proved require shards.size == shard_count and are_starts(starts, shards, shard_count)
   proved require every each in shards { shard.has_no_repeats(each.tags) }
-  claim result.size > 0 and result[nobody] == [nobody, nobody]
+  claim are_linked(result, shards, starts, shard_count)
 
   slots = parallel.map(shards, each => Slots.of(each.tags, 2 * each.tags.size))
   prove slots.size == shards.size
     and every at, each in shards { slots[at].finds(each.tags, each.tags.size) }
   var parents = List.filled(starts[shard_count], [nobody; 2])
   parallel.parts(edit parents, starts, (number, edit part) => {
+    invariant are_linked(parents, shards, starts, number)
+
     // The tables are in other cores' caches, so their slots and tags are all asked for first.
     for pair in shards[number].parents {
       for tag in pair { slots[tags.shard_of(tag)].prefetch_slot(tag) }
@@ -91,10 +150,15 @@ fn link(shards: [Shard], starts: [Int]) -> List<[Id; 2]> {
     }
 
     for child, parent_tags in shards[number].parents[1..] {
+      invariant every done in 0..child {
+        are_ids_of(part[done], shards[number].parents[done + 1], shards, starts)
+      }
+
       for side, tag in parent_tags {
         home = tags.shard_of(tag)
         at = slots[home].find(shards[home].tags, tag)
-        if at != 0 { part[child][side] = Id(starts[home] + at - 1) }
+        part[child][side] = if at == 0 { nobody } else { Id(starts[home] + at - 1) }
+        prove is_id_of(part[child][side], tag, shards, starts)
       }
     }
   })

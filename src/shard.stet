@@ -19,6 +19,8 @@ pub fn mark_of(sex: Sex) -> Marks {
   if sex is :ram { ram } else { ewe }
 }
 
+fn has_both_sexes(marks: Marks) -> Bool { marks & (ram | ewe) == ram | ewe }
+
 // A hash table of positions in a list of tags. The list starts with no_tag, which empty slots
 // point at.
 pub type Slots { positions: List<u32>, bits: SlotBits }
@@ -118,6 +120,7 @@ pub spec fn Shard.is_true_to(self, batches: [Batch], number: Int) -> Bool {
 
 // An animal is as its row says. With no row, it has no parents and isn't up for mating.
 pub spec fn is_as_recorded(rows: [Row], tag: Tag, marks: Marks, parents: [Tag; 2]) -> Bool {
+  if has_both_sexes(marks) { return false }
   if rows.any(row => row.tag == tag) {
     every row in rows {
       if row.tag == tag { parents == row.parents and are_marks_of(marks, row) }
@@ -183,7 +186,7 @@ pub fn Shard.new(batches: [Batch], number: u8, wanted: [Tag]) -> Shard? {
   }
 
   roll.marks[0] = 0
-  if roll.marks.count(marks => marks & (ram | ewe) == ram | ewe) > 0 { return none }
+  if roll.marks.count(marks => has_both_sexes(marks)) > 0 { return none }
   roll.needed_animals(batches, number)
 }
 
@@ -277,6 +280,7 @@ fn Roll.add_without_row(edit self, tag: Tag, sex: Marks) {
 fn Roll.needed_animals(self, batches: [Batch], number: u8) -> Shard {
   spec rows = rows_in(batches, number)
   proved require @starts_with(rows, number) and @marks[0] == 0
+  proved require every marks in @marks { not has_both_sexes(marks) }
   proved require every tag: Tag {
     if is_parent(batches, tag) and tags.shard_of(tag) == number { @needs(tag) }
   }
