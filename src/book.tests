@@ -1,8 +1,12 @@
 import random
-import system { FakeDisk }
-import ./samples { listing, plain_listing }
+import system { FakeDisk, FakeStdout }
+import ./explain
+import ./plain_report
+import ./report
+import ./samples { listing, plain_listing, random_sheep }
+import ./score { Limit }
 
-with Fs, Disk, FileInfo, FileControl = FakeDisk.new()
+with Fs, Disk, FileInfo, FileControl = FakeDisk.new(), Stdout = FakeStdout.new()
 
 fn listing_in_pieces(text: [u8], sizes: Sizes) -> Text? {
   io.save("book", text)
@@ -105,4 +109,76 @@ test "a piece of short rows makes several batches, which agree on long tags" {
   expect read_pieces("book", usual_sizes).size == 2
   expect found.starts_with("1 ewe STUD RAM 0 - row\nSTUD RAM 0 ram - - row\n")
   expect found.ends_with("STUD RAM 27000 ram - -\nSTUD RAM 36000 ram - 1 row\n")
+}
+
+// Returns the rows of a deep, inbred flock. Half of its tags are long, so that their numbers depend
+// on the order of the rows. A few parents have no row, and RAM and EWE aren't up for mating.
+fn flock_rows(edit rng: random.Rng) -> List<Text> {
+  all = random_sheep(u64(rng.below(1 << 32)), 200)
+  names = all.map(sheep => pick(edit rng, ["", "982 000123 "]) + sheep.tag)
+  var rows: List<Text> = ["RAM,m,{names[198]},{names[197]},n", "EWE,f,{names[196]},{names[199]},n"]
+  for at, sheep in all {
+    if rng.below(20) == 0 { continue }
+    parents = [sheep.sire, sheep.dam].map(parent => parent.map(elder => names[elder]) else "")
+    sex = if sheep.is_ram { "m" } else { "f" }
+    rows.push("{names[at]},{sex},{parents.join(",")},{if rng.below(8) == 0 { "y" } else { "n" }}")
+  }
+
+  rows
+}
+
+// Saves the rows as "book" in a new order, and returns sizes that cut it into many pieces.
+fn save_shuffled(edit rng: random.Rng, take rows: List<Text>) -> Sizes {
+  rng.shuffle(edit rows)
+  io.save("book", "tag,sex,sire,dam,mate\n{rows.join("\n")}\n")
+  Sizes { piece: 100 + rng.below(2000), block: u16(100 + rng.below(400)) }
+}
+
+test "rows in any order, read in pieces, give the same report and the same working" (seed: u64) {
+  var rng = random.new(seed)
+  rows = flock_rows(edit rng)
+  pair: List<Text> = ["RAM", "EWE"]
+  in_order = parse("tag,sex,sire,dam,mate\n{rows.join("\n")}", pair)
+  shuffled = load_in_pieces("book", pair, save_shuffled(edit rng, rows)) else panic("it's valid")
+
+  limit = Limit { numerator: 1, denominator: 4, written: "1/4" }
+  top: report.Count? = if rng.below(2) == 0 { none } else { 1 + rng.below(12) }
+  report.write(shuffled, report.Options { limit, top })
+  expect Stdout.out.utf8_lossy() == plain_report.report(in_order, limit, top)
+  expect explain.pair(shuffled, "RAM", "EWE") == explain.pair(in_order, "RAM", "EWE")
+}
+
+test "a loop that no mate descends from is rejected, wherever its rows are" (seed: u64, size: u8) {
+  var rng = random.new(seed), rows = flock_rows(edit rng)
+  ring = List.filled_by(
+    1 + size % 20,
+    n => pick(edit rng, ["R", "E"]) + pick(edit rng, ["-", " IN A LOOP "]) + "{n}",
+  )
+  for at, tag in ring {
+    parent = ring[(at + 1) % ring.size]
+    parents = if parent.starts_with("R") { "{parent}," } else { ",{parent}" }
+    rows.push("{tag},{if tag.starts_with("R") { "m" } else { "f" }},{parents},n")
+  }
+
+  expect load_in_pieces("book", [], save_shuffled(edit rng, rows)) is none
+  expect load("book", []) fails plain_flock.Problem.own_ancestor(_)
+
+  _ = rows.pop()
+  expect load_in_pieces("book", [], save_shuffled(edit rng, rows)) is not none
+}
+
+test "rows that contradict each other are rejected, even for a lamb that never bred" (seed: u64) {
+  var rng = random.new(seed)
+  rows = flock_rows(edit rng)
+  tag = pick(edit rng, ["X", "A LONG TAG"])
+  faults: List<List<Text>> = [
+    ["{tag},f,,,n", "{tag},f,,,n"],
+    ["{tag},f,,,n", "Y,f,{tag},,n"],
+    ["{tag},m,,,n", "Y,f,,{tag},n"],
+    ["Y,f,{tag},,n", "Z,f,,{tag},n"],
+  ]
+  for fault in faults {
+    expect load_in_pieces("book", [], save_shuffled(edit rng, rows + fault)) is none
+    expect load("book", []) fails plain_flock.Problem(_)
+  }
 }

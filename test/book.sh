@@ -6,6 +6,23 @@ set -eu
 awk -f "$(dirname "$0")/book.awk" > book.csv
 test "$(cksum < book.csv)" = "2898705505 32389786"
 
-test "$("$PROGRAM" suggest book.csv --limit 1/32 | cksum)" = "290918698 876297502"
-test "$("$PROGRAM" suggest book.csv --limit 1/32 --top 5 | cksum)" = "920521748 15380776"
-test "$("$PROGRAM" explain book.csv 5014/26 7440/26 | cksum)" = "3960926437 1009"
+# The order of the rows makes no difference.
+{ head -n 1 book.csv; tail -n +2 book.csv | LC_ALL=C sort -t , -k 3; } > by_sire.csv
+for book in book.csv by_sire.csv; do
+  test "$("$PROGRAM" suggest $book --limit 1/32 | cksum)" = "290918698 876297502"
+  test "$("$PROGRAM" suggest $book --limit 1/32 --top 5 | cksum)" = "920521748 15380776"
+  test "$("$PROGRAM" explain $book 5014/26 7440/26 | cksum)" = "3960926437 1009"
+done
+
+# A loop is found from the first row to the last, though no mate descends from it.
+{
+  head -n 1 book.csv
+  echo 'FIRST,ram,,THE LAST EWE,no'
+  tail -n +2 book.csv
+  echo 'THE LAST EWE,ewe,FIRST,,no'
+} > looped.csv
+code=0
+"$PROGRAM" suggest looped.csv --limit 1/32 > out 2> err || code=$?
+test "$code" = 1
+test ! -s out
+grep -q 'FIRST is recorded as its own ancestor' err
