@@ -1,4 +1,5 @@
-import ./samples { flock_of, sibling_line }
+import ./model
+import ./samples { entries_of, flock_of, random_sheep, sibling_line }
 
 // R0 is also on the ewe's line 100, but that one goes through R1, as the ram's does.
 test "each join is listed, and an overlapping one isn't" {
@@ -37,4 +38,23 @@ test "it takes a ram and then a ewe" {
   expect pair(flock, "R", "E").starts_with("Ram R with ewe E: 0, no shared ancestor found\n")
   expect pair(flock, "E", "R") fails NotFound { sex: :ram, tag: "E" }
   expect pair(flock, "R", "E2") fails NotFound { sex: :ewe, tag: "E2" }
+}
+
+fn value_of(text: Str) -> F64? {
+  (numerator, denominator) = text.cut('/')
+  (try numerator.to_float()) / (try (denominator else "1").to_float())
+}
+
+test "each row follows Wright's formula, and the rows add up to the model's score" (seed: u64) {
+  all = random_sheep(seed, 40)
+  var total = 0.0
+  for line in pair(flock_of(entries_of(all)), all[38].tag, all[39].tag).lines() {
+    [_, his, hers, own, adds] = line.words().list() else continue
+    (some(inbreeding), some(added)) =
+      (value_of(own), value_of(adds)) else panic("those are fractions")
+    expect added == 0.5.powi(his.size + hers.size - 1) * (1.0 + inbreeding)
+    total += added
+  }
+
+  expect total == model.path_score(all, 38, 39, 6)
 }

@@ -51,16 +51,8 @@ test "the sixth generation counts, and the seventh doesn't" {
 }
 
 test "the finest score that six generations can make is exact" {
-  // R2's parents are half siblings. After that, each ram Rn sires the next on a ewe that's n steps
-  // below him.
-  var entries = "R2 R1 E1; R1 R0 -; E1 R0 -"
-  for n in 2..=6 {
-    entries.add("; E{n}.1 R{n} -; R{n + 1} R{n} E{n}.{n}")
-    for step in 1..n { entries.add("; E{n}.{step + 1} - E{n}.{step}") }
-  }
-
   // This is (1 + (1 + (1 + (1 + (1 + 1/8) / 8) / 16) / 32) / 64) / 128.
-  expect score_of(entries, "R6", "E6.6") == "2131017/268435456"
+  expect score_of(samples.finest_pair(), "R6", "E6.6") == "2131017/268435456"
 }
 
 test "scores match the tabular method, unless the records go past six generations" (seed: u64) {

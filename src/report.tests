@@ -14,9 +14,18 @@ fn report_of(flock: Flock, limit: Str, top: Count? = none) -> Text {
   Stdout.out[start..].utf8_lossy()
 }
 
-fn lacks_a_parent(all: [Sheep], start: Int) -> Bool {
-  model.paths(all, start, 5)
-    .any(path => path.any(at => all[at].sire is none or all[at].dam is none))
+// What a line should have after "[missing: ", by the model alone.
+fn model_flag(all: [Sheep], start: Int) -> Text? {
+  var gaps = List<Text>(), seen = Set<Int>()
+  for path in model.paths(all, start, 5).sorted_by(path => path.size) {
+    at = path[path.size - 1]
+    if not seen.add(at) { continue }
+    if all[at].sire is none { gaps.push("sire of {all[at].tag} in generation {path.size}") }
+    if all[at].dam is none { gaps.push("dam of {all[at].tag} in generation {path.size}") }
+  }
+
+  nearest = try gaps.first()
+  if gaps.size == 1 { "{nearest}]" } else { "{nearest}, and {gaps.size - 1} more]" }
 }
 
 type Sixteenths = Int where 0 <= it <= 16
@@ -30,7 +39,7 @@ test "a ewe's list has just the rams that the model allows, with its scores and 
   report = report_of(flock_of(entries_of(all)), "{limit}/16")
   section = report.cut_text("Ewe {all[ewe].tag}: ").1 else panic("every ewe is listed")
   lines = section.cut_text("\n\n").0.lines()
-  expect lines[0].contains("[missing") == lacks_a_parent(all, ewe)
+  expect lines[0].cut_text("[missing: ").1 == model_flag(all, ewe)
 
   for ram in 0..all.size by 2 {
     expected = model.path_score(all, ram, ewe, 6)
@@ -39,7 +48,7 @@ test "a ewe's list has just the rams that the model allows, with its scores and 
     for line in listed {
       (numerator, denominator) = line.cut(',').0.cut(' ').0.cut('/')
       expect numerator.to_float() == (denominator else "1").to_float().map(n => n * expected)
-      expect line.contains("[missing") == lacks_a_parent(all, ram)
+      expect line.cut_text("[missing: ").1 == model_flag(all, ram)
     }
   }
 }
@@ -54,6 +63,19 @@ test "a report is just what the plain code writes" (seed: u64, numerator: Sixtee
   limit = Limit { numerator, denominator: 16, written: "{numerator}/16" }
   count = top.map(n => Count(1 + n % 8))
   expect report_of(flock, limit.written, count) == plain_report.report(flock, limit, count)
+}
+
+test "the finest score is printed exactly, and is above a limit that's one unit less" {
+  flock = flock_of(samples.finest_pair())
+  line = "  Ram R6: 2131017/268435456 (~0.79%), through R6 (2131017/268435456)  [missing"
+  expect report_of(flock, "2131017/268435456").contains(line)
+  expect not report_of(flock, "2131016/268435456").contains("Ram R6: 2131017/")
+}
+
+test "a report of several pages has each ewe once, in order" {
+  flock = flock_of(List.filled_by(1100, n => "E{n} R{n % 3} -;").join("") + "R0 - -; R1 R0 -")
+  limit = Limit { numerator: 1, denominator: 8, written: "1/8" }
+  expect report_of(flock, limit.written) == plain_report.report(flock, limit, none)
 }
 
 test "a count of a thousand rams has commas" {

@@ -33,6 +33,18 @@ pub fn sibling_line(n: Int) -> Text {
   entries
 }
 
+// R6 and E6.6 have the finest score that six generations can make. R2's parents are half siblings.
+// After that, each ram Rn sires the next on a ewe that's n steps below him.
+pub fn finest_pair() -> Text {
+  var entries = "R2 R1 E1; R1 R0 -; E1 R0 -"
+  for n in 2..=6 {
+    entries.add("; E{n}.1 R{n} -; R{n + 1} R{n} E{n}.{n}")
+    for step in 1..n { entries.add("; E{n}.{step + 1} - E{n}.{step}") }
+  }
+
+  entries
+}
+
 // An animal in a generated flock. Parents are positions in the same list, and always earlier ones.
 pub data Sheep { tag: Text, is_ram: Bool, sire: Int?, dam: Int? }
 
