@@ -48,11 +48,7 @@ pub fn has_loop(parents: [[Id; 2]]) -> Bool {
   // Each animal's position in the queue, or the flock's size until it has one.
   spec var turns = range_list(0, parents.size).map(_ => parents.size)
   for id, count in lambs {
-    invariant 0 <= queued <= id, queue.size == parents.size, turns.size == parents.size
     invariant is_queue(queue, queued, turns)
-    invariant every other in 0..parents.size {
-      (turns[other] < queued) == (other < id and lambs[other] == 0)
-    }
 
     invariant queued == lambs[..id].count(each => each == 0)
 
@@ -65,7 +61,6 @@ pub fn has_loop(parents: [[Id; 2]]) -> Bool {
     all_lambs_are_left(parents, turns, id)
   }
 
-  prove lambs[nobody] > 0 by { has_lambs_left(parents, turns, 0, nobody) }
   prove every id in 0..parents.size {
     if lambs[id] == 0 { comes_after_lambs(parents, turns, id) }
   } by {
@@ -85,7 +80,6 @@ pub fn has_loop(parents: [[Id; 2]]) -> Bool {
 
     for side, parent in parents[queue[done]] {
       invariant done < queued, is_peeling(parents, lambs, queue, queued, turns)
-      invariant every id in 0..parents.size { (turns[id] > done) == (earlier_turns[id] > done) }
       invariant every id in 0..parents.size {
         lambs[id]
           == earlier_lambs[id]
@@ -120,12 +114,7 @@ inline fn count_lambs(parents: [[Id; 2]]) -> List<u32> {
   }
 
   var lambs = List.filled(parents.size, u32(0))
-  for child, pair in parents {
-    invariant lambs.size == parents.size
-    invariant every id, count in lambs {
-      count == range_list(0, child).sum(lamb => times_parent(parents, lamb, id))
-    }
-
+  for pair in parents {
     for parent in pair { lambs[parent] += 1 }
   }
 

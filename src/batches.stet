@@ -65,12 +65,10 @@ inline fn Column.new(unsorted: [Tag], moved: fn(Int, u16)) -> Column {
   starts = shard_starts(shards)
   var sorted = List.filled(unsorted.size, no_tag), next = copy starts
   for from, tag in unsorted {
-    invariant sorted.size == unsorted.size
     invariant every shard in 0..shard_count {
       next[shard] == starts[shard] + shards[..from].count(each => each == shard)
     }
 
-    invariant every shard in 0..shard_count { next[shard] <= starts[shard + 1] }
     invariant every shard in 0..shard_count {
       every at in starts[shard]..next[shard] { tags.shard_of(sorted[at]) == shard }
     }
@@ -115,13 +113,6 @@ inline fn shard_starts(shards: [u8]) -> [u16; shard_count + 1] {
   spec sizes = starts
   for shard in 0..shard_count {
     invariant starts[0] == 0 and starts[shard] == sizes[..shard + 1].sum()
-    invariant every at in 1..=shard_count {
-      starts[at] == sizes[at] + if at <= shard { starts[at - 1] } else { 0 }
-    }
-
-    invariant every later in 0..=shard {
-      every earlier in 0..later { starts[earlier] <= starts[later] }
-    }
 
     starts[shard + 1] += starts[shard]
   }
@@ -138,11 +129,6 @@ pub fn Column.in_shard(self, shard: u8) -> [Tag] {
   }
 
   prove every at, tag in @tags { tags.shard_of(tag) == @shard_at(at, shard_count - 1) }
-  prove every at, tag in @tags {
-    if tags.shard_of(tag) == shard {
-      @tags[@starts[shard]..@starts[shard + 1]].get(at - @starts[shard]) == tag
-    }
-  }
 
   @tags[@starts[shard]..@starts[Int(shard) + 1]]
 }
@@ -342,9 +328,6 @@ pub fn merge_long_tags(edit batches: [Batch]) -> LongTags {
 
 fn Column.renumber(edit self, own: LongTags, merged: LongTags) {
   for edit tag in @tags {
-    invariant @tags.size == old @tags.size
-      and every at, each in @tags { tags.shard_of(each) == tags.shard_of((old @tags)[at]) }
-
     if tags.is_long(tag) {
       number = merged.find(own.long_text(tag)) else panic("it was merged")
       if tags.shard_of(number) != tags.shard_of(tag) { panic("a tag's text decides its shard") }

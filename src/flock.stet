@@ -78,11 +78,7 @@ fn Flock.of_merged(take all: List<Batch>, wanted: [Tag], take long_tags: LongTag
   shards = try check_shards(all, wanted)
 
   var starts: List<Int> = [1]
-  for number, each in shards {
-    invariant are_starts(starts, shards, number)
-
-    starts.push(starts[number] + each.tags.size - 1)
-  }
+  for number, each in shards { starts.push(starts[number] + each.tags.size - 1) }
 
   parents = link(shards, starts)
   (is_looped, (all_tags, marks)) =

@@ -67,10 +67,6 @@ pub simd fn best_rams(scores: [u32], limit: Limit, top: Size) -> List<u32> {
   if listed.size == top { return listed }
 
   listed.append(related_rams(scores, u32(limit.highest_score())))
-  prove is_best_first(scores, listed)
-  prove every ram, each in scores {
-    if limit.admits(each) { listed.has(u32(ram)) }
-  }
 
   listed.truncate(top)
   listed
@@ -89,16 +85,6 @@ inline fn unrelated_rams(scores: [u32], top: Size) -> List<u32> {
 
   var listed = List.filled(scores.size, u32(0)), count = 0
   for ram, each in scores {
-    invariant 0 <= count <= min(ram, top), listed.size == scores.size
-    invariant every at in 0..count { listed[at] < ram and scores[listed[at]] == 0 }
-    invariant every later in 0..count {
-      every earlier in 0..later { listed[earlier] < listed[later] }
-    }
-
-    invariant every other in 0..ram {
-      if scores[other] == 0 { listed[..count].has(u32(other)) }
-    }
-
     if count == top { break }
     listed[count] = u32(ram)
     count += Int(each == 0)
@@ -154,9 +140,6 @@ inline fn sort_keys(scores: [u32], highest: u32) -> List<u64> {
 
   var keys = List.filled(scores.size, u64(0)), count = 0
   for ram, each in scores {
-    invariant 0 <= count <= ram, keys.size == scores.size
-    invariant every at in 0..count { ram_of(keys[at]) < ram }
-
     keys[count] = u64(each) * ram_bound + u64(ram)
     count += Int((each != 0) & (each <= highest))
   }

@@ -68,14 +68,12 @@ pub simd fn Pairings.score(edit self, index: RamIndex, ewe: Pedigree) {
   meetings = @meetings[..count]
   @joins.reset(meetings.sum(meeting => Int(meeting.lines.end - meeting.lines.start)) + lanes)
   for done, meeting in meetings {
-    invariant @joins.has_room()
     invariant every ram in 0..index.rams.size {
       @joins.total(ram, @joins.count)
         == meetings[..done].sum(each => turn.span_total(ram, each.lines))
     }
 
     spec before = @joins
-    prove turn.is_meeting(meeting)
     generations_left = max_generations - meeting.her_nearest.length()
     inbreeding = index.inbreeding[meeting.ancestor].by_generations_left[generations_left]
     if meeting.may_overlap {
@@ -94,7 +92,6 @@ pub simd fn Pairings.score(edit self, index: RamIndex, ewe: Pedigree) {
       }
     }
 
-    prove @joins.continues(before, index.lines, meeting.lines, at => turn.added_by(at))
     prove every ram in 0..index.rams.size {
       @joins.total(ram, @joins.count)
         == before.total(ram, before.count) + turn.span_total(ram, meeting.lines)
@@ -126,13 +123,7 @@ inline fn clear_fans(edit fans: [Fan], numbers: [Number; bits_bound]) {
 
   claim every fan in fans { fan == 0 }
 
-  for done, number in numbers {
-    invariant every other, fan in fans {
-      fan == 0 or any bits in done..bits_bound { numbers[bits] == other }
-    }
-
-    fans[number] = 0
-  }
+  for number in numbers { fans[number] = 0 }
 }
 
 // Fills in her fans too, and returns the number of meetings.
@@ -153,7 +144,6 @@ simd fn find_meetings(
   var nearest = [own_line; bits_bound], shared = 0
   var forks = [u32(0); bits_bound]  // Those of all the animals on each line.
   for bits in 1..bits_bound {
-    invariant 0 <= shared < bits
     invariant every line in 0..bits { forks[line] == turn.forks_on(line) }
     invariant every other in 1..fans.size { fans[other] == numbered_fan(numbers, other, bits) }
     invariant every line in nearest[..shared] {
@@ -165,15 +155,11 @@ simd fn find_meetings(
     }
 
     number = numbers[bits]
-    proof fan_needs_a_line(numbers, number, bits)
     proof fan_needs_a_line(numbers, number, bits + 1)
-    spec (listed, is_new) =
-      (nearest[..shared], number != 0 and numbered_fan(numbers, number, bits) == 0)
     nearest[shared] = Line(u8(bits))
     shared += Int((fans[number] == 0) & (number != 0))
     fans[number] |= descent.fans[bits]
     forks[bits] = forks[bits >> 1] | inbreeding[number].forks
-    prove nearest[..shared] == if is_new { listed + [Line(u8(bits))] } else { listed }
   }
 
   fans[0] = 0
@@ -202,13 +188,10 @@ simd fn find_meetings(
     before = Span { start: all.start, end: max(all.start, skipped.start) }
     after = Span { start: max(all.start, skipped.end), end: all.end }
     prove skipped == turn.skipped(line) and all == turn.spans_of(ancestor).ending_here
-    prove may_overlap or turn.needs_no_masks(line)
     spec first = Meeting { lines: before, ancestor, her_nearest: line, may_overlap }
     spec earlier = meetings[..count]
     proof meetings_surround_the_skipped(turn, first, after)
     for side, lines in [before, after] {
-      invariant 0 <= count <= meetings.size
-        and every meeting in meetings[..count] { turn.is_meeting(meeting) }
       invariant every at in 0..index.lines.places.size {
         times_met(meetings[..count], at)
           == times_met(earlier, at)
@@ -271,7 +254,6 @@ simd fn JoinList.add_masked(
       invariant overlapping | crossed(fans, his, ram, line.bits >> back)
         == crossed(fans, his, ram, line.bits / 2)
 
-      prove line.bits >> (back + 1) == (line.bits >> back) / 2
       proof crosses_one_more(fans, his, ram, line.bits >> back, overlapping)
       overlapping |= fans[his.pedigrees[ram][line.bits >> back]]
     }
@@ -280,7 +262,6 @@ simd fn JoinList.add_masked(
     @rams[@count] = ram
     @ancestors[@count] = meeting.ancestor
     @scores[@count] = u32(kinship.weigh(line, ewe_lines, max(his.inbreeding[at], inbreeding)))
-    prove @scores[@count] == masked_score(his, at, meeting, inbreeding, fans)
     @count += 1
   }
 }
@@ -303,10 +284,6 @@ inline fn JoinList.add_all(edit self, his: RamLines, meeting: Meeting, inbreedin
     used = u32(min(lanes, meeting.lines.end - at))
     var scores = [u32(0); lanes], dropped = u32(0)
     for k in 0..lanes {
-      invariant every lane in 0..k {
-        scores[lane] == unmasked_score(his, at + lane, meeting, inbreeding)
-      }
-
       weight = whole + max(his_inbreeding[k], inbreeding)
       halvings = u32(lengths[k]) + her_halvings
       scores[k] = weight >> halvings
@@ -318,12 +295,6 @@ inline fn JoinList.add_all(edit self, his: RamLines, meeting: Meeting, inbreedin
     @ancestors[@count..@count + lanes].copy_from([meeting.ancestor; lanes])
     @scores[@count..@count + lanes].copy_from(scores)
     @count += used
-    prove @continues(
-      old self,
-      his,
-      Span { ..meeting.lines, end: u32(at + used) },
-      each => unmasked_score(his, each, meeting, inbreeding),
-    )
   }
 }
 
@@ -332,11 +303,7 @@ inline fn JoinList.add_up(self, edit totals: [u32]) {
 
   totals.fill(0)
   rams = @rams[..@count]
-  for at, added in @scores[..@count] {
-    invariant every ram, total in totals { total == @total(ram, at) }
-
-    totals[rams[at]] += added
-  }
+  for at, added in @scores[..@count] { totals[rams[at]] += added }
 
   if totals.count(total => total > whole) > 0 { panic("no score is above 1") }
 }

@@ -26,10 +26,6 @@ pub inline fn Pedigree.new(
   var animals = [nobody; bits_bound]
   animals[1] = animal
   for bits in 1..1 << generations {
-    invariant every line in 0..bits_bound {
-      animals[line] == if line < 2 * bits { flock.follow(animal, line) } else { nobody }
-    }
-
     animals[2 * bits..2 * bits + 2].copy_from(flock.parents[animals[bits]])
   }
 
@@ -47,13 +43,8 @@ pub fn trace_together(flock: Flock, ids: [Id]) -> List<Pedigree> {
 
   parents = flock.parents[..]
   for generation in 0..max_generations {
-    invariant all.size == ids.size
-    invariant every at, each in all { each.is_traced_to(flock, ids[at], 2 << generation) }
-
     for done, edit each in all {
-      invariant all.size == ids.size
       invariant every at in 0..done { all[at].is_traced_to(flock, ids[at], 4 << generation) }
-      invariant every at in done..all.size { all[at].is_traced_to(flock, ids[at], 2 << generation) }
 
       for bits in 1 << generation..2 << generation {
         invariant each.is_traced_to(flock, ids[done], 2 * bits)
@@ -94,12 +85,6 @@ pub inline fn Pedigree.fan_of(self, ancestor: Id) -> Fan {
   proof descent.table_has_each_fan()
   var fan: Fan = 0
   for bits in 0..2 << @generations {
-    invariant every flock: Flock {
-      if ancestor != nobody and @traces(flock, @animals[1], @generations) {
-        fan == fan_to(flock, @animals[1], ancestor, bits)
-      }
-    }
-
     fan |= if @animals[bits] == ancestor { descent.fans[bits] } else { 0 }
   }
 

@@ -78,8 +78,6 @@ pub fn RamIndex.new(flock: Flock, rams: [Id]) -> RamIndex {
   pedigrees = rams.map(ram => Pedigree(flock, ram))
   (numbers, ids) = number_animals(flock, pedigrees)
   numbered = pedigrees.map(pedigree => renumber(pedigree, numbers))
-  prove every ram, pedigree in pedigrees { pedigree.traces(flock, rams[ram], max_generations) }
-  prove are_pedigrees(numbered, flock, rams, numbers)
 
   (places, inbreeding) = parallel.both_complete(
     () => sorted_places(numbered, ids.size),
@@ -99,20 +97,12 @@ fn number_animals(flock: Flock, pedigrees: [Pedigree]) -> (List<Number>, List<Id
 
   var numbers = List.filled(flock.parents.size, Number(0)), ids: List<Id> = [nobody]
   for done, pedigree in pedigrees {
-    invariant are_marked(numbers, ids)
     invariant every at in 0..done {
       every id in pedigrees[at].animals { id == nobody or number_of(numbers, id) != 0 }
     }
 
-    for bits, id in pedigree.animals {
+    for id in pedigree.animals {
       invariant are_marked(numbers, ids)
-      invariant every at in 0..done {
-        every other in pedigrees[at].animals { other == nobody or number_of(numbers, other) != 0 }
-      }
-
-      invariant every at in 0..bits {
-        pedigree.animals[at] == nobody or number_of(numbers, pedigree.animals[at]) != 0
-      }
 
       if id != nobody and replace(edit numbers[id], 1) == 0 { ids.push(id) }
     }
@@ -122,9 +112,7 @@ fn number_animals(flock: Flock, pedigrees: [Pedigree]) -> (List<Number>, List<Id
   flock.sort_by_tag(edit ids[1..])
   prove is_permutation(ids, unsorted)
   prove every id in ids[1..] { id != nobody }
-  prove are_marked(marks, ids)
   for number, id in ids {
-    invariant numbers.size == marks.size and numbers[nobody] == 0
     invariant every other, given in numbers {
       given == marks[other] or (0 < given < ids.size and ids[given] == other)
     }
@@ -152,14 +140,12 @@ fn find_inbreeding(flock: Flock, ids: [Id], numbers: [Number]) -> List<Inbreedin
 
   var all = List.filled(ids.size, Inbreeding {})
   all.parallel_chunks(256, (first, edit chunk) => {
-    invariant all.size == ids.size
     invariant every number in 0..min(first, ids.size) {
       all[number].describes(flock, ids[number], numbers)
     }
 
     var scorer = Scorer.new()
     for at, edit own in chunk {
-      invariant scorer.is_right_about(flock)
       invariant every done in 0..at {
         first + done < ids.size and chunk[done].describes(flock, ids[first + done], numbers)
       }
@@ -183,7 +169,6 @@ inline fn Inbreeding.new(
   // Fewer generations never have more joins, so most animals take one pass.
   var own = Inbreeding {}
   for generations in reverse 1..max_generations + 1 {
-    invariant scorer.is_right_about(flock)
     invariant every left, known in own.by_generations_left {
       known == if left < generations { 0 } else { wright.inbreeding(flock, animal, left) }
     }
@@ -221,10 +206,6 @@ inline fn Inbreeding.new(
 
       own.by_generations_left[generations] += u32(joins.score)
       proof forks_combine(own.forks, fork_bit(number_of(numbers, joins.ancestor)))
-      prove has_fork(
-        fork_bit(number_of(numbers, joins.ancestor)),
-        number_of(numbers, joins.ancestor),
-      )
       own.forks |= fork_bit(numbers[joins.ancestor])
     }
   }
@@ -254,9 +235,6 @@ fn sorted_places(pedigrees: [[Number; bits_bound]], count: Size) -> List<Place> 
   var places = List<Place>(), latest = List.filled(count, (-1, own_line))
   places.reserve_exact(pedigrees.size * bits_bound + lanes)
   for ram, animals in pedigrees {
-    invariant are_places(places, pedigrees) and has_lines_before(places, pedigrees, ram, 0)
-    invariant latest.size == count and every seen in latest { seen.0 < ram }
-
     for bits, ancestor in animals {
       invariant are_places(places, pedigrees) and has_lines_before(places, pedigrees, ram, bits)
       invariant latest.size == count
@@ -275,12 +253,8 @@ fn sorted_places(pedigrees: [[Number; bits_bound]], count: Size) -> List<Place> 
     }
   }
 
-  prove has_each_line_once(places, pedigrees)
   places.sort_by_int(place => Int(place.ancestor) * count + place.child)
   prove are_places(places, pedigrees)
-  prove every place in places { place.ancestor < count and place.child < count }
-  prove every place in places { 0 <= place.ancestor * count <= 1 << 62 }
-  proof keys_give_order(places, count)
   places
 }
 

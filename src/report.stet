@@ -112,8 +112,6 @@ simd fn Desk.add_section(
     @pairings.each_join((ram, ancestor, added) => reasons[ram].add(ancestor, added))
   }
 
-  prove scores.count(each => limit.admits(each))
-    == range_list(0, scores.size).count(ram => limit.admits(index.pair(ram, her).score()))
   page.add_ewe(ewe, gaps, matching.count_suitable(scores, limit), listed.size)
   page.add_rams(listed, scores, @reasons)
 }

@@ -38,11 +38,7 @@ pub fn Slots.of(known: [Tag], min_size: Size) -> Slots {
   claim result.finds(known, known.size)
 
   var slots = Slots.new(min_size)
-  for at in 1..known.size {
-    invariant slots.finds(known, at)
-
-    _ = slots.add(known, at)
-  }
+  for at in 1..known.size { _ = slots.add(known, at) }
 
   slots
 }
@@ -52,11 +48,9 @@ inline fn Slots.add(edit self, known: [Tag], at: Int) -> Bool {
   proved require 0 < at < known.size and @finds(known, at)
   claim if result { @finds(known, at + 1) } else { not has_no_repeats(known) }
 
-  spec before = self
   slot = @slot_for(known, known[at])
   if @positions[slot] != 0 { return false }
   @positions[slot] = u32(at)
-  proof filling_a_slot(before, self, known, at, slot)
   true
 }
 
@@ -69,7 +63,6 @@ pub inline fn Slots.find(self, known: [Tag], tag: Tag) -> u32 {
   }
 
   slot = @slot_for(known, tag)
-  proof search_finds_it(self, known, known.size, tag, slot)
   @positions[slot]
 }
 
@@ -152,14 +145,11 @@ pub fn Shard.new(batches: [Batch], number: u8, wanted: [Tag]) -> Shard? {
   for done, batch in batches {
     invariant roll.has_just(rows_in(batches[..done], number), number)
 
-    proof one_more_batch(batches, done, number)
     if not roll.add_rows(batch, number) { return none }
   }
 
   spec rows = rows_in(batches, number)
-  prove identical(batches[..batches.size], batches)
   for done, batch in batches {
-    invariant roll.starts_with(rows, number)
     invariant every tag: Tag {
       if is_parent(batches[..done], tag) and tags.shard_of(tag) == number { roll.needs(tag) }
     }
@@ -169,9 +159,7 @@ pub fn Shard.new(batches: [Batch], number: u8, wanted: [Tag]) -> Shard? {
     roll.add_parents(sires, ram)
     proof growing_keeps_rows(roll, before_sires, sires, rows, number)
 
-    spec before_dams = roll
     roll.add_parents(dams, ewe)
-    proof growing_keeps_rows(roll, before_dams, dams, rows, number)
   }
 
   for tag in wanted {
@@ -180,9 +168,7 @@ pub fn Shard.new(batches: [Batch], number: u8, wanted: [Tag]) -> Shard? {
       if is_parent(batches, other) and tags.shard_of(other) == number { roll.needs(other) }
     }
 
-    spec before = roll
     roll.mark(roll.slots.find(roll.tags, tag), 0)
-    proof growing_keeps_rows(roll, before, [], rows, number)
   }
 
   roll.marks[0] = 0
@@ -225,13 +211,9 @@ fn Roll.add_rows(edit self, batch: Batch, number: u8) -> Bool {
     @marks.push(
       has_row | mark_of(details.sex()) | (u8(details.is_proposed()) * (proposed | needed))
     )
-    prove are_roll_marks(@marks[first + done], rows[done])
   }
 
-  proof longer_list_is_found(@slots, old @tags, @tags)
   for at in first..@tags.size {
-    invariant @slots.finds(@tags, at)
-
     if not @slots.add(@tags, at) { return false }
   }
 
@@ -260,7 +242,6 @@ inline fn Roll.mark(edit self, at: u32, sex: Marks) {
   claim at < @tags.size and (at == 0 or @needs(@tags[at]))
 
   @marks[at] |= sex | needed
-  prove gained_marks(@marks[at], (old @marks)[at]) and @marks[at] & needed != 0
 }
 
 // A parent needs an animal even if it has no row, or its lambs wouldn't be related.
@@ -268,11 +249,8 @@ fn Roll.add_without_row(edit self, tag: Tag, sex: Marks) {
   proved require @is_indexed() and sex <= ewe and every at in 1..@tags.size { @tags[at] != tag }
   claim @is_indexed() and @grew_from(old self, [tag]) and @needs(tag)
 
-  proof found_tags_differ(@slots, @tags)
   @tags.push(tag)
   @marks.push(sex | needed)
-  proof longer_list_is_found(@slots, old @tags, @tags)
-  prove has_no_repeats(@tags) and @marks[@tags.size - 1] & needed != 0
   _ = @slots.add(@tags, @tags.size - 1)
   if 2 * @tags.size > @slots.positions.size { @slots = Slots.of(@tags, slots_per_tag * @tags.size) }
 }
@@ -300,14 +278,8 @@ inline fn needed_positions(all: [Marks]) -> List<u32> {
 
   var kept = List.filled(all.size + 1, u32(0)), count = 1
   for at, marks in all {
-    invariant 1 <= count <= at + 1
-      and kept.size == all.size + 1
-      and are_needed(kept[..count], all, at)
-
-    spec before = kept[..count]
     kept[count] = u32(at)
     count += Int(marks & needed != 0)
-    prove kept[..count] == if marks & needed != 0 { before + [u32(at)] } else { before }
   }
 
   kept.truncate(count)
@@ -323,14 +295,12 @@ inline fn parents_at(kept: [u32], batches: [Batch], number: u8) -> List<[Tag; 2]
   var parents = List.filled(kept.size, [no_tag; 2]), next = 1, first_row = 1
   for done, batch in batches {
     invariant first_row == 1 + rows_in(batches[..done], number).size
-    invariant are_filled(parents, rows, kept, next, first_row)
 
     proof one_more_batch(batches, done, number)
     details = batch.details_in_shard(number)
     while next < kept.size and kept[next] < first_row + details.size {
       invariant are_filled(parents, rows, kept, next, first_row)
 
-      prove rows.get(kept[next] - 1) == batch.rows_in(number)[kept[next] - first_row]
       parents[next] = batch.parents(details[kept[next] - first_row])
       next += 1
     }
@@ -338,6 +308,5 @@ inline fn parents_at(kept: [u32], batches: [Batch], number: u8) -> List<[Tag; 2]
     first_row += details.size
   }
 
-  prove identical(batches[..batches.size], batches)
   parents
 }

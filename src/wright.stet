@@ -108,6 +108,4 @@ pub proof fn first_line_is_shortest(flock: Flock, animal: Id, first: Int) {
   claim distance(flock, animal, ancestor) == steps(first)
 
   prove range_list(0, bits_bound)[first] == first
-  prove range_list(0, bits_bound).find_where(line => flock.follow(animal, line) == ancestor)
-    == first
 }

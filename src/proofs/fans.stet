@@ -63,15 +63,6 @@ proof fn adds_a_wedge(fan: Fan, line: Int, mask: Fan) {
   }
 
   wedge_size(line)
-  if wedge(line) & mask == 0 {
-    prove (fan | wedge(line)) & ~mask == (fan & ~mask) | wedge(line)
-    ones_add_up(fan & ~mask, wedge(line))
-  }
-}
-
-proof fn ones_add_up(a: Fan, b: Fan) {
-  require a & b == 0
-  claim (a | b).count_ones() == a.count_ones() + b.count_ones() by bits
 }
 
 pub proof fn wedge_size(line: Int) {
@@ -91,8 +82,6 @@ pub proof fn wedges_nest(line: Int, other: Int) {
   claim if starts_with(line, other) { wedge(line) & ~wedge(other) == 0 }
   claim starts_with(line, other) or starts_with(other, line) or wedge(line) & wedge(other) == 0
 
-  unfold starts_with(line, other) 8
-  unfold starts_with(other, line) 8
   descent.fans_show_overlaps(descent.Line(u8(line)), descent.Line(u8(other)))
 }
 

@@ -123,24 +123,6 @@ pub spec fn is_in_order(places: [Place]) -> Bool {
   }
 }
 
-proof fn keys_give_order(places: [Place], count: Int) {
-  require every place in places { place.child < count }
-  require every later in 0..places.size {
-    every earlier in 0..later {
-      places[earlier].ancestor * count + places[earlier].child
-        <= places[later].ancestor * count + places[later].child
-    }
-  }
-
-  claim is_in_order(places)
-
-  prove every later in 0..places.size {
-    every earlier in 0..later { places[earlier].may_precede(places[later]) }
-  } by {
-    scaling_keeps_order(places[earlier].ancestor, places[later].ancestor, count)
-  }
-}
-
 // ## Spans
 
 // It runs from the first of the first `count` places that passes the test, to the last.

@@ -78,13 +78,7 @@ proof fn one_more_batch(batches: [Batch], done: Int, number: Int) {
     == rows_in(batches[..done], number) + batches[done].rows_in(number)
   claim rows_in(batches[..done + 1], number).is_prefix_of(rows_in(batches, number))
 
-  prove identical(batches[..done + 1][..done], batches[..done])
-
-  if done + 1 < batches.size {
-    one_more_batch(batches, done + 1, number)
-  } else {
-    prove identical(batches[..done + 1], batches)
-  }
+  if done + 1 < batches.size { one_more_batch(batches, done + 1, number) }
 }
 
 spec fn rises_from_zero(kept: [u32]) -> Bool {
@@ -146,20 +140,7 @@ proof fn kept_animals_are_true(
   claim animals.is_true_to(batches, number)
 
   found_tags_differ(roll.slots, roll.tags)
-  prove has_no_repeats(animals.tags)
   prove every tag: Tag {
     if roll.needs(tag) { animals.keeps(tag) }
-  }
-
-  prove every at, row in rows { roll.has_row_at(at + 1, row) }
-  prove every row in rows {
-    if row.is_proposed { roll.needs(row.tag) }
-  }
-
-  prove every at in 1..kept.size {
-    is_as_recorded(rows, animals.tags[at], animals.marks[at], animals.parents[at])
-  } by {
-    prove every other, row in rows { (row.tag == animals.tags[at]) == (other + 1 == kept[at]) }
-    cases kept[at] <= rows.size
   }
 }

@@ -109,15 +109,6 @@ proof fn shards_make_a_true_flock(flock: Flock, shards: [Shard], starts: [Int], 
     batches.has_a_shard(all, tag)
     prove shards[tags.shard_of(tag)].keeps(tag)
   }
-
-  prove every tag: Tag {
-    every row in rows_in(all, tags.shard_of(tag)) {
-      if row.is_proposed { flock.keeps(row.tag) }
-    }
-  } by {
-    batches.has_a_shard(all, tag)
-    prove shards[tags.shard_of(tag)].keeps(row.tag)
-  }
 }
 
 proof fn animal_is_true(flock: Flock, shards: [Shard], starts: [Int], all: [Batch], id: Int) {
@@ -128,30 +119,8 @@ proof fn animal_is_true(flock: Flock, shards: [Shard], starts: [Int], all: [Batc
   number = home_of(id, starts, shard_count)
   (home, at) = (shards[number], id - starts[number] + 1)
   prove home.is_true_to(all, number)
-  prove flock.tags[id] == home.tags[at] and flock.marks[id] == home.marks[at]
-  prove shard.is_as_recorded(rows_in(all, number), home.tags[at], home.marks[at], home.parents[at])
   prove are_ids_of(flock.parents[id], home.parents[at], shards, starts)
   batches.rows_name_parents(all, number)
-  parent_is_true(flock, shards, starts, all, flock.parents[id][0], home.parents[at][0])
-  parent_is_true(flock, shards, starts, all, flock.parents[id][1], home.parents[at][1])
-  prove home.parents[at] == [flock.tags[flock.parents[id][0]], flock.tags[flock.parents[id][1]]]
-}
-
-proof fn parent_is_true(
-  flock: Flock,
-  shards: [Shard],
-  starts: [Int],
-  all: [Batch],
-  id: Id,
-  tag: Tag,
-) {
-  require flock.is_made_of(shards, starts, all),
-    is_id_of(id, tag, shards, starts),
-    tag == no_tag or is_parent(all, tag)
-  claim flock.tags.get(id) == tag
-
-  unfold is_id_of(id, tag, shards, starts)
-  prove shards[tags.shard_of(tag)].is_true_to(all, tags.shard_of(tag))
 }
 
 // Each animal in a loop is a parent, so it's kept, and a Flock has no loop.

@@ -92,23 +92,10 @@ proof fn what_is_left(parents: [[Id; 2]], lambs: [u32], queue: [Id], queued: Int
 
   prove times_parent(parents, nobody, nobody) > 0
   prove lambs[nobody] > 0
-  prove queued == lambs[1..].count(each => each == 0)
 
   if lambs[1..].find_where(count => count > 0) is some(at) {
-    prove queued < parents.size - 1
-    prove every id, count in lambs {
-      if count > 0 { has_lamb_with_lambs(parents, lambs, id) }
-    } by {
-      has_lambs_left(parents, turns, queued, id)
-    }
-
     lambs_lead_to_a_loop(parents, lambs, [Id(at + 1)])
   } else {
-    prove queued == parents.size - 1
-    prove every id in 1..parents.size {
-      lambs[1..][id - 1] == 0 and comes_after_lambs(parents, turns, id)
-    }
-
     prove every animal: Id {
       every line: AnyLine {
         animal == nobody or line.bits <= 1 or follow(parents, animal, line.bits) != animal
@@ -130,10 +117,7 @@ proof fn ancestors_come_later(parents: [[Id; 2]], turns: [Int], animal: Id, line
     animal < turns.size and (elder >= turns.size or turns[animal] < turns[elder])
   }
 
-  if line > 1 and elder != nobody {
-    ancestors_come_later(parents, turns, animal, line / 2)
-    prove times_parent(parents, follow(parents, animal, line / 2), elder) > 0
-  }
+  if line > 1 and elder != nobody { ancestors_come_later(parents, turns, animal, line / 2) }
 }
 
 spec fn has_lamb_with_lambs(parents: [[Id; 2]], lambs: [u32], id: Int) -> Bool {
@@ -190,6 +174,4 @@ pub proof fn shows_a_loop(parents: [[Id; 2]], animal: Id, line: Int) {
   claim if animal != nobody and line > 1 and follow(parents, animal, line) == animal {
     is_looped(parents)
   }
-
-  prove follow(parents, animal, AnyLine { bits: line }.bits) == follow(parents, animal, line)
 }

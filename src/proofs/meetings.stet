@@ -49,8 +49,6 @@ proof fn fan_needs_a_line(numbers: [Number; bits_bound], number: Int, end: Int) 
 
   if end == 1 { return }
   fan_needs_a_line(numbers, number, end - 1)
-  masking.wedge_size(end - 1)
-  prove wedge(end - 1) != 0
 }
 
 proof fn numbers_keep_fans(turn: Turn, id: Id, end: Int) {
@@ -76,7 +74,6 @@ proof fn line_is_masked(turn: Turn, at: Int) {
   place_is_followed(turn, at)
   numbers_keep_fans(turn, pair.flock.follow(pair.ram, his), bits_bound)
   numbers_keep_fans(turn, pair.flock.follow(pair.ram, his / 2), bits_bound)
-  prove masking.her_fan(pair, his / 2) == turn.fan(place.child)
   masks_nest(
     masking.her_fan(pair, his),
     masking.her_fan(pair, his / 2),
@@ -101,8 +98,6 @@ proof fn place_is_followed(turn: Turn, at: Int) {
   claim place.ancestor == turn.number(flock.follow(ram, place.line.bits)) and place.ancestor != 0
   claim place.child == turn.number(flock.follow(ram, place.line.bits / 2))
   claim place.line.bits == 1 or place.child != 0
-
-  prove place.is_in(turn.index.lines.pedigrees)
 }
 
 // ## Meetings
@@ -182,12 +177,6 @@ proof fn meetings_surround_the_skipped(turn: Turn, first: Meeting, after: Span) 
 
   span_has_its_ancestor(turn, ancestor)
   span_has_its_last_step(turn, hers)
-  prove skipped == Span {} or all.start <= skipped.start < skipped.end <= all.end by {
-    if skipped.end != 0 {
-      prove turn.place(skipped.start).ancestor == ancestor
-        and turn.place(skipped.end - 1).ancestor == ancestor
-    }
-  }
 
   prove every at in skipped.start..skipped.end { turn.added_by(at) == 0 } by {
     line_is_masked(turn, at)
@@ -196,7 +185,6 @@ proof fn meetings_surround_the_skipped(turn: Turn, first: Meeting, after: Span) 
   prove every at in all.start..all.end {
     first.may_overlap or skipped.has(at) or turn.sixty_fourths(at) == 64 >> steps(hers.bits)
   } by {
-    prove turn.place(at).ancestor == ancestor
     masks_leave_her_line_whole(turn, hers, at)
   }
 }
@@ -208,8 +196,6 @@ proof fn span_has_its_ancestor(turn: Turn, ancestor: Number) {
 
   claim all.start <= all.end <= places.size
   claim every at, place in places { all.has(at) == (place.ancestor == ancestor) }
-
-  prove all.surrounds(places, places.size, place => place.ancestor == ancestor)
 }
 
 proof fn span_has_its_last_step(turn: Turn, hers: Line) {
@@ -227,13 +213,10 @@ proof fn span_has_its_last_step(turn: Turn, hers: Line) {
     if place.steps_from(child, hers.bits % 2) { span.has(at) }
   }
 
-  prove span.surrounds(places, places.size, place => place.steps_from(child, hers.bits % 2))
   prove every at, place in places {
     if place.steps_from(child, hers.bits % 2) { place.ancestor == ancestor }
   } by {
     place_is_followed(turn, at)
-    prove turn.index.flock.follow(turn.pair(place.ram).ram, place.line.bits / 2)
-      == turn.index.flock.follow(turn.ewe, hers.bits / 2)
   }
 }
 
@@ -259,7 +242,6 @@ proof fn masks_leave_her_line_whole(turn: Turn, line: Line, at: Int) {
       masking.wedges_nest(hers, hers / 2)
       prove masking.starts_with(hers, hers / 2)
       masks_nest(wedge(hers), wedge(hers / 2), turn.fan(turn.numbers[hers / 2]))
-      prove wedge(hers) & ~turn.fan(turn.numbers[hers / 2]) == 0
       span_has_its_last_step(turn, line)
     }
   }
@@ -267,13 +249,11 @@ proof fn masks_leave_her_line_whole(turn: Turn, line: Line, at: Int) {
   if wright.share_an_animal(flock, ram, his / 2, ewe, hers / 2) {
     start = shortcuts.last_shared(flock, ram, his / 2, ewe, hers / 2)
     shortcuts.last_shared_animal_forks(flock, ram, his, ewe, hers)
-    masking.line_has_no_repeat(flock, ram, his, start)
     masking.nobody_has_no_ancestors(flock, masking.rest_of(flock, ram, his, start))
     prove turn.index.lines.pedigrees[place.ram][start] != 0
     fork_is_on_line(turn, flock.follow(ram, start), flock.follow(ram, his), hers / 2)
   }
 
-  prove wright.is_join(flock, ram, his, ewe, hers)
   shortcuts.join_is_counted(pair, his, hers)
   masking.masks_count_joins(pair, his)
   masking.wedge_size(hers)
@@ -300,10 +280,5 @@ proof fn fork_is_on_line(turn: Turn, fork: Id, ancestor: Id, line: Int) {
 
   own = index.inbreeding[turn.numbers[line]]
   ram_index.forks_combine(turn.forks_on(line / 2), own.forks)
-  if flock.follow(turn.ewe, line) == fork {
-    prove own.describes(flock, fork, index.numbers)
-    prove has_fork(own.forks, turn.number(ancestor))
-  } else {
-    fork_is_on_line(turn, fork, ancestor, line / 2)
-  }
+  if flock.follow(turn.ewe, line) != fork { fork_is_on_line(turn, fork, ancestor, line / 2) }
 }

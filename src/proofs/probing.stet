@@ -48,60 +48,7 @@ proof fn mask_wraps_around(slot: Int, bits: SlotBits) {
   claim (slot + 1) & ((1 << bits) - 1) == if slot + 1 == 1 << bits { 0 } else { slot + 1 }
 }
 
-proof fn search_finds_it(slots: Slots, known: [Tag], count: Int, tag: Tag, slot: Int) {
-  require slots.finds(known, count), slots.search_ends_at(known, tag, slot)
-  claim every at in 1..count {
-    if known[at] == tag { slots.positions[slot] == at }
-  } by {
-    unfold slots.has_position(known, at)
-  }
-}
-
-proof fn filling_a_slot(before: Slots, after: Slots, known: [Tag], added: Int, slot: Int) {
-  require added < known.size,
-    before.finds(known, added),
-    before.search_reaches(known, known[added], slot)
-  require after.bits == before.bits, before.positions[slot] == 0
-  require every other, position in after.positions {
-    position == if other == slot { added } else { before.positions[other] }
-  }
-
-  claim after.finds(known, added + 1)
-
-  prove after.positions[slot] == added and after.search_reaches(known, known[added], slot)
-  prove after.has_position(known, added)
-  prove every at in 1..added { after.has_position(known, at) } by {
-    unfold before.has_position(known, at)
-    prove every other, position in before.positions {
-      if position == at and before.search_reaches(known, known[at], other) {
-        after.positions[other] == at and after.search_reaches(known, known[at], other)
-      }
-    }
-  }
-}
-
-proof fn longer_list_is_found(slots: Slots, known: [Tag], longer: [Tag]) {
-  require slots.finds(known, known.size), known.is_prefix_of(longer)
-  claim slots.finds(longer, known.size)
-
-  prove every at in 1..known.size { slots.has_position(longer, at) } by {
-    unfold slots.has_position(known, at)
-    prove every slot in 0..slots.positions.size {
-      if slots.search_reaches(known, known[at], slot) {
-        slots.search_reaches(longer, longer[at], slot)
-      }
-    }
-  }
-}
-
 proof fn found_tags_differ(slots: Slots, known: [Tag]) {
   require slots.finds(known, known.size)
   claim has_no_repeats(known)
-
-  prove every later in 1..known.size {
-    every earlier in 1..later { known[earlier] != known[later] }
-  } by {
-    unfold slots.has_position(known, earlier)
-    unfold slots.has_position(known, later)
-  }
 }

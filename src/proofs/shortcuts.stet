@@ -27,7 +27,6 @@ pub proof fn inbreeding_grows(flock: Flock, animal: Id, fewer: Int, more: Int) {
     his => near.line_score(his),
     his => far.line_score(his),
   )
-  prove 0 <= near.score() <= far.score()
 }
 
 proof fn line_score_grows(near: Pair, more: Int, his: Int) {
@@ -54,22 +53,17 @@ proof fn line_score_grows(near: Pair, more: Int, his: Int) {
     inbreeding(flock, ancestor, near.generations - nearest),
     inbreeding(flock, ancestor, more - nearest),
   )
-  unfold near.line_score(his)
-  unfold far.line_score(his)
 }
 
 proof fn weight_grows(length: Int, few: Int, many: Int, low: Int, high: Int) {
   require 0 <= length <= max_generations, 0 <= few <= many, 0 <= low <= high
   claim 0 <= weighed(length, few, low) <= weighed(length, many, high)
-
-  prove 0 <= (whole + low) * few <= (whole + high) * many
 }
 
 proof fn longer_sum(short: Int, long: Int, small: fn(Int) -> Int, large: fn(Int) -> Int) {
   require 1 <= short <= long, every at in 1..long { 0 <= small(at) <= large(at) }
   claim 0 <= range_list(1, short).sum(small) <= range_list(1, long).sum(large)
 
-  range_list_join(1, short, long)
   sum_le(range_list(1, short), small, large)
 }
 
@@ -139,6 +133,7 @@ pub proof fn last_shared_animal_forks(flock: Flock, ram: Id, his: Int, ewe: Id, 
     }
   }
 
+  // If both went to the same parent, it would be a later shared animal, or their last step.
   prove his_next % 2 != her_next % 2 by {
     if his_next != his { line_has_no_repeat(flock, ram, his, his_next) }
     if her_next != hers { line_has_no_repeat(flock, ewe, hers, her_next) }
@@ -194,7 +189,6 @@ proof fn separate_lines_fork(flock: Flock, fork: Id, his: Int, hers: Int) {
     )
   }
 
-  prove is_join(flock, parents.ram, his, parents.ewe, hers)
   join_is_counted(parents, his, hers)
 }
 

@@ -22,11 +22,8 @@ proof fn crosses_one_more(fans: [Fan], his: RamLines, ram: Int, line: Int, mask:
 
   if his.pedigrees.get(ram) is some(animals) and fans.get(animals[line]) is some(fan) {
     prove crossed(fans, his, ram, line) == crossed(fans, his, ram, line / 2) | fan
-    masks_regroup(mask, fan, crossed(fans, his, ram, line / 2))
   }
 }
-
-proof fn masks_regroup(a: Fan, b: Fan, c: Fan) { claim (a | b) | c == a | (c | b) }
 
 spec fn masked_score(
   his: RamLines,
@@ -66,16 +63,7 @@ proof fn nearer_side_sees_more(turn: Turn, meeting: Meeting, at: Int) {
   (flock, ram) = (index.flock, turn.pair(place.ram).ram)
   (his, hers) = (place.nearest.bits, meeting.her_nearest.bits)
   ancestor = flock.follow(ram, place.line.bits)
-  place_is_followed(turn, at)
-  prove place.is_in(index.lines.pedigrees)
   prove flock.follow(ram, his) == ancestor and flock.follow(turn.ewe, hers) == ancestor
-  prove every line in 0..his { flock.follow(ram, line) != ancestor } by {
-    prove index.lines.pedigrees[place.ram][line] != place.ancestor
-  }
-
-  prove every line in 0..hers { flock.follow(turn.ewe, line) != ancestor } by {
-    prove turn.numbers[line] != place.ancestor
-  }
 
   wright.first_line_is_shortest(flock, ram, his)
   wright.first_line_is_shortest(flock, turn.ewe, hers)
@@ -85,7 +73,6 @@ proof fn nearer_side_sees_more(turn: Turn, meeting: Meeting, at: Int) {
   prove (index.lines.inbreeding.get(at) else 0) == wright.inbreeding(flock, ancestor, his_left)
   prove turn.inbreeding(meeting) == wright.inbreeding(flock, ancestor, her_left)
   shortcuts.inbreeding_grows(flock, ancestor, min(his_left, her_left), max(his_left, her_left))
-  unfold turn.pair(place.ram).line_score(place.line.bits)
 }
 
 proof fn masked_score_is_right(turn: Turn, meeting: Meeting, at: Int, fans: [Fan]) {
@@ -94,7 +81,6 @@ proof fn masked_score_is_right(turn: Turn, meeting: Meeting, at: Int, fans: [Fan
     == turn.added_by(at)
 
   place = turn.place(at)
-  place_is_followed(turn, at)
   nearer_side_sees_more(turn, meeting, at)
   line_is_masked(turn, at)
   numbers_keep_masks(turn, fans, place.ram, place.line.bits / 2)
@@ -111,7 +97,6 @@ proof fn numbers_keep_masks(turn: Turn, fans: [Fan], ram: Int, line: Int) {
 
   if line == 0 { return }
   animal = turn.index.flock.follow(turn.index.rams[ram], line)
-  prove turn.index.lines.pedigrees[ram][line] == turn.number(animal)
   numbers_keep_fans(turn, animal, bits_bound)
   numbers_keep_masks(turn, fans, ram, line / 2)
 }
@@ -128,9 +113,7 @@ proof fn unmasked_score_is_right(turn: Turn, meeting: Meeting, at: Int) {
 proof fn one_join_is_a_shift(his_steps: Int, her_steps: Int, inbreeding: u32) {
   require 0 <= his_steps <= max_generations, 0 <= her_steps <= max_generations
   claim weighed(his_steps, 64 >> her_steps, inbreeding)
-      == (whole + Int(inbreeding)) >> (his_steps + her_steps + 1) by {
-    cases his_steps, her_steps
-  }
+    == (whole + Int(inbreeding)) >> (his_steps + her_steps + 1)
 }
 
 // ## Adding them up
@@ -182,7 +165,6 @@ proof fn totals_grow(turn: Turn, earlier: JoinList, later: JoinList, lines: Span
   claim later.total(ram, later.count)
     == earlier.total(ram, earlier.count) + turn.span_total(ram, lines)
 
-  prove every count in 0..earlier.count + 1 { later.total(ram, count) == earlier.total(ram, count) }
   prove every more in 0..lines.end - lines.start + 1 {
     later.total(ram, earlier.count + more)
       == earlier.total(ram, earlier.count)
@@ -211,13 +193,11 @@ proof fn meetings_add_up(turn: Turn, meetings: [Meeting], ram: Int) {
     }
   }
 
-  prove places[..places.size] == places
   sum_same(
     range_list(1, bits_bound),
     his => ram_index.times_filed(places[..places.size], ram, his) * pair.line_score(his),
     his => pair.line_score(his),
   )
-  unfold pair.score()
 }
 
 proof fn sum_by_places(turn: Turn, meetings: [Meeting], ram: Int) {
@@ -281,11 +261,6 @@ proof fn sum_by_lines(turn: Turn, ram: Int, size: Int) {
   if size == 0 { return }
   last = places[size - 1]
   sum_by_lines(turn, ram, size - 1)
-  prove every his in 1..bits_bound {
-    ram_index.times_filed(places[..size], ram, his)
-      == ram_index.times_filed(places[..size - 1], ram, his)
-        + Int(last.ram == ram and last.line.bits == his)
-  }
 
   sum_differs_at(
     range_list(1, bits_bound),
