@@ -183,9 +183,18 @@ const recent_bits = 15
 
 // A ram has many lambs, so this drops most repeats of a tag. It returns where each one is now.
 fn merge_repeats(edit sires: List<Tag>) -> List<u16> {
+  claim result.size == old sires.size
+  claim every row, position in result { sires.get(position) == (old sires)[row] }
+
   var recent = [u16(0); 1 << recent_bits], positions = List.filled(sires.size, u16(0))
   var kept = min(sires.size, 1)
   for row in 1..sires.size {
+    invariant every position in recent { position < max(kept, 1) }
+    invariant every later in row..sires.size { sires[later] == (old sires)[later] }
+    invariant every done in 0..min(row, sires.size) {
+      positions[done] < kept and sires.get(positions[done]) == (old sires)[done]
+    }
+
     sire = sires[row]
     edit position = recent[tags.slot_of(sire, recent_bits)]
     is_new = sires[position] != sire

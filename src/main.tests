@@ -42,6 +42,14 @@ test "explain scores any pair that's in the records" with scenarios {
   })
 }
 
+test "explain finds lambs that aren't up for mating, however their tags are typed" with scenarios {
+  text = "tag,sex,sire,dam,mate\nR1,ram,R0,,no\nE1-OF-THE-STUD,ewe,R0,,no\n"
+  scenarios.run(main, autostart: false, files: [("in", text)], () => {
+    expect run_command("explain in r1 e1-of-the-stud").stdout
+      .starts_with("Ram R1 with ewe E1-OF-THE-STUD: 1/8 (12.50%)\n")
+  })
+}
+
 test "rejected records give no suggestions" with scenarios {
   with_records("E1 - -; R1 R2 -; R2 R1 -", () => {
     stderr = "flock: R1 is recorded as its own ancestor: R1, child of R2, child of R1\n"

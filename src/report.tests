@@ -72,10 +72,13 @@ test "the finest score is printed exactly, and is above a limit that's one unit 
   expect not report_of(flock, "2131016/268435456").contains("Ram R6: 2131017/")
 }
 
-test "a report of several pages has each ewe once, in order" {
-  flock = flock_of(List.filled_by(1100, n => "E{n} R{n % 3} -;").join("") + "R0 - -; R1 R0 -")
+test "a report of several pages has each ewe once and in order, whichever page is ready first" {
+  flock = flock_of(List.filled_by(50, n => "E{n} R{n % 3} -; R{n} - -").join(";"))
+  expect 50 * 50 > lines_per_page
+
   limit = Limit { numerator: 1, denominator: 8, written: "1/8" }
-  expect report_of(flock, limit.written) == plain_report.report(flock, limit, none)
+  simulate(only: [], () => write(flock, Options { limit, top: none }))
+  expect Stdout.out.utf8_lossy() == plain_report.report(flock, limit, none)
 }
 
 test "a count of a thousand rams has commas" {
