@@ -82,20 +82,39 @@ its first fault, which can take a few seconds and 400 MB.
 
 ## What's proved, and what's tested
 
-Proved, for all inputs:
-- No ram is chosen for a ewe if his computed score is above the limit, and none within it is left
-  out unless `--top` has filled the list. That comparison doesn't round. Reading the limit, and
-  ordering, counting and printing the rams, are only tested.
-- Putting a score in its lowest terms doesn't change its value.
-- A step that's added to a line can be read back. Two lines' masks overlap only when one line starts
-  with the other, and then one holds all of the other. Each step halves a mask.
+The proofs start once the rows have been read and packed into batches, and stop at the values that
+are handed to the code that prints them. They're about runs that finish without a panic.
 
-Checked at run time: no halving in a score drops a bit, and no score is above 1.
+Proved, for all inputs:
+- **The limit** is exactly the fraction or percentage that was written, and comparing a score with it
+  doesn't round. Any limit up to 100% is accepted, unless its denominator is too large for an Int.
+- **The flock** has every parent and every animal that's up for mating, once each, with the sex, sire
+  and dam that its row gives.
+- **A loop** of any length gives no flock, whichever rows it's in. The check for loops raises no
+  false alarm. That a sound book passes the other checks is only tested.
+- **A pedigree** has, in each place, the animal that the recorded parents lead to.
+- **Every missing parent** within six generations is found, once, with its nearest generation, and
+  the nearest first. No recorded one is called missing.
+- **A score** is Wright's sum over that ram's and that ewe's lines, as src/wright.stet defines it with
+  no masks or short cuts. That holds for both `suggest` and `explain`, so they agree.
+- **A ewe's list** is chosen by those scores from all the rams that are up for mating. It has none
+  above the limit, none twice, the lowest score first, and no more than `--top`. A ram within the
+  limit is only left out if the list is full of ones that are at least as good. Her count of
+  suitable rams is exact.
+- Putting a score in its lowest terms doesn't change its value.
+
+The claims are at the top of each function, or below a type, and src/proofs/ has the lemmas.
+
+Checked at run time: no halving in a score drops a bit, so each is exact, and no score is above 1.
 
 Only tested:
-- The scores themselves, against textbook values, and on generated flocks against both the tabular
-  method and a plain list of paths.
-- That the quick ways to read a book, link it and write a report agree with plain ones, on generated
-  books.
-- That the order of records makes no difference, and that missing parents are flagged.
-- That an animal recorded as its own ancestor is rejected, in loops of up to 200,000 generations.
+- Reading the file, turning tags into numbers and back, and packing rows into batches. Those are
+  compared with plain code, on generated books that are cut in many places.
+- That src/wright.stet is the right formula. Scores are compared with textbook values, and on
+  generated flocks with both the tabular method and a plain list of paths.
+- The printed text, including flags, reasons and `explain`'s table; the order of rams with equal
+  scores; and that every ewe is listed, in tag order.
+- That the order of records makes no difference, on generated books that are read in pieces, and on
+  the book of a million rows.
+- That a repeated tag or a parent of the wrong sex is rejected, and each rejection's message and exit
+  code, with loops of up to 200,000 generations.
