@@ -7,6 +7,9 @@
 - **May a pair with missing parents be suggested?** Here it may, with a flag, since every pedigree
   runs out somewhere. A missing parent counts as unrelated, so the true figure can be higher. A ewe
   with no recorded sire can even be offered her own father.
+- **Are tags that only look alike the same animal?** Here they aren't, if one has a zero-width space
+  or a macron that's a separate character. Like any typing mistake, that makes a parent with no row,
+  which is flagged but hides the relationship.
 
 ## Rules that must always hold
 1. No ram is suggested for a ewe if their lamb's score is above my limit.

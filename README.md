@@ -82,12 +82,12 @@ its first fault, which can take a few seconds and 400 MB.
 
 ## What's proved, and what's tested
 
-The proofs start once the rows have been read and packed into batches, and stop at the values that
-are handed to the code that prints them. They're about runs that finish without a panic.
+The proofs start once the rows have been read and packed into batches, and stop at the values
+that are handed to the code that prints them. They're about runs that finish without a panic.
 
 Proved, for all inputs:
-- **The limit** is exactly the fraction or percentage that was written, and comparing a score with it
-  doesn't round. Any limit up to 100% is accepted, unless its denominator is too large for an Int.
+- **The limit** is exactly the fraction or percentage that was written, and comparing a score with
+  it doesn't round. Any limit up to 100% is accepted, if its denominator is below 2^63.
 - **The flock** has every parent and every animal that's up for mating, once each, with the sex, sire
   and dam that its row gives.
 - **A loop** of any length gives no flock, whichever rows it's in. The check for loops raises no
@@ -95,8 +95,8 @@ Proved, for all inputs:
 - **A pedigree** has, in each place, the animal that the recorded parents lead to.
 - **Every missing parent** within six generations is found, once, with its nearest generation, and
   the nearest first. No recorded one is called missing.
-- **A score** is Wright's sum over that ram's and that ewe's lines, as src/wright.stet defines it with
-  no masks or short cuts. That holds for both `suggest` and `explain`, so they agree.
+- **A score** is Wright's sum over that ram's and that ewe's lines, as src/wright.stet defines it
+  with no masks or short cuts. That holds for both `suggest` and `explain`, so they agree.
 - **A ewe's list** is chosen by those scores from all the rams that are up for mating. It has none
   above the limit, none twice, the lowest score first, and no more than `--top`. A ram within the
   limit is only left out if the list is full of ones that are at least as good. Her count of
@@ -116,5 +116,5 @@ Only tested:
   scores; and that every ewe is listed, in tag order.
 - That the order of records makes no difference, on generated books that are read in pieces, and on
   the book of a million rows.
-- That a repeated tag or a parent of the wrong sex is rejected, and each rejection's message and exit
-  code, with loops of up to 200,000 generations.
+- That a repeated tag or a parent of the wrong sex is rejected, and each rejection's message and
+  exit code, with loops of up to 200,000 generations.
