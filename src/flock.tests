@@ -90,3 +90,8 @@ test "rows are linked or refused just as the plain code does it" (seed: u64) {
 
   expect (listing(book.parse(text, [])) catch e { "{e}" }) == plain_listing(text)
 }
+
+test "an invisible character doesn't hide a loop or a second row" {
+  expect refusal("R1\u{feff} R1 -") == "R1 is recorded as its own ancestor: R1, child of R1"
+  expect refusal("R1 - -; R\u{ad}1 - -") == "R1 is recorded twice, on lines 2 and 3"
+}

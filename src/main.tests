@@ -67,3 +67,14 @@ test "a bad command line or a missing file exits with 2" with scenarios {
       == CommandResult { exit_code: 2, stderr: "flock: \"x\": no such file or folder\n" }
   })
 }
+
+test "a ewe isn't offered her sire when his tag is typed in two ways that look the same"
+    with scenarios {
+  (his_row, her_row) =
+    each(("T\u{101}ne", "Ta\u{304}ne"), ("101", "101\u{200b}"), ("982 0001", "982\u{a0}0001"))
+
+  text = "tag,sex,sire,dam\n{his_row},ram,,\nE1,ewe,{her_row},\n"
+  scenarios.run(main, autostart: false, files: [("in", text)], () => {
+    expect run_command("suggest in --limit 0").stdout.contains("Ewe E1: 0 of 1 ram suitable")
+  })
+}

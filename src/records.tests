@@ -34,3 +34,8 @@ test "a missing column is refused" {
   expect refusal("tag,sex,sire\n") == "the header has no column named dam"
   expect refusal("") == "the header has no column named tag"
 }
+
+test "an invisible character isn't a parent, and doesn't hide the mate column" {
+  expect parse("tag,sex,sire,dam\n1,ram,\u{200b},")[0].sire is none
+  expect not parse("tag,sex,sire,dam,mate\u{200b}\n1,ram,,,no")[0].is_proposed
+}
