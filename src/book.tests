@@ -1,5 +1,6 @@
 import random
 import system { FakeDisk, FakeStdout }
+import unicode
 import ./explain
 import ./plain_report
 import ./report
@@ -61,6 +62,30 @@ test "wherever a book is cut, it's read as the plain code reads it" (
   text = random_book(seed)
   sizes = Sizes { piece: 7 + 3 * Int(piece), block: 100 + u16(block) }
   expect listing_in_pieces(text, sizes) == plain_listing(text)
+}
+
+// Types the same text in another way, which a reader of the book couldn't see.
+fn respell(edit rng: random.Rng, cell: Str) -> Text {
+  var text = ""
+  for character in (if rng.below(2) == 0 { unicode.nfd(cell) } else { unicode.nfc(cell) }).chars {
+    if rng.below(20) == 0 { text.add(pick(edit rng, invisible_texts)) }
+    text.add(if character == ' ' { pick(edit rng, spaces) } else { "{character}" })
+  }
+
+  text + if rng.below(10) == 0 { pick(edit rng, invisible_texts + spaces) } else { "" }
+}
+
+const invisible_texts: List<Text> = ["\u{ad}", "\u{200b}", "\u{200d}", "\u{2060}", "\u{feff}"]
+const spaces: List<Text> = [" ", "\u{a0}", "\u{2009}", "\u{202f}"]
+
+test "books that look the same have the same flock" (seed: u64) {
+  var rng = random.new(seed)
+  text = random_book(seed).replace("\"", "").replace("STUD-X", "Tāne ệ")
+  retyped = text.lines()
+    .filter(line => not line.is_empty())
+    .map(line => line.split(',').map(cell => respell(edit rng, cell)).join(","))
+    .join("\n")
+  expect listing_in_pieces(retyped, Sizes { piece: 500, block: 300 }) == plain_listing(text)
 }
 
 test "a damaged book is read as the plain code reads it, or not at all" (seed: u64) {
