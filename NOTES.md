@@ -7,9 +7,9 @@
 - **May a pair with missing parents be suggested?** Here it may, with a flag, since every pedigree
   runs out somewhere. A missing parent counts as unrelated, so the true figure can be higher. A ewe
   with no recorded sire can even be offered her own father.
-- **Are tags that only look alike the same animal?** Here they aren't, if one has a zero-width space
-  or a macron that's a separate character. Like any typing mistake, that makes a parent with no row,
-  which is flagged but hides the relationship.
+- **Are tags that are nearly the same one animal?** Here they aren't, if the difference can be seen:
+  007 and 7, O and 0, a dash and a hyphen, or one space and two. That makes a parent with no row,
+  and hides the relationship, so a ewe can be offered her own sire with a score of 0.
 
 ## Rules that must always hold
 1. No ram is suggested for a ewe if their lamb's score is above my limit.
@@ -34,6 +34,9 @@
 - A percentage is only for reading, and has a `~` if it's rounded.
 - Case and surrounding spaces are ignored, and tags are printed in capitals. Leading zeros matter,
   so 007 isn't 7. Other columns and empty rows are ignored. The file has to be UTF-8.
+- Invisible characters are ignored, a no-break or thin space is a space, and an accent is the same
+  whether or not it's a separate character. That goes for headings too. A tag with a control
+  character or a mark that changes the direction of text is refused.
 - `0`, `-`, `?`, `NA`, `N/A` and `unknown` mean a missing parent, and can't be tags. A sex may also
   be `m`, `f`, `male` or `female`, and `mate` may be `y` or `n`.
 - A parent with no row still relates its lambs. It isn't up for mating, and its parents are missing.

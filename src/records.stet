@@ -50,7 +50,7 @@ const required_columns: List<Text> = ["tag", "sex", "sire", "dam"]
 
 fn read_header(text: Str) -> csv.Reader {
   var reader = csv.named_reader(text, ',')
-  reader.rename_columns(name => unicode.trim(name).lower_ascii())
+  reader.rename_columns(name => normalize(name).lower_ascii())
   for name in required_columns {
     if not reader.names.has(name) { fail Problem.no_column(name) }
   }
@@ -62,7 +62,7 @@ pub fn parse(text: Str) -> List<Record> {
   var reader = read_header(text)
   var records = List<Record>()
   while reader.next() {
-    if reader.row.all(cell => cell.is_blank()) { continue }
+    if reader.row.all(cell => normalize(cell).is_empty()) { continue }
     records.push(Record {
       line_number: reader.line,
       tag: read_tag(reader, "tag") else fail bad_cell(reader, "tag", "an animal's tag"),
@@ -78,12 +78,17 @@ pub fn parse(text: Str) -> List<Record> {
 
 fn read_tag(reader: csv.Reader, column: Str) -> Text? {
   tag = read_cell(reader, column)
-  if unknown_marks.has(tag) { return none }
-  for character in tag.chars {
-    if character.is_unsafe_to_print() { fail bad_cell(reader, column, "printable") }
+  if tag.chars.any(character => character.is_unsafe_to_print())
+      or raw_cell(reader, column).chars.any(is_direction_mark) {
+    fail bad_cell(reader, column, "printable")
   }
 
-  tag
+  if unknown_marks.has(tag) { none } else { tag }
+}
+
+// These are invisible, but they can make a tag look like another by turning it around.
+fn is_direction_mark(character: Char) -> Bool {
+  character.is_unsafe_to_print() and unicode.is_default_ignorable(character)
 }
 
 fn read_sex(reader: csv.Reader) -> Sex {
@@ -101,8 +106,20 @@ fn read_is_proposed(reader: csv.Reader) -> Bool {
   fail bad_cell(reader, "mate", "yes, no or blank")
 }
 
-// A stray space or a small letter mustn't make one animal into two, and hide a relationship.
-pub fn normalize(cell: Str) -> Text { unicode.upper(unicode.trim(cell)) }
+// A stray space, a small letter or a difference that can't be seen mustn't make one animal into
+// two, and hide a relationship.
+pub fn normalize(cell: Str) -> Text {
+  if cell.is_ascii() { return unicode.trim(cell).upper_ascii() }
+
+  var visible = ""
+  for character in cell.chars {
+    if unicode.is_default_ignorable(character) { continue }
+    is_gap = character.is_space() and not character.is_unsafe_to_print()
+    visible.push_char(if is_gap { ' ' } else { character })
+  }
+
+  unicode.nfc(unicode.upper(unicode.nfd(unicode.trim(visible))))
+}
 
 fn read_cell(reader: csv.Reader, column: Str) -> Text { normalize(raw_cell(reader, column)) }
 

@@ -48,7 +48,6 @@ fn tag_from(cell: Str) -> Text? {
 
 // The first plane has every kind of character, and the fourteenth has the other invisible ones.
 test "a character is part of a tag just as far as it can be seen" {
-  set_time_limit(120s)
   for (first, end) in [(0, 0x1_0000), (0xe_0000, 0xe_1000)] {
     for code in first..end {
       character = Char.of(u32(code)) else continue
