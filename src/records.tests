@@ -71,3 +71,8 @@ test "tags that can be told apart are different animals" {
   cells: List<Text> = ["A", "Ā", "Á", "12", "1 2", "1-2", "012", "1²"]
   expect Set.of(cells.filter_map(cell => tag_from(cell))).size == cells.size
 }
+
+test "other columns are ignored even if they have the same heading" {
+  expect parse("tag,sex,sire,dam,weight,date,Weight,date\n1,m,2,3,30,1/12,42,1/3")
+    == parse("tag,sex,sire,dam\n1,m,2,3")
+}
