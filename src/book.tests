@@ -88,6 +88,22 @@ test "books that look the same have the same flock" (seed: u64) {
   expect listing_in_pieces(retyped, Sizes { piece: 500, block: 300 }) == plain_listing(text)
 }
 
+test "other columns change nothing, whatever they're called and wherever they are" (seed: u64) {
+  var rng = random.new(seed)
+  text = random_book(seed)
+  var rows = text.lines()
+    .filter(line => not line.is_empty())
+    .map(line => line.split(',').map(cell => copy cell))
+  for _ in 0..=rng.below(5) {
+    column = rng.below(rows[0].size + 1)
+    rows[0].insert(column, pick(edit rng, ["", "note", " Note", "date", "sire 2", "tags"]))
+    for edit row in rows[1..] { row.insert(column, pick(edit rng, ["", "1", "ram", "yes"])) }
+  }
+
+  wider = rows.map(row => row.join(",")).join("\n")
+  expect listing_in_pieces(wider, Sizes { piece: 500, block: 300 }) == plain_listing(text)
+}
+
 test "a damaged book is read as the plain code reads it, or not at all" (seed: u64) {
   var rng = random.new(seed), bytes = random_book(seed).into_bytes()
   at = rng.below(bytes.size)

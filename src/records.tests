@@ -76,3 +76,8 @@ test "other columns are ignored even if they have the same heading" {
   expect parse("tag,sex,sire,dam,weight,date,Weight,date\n1,m,2,3,30,1/12,42,1/3")
     == parse("tag,sex,sire,dam\n1,m,2,3")
 }
+
+test "a column that's used can't be there twice, since either could be meant" {
+  name = each("tag", "sex", "sire", "dam", "mate")
+  expect refusal("tag,sex,sire,dam,mate, {name.upper_ascii()}\n") != "accepted"
+}
