@@ -40,5 +40,6 @@
 - `0`, `-`, `?`, `NA`, `N/A` and `unknown` mean a missing parent, and can't be tags. A sex may also
   be `m`, `f`, `male` or `female`, and `mate` may be `y` or `n`.
 - A parent with no row still relates its lambs. It isn't up for mating, and its parents are missing.
-- The whole file is rejected for a tag with two rows, a sire that's a ewe, a dam that's a ram, or a
-  cell that can't be read. Only the first fault that's found is reported.
+- The whole file is rejected for a tag with two rows, a sire that's a ewe, a dam that's a ram, a cell
+  that can't be read, a row with too many or too few cells, or two of a column that's used. Only
+  the first fault that's found is reported.

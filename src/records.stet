@@ -15,12 +15,14 @@ pub data Record {
 
 pub type Problem =
   | no_column(Text)
+  | repeated_column(Text)
   | bad_cell(line_number: Int, column: Text, cell: Text, expected: Text)
 
 pub Problem is Shown {
   fn text(self) -> Text {
     match self {
       :no_column(name) => "the header has no column named {name}"
+      :repeated_column(name) => "the header has more than one column named {name}"
       :bad_cell(line_number, column, cell, expected) =>
         "line {line_number}: {column} is \"{cell}\", but must be {expected}"
     }
@@ -40,47 +42,80 @@ pub const no_words: List<Text> = ["NO", "N", ""]
 pub data Columns { count: Size, tag: Size, sex: Size, sire: Size, dam: Size, mate: Size? }
 
 pub fn columns(header: Str) -> Columns {
-  names = read_header(header).names
-  [tag, sex, sire, dam] =
-    required_columns.filter_map(name => names.find(name)) else panic("the header was checked")
-  Columns { count: names.size, tag, sex, sire, dam, mate: names.find("mate") }
+  var reader = csv.reader(header, ',')
+  read_header(edit reader)
 }
 
-const required_columns: List<Text> = ["tag", "sex", "sire", "dam"]
+// A `csv.named_reader` would refuse any heading that's repeated, even for a column that's ignored.
+fn read_header(edit reader: csv.Reader) -> Columns {
+  if not reader.next() { fail Problem.no_column("tag") }
 
-fn read_header(text: Str) -> csv.Reader {
-  var reader = csv.named_reader(text, ',')
-  reader.rename_columns(name => normalize(name).lower_ascii())
-  for name in required_columns {
-    if not reader.names.has(name) { fail Problem.no_column(name) }
+  names = reader.row.map(name => normalize(name).lower_ascii())
+  Columns {
+    count: names.size,
+    tag: required_column(names, "tag"),
+    sex: required_column(names, "sex"),
+    sire: required_column(names, "sire"),
+    dam: required_column(names, "dam"),
+    mate: find_column(names, "mate"),
   }
+}
 
-  reader
+fn required_column(names: [Text], name: Str) -> Size {
+  find_column(names, name) else fail Problem.no_column(name)
+}
+
+fn find_column(names: [Text], name: Str) -> Size? {
+  if names.count(other => other == name) > 1 { fail Problem.repeated_column(name) }
+  names.find(name)
 }
 
 pub fn parse(text: Str) -> List<Record> {
-  var reader = read_header(text)
-  var records = List<Record>()
+  var reader = csv.reader(text, ','), records = List<Record>()
+  layout = read_header(edit reader)
   while reader.next() {
+    if reader.row.size != layout.count {
+      fail csv.ParseError { line: reader.line, kind: :wrong_cell_count }
+    }
+
     if reader.row.all(cell => normalize(cell).is_empty()) { continue }
-    records.push(Record {
-      line_number: reader.line,
-      tag: read_tag(reader, "tag") else fail bad_cell(reader, "tag", "an animal's tag"),
-      sex: read_sex(reader),
-      sire: read_tag(reader, "sire"),
-      dam: read_tag(reader, "dam"),
-      is_proposed: read_is_proposed(reader),
-    })
+    records.push(read_record(reader, layout))
   }
 
   records
 }
 
-fn read_tag(reader: csv.Reader, column: Str) -> Text? {
-  tag = read_cell(reader, column)
+fn read_record(reader: csv.Reader, layout: Columns) -> Record {
+  tag = Cell(reader, "tag", layout.tag)
+  Record {
+    line_number: reader.line,
+    tag: read_tag(tag) else fail tag.problem("an animal's tag"),
+    sex: read_sex(Cell(reader, "sex", layout.sex)),
+    sire: read_tag(Cell(reader, "sire", layout.sire)),
+    dam: read_tag(Cell(reader, "dam", layout.dam)),
+    is_proposed: if layout.mate is some(at) {
+      read_is_proposed(Cell(reader, "mate", at))
+    } else {
+      true
+    },
+  }
+}
+
+type Cell { line_number: Int, column: Str, text: Str }
+
+fn Cell.new(reader: csv.Reader, column: Str, at: Size) -> Cell {
+  Cell { line_number: reader.line, column, text: reader.row[at] }
+}
+
+fn Cell.problem(self, expected: Str) -> Problem {
+  :bad_cell(@line_number, @column, @text, expected)
+}
+
+fn read_tag(cell: Cell) -> Text? {
+  tag = normalize(cell.text)
   if tag.chars.any(character => character.is_unsafe_to_print())
-      or raw_cell(reader, column).chars.any(is_direction_mark) {
-    fail bad_cell(reader, column, "printable")
+      or cell.text.chars.any(is_direction_mark) {
+    fail cell.problem("printable")
   }
 
   if unknown_marks.has(tag) { none } else { tag }
@@ -91,19 +126,18 @@ fn is_direction_mark(character: Char) -> Bool {
   character.is_unsafe_to_print() and unicode.is_default_ignorable(character)
 }
 
-fn read_sex(reader: csv.Reader) -> Sex {
-  word = read_cell(reader, "sex")
+fn read_sex(cell: Cell) -> Sex {
+  word = normalize(cell.text)
   if ram_words.has(word) { return :ram }
   if ewe_words.has(word) { return :ewe }
-  fail bad_cell(reader, "sex", "ram or ewe")
+  fail cell.problem("ram or ewe")
 }
 
-fn read_is_proposed(reader: csv.Reader) -> Bool {
-  if not reader.names.has("mate") { return true }
-  word = read_cell(reader, "mate")
+fn read_is_proposed(cell: Cell) -> Bool {
+  word = normalize(cell.text)
   if yes_words.has(word) { return true }
   if no_words.has(word) { return false }
-  fail bad_cell(reader, "mate", "yes, no or blank")
+  fail cell.problem("yes, no or blank")
 }
 
 // A stray space, a small letter or a difference that can't be seen mustn't make one animal into
@@ -119,14 +153,4 @@ pub fn normalize(cell: Str) -> Text {
   }
 
   unicode.nfc(unicode.upper(unicode.nfd(unicode.trim(visible))))
-}
-
-fn read_cell(reader: csv.Reader, column: Str) -> Text { normalize(raw_cell(reader, column)) }
-
-fn raw_cell(reader: csv.Reader, column: Str) -> Str {
-  reader.get(column) else panic("the header was checked for this column")
-}
-
-fn bad_cell(reader: csv.Reader, column: Str, expected: Str) -> Problem {
-  :bad_cell(reader.line, column, raw_cell(reader, column), expected)
 }

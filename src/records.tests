@@ -28,6 +28,7 @@ test "a bad row is refused with its line" {
   expect refusal(header + "1,ram,,,x") == `line 2: mate is "x", but must be yes, no or blank`
   expect refusal(header + "1,ram,\"a\nb\",,") == "line 2: sire is \"a\nb\", but must be printable"
   expect parse(header + "1,ram") fails csv.ParseError { line: 2, kind: :wrong_cell_count }
+  expect parse(header + "1,ram,,,,x") fails csv.ParseError { line: 2, kind: :wrong_cell_count }
 }
 
 test "a missing column is refused" {
@@ -79,5 +80,6 @@ test "other columns are ignored even if they have the same heading" {
 
 test "a column that's used can't be there twice, since either could be meant" {
   name = each("tag", "sex", "sire", "dam", "mate")
-  expect refusal("tag,sex,sire,dam,mate, {name.upper_ascii()}\n") != "accepted"
+  expect refusal("tag,sex,sire,dam,mate, {name.upper_ascii()}\n")
+    == "the header has more than one column named {name}"
 }
