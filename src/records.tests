@@ -83,3 +83,13 @@ test "a column that's used can't be there twice, since either could be meant" {
   expect refusal("tag,sex,sire,dam,mate, {name.upper_ascii()}\n")
     == "the header has more than one column named {name}"
 }
+
+test "a line of spaces, a short row of commas and an empty row above the header are ignored" {
+  text = each(
+    "tag,sex,sire,dam\n1,m,,\n \n",
+    "tag,sex,sire,dam\n,,\n1,m,,\n",
+    ",,,\ntag,sex,sire,dam\n1,m,,\n",
+  )
+
+  expect parse(text).map(record => record.tag) == ["1"]
+}
