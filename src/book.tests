@@ -104,6 +104,25 @@ test "other columns change nothing, whatever they're called and wherever they ar
   expect listing_in_pieces(wider, Sizes { piece: 500, block: 300 }) == plain_listing(text)
 }
 
+fn empty_row(edit rng: random.Rng) -> Text {
+  List
+    .filled_by(1 + rng.below(8), _ => pick(edit rng, ["", "", " ", "\t", "\"\"", "\u{a0}"]))
+    .join(",")
+}
+
+test "empty rows change nothing, however wide they are and wherever they are" (seed: u64) {
+  var rng = random.new(seed)
+  text = random_book(seed)
+  var lines = text.lines().map(line => copy line)
+  for _ in 0..=rng.below(5) { lines.insert(1 + rng.below(lines.size), empty_row(edit rng)) }
+
+  spaced = lines.join("\n")
+  expect listing_in_pieces(spaced, Sizes { piece: 500, block: 300 }) == plain_listing(text)
+
+  io.save("book", "{empty_row(edit rng)}\n{spaced}")
+  expect listing(load("book", [])) == plain_listing(text)
+}
+
 test "a damaged book is read as the plain code reads it, or not at all" (seed: u64) {
   var rng = random.new(seed), bytes = random_book(seed).into_bytes()
   at = rng.below(bytes.size)
