@@ -77,8 +77,9 @@ The full report is 876 MB, so it takes about 0.3 s into a file, and 0.45 s into 
 
 Some books of that size cost more. With `--top 5`, quotes around every cell make it 0.12 s, and tags
 that are all over 8 bytes make it 0.4 s and 250 MB. A book that comes through a pipe is read whole,
-in 0.3 s and 200 MB, and one with line breaks inside cells may be. So is a rejected book, to name
-its first fault, which can take a few seconds and 400 MB.
+in 0.3 s and 200 MB, as is one with an empty row above its header, and one with line breaks inside
+cells may be. So is a rejected book, to name its first fault, which can take a few seconds and
+400 MB.
 
 ## What's proved, and what's tested
 

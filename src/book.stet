@@ -35,8 +35,9 @@ pub fn parse(text: Str, wanted: [Text]) -> Flock {
   panic("both ways of linking refuse the same records")
 }
 
-// Returns none if the book has to be read whole. That's so for a pipe, a line that's longer than a
-// block, a block that ends inside quotes, or any failure, which is then met again and reported.
+// Returns none if the book has to be read whole. That's so for a pipe, a header that isn't on the
+// first line, a line that's longer than a block, a block that ends inside quotes, or any failure,
+// which is then met again and reported.
 fn load_in_pieces(path: Path, wanted: [Text], sizes: Sizes) -> Flock? {
   Flock.new(read_pieces(path, sizes) catch _ { return none }, wanted)
 }

@@ -48,7 +48,7 @@ pub fn columns(header: Str) -> Columns {
 
 // A `csv.named_reader` would refuse any heading that's repeated, even for a column that's ignored.
 fn read_header(edit reader: csv.Reader) -> Columns {
-  if not reader.next() { fail Problem.no_column("tag") }
+  if not next_filled_row(edit reader) { fail Problem.no_column("tag") }
 
   names = reader.row.map(name => normalize(name).lower_ascii())
   Columns {
@@ -73,16 +73,24 @@ fn find_column(names: [Text], name: Str) -> Size? {
 pub fn parse(text: Str) -> List<Record> {
   var reader = csv.reader(text, ','), records = List<Record>()
   layout = read_header(edit reader)
-  while reader.next() {
+  while next_filled_row(edit reader) {
     if reader.row.size != layout.count {
       fail csv.ParseError { line: reader.line, kind: :wrong_cell_count }
     }
 
-    if reader.row.all(cell => normalize(cell).is_empty()) { continue }
     records.push(read_record(reader, layout))
   }
 
   records
+}
+
+// Skips empty rows, however many cells they have. Returns false at the end of the text.
+fn next_filled_row(edit reader: csv.Reader) -> Bool {
+  while reader.next() {
+    if reader.row.any(cell => not normalize(cell).is_empty()) { return true }
+  }
+
+  false
 }
 
 fn read_record(reader: csv.Reader, layout: Columns) -> Record {
