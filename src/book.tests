@@ -137,6 +137,22 @@ test "a damaged book is read as the plain code reads it, or not at all" (seed: u
   }
 }
 
+test "whichever read fails, a book is read in full or not at all" {
+  text = random_book(1)
+  io.save("book", text)
+  sizes = Sizes { piece: 300, block: 120 }
+  if simulate(() => load_in_pieces("book", [], sizes)) is some(flock) {
+    expect listing(flock) == plain_listing(text)
+  }
+}
+
+test "a failed read is never taken for a fault in the records" {
+  text = random_book(1)
+  io.save("book", text)
+  flock = simulate(() => load("book", [])) catch io.Error(_) { return }
+  expect listing(flock) == plain_listing(text)
+}
+
 test "a block that looks simple is refused for any mistake" {
   rows = each(
     "1,m,,,y,2\nm,,,y\n",

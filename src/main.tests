@@ -78,3 +78,15 @@ test "a ewe isn't offered her sire when his tag is typed in two ways that look t
     expect run_command("suggest in --limit 0").stdout.contains("Ewe E1: 0 of 1 ram suitable")
   })
 }
+
+const example: [u8] = embed "../example.csv"
+const readme: [u8] = embed "../README.md"
+
+test "the example gives the report that's in the README" with scenarios {
+  scenarios.run(main, autostart: false, files: [("example.csv", example.utf8_lossy())], () => {
+    report = run_command("suggest example.csv --limit 1/16").stdout
+    indented =
+      report.lines().map(line => if line.is_empty() { "" } else { "    {line}" }).join("\n")
+    expect readme.contains("--limit 1/16\n{indented}\n\nThe limit")
+  })
+}
