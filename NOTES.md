@@ -9,7 +9,19 @@
   with no recorded sire can even be offered her own father.
 - **Are tags that are nearly the same one animal?** Here they aren't, if the difference can be seen:
   007 and 7, O and 0, a dash and a hyphen, or one space and two. That makes a parent with no row,
-  and hides the relationship, so a ewe can be offered her own sire with a score of 0.
+  and hides the relationship, so a ewe can be offered her own sire with a score of 0. Her
+  flag doesn't name that parent if another is missing nearer. The alternative is to warn of every
+  parent with no row, or to refuse the book.
+- **Are there other marks for a missing parent?** Here `#N/A`, `NONE` and `0000` are tags. Their
+  lambs count as half siblings, and that parent isn't flagged as missing. If one is used for both a
+  sire and a dam, the book is rejected.
+- **Should a book with no `mate` column be refused?** Here every row is then up for mating, even if
+  the column is there under another heading, such as `mating`. Nothing warns of that.
+- **May a book have wethers, or lambs with no sex recorded?** Here one such row gets it rejected. The
+  alternative is to accept any that isn't a parent or up for mating.
+- **May a cell have line breaks?** Here it may, inside quotes, as CSV allows. So two bare ditto marks
+  (`"`) in a column of notes make one cell, and the rows after the first, up to the second, are lost
+  with no warning. A spreadsheet doesn't save them that way, but a file that's typed by hand may.
 
 ## Rules that must always hold
 1. No ram is suggested for a ewe if their lamb's score is above my limit.

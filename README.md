@@ -32,7 +32,9 @@ The limit is a fraction, or a percentage such as `6.25%`. `--top 5` lists only e
 
 **Take care with a `[missing: …]` flag.** A missing parent counts as unrelated, so the pair may be
 closer than its score says. The nearer the generation, the more it can hide. Parents are
-generation 1. "No row" marks a tag that's only named as a parent, which may be a typing mistake.
+generation 1. "No row" marks a tag that's only named as a parent, which may be a typing mistake,
+so that animal could be any other, even the ram that's suggested. A flag names only the nearest
+missing parent, and `explain` lists them all.
 
 ## Checking one pair
 
@@ -47,7 +49,8 @@ generation 1. "No row" marks a tag that's only named as a parent, which may be a
 It goes on to list every missing parent.
 
 Both commands exit with 1 if the records are rejected, as when an animal is its own ancestor, and
-with 2 for a bad command line, a file that can't be read, or output that can't be written.
+with 2 for a bad command line, a file that can't be read, or output that can't be written. If a
+pipe is closed early, as by `head`, they stop quietly with 141.
 
 ## How it works
 
@@ -110,11 +113,16 @@ Checked at run time: no halving in a score drops a bit, so each is exact, and no
 
 Only tested:
 - Reading the file, turning tags into numbers and back, and packing rows into batches. Those are
-  compared with plain code, on generated books that are cut in many places.
+  compared with plain code, on generated books that are cut in many places, and when reads fail.
+- Which cells name the same animal. That includes tags that look the same, and tags of over 8 bytes,
+  which are matched up after the rows are in batches.
+- That other columns and empty rows change nothing.
 - That src/wright.stet is the right formula. Scores are compared with textbook values, and on
   generated flocks with both the tabular method and a plain list of paths.
-- The printed text, including flags, reasons and `explain`'s table; the order of rams with equal
-  scores; and that every ewe is listed, in tag order.
+- The printed text, including flags and `explain`'s table; which ancestors a reason names, and their
+  shares; and the order of rams with equal scores.
+- That the ewes listed are just those that are up for mating, in tag order, and that `explain` finds
+  the two animals that were asked for.
 - That the order of records makes no difference, on generated books that are read in pieces, and on
   the book of a million rows.
 - That a repeated tag or a parent of the wrong sex is rejected, and each rejection's message and
