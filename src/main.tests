@@ -2,9 +2,11 @@
 import server/scenarios { CommandResult, run_command }
 import ./samples { csv_of, sibling_line }
 
-fn with_records(entries: Str, scene: fn()) {
-  scenarios.run(main, autostart: false, files: [("in", csv_of(entries))], scene)
+fn with_book(text: Str, scene: fn()) {
+  scenarios.run(main, autostart: false, files: [("in", text)], scene)
 }
+
+fn with_records(entries: Str, scene: fn()) { with_book(csv_of(entries), scene) }
 
 const family = "E1 R1 EA; R1 RA EB; R2 RA EC; R3 RB -"
 
@@ -89,4 +91,33 @@ test "the example gives the report that's in the README" with scenarios {
       report.lines().map(line => if line.is_empty() { "" } else { "    {line}" }).join("\n")
     expect readme.contains("--limit 1/16\n{indented}\n\nThe limit")
   })
+}
+
+test "a book with two ditto marks is rejected" with scenarios {
+  text = "tag,notes,sex,sire,dam,mate\n1,bought,ram,,,yes\n2,\",ewe,1,,yes\n3,\",ewe,,,yes\n"
+  with_book(text, () => {
+    stderr = "flock: line 3: several rows seem to have run together, so look for a stray quote\n"
+    for arguments in ["suggest in --limit 0", "explain in 1 2"] {
+      expect run_command(arguments) == CommandResult { exit_code: 1, stderr }
+    }
+  })
+}
+
+test "a note may have a line break, and commas" with scenarios {
+  note = "\"bought in 2024\ngood feet, teeth, wool, frame, temper\""
+  with_book(
+    "tag,sex,sire,dam,mate,notes\n1,ram,,,yes,{note}\n2,ewe,1,,yes,\n3,ewe,,,yes,\n",
+    () => {
+      stdout = """
+        2 ewes and 1 ram, with a limit of 0 over six generations
+
+        Ewe 2: 0 of 1 ram suitable  [missing: dam of 2 in generation 1, and 2 more]
+
+        Ewe 3: 1 of 1 ram suitable  [missing: sire of 3 in generation 1, and 1 more]
+          Ram 1: 0, no shared ancestor found  [missing: sire of 1 in generation 1, and 1 more]
+
+        """
+      expect run_command("suggest in --limit 0") == CommandResult { stdout }
+    },
+  )
 }
