@@ -54,6 +54,15 @@ fn random_book(seed: u64) -> Text {
   text + pick(edit rng, ["", ending])
 }
 
+// Returns the rows of a `random_book`, without its quotes.
+fn cells_of(text: Str) -> List<List<Text>> {
+  text.lines()
+    .filter(line => not line.is_empty())
+    .map(line => line.split(',').map(cell => cell.replace("\"", "")))
+}
+
+fn text_of(rows: [List<Text>]) -> Text { rows.map(row => "{row.join(",")}\n").join("") }
+
 test "wherever a book is cut, it's read as the plain code reads it" (
   seed: u64,
   piece: u8,
@@ -135,6 +144,24 @@ test "a damaged book is read as the plain code reads it, or not at all" (seed: u
   if listing_in_pieces(bytes, Sizes { piece: 300, block: 120 }) is some(found) {
     expect bytes.utf8().map(text => plain_listing(text)) == found
   }
+}
+
+test "ditto marks in any two rows are rejected with the first one's line, wherever a book is cut" (
+  seed: u64,
+) {
+  var rng = random.new(seed)
+  var rows = cells_of(random_book(seed))
+  column = rng.below(rows[0].size + 1)
+  first = rng.below(rows.size - 1)
+  second = first + 1 + rng.below(rows.size - first - 1)
+  for at, edit row in rows {
+    row.insert(column, if at == first or at == second { "\"" } else { "" })
+  }
+
+  sizes = Sizes { piece: 7 + rng.below(2000), block: u16(100 + rng.below(2000)) }
+  expect listing_in_pieces(text_of(rows), sizes) is none
+  message = listing(load("book", [])) catch e { "{e}" }
+  expect message.starts_with("line {first + 1}: ") and message.contains("stray quote")
 }
 
 test "whichever read fails, a book is read in full or not at all" {

@@ -93,3 +93,16 @@ test "a line of spaces, a short row of commas and an empty row above the header 
 
   expect parse(text).map(record => record.tag) == ["1"]
 }
+
+// Unused columns are where a quote can go unnoticed, so they're at both ends and in the middle.
+test "wherever two quotes fall, every row is read or the book is rejected" {
+  lines: List<Text> = [",,tag,sex,,sire,dam,,", ",,1,m,,,,,", "", "a,,2,f,,1,,,b", ",,3,f,,,2,,"]
+  text = lines.join(each("\n", "\r\n"))
+  for second in 0..=text.size {
+    for first in 0..=second {
+      quoted = "{text[..first]}\"{text[first..second]}\"{text[second..]}"
+      found = parse(quoted) catch _ { continue }
+      expect (quoted, found.size) == (quoted, 3)
+    }
+  }
+}
