@@ -19,9 +19,9 @@
   the column is there under another heading, such as `mating`. Nothing warns of that.
 - **May a book have wethers, or lambs with no sex recorded?** Here one such row gets it rejected. The
   alternative is to accept any that isn't a parent or up for mating.
-- **May a cell have line breaks?** Here it may, inside quotes, as CSV allows. So two bare ditto marks
-  (`"`) in a column of notes make one cell, and the rows after the first, up to the second, are lost
-  with no warning. A spreadsheet doesn't save them that way, but a file that's typed by hand may.
+- **Should one line with a whole row's commas be enough to suspect a stray quote?** Here it takes
+  two, so that notes can have line breaks. A ditto mark on a line that's short of commas, as in `2,"`
+  above `3,",ewe,,,yes`, looks just like such a note, and still joins the two rows unnoticed.
 
 ## Rules that must always hold
 1. No ram is suggested for a ewe if their lamb's score is above my limit.
@@ -31,6 +31,8 @@
 4. Shuffling my records changes nothing in a report.
 5. If a parent is missing within those generations, I'm told.
 6. Records that make an animal its own ancestor are rejected, however long the loop.
+7. A stray quote never makes a complete row vanish unnoticed, however large the book and wherever
+   the quote falls. README.md gives the rule that finds one, and its limit.
 
 ## Other rules that a user would notice
 - A line counts if it has at most six steps. A shared ancestor's own inbreeding counts too, over
@@ -55,3 +57,5 @@
 - The whole file is rejected for a tag with two rows, a sire that's a ewe, a dam that's a ram, a cell
   that can't be read, a row with too many or too few cells, or two of a column that's used. Only
   the first fault that's found is reported.
+- A stray quote can widen the header. So if no row follows a header that runs over several lines,
+  three commas count as a whole row's.

@@ -16,6 +16,13 @@ They're a CSV file with a row for each animal, in any order, as in [example.csv]
 | `sire`, `dam` | The father's and the mother's tags, or blank if unknown |
 | `mate` | `yes` if it's up for mating, and `no` or blank if not. Without this column, every row is |
 
+A cell may have line breaks if it's in quotes. But two stray quotes, such as ditto marks, would then
+swallow the rows between them. So a row that runs over several lines is rejected if two of those
+lines each have enough commas for a whole row. That's one fewer than the header has columns,
+counting commas inside quotes. This rule has a limit either way. A real note with that many commas
+is rejected too, so take some out. And a stray quote can be missed if it's on a line that's short
+of commas, and only one whole row is joined to it.
+
 ## Choosing rams
 
     $ tmp/flock suggest example.csv --limit 1/16
@@ -116,7 +123,8 @@ Only tested:
   compared with plain code, on generated books that are cut in many places, and when reads fail.
 - Which cells name the same animal. That includes tags that look the same, and tags of over 8 bytes,
   which are matched up after the rows are in batches.
-- That other columns and empty rows change nothing.
+- That other columns and empty rows change nothing, and that stray quotes among whole rows never
+  lose one unnoticed.
 - That src/wright.stet is the right formula. Scores are compared with textbook values, and on
   generated flocks with both the tabular method and a plain list of paths.
 - The printed text, including flags and `explain`'s table; which ancestors a reason names, and their

@@ -198,7 +198,7 @@ test "a block that looks simple is refused for any mistake" {
 }
 
 test "a book that can't be cut into blocks is read whole" {
-  note = each("x".repeat(40_000), "\"{"\n9,m,,,".repeat(6000)}\"")
+  note = each("x".repeat(40_000), "\"{"\n9,m,,".repeat(6000)}\"")
   text = "tag,sex,sire,dam,note\n1,m,,,{note}\n2,f,1,,\n"
   expect listing_in_pieces(text, usual_sizes) is none
   expect listing(load("book", [])) == "1 ram - - row mate\n2 ewe 1 - row mate\n"

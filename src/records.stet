@@ -16,6 +16,7 @@ pub data Record {
 pub type Problem =
   | no_column(Text)
   | repeated_column(Text)
+  | stray_quote(line_number: Int)
   | bad_cell(line_number: Int, column: Text, cell: Text, expected: Text)
 
 pub Problem is Shown {
@@ -23,6 +24,8 @@ pub Problem is Shown {
     match self {
       :no_column(name) => "the header has no column named {name}"
       :repeated_column(name) => "the header has more than one column named {name}"
+      :stray_quote(line_number) =>
+        "line {line_number}: several rows seem to have run together, so look for a stray quote"
       :bad_cell(line_number, column, cell, expected) =>
         "line {line_number}: {column} is \"{cell}\", but must be {expected}"
     }
@@ -41,6 +44,8 @@ pub const no_words: List<Text> = ["NO", "N", ""]
 // The number of cells in a row, and the positions of those that are used.
 pub data Columns { count: Size, tag: Size, sex: Size, sire: Size, dam: Size, mate: Size? }
 
+const min_column_count = 4
+
 pub fn columns(header: Str) -> Columns {
   var reader = csv.reader(header, ',')
   read_header(edit reader)
@@ -49,6 +54,7 @@ pub fn columns(header: Str) -> Columns {
 // A `csv.named_reader` would refuse any heading that's repeated, even for a column that's ignored.
 fn read_header(edit reader: csv.Reader) -> Columns {
   if not next_filled_row(edit reader) { fail Problem.no_column("tag") }
+  reject_joined_rows(reader.row, reader.line, reader.row.size)
 
   names = reader.row.map(name => normalize(name).lower_ascii())
   Columns {
@@ -73,7 +79,9 @@ fn find_column(names: [Text], name: Str) -> Size? {
 pub fn parse(text: Str) -> List<Record> {
   var reader = csv.reader(text, ','), records = List<Record>()
   layout = read_header(edit reader)
+  (header, header_line) = (reader.row, reader.line)
   while next_filled_row(edit reader) {
+    reject_joined_rows(reader.row, reader.line, layout.count)
     if reader.row.size != layout.count {
       fail csv.ParseError { line: reader.line, kind: :wrong_cell_count }
     }
@@ -81,7 +89,20 @@ pub fn parse(text: Str) -> List<Record> {
     records.push(read_record(reader, layout))
   }
 
+  // A header that has swallowed rows can be wider than they were. Any later row would show that, by
+  // having too few cells.
+  if records.is_empty() { reject_joined_rows(header, header_line, min_column_count) }
   records
+}
+
+// Two stray quotes make one cell of all the rows between them. A note's line breaks are allowed, so
+// long as no more than one of the row's lines has the commas of a whole row.
+fn reject_joined_rows(row: [Text], line_number: Int, column_count: Size) {
+  if not row.any(cell => cell.has('\n')) { return }
+
+  if row.join(",").lines().count(line => line.count(",") >= column_count - 1) >= 2 {
+    fail Problem.stray_quote(line_number)
+  }
 }
 
 // Skips empty rows, however many cells they have. Returns false at the end of the text.
