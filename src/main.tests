@@ -121,3 +121,20 @@ test "a note may have a line break, and commas" with scenarios {
     },
   )
 }
+
+test "#N/A, NONE, NULL and zeros relate no lambs, and are flagged as missing" with scenarios {
+  rows = "1,ram,#N/A,0000,yes\n2,ewe,#N/A,none,yes\n3,ewe,NULL,000000000000000,yes\n"
+  with_book("tag,sex,sire,dam,mate\n{rows}", () => {
+    stdout = """
+      2 ewes and 1 ram, with a limit of 0 over six generations
+
+      Ewe 2: 1 of 1 ram suitable  [missing: sire of 2 in generation 1, and 1 more]
+        Ram 1: 0, no shared ancestor found  [missing: sire of 1 in generation 1, and 1 more]
+
+      Ewe 3: 1 of 1 ram suitable  [missing: sire of 3 in generation 1, and 1 more]
+        Ram 1: 0, no shared ancestor found  [missing: sire of 1 in generation 1, and 1 more]
+
+      """
+    expect run_command("suggest in --limit 0") == CommandResult { stdout }
+  })
+}
