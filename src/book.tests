@@ -113,6 +113,29 @@ test "other columns change nothing, whatever they're called and wherever they ar
   expect listing_in_pieces(wider, Sizes { piece: 500, block: 300 }) == plain_listing(text)
 }
 
+// The quick reader has one way for tidy cells, one for those with spaces, and one for long ones. It
+// leaves quotes to the plain reader.
+test "every reader takes each mark for a missing parent as a blank, and refuses it as a tag" {
+  words: List<Text> = ["-", "?", "na", "N/A", "Unknown", "#N/A", "#n/a", "NONE", "None", "null"]
+  around = each("", " ", "\"")
+  for mark in words + List.filled_by(20, n => "0".repeat(n + 1)) {
+    cell = "{around}{mark}{around}"
+    expect listing_in_pieces("tag,sex,sire,dam\n1,m,{cell},{cell}\n2,f,{cell},\n", usual_sizes)
+      == "1 ram - - row mate\n2 ewe - - row mate\n"
+    expect listing_in_pieces("tag,sex,sire,dam\n{cell},m,,\n", usual_sizes) is none
+    expect load("book", []) fails records.Problem.bad_cell(2, "tag", _, _)
+  }
+}
+
+test "every reader keeps a tag that's only like a mark for a missing parent" {
+  alike: List<Text> = ["007", "100", "0 0", "0.0", "OO", "PP", "000000001", "100000000", "NONE1"]
+  around = each("", " ", "\"")
+  for tag in alike {
+    expect listing_in_pieces("tag,sex,sire,dam\n1,f,{around}{tag}{around},\n", usual_sizes)
+      == "1 ewe {tag} - row mate\n{tag} ram - -\n"
+  }
+}
+
 fn empty_row(edit rng: random.Rng) -> Text {
   List
     .filled_by(1 + rng.below(8), _ => pick(edit rng, ["", "", " ", "\t", "\"\"", "\u{a0}"]))
