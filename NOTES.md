@@ -12,9 +12,6 @@
   and hides the relationship, so a ewe can be offered her own sire with a score of 0. Her
   flag doesn't name that parent if another is missing nearer. The alternative is to warn of every
   parent with no row, or to refuse the book.
-- **Are there other marks for a missing parent?** Here `#N/A`, `NONE` and `0000` are tags. Their
-  lambs count as half siblings, and that parent isn't flagged as missing. If one is used for both a
-  sire and a dam, the book is rejected.
 - **Should a book with no `mate` column be refused?** Here every row is then up for mating, even if
   the column is there under another heading, such as `mating`. Nothing warns of that.
 - **May a book have wethers, or lambs with no sex recorded?** Here one such row gets it rejected. The
@@ -51,8 +48,9 @@
 - Invisible characters are ignored, a no-break or thin space is a space, and an accent is the same
   whether or not it's a separate character. That goes for headings too. A tag with a control
   character or a mark that changes the direction of text is refused.
-- `0`, `-`, `?`, `NA`, `N/A` and `unknown` mean a missing parent, and can't be tags. A sex may also
-  be `m`, `f`, `male` or `female`, and `mate` may be `y` or `n`.
+- `-`, `?`, `NA`, `N/A`, `#N/A`, `none`, `null`, `unknown` and any cell that's all zeros mean a
+  missing parent, and can't be tags.
+- A sex may also be `m`, `f`, `male` or `female`, and `mate` may be `y` or `n`.
 - A parent with no row still relates its lambs. It isn't up for mating, and its parents are missing.
 - The whole file is rejected for a tag with two rows, a sire that's a ewe, a dam that's a ram, a cell
   that can't be read, a row with too many or too few cells, or two of a column that's used. Only

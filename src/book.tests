@@ -122,7 +122,7 @@ test "every reader takes each mark for a missing parent as a blank, and refuses 
     cell = "{around}{mark}{around}"
     expect listing_in_pieces("tag,sex,sire,dam\n1,m,{cell},{cell}\n2,f,{cell},\n", usual_sizes)
       == "1 ram - - row mate\n2 ewe - - row mate\n"
-    expect listing_in_pieces("tag,sex,sire,dam\n{cell},m,,\n", usual_sizes) is none
+    expect listing_in_pieces("tag,sex,sire,dam\n{cell},m,1,2\n", usual_sizes) is none
     expect load("book", []) fails records.Problem.bad_cell(2, "tag", _, _)
   }
 }

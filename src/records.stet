@@ -32,9 +32,11 @@ pub Problem is Shown {
   }
 }
 
-// What flock books write for a parent that isn't known. If one of these were taken for a tag, the
-// parent wouldn't be flagged as missing.
-pub const unknown_marks: List<Text> = ["", "0", "-", "?", "NA", "N/A", "UNKNOWN"]
+// What flock books write for a parent that isn't known, besides any number of zeros. If one of
+// these were taken for a tag, the parent wouldn't be flagged as missing.
+pub const unknown_marks: List<Text> = ["", "-", "?", "NA", "N/A", "#N/A", "NONE", "NULL", "UNKNOWN"]
+
+pub fn is_all_zeros(word: [u8]) -> Bool { word.all(byte => byte == '0') }
 
 pub const ram_words: List<Text> = ["RAM", "MALE", "M"]
 pub const ewe_words: List<Text> = ["EWE", "FEMALE", "F"]
@@ -147,7 +149,7 @@ fn read_tag(cell: Cell) -> Text? {
     fail cell.problem("printable")
   }
 
-  if unknown_marks.has(tag) { none } else { tag }
+  if unknown_marks.has(tag) or is_all_zeros(tag) { none } else { tag }
 }
 
 // These are invisible, but they can make a tag look like another by turning it around.

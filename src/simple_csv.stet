@@ -134,7 +134,7 @@ inline fn first_bytes(eight: u64, size: u64) -> Word {
   if size > max_short_size { too_long } else if size > 0 { eight >> (64 - 8 * size) } else { 0 }
 }
 
-const unknown_words = packed<7>(records.unknown_marks)
+const unknown_words = packed<9>(records.unknown_marks)
 const ram_words = packed<3>(records.ram_words)
 const ewe_words = packed<3>(records.ewe_words)
 const yes_words = packed<2>(records.yes_words)
@@ -216,7 +216,7 @@ simd fn Scanner.read_tags(
   @copy_column(column, edit out)
   var unknowns = u64(0), long_ones = u64(0)
   for edit tag in out {
-    var is_unknown = false
+    var is_unknown = is_all_zeros(tag)
     for mark in unknown_words { is_unknown |= tag == mark }
     unknowns |= u64(is_unknown)
     long_ones |= u64(tag == too_long)
@@ -228,9 +228,17 @@ simd fn Scanner.read_tags(
       if tag != too_long { continue }
       cell = row * @columns.count + column
       trimmed = text[@starts[cell]..@starts[cell + 1] - 1].trim()
-      tag = long_tags.add(trimmed.utf8() else panic("the block is ASCII"))
+      if records.is_all_zeros(trimmed) {
+        tag = no_tag
+        unknowns = 1
+      } else {
+        tag = long_tags.add(trimmed.utf8() else panic("the block is ASCII"))
+      }
     }
   }
 
   unknowns == 0
 }
+
+// The digit 0 is 0x30, which is the only character that's three times its own 0x10 bit.
+inline fn is_all_zeros(word: Word) -> Bool { word == 3 * (word & 0x1010_1010_1010_1010) }
