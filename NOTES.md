@@ -1,21 +1,6 @@
 # Notes
 
 ## Open questions about the spec
-- **Where do the six generations start?** Here they're counted back from the ram and the ewe, whose
-  parents are generation 1. Some breed societies count from the lamb, which sees one generation
-  fewer. This reading never gives the lower score of the two, so it's the safer one.
-- **May a pair with missing parents be suggested?** Here it may, with a flag, since every pedigree
-  runs out somewhere. A missing parent counts as unrelated, so the true figure can be higher. A ewe
-  with no recorded sire can even be offered her own father.
-- **Are tags that are nearly the same one animal?** Here they aren't, if the difference can be seen:
-  007 and 7, O and 0, a dash and a hyphen, or one space and two. That makes a parent with no row,
-  and hides the relationship, so a ewe can be offered her own sire with a score of 0. Her
-  flag doesn't name that parent if another is missing nearer. The alternative is to warn of every
-  parent with no row, or to refuse the book.
-- **Should a book with no `mate` column be refused?** Here every row is then up for mating, even if
-  the column is there under another heading, such as `mating`. Nothing warns of that.
-- **May a book have wethers, or lambs with no sex recorded?** Here one such row gets it rejected. The
-  alternative is to accept any that isn't a parent or up for mating.
 - **Should one line with a whole row's commas be enough to suspect a stray quote?** Here it takes
   two, so that notes can have line breaks. A ditto mark on a line that's short of commas, as in `2,"`
   above `3,",ewe,,,yes`, looks just like such a note, and still joins the two rows unnoticed.
@@ -30,8 +15,13 @@
 6. Records that make an animal its own ancestor are rejected, however long the loop.
 7. A stray quote never makes a complete row vanish unnoticed, however large the book and wherever
    the quote falls. README.md gives the rule that finds one, and its limit.
+8. `suggest` names every parent with no row within six generations of an animal that's up for
+   mating.
+9. Adding a sound row for a wether or an unsexed lamb changes nothing in a report.
 
 ## Other rules that a user would notice
+- The six generations are counted behind the ram and the ewe, whose parents are generation 1.
+- A pair with missing parents is offered, with its flag. A missing parent counts as unrelated.
 - A line counts if it has at most six steps. A shared ancestor's own inbreeding counts too, over
   what's left of the six generations behind its nearest place in either pedigree.
 - The limit has no default, and a pair that's exactly at it is suitable. A bare number other than 0
@@ -52,6 +42,14 @@
   missing parent, and can't be tags.
 - A sex may also be `m`, `f`, `male` or `female`, and `mate` may be `y` or `n`.
 - A parent with no row still relates its lambs. It isn't up for mating, and its parents are missing.
+- Tags that can be told apart, such as 007 and 7, are different animals, and the book is accepted.
+  After its first line, `suggest` lists the parents of rule 8, once each and in tag order, whatever
+  the limit and `--top`. If there are none, it adds nothing.
+- An animal whose sex is `wether` or blank is never up for mating, and `explain` exits with 1 if
+  asked about it. If its `mate` cell says yes, or any row names it as a parent, the book is rejected
+  with its tag. Its row is otherwise checked like any other.
+- With no `mate` column, every ram and ewe that has a row is up for mating. If the book is accepted,
+  `suggest` warns of that on standard error, before its report.
 - The whole file is rejected for a tag with two rows, a sire that's a ewe, a dam that's a ram, a cell
   that can't be read, a row with too many or too few cells, or two of a column that's used. Only
   the first fault that's found is reported.
