@@ -28,6 +28,12 @@ of commas, and only one whole row is joined to it.
     $ tmp/flock suggest example.csv --limit 1/16
     2 ewes and 3 rams, with a limit of 1/16 over six generations
 
+    Parents with no row (check these tags):
+      sire 103
+      dam 104
+      dam 204
+      dam 205
+
     Ewe 303: 2 of 3 rams suitable  [missing: sire of 205 (no row) in generation 2, and 5 more]
       Ram 302: 0, no shared ancestor found  [missing: sire of 204 (no row) in generation 2, and 5 more]
       Ram 301: 1/16 (6.25%), through 101 (1/32), 102 (1/32)  [missing: sire of 103 (no row) in generation 3, and 7 more]
@@ -39,9 +45,12 @@ The limit is a fraction, or a percentage such as `6.25%`. `--top 5` lists only e
 
 **Take care with a `[missing: …]` flag.** A missing parent counts as unrelated, so the pair may be
 closer than its score says. The nearer the generation, the more it can hide. Parents are
-generation 1. "No row" marks a tag that's only named as a parent, which may be a typing mistake,
-so that animal could be any other, even the ram that's suggested. A flag names only the nearest
-missing parent, and `explain` lists them all.
+generation 1. A flag names only the nearest missing parent, and `explain` lists them all.
+
+**Check the parents with no row.** Those tags are only named as parents. That's usual behind a
+bought ram, but it may be a typing mistake, such as 007 for 7, and then that animal could be any
+other, even the ram that's suggested. The list has all that are within six generations of an animal
+that's up for mating.
 
 ## Checking one pair
 
@@ -106,6 +115,8 @@ Proved, for all inputs:
 - **A pedigree** has, in each place, the animal that the recorded parents lead to.
 - **Every missing parent** within six generations is found, once, with its nearest generation, and
   the nearest first. No recorded one is called missing.
+- **The parents with no row** that `suggest` lists are just those within six generations of an animal
+  that's up for mating, once each, whatever the limit and `--top`.
 - **A score** is Wright's sum over that ram's and that ewe's lines, as src/wright.stet defines it
   with no masks or short cuts. That holds for both `suggest` and `explain`, so they agree.
 - **A ewe's list** is chosen by those scores from all the rams that are up for mating. It has none
@@ -128,7 +139,7 @@ Only tested:
 - That src/wright.stet is the right formula. Scores are compared with textbook values, and on
   generated flocks with both the tabular method and a plain list of paths.
 - The printed text, including flags and `explain`'s table; which ancestors a reason names, and their
-  shares; and the order of rams with equal scores.
+  shares; and the order of rams with equal scores, and of the parents with no row.
 - That the ewes listed are just those that are up for mating, in tag order, and that `explain` finds
   the two animals that were asked for.
 - That the order of records makes no difference, on generated books that are read in pieces, and on

@@ -1,10 +1,10 @@
 // Links the rows into one pedigree, and refuses those that can't be true.
-part proofs/linking
+part proofs/linking, proofs/reaching
 
 import parallel
 import ./ancestry
 import ./batches { Batch, is_parent, rows_in }
-import ./descent { Parent }
+import ./descent { Generations, Parent, max_generations }
 import ./records { Sex }
 import ./shard { Marks, Shard, Slots }
 import ./tags { LongTags, Tag, no_tag, shard_count }
@@ -217,6 +217,77 @@ pub fn Flock.proposed(self, sex: Sex) -> List<Id> {
 
   @sort_by_tag(edit ids)
   ids
+}
+
+// The animal is up for mating, or is at most this many generations behind one that is.
+spec fn Flock.is_near_a_mate(self, id: Int, generations: Generations) -> Bool {
+  any mate: Id {
+    any line in 1..2 << generations { @is_mate(mate) and @follow(mate, line) == id }
+  }
+}
+
+spec fn Flock.is_mate(self, id: Int) -> Bool {
+  @marks.get(id) is some(marks) and marks & shard.proposed != 0
+}
+
+spec fn Flock.is_rowless(self, id: Int) -> Bool {
+  id != nobody and @marks.get(id) is some(marks) and marks & shard.has_row == 0
+}
+
+// The list has each parent with no row within six generations of a mate, once, and no others.
+pub spec fn Flock.are_rowless_parents(self, ids: [Id]) -> Bool {
+  every id: Id {
+    ids.count_of(id) == Int(@is_rowless(id) and @is_near_a_mate(id, max_generations))
+  }
+}
+
+// Returns them in tag order.
+pub fn Flock.rowless_parents(self) -> List<Id> {
+  claim @are_rowless_parents(result)
+
+  var ids = List<Id>()
+  for id, is_near in @near_mates() {
+    invariant every other: Id {
+      ids.count_of(other)
+        == Int(other < id and @is_rowless(other) and @is_near_a_mate(other, max_generations))
+    }
+
+    if not @has_row(Id(id)) and is_near and id != nobody { ids.push(Id(id)) }
+  }
+
+  @sort_by_tag(edit ids)
+  ids
+}
+
+// Mates share most of their ancestors, so this is much quicker than tracing each one's pedigree.
+fn Flock.near_mates(self) -> List<Bool> {
+  require @marks.size <= Id.max_value()
+  claim @are_near_mates(result, max_generations)
+
+  var are_near = @marks.map(marks => marks & shard.proposed != 0)
+  for generations in 0..max_generations {
+    invariant @are_near_mates(are_near, generations)
+
+    spec before = are_near
+    are_near = @with_parents(are_near)
+    proof one_generation_further(self, before, are_near, generations)
+  }
+
+  are_near
+}
+
+// Adds their parents to a set of animals, which has an item for each id.
+fn Flock.with_parents(self, chosen: [Bool]) -> List<Bool> {
+  claim @adds_parents(result, chosen, chosen.size)
+
+  var more = copy chosen
+  for child, is_chosen in chosen {
+    invariant @adds_parents(more, chosen, child)
+
+    for parent in @parents[child] { more[parent] |= is_chosen }
+  }
+
+  more
 }
 
 // Shorter tags come first, so that 9 is before 10.

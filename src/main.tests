@@ -15,6 +15,13 @@ test "suggest lists the rams within the limit" with scenarios {
     stdout = """
       1 ewe and 3 rams, with a limit of 1/16 over six generations
 
+      Parents with no row (check these tags):
+        dam EA
+        dam EB
+        dam EC
+        sire RA
+        sire RB
+
       Ewe E1: 2 of 3 rams suitable  [missing: sire of EA (no row) in generation 2, and 5 more]
         Ram R3: 0, no shared ancestor found  [missing: dam of R3 in generation 1, and 2 more]
         Ram R2: 1/16 (6.25%), through RA (1/16)  [missing: sire of RA (no row) in generation 2, and 3 more]
@@ -133,6 +140,57 @@ test "#N/A, NONE, NULL and zeros relate no lambs, and are flagged as missing" wi
 
       Ewe 3: 1 of 1 ram suitable  [missing: sire of 3 in generation 1, and 1 more]
         Ram 1: 0, no shared ancestor found  [missing: sire of 1 in generation 1, and 1 more]
+
+      """
+    expect run_command("suggest in --limit 0") == CommandResult { stdout }
+  })
+}
+
+test "a mistyped sire is listed, and stays a different animal" with scenarios {
+  with_book("tag,sex,sire,dam,mate\n7,ram,,,yes\n20,ewe,007,,yes\n21,ewe,007,205,yes\n", () => {
+    stdout = """
+      2 ewes and 1 ram, with a limit of 0 over six generations
+
+      Parents with no row (check these tags):
+        sire 007
+        dam 205
+
+      Ewe 20: 1 of 1 ram suitable  [missing: dam of 20 in generation 1, and 2 more]
+        Ram 7: 0, no shared ancestor found  [missing: sire of 7 in generation 1, and 1 more]
+
+      Ewe 21: 1 of 1 ram suitable  [missing: sire of 007 (no row) in generation 2, and 3 more]
+        Ram 7: 0, no shared ancestor found  [missing: sire of 7 in generation 1, and 1 more]
+
+      """
+    expect run_command("suggest in --limit 0") == CommandResult { stdout }
+  })
+}
+
+test "a parent isn't listed if it's in the seventh generation, or behind no mate" with scenarios {
+  text = """
+    tag,sex,sire,dam,mate
+    1,ram,2,,yes
+    2,ram,3,,no
+    3,ram,4,,no
+    4,ram,5,,no
+    5,ram,6,,no
+    6,ram,7,600,no
+    7,ram,700,,no
+    8,ewe,1000,99,yes
+    9,ewe,800,8,no
+
+    """
+  with_book(text, () => {
+    stdout = """
+      1 ewe and 1 ram, with a limit of 0 over six generations
+
+      Parents with no row (check these tags):
+        dam 99
+        dam 600
+        sire 1000
+
+      Ewe 8: 1 of 1 ram suitable  [missing: sire of 1000 (no row) in generation 2, and 3 more]
+        Ram 1: 0, no shared ancestor found  [missing: dam of 1 in generation 1, and 4 more]
 
       """
     expect run_command("suggest in --limit 0") == CommandResult { stdout }

@@ -1,5 +1,5 @@
 // The report as it would be written with no thought for speed, one pair at a time.
-import ./flock { Flock, Id }
+import ./flock { Flock, Id, nobody }
 import ./kinship { Joins, Scorer }
 import ./pedigree { Pedigree }
 import ./score { Limit, Score }
@@ -9,6 +9,7 @@ pub fn report(flock: Flock, limit: Limit, top: Int?) -> Text {
   var scorer = Scorer.new()
   var out = "{ewes.size.with_noun("ewe")} and {rams.size.with_noun("ram")}, "
   out.add("with a limit of {limit} over six generations\n")
+  out.add(rowless_list(flock, rams + ewes))
   for ewe in ewes {
     var suitable = List<(Int, Int, Text)>()
     for ram in rams {
@@ -29,6 +30,20 @@ pub fn report(flock: Flock, limit: Limit, top: Int?) -> Text {
   }
 
   out
+}
+
+fn rowless_list(flock: Flock, mates: [Id]) -> Text {
+  var found = Set<(Int, Text, Text)>()
+  for mate in mates {
+    for line, id in Pedigree(flock, mate).animals {
+      if id == nobody or flock.has_row(id) { continue }
+      found.add((flock.tag(id).size, flock.tag(id), if line % 2 == 0 { "sire" } else { "dam" }))
+    }
+  }
+
+  if found.is_empty() { return "" }
+  lines = found.keys().sorted().map(((_, tag, parent)) => "  {parent} {tag}\n")
+  "\nParents with no row (check these tags):\n{lines.join("")}"
 }
 
 pub data Share { tag: Text, score: Score }

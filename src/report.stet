@@ -37,10 +37,19 @@ pub fn write(flock: Flock, options: Options) {
       and most == min(options.top else rams.rams.size, rams.rams.size)
   }
 
-  index = RamIndex.new(flock, matching.ranked_rams(flock))
-  (ewes, wording) = parallel.both_complete(() => flock.proposed(:ewe), () => Wording(flock, index))
+  // Every report has the parents with no row, whatever the options.
+  claim if succeeds { wording.rowless_list.calls.size == 1 }
+  claim before wording.rowless_list(_, parents) { flock.are_rowless_parents(parents) }
+
+  (index, rowless) = parallel.both_complete(
+    () => RamIndex.new(flock, matching.ranked_rams(flock)),
+    () => flock.rowless_parents(),
+  )
+
+  (ewes, phrases) = parallel.both_complete(() => flock.proposed(:ewe), () => Wording(flock, index))
   print("{ewes.size.with_noun("ewe")} and {index.rams.size.with_noun("ram")}, ")
   print("with a limit of {options.limit} over six generations\n")
+  print(wording.rowless_list(flock, rowless))
 
   top = min(options.top else Int.max_value(), index.rams.size)
   lines_per_ewe = top + 2
@@ -49,7 +58,7 @@ pub fn write(flock: Flock, options: Options) {
     :in_order,
     0,
     some_ewes => {
-      var desk = Desk(index), page = Page(flock, index, wording, some_ewes.size * lines_per_ewe)
+      var desk = Desk(index), page = Page(flock, index, phrases, some_ewes.size * lines_per_ewe)
       for group in some_ewes.chunks(ewes_per_trace) {
         for hers in pedigree.trace_together(flock, group) {
           desk.add_section(edit page, flock, index, hers, options.limit, top)

@@ -65,6 +65,49 @@ test "a report is just what the plain code writes" (seed: u64, numerator: Sixtee
   expect report_of(flock, limit.written, count) == plain_report.report(flock, limit, count)
 }
 
+test "the parents with no row are just those on the model's paths, whatever the options" (
+  seed: u64,
+  limit: Sixteenths,
+  top: Count?,
+) {
+  var rng = random.new(seed), all = random_sheep(seed, 60)
+  for edit sheep in all { sheep.tag += ["", "", "-", "-OF-THE-STUD"][rng.below(4)] }
+
+  var text = "tag,sex,sire,dam,mate\n", dropped = Set<Int>(), near = Set<Int>()
+  for at, row in csv_of(entries_of(all)).lines()[1..] {
+    if rng.below(6) == 0 {
+      dropped.add(at)
+    } else if rng.below(20) == 0 {
+      text.add("{row},y\n")
+      for path in model.paths(without_rows(all, dropped), at, 6) { near.extend(path) }
+    } else {
+      text.add("{row},n\n")
+    }
+  }
+
+  expected = near.intersection(dropped)
+    .keys()
+    .sorted_by(at => (all[at].tag.size, all[at].tag[..]))
+    .map(at => "  {if all[at].is_ram { "sire" } else { "dam" }} {all[at].tag}")
+  report = report_of(book.parse(text, []), "{limit}/16", top)
+  listed = report.cut_text("(check these tags):\n").1 else ""
+  expect listed.cut_text("\n\n").0.trim_end() == expected.join("\n")
+}
+
+fn without_rows(take all: List<Sheep>, dropped: Set<Int>) -> List<Sheep> {
+  for at in dropped { all[at] = Sheep { ..all[at], sire: none, dam: none } }
+  all
+}
+
+test "a parent is listed if any one line reaches it in six generations, even with no ewes" {
+  sires = List.filled_by(6, n => "R{n + 1},m,R{n + 2},,n\n")
+  text = "tag,sex,sire,dam,mate\nR0,m,R1,E,y\n{sires.join("")}"
+  heading = "0 ewes and 1 ram, with a limit of 0 over six generations\n"
+  expect report_of(book.parse(text + "E,f,R2,,n", []), "0") == heading
+  expect report_of(book.parse(text + "E,f,R3,,n", []), "0")
+    == heading + "\nParents with no row (check these tags):\n  sire R7\n"
+}
+
 test "the finest score is printed exactly, and is above a limit that's one unit less" {
   flock = flock_of(samples.finest_pair())
   line = "  Ram R6: 2131017/268435456 (~0.79%), through R6 (2131017/268435456)  [missing"

@@ -7,6 +7,21 @@ import ./ram_index { RamIndex }
 import ./reasons { Reason, named_ancestors }
 import ./score { Score }
 
+// ## The parents that have no row
+
+pub fn rowless_list(flock: Flock, parents: [Id]) -> Text {
+  if parents.is_empty() { return "" }
+
+  var out = "\nParents with no row (check these tags):\n"
+  for parent in parents {
+    out.add(if flock.sex(parent) is :ram { "  sire " } else { "  dam " })
+    flock.add_tag(edit out, parent)
+    out.push('\n')
+  }
+
+  out
+}
+
 // ## The parts of a ram's line
 
 fn add_opening(edit out: Text, flock: Flock, ram: Id) {
