@@ -12,9 +12,9 @@ They're a CSV file with a row for each animal, in any order, as in [example.csv]
 | Column | What it holds |
 |-|-|
 | `tag` | The animal's tag |
-| `sex` | `ram` or `ewe` |
+| `sex` | `ram` or `ewe`. It may also be `wether` or blank, if it's not a parent or up for mating |
 | `sire`, `dam` | The father's and the mother's tags, or blank if unknown |
-| `mate` | `yes` if it's up for mating, and `no` or blank if not. Without this column, every row is |
+| `mate` | `yes` if it's up for mating, and `no` or blank if not. Without this column, every ram and ewe is |
 
 A cell may have line breaks if it's in quotes. But two stray quotes, such as ditto marks, would then
 swallow the rows between them. So a row that runs over several lines is rejected if two of those
@@ -144,5 +144,6 @@ Only tested:
   the two animals that were asked for.
 - That the order of records makes no difference, on generated books that are read in pieces, and on
   the book of a million rows.
+- That a wether or an unsexed lamb is never up for mating, and that its row changes no report.
 - That a repeated tag or a parent of the wrong sex is rejected, and each rejection's message and
   exit code, with loops of up to 200,000 generations.

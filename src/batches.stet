@@ -8,7 +8,7 @@ pub data Rows {
   tags: List<Tag> = [],
   sires: List<Tag> = [],
   dams: List<Tag> = [],
-  are_rams: List<Bool> = [],
+  sexes: List<Sex> = [],
   are_proposed: List<Bool> = [],
   long_tags: LongTags = LongTags {},
 }
@@ -25,26 +25,19 @@ pub fn Rows.add(edit self, record: Record) {
   @tags.push(@long_tags.add(record.tag))
   @sires.push(@long_tags.add(record.sire else ""))
   @dams.push(@long_tags.add(record.dam else ""))
-  @are_rams.push(record.sex is :ram)
+  @sexes.push(record.sex)
   @are_proposed.push(record.is_proposed)
 }
 
-const position_bits = 15
-pub const max_rows = 1 << position_bits
+pub const max_rows = 1 << 15
 
-// The rest of a row, in 32 bits. Its parents are positions in its batch's columns.
-pub type Details { bits: u32 }
-
-fn Details.new(sire_at: u16, dam_at: u16, is_ram: Bool, is_proposed: Bool) -> Details {
-  parents = (u32(sire_at) << position_bits) | dam_at
-  Details { bits: (parents << 2) | u32(2 * Int(is_proposed) + Int(is_ram)) }
+// The rest of a row. Its parents are positions in its batch's columns.
+pub type Details {
+  sire_at: u16 = 0,
+  dam_at: u16 = 0,
+  pub readonly sex: Sex = :ram,
+  pub readonly is_proposed: Bool = false,
 }
-
-pub fn Details.sex(self) -> Sex {
-  if @bits & 1 != 0 { :ram } else { :ewe }
-}
-
-pub fn Details.is_proposed(self) -> Bool { @bits & 2 != 0 }
 
 // Tags, in the order of their shards.
 pub type Column { tags: List<Tag>, starts: [u16; shard_count + 1] }
@@ -153,10 +146,14 @@ pub simd fn Rows.take_batch(edit self) -> Batch {
   var sire_at = List.filled(@sires.size, u16(0))
   sires = Column.new(@sires, (from, to) => { sire_at[from] = to })
 
-  var details = List.filled(@tags.size, Details { bits: 0 })
+  var details = List.filled(@tags.size, Details {})
   animals = Column.new(@tags, (row, to) => {
-    details[to] =
-      Details.new(sire_at[sire_of[row]], dam_at[row], @are_rams[row], @are_proposed[row])
+    details[to] = Details {
+      sire_at: sire_at[sire_of[row]],
+      dam_at: dam_at[row],
+      sex: @sexes[row],
+      is_proposed: @are_proposed[row],
+    }
   })
 
   @resize(0)
@@ -168,7 +165,7 @@ pub fn Rows.resize(edit self, size: Size) {
   resize_list(edit @tags, size, no_tag)
   resize_list(edit @sires, size, no_tag)
   resize_list(edit @dams, size, no_tag)
-  resize_list(edit @are_rams, size, false)
+  resize_list(edit @sexes, size, Sex.ram)
   resize_list(edit @are_proposed, size, false)
 }
 
@@ -212,8 +209,8 @@ pub fn Batch.details_in_shard(self, shard: u8) -> [Details] {
   claim result.size == @rows_in(shard).size
   claim every at, row in @rows_in(shard) {
     row.parents == @named_by(result[at])
-      and row.sex == result[at].sex()
-      and row.is_proposed == result[at].is_proposed()
+      and row.sex == result[at].sex
+      and row.is_proposed == result[at].is_proposed
   }
 
   @details[@animals.starts[shard]..@animals.starts[Int(shard) + 1]]
@@ -223,29 +220,24 @@ pub fn Batch.details_in_shard(self, shard: u8) -> [Details] {
 pub fn Batch.parents(self, details: Details) -> [Tag; 2] {
   claim result == @named_by(details)
 
-  positions = details.bits >> 2
-  [@sires.tags[positions >> position_bits], @dams.tags[positions % max_rows]]
+  [@sires.tags[details.sire_at], @dams.tags[details.dam_at]]
 }
 
 // What one row of the book says.
 pub spec data Row { tag: Tag, parents: [Tag; 2], sex: Sex, is_proposed: Bool }
 
 pub spec fn Batch.row(self, at: Int) -> Row {
-  details = @details.get(at) else Details { bits: 0 }
+  details = @details.get(at) else Details {}
   Row {
     tag: @animals.tags.get(at) else no_tag,
     parents: @named_by(details),
-    sex: details.sex(),
-    is_proposed: details.is_proposed(),
+    sex: details.sex,
+    is_proposed: details.is_proposed,
   }
 }
 
 pub spec fn Batch.named_by(self, details: Details) -> [Tag; 2] {
-  positions = details.bits >> 2
-  [
-    @sires.tags.get(positions >> position_bits) else no_tag,
-    @dams.tags.get(positions % max_rows) else no_tag,
-  ]
+  [@sires.tags.get(details.sire_at) else no_tag, @dams.tags.get(details.dam_at) else no_tag]
 }
 
 pub spec fn Column.positions(self, shard: Int) -> [Int] {

@@ -8,7 +8,7 @@ test "a full batch gives back just the rows that it was made from" {
     rows.tags.push(Tag(row + 1))
     rows.sires.push(Tag(rng.below(sire_count)))
     rows.dams.push(Tag(rng.below(max_rows)))
-    rows.are_rams.push(rng.below(2) == 0)
+    rows.sexes.push(Sex.all[rng.below(3)])
     rows.are_proposed.push(rng.below(2) == 0)
   }
 
@@ -18,7 +18,7 @@ test "a full batch gives back just the rows that it was made from" {
   for at, details in batch.details {
     row = Int(batch.animals.tags[at]) - 1
     expect batch.parents(details) == [given.sires[row], given.dams[row]]
-    expect (details.sex() is :ram) == given.are_rams[row]
-    expect details.is_proposed() == given.are_proposed[row]
+    expect details.sex == given.sexes[row]
+    expect details.is_proposed == given.are_proposed[row]
   }
 }

@@ -13,8 +13,8 @@ type Sizes { piece: Size, block: u16 }
 
 const usual_sizes = Sizes { piece: 3 << 18, block: 1 << 15 }
 
-// The size of "1,M,,\n".
-const min_row_size = 6
+// The size of "1,,,\n".
+const min_row_size = 5
 
 // `wanted` has the tags of any animals to keep even if they aren't parents or up for mating.
 pub fn load(path: Path, wanted: [Text]) -> Flock {

@@ -274,6 +274,38 @@ test "rows in any order, read in pieces, give the same report and the same worki
   expect explain.pair(shuffled, "RAM", "EWE") == explain.pair(in_order, "RAM", "EWE")
 }
 
+test "rows for wethers and unsexed lambs change nothing in a report" (seed: u64, has_mates: Bool) {
+  var rng = random.new(seed), rows = cells_of(flock_rows(edit rng)[..60].join("\n"))
+  header = "tag,sex,sire,dam,{if has_mates { "mate" } else { "note" }}\n"
+  before = parse(header + text_of(rows), [])
+  for number in 0..40 {
+    sibling = rows[rng.below(rows.size)]
+    rows.push([
+      "{pick(edit rng, ["W", "A LONG TAG ", "Ā"])}{number}",
+      pick(edit rng, ["wether", "WETHER", "", " "]),
+      pick(edit rng, [sibling[2], "RAM", "NO ROW"]),
+      pick(edit rng, [sibling[3], "EWE", ""]),
+      pick(edit rng, ["no", ""]),
+    ])
+  }
+
+  rng.shuffle(edit rows)
+  io.save("book", header + text_of(rows))
+  after = load_in_pieces("book", [], Sizes { piece: 500, block: 100 }) else panic("it's valid")
+
+  limit = Limit { numerator: 1, denominator: 4, written: "1/4" }
+  report.write(after, report.Options { limit, top: none })
+  with_them = Stdout.out.utf8_lossy()
+  report.write(before, report.Options { limit, top: none })
+  expect Stdout.out[with_them.size..].utf8_lossy() == with_them
+}
+
+test "a batch has room for the shortest rows that there can be" {
+  // After one block of longer rows, the fifth block of short ones would overfill a batch.
+  rows = "{"1".repeat(28)},,,\n".repeat(1024) + "1,,,\n".repeat(40_000)
+  expect listing_in_pieces("tag,sex,sire,dam\n{rows}", usual_sizes) is none
+}
+
 test "a loop that no mate descends from is rejected, wherever its rows are" (seed: u64, size: u8) {
   var rng = random.new(seed), rows = flock_rows(edit rng)
   ring = List.filled_by(
@@ -297,11 +329,16 @@ test "rows that contradict each other are rejected, even for a lamb that never b
   var rng = random.new(seed)
   rows = flock_rows(edit rng)
   tag = pick(edit rng, ["X", "A LONG TAG"])
+  neither = pick(edit rng, ["wether", ""])
   faults: List<List<Text>> = [
     ["{tag},f,,,n", "{tag},f,,,n"],
     ["{tag},f,,,n", "Y,f,{tag},,n"],
     ["{tag},m,,,n", "Y,f,,{tag},n"],
     ["Y,f,{tag},,n", "Z,f,,{tag},n"],
+    ["{tag},{neither},,,n", "{tag},{neither},,,n"],
+    ["{tag},{neither},,,n", "Y,f,{tag},,n"],
+    ["{tag},{neither},,,n", "Y,{neither},,{tag},n"],
+    ["{tag},f,,,n", "Y,{neither},{tag},,n"],
   ]
   for fault in faults {
     expect load_in_pieces("book", [], save_shuffled(edit rng, rows + fault)) is none

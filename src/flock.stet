@@ -181,7 +181,13 @@ pub fn Flock.tag(self, id: Id) -> Text {
 }
 
 pub fn Flock.sex(self, id: Id) -> Sex {
-  if @marks[id] & shard.ram != 0 { :ram } else { :ewe }
+  if @marks[id] & shard.ram != 0 {
+    :ram
+  } else if @marks[id] & shard.ewe != 0 {
+    :ewe
+  } else {
+    :neither
+  }
 }
 
 // An animal has no row if it's only named as another's parent.

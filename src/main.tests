@@ -196,3 +196,31 @@ test "a parent isn't listed if it's in the seventh generation, or behind no mate
     expect run_command("suggest in --limit 0") == CommandResult { stdout }
   })
 }
+
+test "a wether or an unsexed lamb can't be a parent or up for mating" with scenarios {
+  (rows, message) = each(
+    (
+      "W31,wether,,,no\n2,ewe,W31,,yes\n",
+      "W31 is the sire of 2, but a wether or unsexed elsewhere",
+    ),
+    (
+      "2,ewe,,,yes\nL44,,1,2,yes\n",
+      "line 4: L44 is a wether or unsexed, so it can't be up for mating",
+    ),
+  )
+
+  with_book("tag,sex,sire,dam,mate\n1,ram,,,yes\n{rows}", () => {
+    for arguments in ["suggest in --limit 0", "explain in 1 2"] {
+      expect run_command(arguments) == CommandResult { exit_code: 1, stderr: "flock: {message}\n" }
+    }
+  })
+}
+
+test "explain takes a wether or an unsexed lamb for neither a ram nor a ewe" with scenarios {
+  with_book("tag,sex,sire,dam\n1,ram,,\n2,ewe,,\n3,{each("wether", "")},1,2\n", () => {
+    for (pair, sex) in [("3 2", "ram"), ("1 3", "ewe")] {
+      stderr = "flock: the records have no {sex} with the tag 3\n"
+      expect run_command("explain in {pair}") == CommandResult { exit_code: 1, stderr }
+    }
+  })
+}

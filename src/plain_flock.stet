@@ -29,7 +29,7 @@ pub Problem is Shown {
       :repeated_tag(tag, first_line, second_line) =>
         "{tag} is recorded twice, on lines {first_line} and {second_line}"
       :wrong_sex(child, parent, tag, sex) =>
-        "{tag} is the {parent} of {child}, but a {sex} elsewhere"
+        "{tag} is the {parent} of {child}, but {sex.described} elsewhere"
       :own_ancestor(tags) =>
         "{tags[0]} is recorded as its own ancestor: {(tags + tags[..1]).join(", child of ")}"
     }

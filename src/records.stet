@@ -2,7 +2,11 @@
 import csv
 import unicode
 
-pub type Sex = ram | ewe
+pub table Sex | described: Str {
+  ram         | "a ram"
+  ewe         | "a ewe"
+  neither     | "a wether or unsexed"
+}
 
 pub data Record {
   line_number: Int,
@@ -17,6 +21,7 @@ pub type Problem =
   | no_column(Text)
   | repeated_column(Text)
   | stray_quote(line_number: Int)
+  | cannot_mate(line_number: Int, tag: Text)
   | bad_cell(line_number: Int, column: Text, cell: Text, expected: Text)
 
 pub Problem is Shown {
@@ -26,6 +31,8 @@ pub Problem is Shown {
       :repeated_column(name) => "the header has more than one column named {name}"
       :stray_quote(line_number) =>
         "line {line_number}: several rows seem to have run together, so look for a stray quote"
+      :cannot_mate(line_number, tag) =>
+        "line {line_number}: {tag} is {Sex.neither.described}, so it can't be up for mating"
       :bad_cell(line_number, column, cell, expected) =>
         "line {line_number}: {column} is \"{cell}\", but must be {expected}"
     }
@@ -40,6 +47,7 @@ pub fn is_all_zeros(word: [u8]) -> Bool { word.all(byte => byte == '0') }
 
 pub const ram_words: List<Text> = ["RAM", "MALE", "M"]
 pub const ewe_words: List<Text> = ["EWE", "FEMALE", "F"]
+pub const neither_words: List<Text> = ["WETHER", ""]
 pub const yes_words: List<Text> = ["YES", "Y"]
 pub const no_words: List<Text> = ["NO", "N", ""]
 
@@ -117,19 +125,19 @@ fn next_filled_row(edit reader: csv.Reader) -> Bool {
 }
 
 fn read_record(reader: csv.Reader, layout: Columns) -> Record {
-  tag = Cell(reader, "tag", layout.tag)
-  Record {
-    line_number: reader.line,
-    tag: read_tag(tag) else fail tag.problem("an animal's tag"),
-    sex: read_sex(Cell(reader, "sex", layout.sex)),
-    sire: read_tag(Cell(reader, "sire", layout.sire)),
-    dam: read_tag(Cell(reader, "dam", layout.dam)),
-    is_proposed: if layout.mate is some(at) {
-      read_is_proposed(Cell(reader, "mate", at))
-    } else {
-      true
-    },
+  tag_cell = Cell(reader, "tag", layout.tag)
+  tag = read_tag(tag_cell) else fail tag_cell.problem("an animal's tag")
+  sex = read_sex(Cell(reader, "sex", layout.sex))
+  sire = read_tag(Cell(reader, "sire", layout.sire))
+  dam = read_tag(Cell(reader, "dam", layout.dam))
+  is_proposed = if layout.mate is some(at) {
+    read_is_proposed(Cell(reader, "mate", at))
+  } else {
+    sex is not :neither
   }
+
+  if is_proposed and sex is :neither { fail Problem.cannot_mate(reader.line, tag) }
+  Record { line_number: reader.line, tag, sex, sire, dam, is_proposed }
 }
 
 type Cell { line_number: Int, column: Str, text: Str }
@@ -161,7 +169,8 @@ fn read_sex(cell: Cell) -> Sex {
   word = normalize(cell.text)
   if ram_words.has(word) { return :ram }
   if ewe_words.has(word) { return :ewe }
-  fail cell.problem("ram or ewe")
+  if neither_words.has(word) { return :neither }
+  fail cell.problem("ram, ewe, wether or blank")
 }
 
 fn read_is_proposed(cell: Cell) -> Bool {

@@ -21,9 +21,15 @@ test "a mate column chooses the animals that are proposed" {
   expect records.map(record => record.sex) == [:ram, :ewe, :ram, :ewe]
 }
 
+test "no other word stands for a wether or a blank sex" {
+  sex = each("?", "-", "0", "unknown", "none", "neither", "w")
+  expect parse("tag,sex,sire,dam\n1,{sex},,") fails Problem.bad_cell(2, "sex", _, _)
+}
+
 test "a bad row is refused with its line" {
   header = "tag,sex,sire,dam,mate\n"
-  expect refusal(header + "1,hen,,,") == `line 2: sex is "hen", but must be ram or ewe`
+  expect refusal(header + "1,hen,,,")
+    == `line 2: sex is "hen", but must be ram, ewe, wether or blank`
   expect refusal(header + "?,ram,,,") == `line 2: tag is "?", but must be an animal's tag`
   expect refusal(header + "1,ram,,,x") == `line 2: mate is "x", but must be yes, no or blank`
   expect refusal(header + "1,ram,\"a\nb\",,") == "line 2: sire is \"a\nb\", but must be printable"

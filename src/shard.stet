@@ -14,12 +14,17 @@ pub const ewe: Marks = 2
 pub const has_row: Marks = 4
 pub const proposed: Marks = 8
 const needed: Marks = 16
+const neither: Marks = 32
 
-pub fn mark_of(sex: Sex) -> Marks {
-  if sex is :ram { ram } else { ewe }
+pub table mark_of(sex: Sex) -> Marks {
+  :ram     => ram
+  :ewe     => ewe
+  :neither => neither
 }
 
-fn has_both_sexes(marks: Marks) -> Bool { marks & (ram | ewe) == ram | ewe }
+fn has_two_sexes(marks: Marks) -> Bool {
+  u8(marks & ram != 0) + u8(marks & ewe != 0) + u8(marks & neither != 0) > 1
+}
 
 // A hash table of positions in a list of tags. The list starts with no_tag, which empty slots
 // point at.
@@ -113,7 +118,7 @@ pub spec fn Shard.is_true_to(self, batches: [Batch], number: Int) -> Bool {
 
 // An animal is as its row says. With no row, it has no parents and isn't up for mating.
 pub spec fn is_as_recorded(rows: [Row], tag: Tag, marks: Marks, parents: [Tag; 2]) -> Bool {
-  if has_both_sexes(marks) { return false }
+  if has_two_sexes(marks) { return false }
   if rows.any(row => row.tag == tag) {
     every row in rows {
       if row.tag == tag { parents == row.parents and are_marks_of(marks, row) }
@@ -137,7 +142,7 @@ pub spec fn has_no_repeats(known: [Tag]) -> Bool {
 }
 
 // Keeps the parents, the animals that are up for mating and the `wanted` ones. Returns none if a
-// tag has two rows, or is both a ram and a ewe.
+// tag has two rows, or two sexes, as a wether that's named as a sire has.
 pub fn Shard.new(batches: [Batch], number: u8, wanted: [Tag]) -> Shard? {
   claim if result is some(kept) { kept.is_true_to(batches, number) }
 
@@ -172,7 +177,7 @@ pub fn Shard.new(batches: [Batch], number: u8, wanted: [Tag]) -> Shard? {
   }
 
   roll.marks[0] = 0
-  if roll.marks.count(marks => has_both_sexes(marks)) > 0 { return none }
+  if roll.marks.count(marks => has_two_sexes(marks)) > 0 { return none }
   roll.needed_animals(batches, number)
 }
 
@@ -208,9 +213,7 @@ fn Roll.add_rows(edit self, batch: Batch, number: u8) -> Bool {
     invariant (old @marks).is_prefix_of(@marks) and @marks.size == first + done
     invariant every at in first..@marks.size { are_roll_marks(@marks[at], rows[at - first]) }
 
-    @marks.push(
-      has_row | mark_of(details.sex()) | (u8(details.is_proposed()) * (proposed | needed))
-    )
+    @marks.push(has_row | mark_of(details.sex) | (u8(details.is_proposed) * (proposed | needed)))
   }
 
   for at in first..@tags.size {
@@ -258,7 +261,7 @@ fn Roll.add_without_row(edit self, tag: Tag, sex: Marks) {
 fn Roll.needed_animals(self, batches: [Batch], number: u8) -> Shard {
   spec rows = rows_in(batches, number)
   proved require @starts_with(rows, number) and @marks[0] == 0
-  proved require every marks in @marks { not has_both_sexes(marks) }
+  proved require every marks in @marks { not has_two_sexes(marks) }
   proved require every tag: Tag {
     if is_parent(batches, tag) and tags.shard_of(tag) == number { @needs(tag) }
   }

@@ -3,7 +3,7 @@
 import masks
 import cpu/simd512
 import ./batches { Rows }
-import ./records { Columns }
+import ./records { Columns, Sex }
 import ./tags { LongTags, Tag, max_short_size, no_tag }
 
 // A vector can be loaded from any offset that a u16 holds, with no test. It may go past the block.
@@ -137,6 +137,7 @@ inline fn first_bytes(eight: u64, size: u64) -> Word {
 const unknown_words = packed<9>(records.unknown_marks)
 const ram_words = packed<3>(records.ram_words)
 const ewe_words = packed<3>(records.ewe_words)
+const neither_words = packed<2>(records.neither_words)
 const yes_words = packed<2>(records.yes_words)
 const no_words = packed<3>(records.no_words)
 
@@ -154,14 +155,16 @@ simd fn Scanner.read_rows(self, text: [u8], edit rows: Rows, first_row: Size) ->
 
   // The tags are read last, and until then their list holds the other columns' words.
   edit words = rows.tags[first_row..]
+  edit sexes = rows.sexes[first_row..]
   @copy_column(@columns.sex, edit words)
-  if not choose(words, ram_words, ewe_words, edit rows.are_rams[first_row..]) { return false }
+  if not read_sexes(words, edit sexes) { return false }
 
+  edit are_proposed = rows.are_proposed[first_row..]
   if @columns.mate is some(column) {
     @copy_column(column, edit words)
-    if not choose(words, yes_words, no_words, edit rows.are_proposed[first_row..]) { return false }
+    if not read_are_proposed(words, sexes, edit are_proposed) { return false }
   } else {
-    rows.are_proposed[first_row..].fill(true)
+    for row, sex in sexes { are_proposed[row] = sex is not :neither }
   }
 
   _ = @read_tags(text, @columns.sire, edit rows.sires[first_row..], edit rows.long_tags)
@@ -177,31 +180,45 @@ inline fn Scanner.copy_column(self, column: Size, edit out: [Word]) {
   }
 }
 
-// Returns false if a word is in neither list.
-inline fn choose<m, n>(
-  words: [Word],
-  trues: [Word; m],
-  falses: [Word; n],
-  edit out: [Bool],
-) -> Bool {
+// Returns false if a word isn't a sex.
+inline fn read_sexes(words: [Word], edit out: [Sex]) -> Bool {
   require out.size == words.size
 
   var highest = u64(0)
-  for row in 0..words.size {
-    var choice = u64(2)  // Bools would be narrowed after each comparison, which is slower.
-    for at in 0..m {
-      choice = if words[row] == trues[at] { 1 } else { choice }
-    }
+  for row, word in words {
+    var choice = choose(word, ram_words, 0, 3)
+    choice = choose(word, ewe_words, 1, choice)
+    choice = choose(word, neither_words, 2, choice)
+    out[row] = if choice == 0 { :ram } else if choice == 1 { :ewe } else { :neither }
+    highest = max(highest, choice)
+  }
 
-    for at in 0..n {
-      choice = if words[row] == falses[at] { 0 } else { choice }
-    }
+  highest < 3
+}
 
+// Returns false if a word isn't a yes or a no, or is a yes for an animal that can't mate.
+inline fn read_are_proposed(words: [Word], sexes: [Sex], edit out: [Bool]) -> Bool {
+  require sexes.size == words.size, out.size == words.size
+
+  var highest = u64(0)
+  for row, word in words {
+    var choice = choose(word, yes_words, if sexes[row] is :neither { 2 } else { 1 }, 2)
+    choice = choose(word, no_words, 0, choice)
     out[row] = choice == 1
     highest = max(highest, choice)
   }
 
   highest < 2
+}
+
+// Bools would be narrowed after each comparison, which is slower.
+inline fn choose<n>(word: Word, list: [Word; n], if_listed: u64, otherwise: u64) -> u64 {
+  var choice = otherwise
+  for at in 0..n {
+    choice = if word == list[at] { if_listed } else { choice }
+  }
+
+  choice
 }
 
 // Returns whether every cell has a tag.

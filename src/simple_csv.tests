@@ -12,8 +12,17 @@ test "usual rows are read the quick way, and others are left alone" {
   expect scanner.add_block(edit text, u16(block.size), edit rows) == is_read
   if is_read {
     expect rows.tags == [tags.short("18466/26")] and rows.sires == [tags.short("7/20")]
-    expect rows.dams == [no_tag] and rows.are_rams == [false] and rows.are_proposed == [true]
+    expect rows.dams == [no_tag] and rows.sexes == [:ewe] and rows.are_proposed == [true]
   } else {
     expect rows.tags.is_empty()
   }
+}
+
+test "wethers and unsexed lambs are read the quick way, and aren't up for mating" {
+  block = "1,Wether,,,no\n2,,,,\n3,ram,,,yes\n"
+  var text = List.filled(buffer_size, u8(',')), rows = Rows.new()
+  text[..block.size].copy_from(block.bytes)
+  var scanner = Scanner(records.columns("tag,sex,sire,dam,{each("mate", "note")}"))
+  expect scanner.add_block(edit text, u16(block.size), edit rows)
+  expect rows.sexes == [:neither, :neither, :ram] and rows.are_proposed == [false, false, true]
 }

@@ -125,7 +125,7 @@ proof fn kept_animals_are_true(
   spec rows = rows_in(batches, number)
 
   require roll.starts_with(rows, number), are_needed(kept, roll.marks, roll.marks.size)
-  require every marks in roll.marks { not has_both_sexes(marks) }
+  require every marks in roll.marks { not has_two_sexes(marks) }
   require every tag: Tag {
     if is_parent(batches, tag) and tags.shard_of(tag) == number { roll.needs(tag) }
   }
