@@ -14,7 +14,7 @@ They're a CSV file with a row for each animal, in any order, as in [example.csv]
 | `tag` | The animal's tag |
 | `sex` | `ram` or `ewe`. It may also be `wether` or blank, if it's not a parent or up for mating |
 | `sire`, `dam` | The father's and the mother's tags, or blank if unknown |
-| `mate` | `yes` if it's up for mating, and `no` or blank if not. Without this column, every ram and ewe is |
+| `mate` | `yes` if it's up for mating, and `no` or blank if not. Without this column, every ram and ewe is, and `suggest` warns of that |
 
 A cell may have line breaks if it's in quotes. But two stray quotes, such as ditto marks, would then
 swallow the rows between them. So a row that runs over several lines is rejected if two of those

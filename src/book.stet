@@ -16,9 +16,14 @@ const usual_sizes = Sizes { piece: 3 << 18, block: 1 << 15 }
 // The size of "1,,,\n".
 const min_row_size = 5
 
+pub data Book { flock: Flock, columns: Columns }
+
 // `wanted` has the tags of any animals to keep even if they aren't parents or up for mating.
-pub fn load(path: Path, wanted: [Text]) -> Flock {
-  load_in_pieces(path, wanted, usual_sizes) else parse(io.read_text(path), wanted)
+pub fn load(path: Path, wanted: [Text]) -> Book {
+  if load_in_pieces(path, wanted, usual_sizes) is some(book) { return book }
+
+  text = io.read_text(path)
+  Book { flock: parse(text, wanted), columns: records.columns(text) }
 }
 
 // This is slower, but it can read any book, and it fails with the first fault of a bad one.
@@ -38,13 +43,14 @@ pub fn parse(text: Str, wanted: [Text]) -> Flock {
 // Returns none if the book has to be read whole. That's so for a pipe, a header that isn't on the
 // first line, a line that's longer than a block, a block that ends inside quotes, or any failure,
 // which is then met again and reported.
-fn load_in_pieces(path: Path, wanted: [Text], sizes: Sizes) -> Flock? {
-  Flock.new(read_pieces(path, sizes) catch _ { return none }, wanted)
+fn load_in_pieces(path: Path, wanted: [Text], sizes: Sizes) -> Book? {
+  (columns, all) = read_pieces(path, sizes) catch _ { return none }
+  Book { flock: try Flock.new(all, wanted), columns }
 }
 
 type NotInPieces {}
 
-fn read_pieces(path: Path, sizes: Sizes) -> List<Batch> {
+fn read_pieces(path: Path, sizes: Sizes) -> (Columns, List<Batch>) {
   if io.stat(path)?.kind is not some(:file) { fail NotInPieces {} }
 
   file = io.open(path)
@@ -59,7 +65,7 @@ fn read_pieces(path: Path, sizes: Sizes) -> List<Batch> {
 
     // Some file systems don't know a file's size.
     if file.read_exact(file.size(), 1) is not none { fail NotInPieces {} }
-    all
+    (header.columns, all)
   })
 }
 

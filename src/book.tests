@@ -11,7 +11,7 @@ with Fs, Disk, FileInfo, FileControl = FakeDisk.new(), Stdout = FakeStdout.new()
 
 fn listing_in_pieces(text: [u8], sizes: Sizes) -> Text? {
   io.save("book", text)
-  listing(try load_in_pieces("book", [], sizes))
+  load_in_pieces("book", [], sizes).map(book => listing(book.flock))
 }
 
 fn pick(edit rng: random.Rng, choices: [Text]) -> Text { choices[rng.below(choices.size)] }
@@ -152,7 +152,7 @@ test "empty rows change nothing, however wide they are and wherever they are" (s
   expect listing_in_pieces(spaced, Sizes { piece: 500, block: 300 }) == plain_listing(text)
 
   io.save("book", "{empty_row(edit rng)}\n{spaced}")
-  expect listing(load("book", [])) == plain_listing(text)
+  expect listing(load("book", []).flock) == plain_listing(text)
 }
 
 test "a damaged book is read as the plain code reads it, or not at all" (seed: u64) {
@@ -183,7 +183,7 @@ test "ditto marks in any two rows are rejected with the first one's line, wherev
 
   sizes = Sizes { piece: 7 + rng.below(2000), block: u16(100 + rng.below(2000)) }
   expect listing_in_pieces(text_of(rows), sizes) is none
-  message = listing(load("book", [])) catch e { "{e}" }
+  message = listing(load("book", []).flock) catch e { "{e}" }
   expect message.starts_with("line {first + 1}: ") and message.contains("stray quote")
 }
 
@@ -191,16 +191,16 @@ test "whichever read fails, a book is read in full or not at all" {
   text = random_book(1)
   io.save("book", text)
   sizes = Sizes { piece: 300, block: 120 }
-  if simulate(() => load_in_pieces("book", [], sizes)) is some(flock) {
-    expect listing(flock) == plain_listing(text)
+  if simulate(() => load_in_pieces("book", [], sizes)) is some(book) {
+    expect listing(book.flock) == plain_listing(text)
   }
 }
 
 test "a failed read is never taken for a fault in the records" {
   text = random_book(1)
   io.save("book", text)
-  flock = simulate(() => load("book", [])) catch io.Error(_) { return }
-  expect listing(flock) == plain_listing(text)
+  book = simulate(() => load("book", [])) catch io.Error(_) { return }
+  expect listing(book.flock) == plain_listing(text)
 }
 
 test "a block that looks simple is refused for any mistake" {
@@ -224,7 +224,7 @@ test "a book that can't be cut into blocks is read whole" {
   note = each("x".repeat(40_000), "\"{"\n9,m,,".repeat(6000)}\"")
   text = "tag,sex,sire,dam,note\n1,m,,,{note}\n2,f,1,,\n"
   expect listing_in_pieces(text, usual_sizes) is none
-  expect listing(load("book", [])) == "1 ram - - row mate\n2 ewe 1 - row mate\n"
+  expect listing(load("book", []).flock) == "1 ram - - row mate\n2 ewe 1 - row mate\n"
 }
 
 test "a piece of short rows makes several batches, which agree on long tags" {
@@ -232,7 +232,7 @@ test "a piece of short rows makes several batches, which agree on long tags" {
     List.filled_by(40_000, n => "{n + 1},f,{if n % 9000 == 0 { "STUD RAM {n}" } else { "" }},,\n")
   text = "tag,sex,sire,dam,mate\nSTUD RAM 36000,m,,1,\n{rows.join("")}STUD RAM 0,m,,,\n"
   found = listing_in_pieces(text, usual_sizes) else panic("it's a valid book")
-  expect read_pieces("book", usual_sizes).size == 2
+  expect read_pieces("book", usual_sizes).1.size == 2
   expect found.starts_with("1 ewe STUD RAM 0 - row\nSTUD RAM 0 ram - - row\n")
   expect found.ends_with("STUD RAM 27000 ram - -\nSTUD RAM 36000 ram - 1 row\n")
 }
@@ -265,7 +265,8 @@ test "rows in any order, read in pieces, give the same report and the same worki
   rows = flock_rows(edit rng)
   pair: List<Text> = ["RAM", "EWE"]
   in_order = parse("tag,sex,sire,dam,mate\n{rows.join("\n")}", pair)
-  shuffled = load_in_pieces("book", pair, save_shuffled(edit rng, rows)) else panic("it's valid")
+  shuffled =
+    load_in_pieces("book", pair, save_shuffled(edit rng, rows))?.flock else panic("it's valid")
 
   limit = Limit { numerator: 1, denominator: 4, written: "1/4" }
   top: report.Count? = if rng.below(2) == 0 { none } else { 1 + rng.below(12) }
@@ -294,7 +295,7 @@ test "rows for wethers and unsexed lambs change nothing in a report" (seed: u64,
   after = load_in_pieces("book", [], Sizes { piece: 500, block: 100 }) else panic("it's valid")
 
   limit = Limit { numerator: 1, denominator: 4, written: "1/4" }
-  report.write(after, report.Options { limit, top: none })
+  report.write(after.flock, report.Options { limit, top: none })
   with_them = Stdout.out.utf8_lossy()
   report.write(before, report.Options { limit, top: none })
   expect Stdout.out[with_them.size..].utf8_lossy() == with_them

@@ -19,14 +19,18 @@ type Command =
 
 Command is cli.Cli
 
+const no_mate_warning =
+  "flock: warning: no column named mate, so every ram and ewe is up for mating"
+
 fn run(command: Command) {
   match command {
     :suggest(file, options) => {
-      flock = book.load(file.path(), [])
-      report.write(flock, options)
+      loaded = book.load(file.path(), [])
+      if loaded.columns.mate is none { io.print_error(no_mate_warning) }
+      report.write(loaded.flock, options)
     }
     :explain(file, ram, ewe) => {
-      flock = book.load(file.path(), [records.normalize(ram), records.normalize(ewe)])
+      flock = book.load(file.path(), [records.normalize(ram), records.normalize(ewe)]).flock
       report.print(explain.pair(flock, ram, ewe))
     }
   }

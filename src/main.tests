@@ -8,6 +8,8 @@ fn with_book(text: Str, scene: fn()) {
 
 fn with_records(entries: Str, scene: fn()) { with_book(csv_of(entries), scene) }
 
+const warning = "flock: warning: no column named mate, so every ram and ewe is up for mating\n"
+
 const family = "E1 R1 EA; R1 RA EB; R2 RA EC; R3 RB -"
 
 test "suggest lists the rams within the limit" with scenarios {
@@ -27,7 +29,7 @@ test "suggest lists the rams within the limit" with scenarios {
         Ram R2: 1/16 (6.25%), through RA (1/16)  [missing: sire of RA (no row) in generation 2, and 3 more]
 
       """
-    expect run_command("suggest in --limit 1/16") == CommandResult { stdout }
+    expect run_command("suggest in --limit 1/16") == CommandResult { stdout, stderr: warning }
 
     best = run_command("suggest in --limit 1/16 --top 1").stdout
     expect best.contains("2 of 3 rams suitable, best 1 listed")
@@ -222,5 +224,27 @@ test "explain takes a wether or an unsexed lamb for neither a ram nor a ewe" wit
       stderr = "flock: the records have no {sex} with the tag 3\n"
       expect run_command("explain in {pair}") == CommandResult { exit_code: 1, stderr }
     }
+  })
+}
+
+// An empty row above the header gets the book read whole.
+test "only suggest warns that there's no mate column, however the book is read" with scenarios {
+  rows = "1,ram,,,no\n2,ewe,,,yes\n3,Wether,1,2,no\n4,,55,2,\n"
+  with_book("{each("", "\n")}tag,sex,sire,dam,mating\n{rows}", () => {
+    stdout = """
+      1 ewe and 1 ram, with a limit of 0 over six generations
+
+      Ewe 2: 1 of 1 ram suitable  [missing: sire of 2 in generation 1, and 1 more]
+        Ram 1: 0, no shared ancestor found  [missing: sire of 1 in generation 1, and 1 more]
+
+      """
+    expect run_command("suggest in --limit 0") == CommandResult { stdout, stderr: warning }
+    expect run_command("explain in 1 2").stderr == ""
+  })
+}
+
+test "a book with a mate column gets no warning, however it's read" with scenarios {
+  with_book("{each("", "\n")}tag,sex,sire,dam, Mate\n1,ram,,,\n", () => {
+    expect run_command("suggest in --limit 0").stderr == ""
   })
 }

@@ -14,6 +14,11 @@ for book in book.csv by_sire.csv; do
   test "$("$PROGRAM" explain $book 5014/26 7440/26 | cksum)" = "3960926437 1009"
 done
 
+# Nor does a wether or an unsexed twin for every animal.
+awk -F , '{ print } NR > 1 { print "W" NR "," (NR % 2 ? "wether" : "") "," $3 "," $4 "," }' \
+  book.csv > twins.csv
+test "$("$PROGRAM" suggest twins.csv --limit 1/32 --top 5 | cksum)" = "920521748 15380776"
+
 # A loop is found from the first row to the last, though no mate descends from it.
 {
   head -n 1 book.csv

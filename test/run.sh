@@ -7,6 +7,10 @@ printf 'tag,sex,sire,dam\n1,ram,,\n2,ram,,\n3,ewe,1,\n' > flock.csv
 grep -q 'Ewe 3: 1 of 2 rams suitable' out
 grep -q 'Ram 2: 0' out
 
+# A pipe can only be read once, and still gets the warning.
+cat flock.csv | "$PROGRAM" suggest /dev/stdin --limit 6.25% 2> err | cmp - out
+grep -q 'no column named mate' err
+
 echo '4,ram,4,' >> flock.csv
 code=0
 "$PROGRAM" suggest flock.csv --limit 6.25% > out 2> err || code=$?
