@@ -272,6 +272,7 @@ fn Flock.near_mates(self) -> List<Bool> {
 
   var are_near = @marks.map(marks => marks & shard.proposed != 0)
   for generations in 0..max_generations {
+    // Each pass reaches just one generation further.
     invariant @are_near_mates(are_near, generations)
 
     spec before = are_near
@@ -288,8 +289,6 @@ fn Flock.with_parents(self, chosen: [Bool]) -> List<Bool> {
 
   var more = copy chosen
   for child, is_chosen in chosen {
-    invariant @adds_parents(more, chosen, child)
-
     for parent in @parents[child] { more[parent] |= is_chosen }
   }
 

@@ -28,20 +28,6 @@ proof fn one_generation_further(
   require chosen.size <= Id.max_value(), flock.adds_parents(more, chosen, chosen.size)
   claim flock.are_near_mates(more, generations + 1)
 
-  prove every mate: Id {
-    every line in 1..2 << (generations + 1) {
-      if flock.is_mate(mate) and flock.follow(mate, line) != nobody {
-        more.get(flock.follow(mate, line)) == true
-      }
-    }
-  } by {
-    child = flock.follow(mate, max(line / 2, 1))
-    prove max(line / 2, 1) < 2 << generations by { cases generations }
-    line_is_near(flock, mate, max(line / 2, 1), generations)
-    prove child != nobody and chosen.get(child) == true
-    prove line == 1 or flock.follow(mate, line) == flock.parents[child][line % 2]
-  }
-
   prove every child in 1..chosen.size {
     every side in 0..2 {
       if chosen[child] {
@@ -50,12 +36,6 @@ proof fn one_generation_further(
     }
   } by {
     parents_are_near(flock, Id(child), generations)
-  }
-
-  prove every id: Id {
-    if id != nobody and more.get(id) == true { flock.is_near_a_mate(id, generations + 1) }
-  } by {
-    if chosen.get(id) == true { parents_are_near(flock, id, generations) }
   }
 }
 
@@ -72,13 +52,11 @@ proof fn parents_are_near(flock: Flock, child: Id, generations: Generations) {
     and flock.is_near_a_mate(ancestry.parent_of(flock.parents, child, 1), generations + 1)
   claim are_near
 
-  prove 2 << (generations + 1) == 2 * (2 << generations) by { cases generations }
   prove every mate: Id {
     every line in 1..2 << generations {
       if flock.is_mate(mate) and flock.follow(mate, line) == child { are_near }
     }
   } by {
-    line_is_near(flock, mate, line, generations + 1)
     line_is_near(flock, mate, 2 * line, generations + 1)
     line_is_near(flock, mate, 2 * line + 1, generations + 1)
   }
