@@ -2,8 +2,8 @@
 
 ## Open questions about the spec
 - **Should one line with a whole row's commas be enough to suspect a stray quote?** Here it takes
-  two, so that notes can have line breaks. A ditto mark on a line that's short of commas, as in `2,"`
-  above `3,",ewe,,,yes`, looks just like such a note, and still joins the two rows unnoticed.
+  two, so that notes can have line breaks. A ditto mark on a line that's short of commas, as in
+  `2,"` above `3,",ewe,,,yes`, looks just like such a note, and still joins the two rows unnoticed.
 
 ## Rules that must always hold
 1. No ram is suggested for a ewe if their lamb's score is above my limit.
@@ -33,8 +33,8 @@
 - A reason names the three ancestors that add most, and a flag names the nearest missing parent.
   Both count the rest.
 - A percentage is only for reading, and has a `~` if it's rounded.
-- Case and surrounding spaces are ignored, and tags are printed in capitals. Leading zeros matter,
-  so 007 isn't 7. Other columns and empty rows are ignored. The file has to be UTF-8.
+- Case and surrounding spaces are ignored, and tags are printed in capitals. Other columns and empty
+  rows are ignored. The file has to be UTF-8.
 - Invisible characters are ignored, a no-break or thin space is a space, and an accent is the same
   whether or not it's a separate character. That goes for headings too. A tag with a control
   character or a mark that changes the direction of text is refused.

@@ -88,9 +88,9 @@ On four cores, with the output thrown away:
 
 | Command | Time | Memory |
 |-|-|-|
-| `suggest --limit 1/32` | 0.12 s | 32 MB |
-| `suggest --limit 1/32 --top 5` | 0.05 s | 32 MB |
-| `explain` | 0.03 s | 32 MB |
+| `suggest --limit 1/32` | 0.12 s | 34 MB |
+| `suggest --limit 1/32 --top 5` | 0.05 s | 34 MB |
+| `explain` | 0.03 s | 34 MB |
 
 The full report is 876 MB, so it takes about 0.3 s into a file, and 0.45 s into a pipe.
 
@@ -115,8 +115,8 @@ Proved, for all inputs:
 - **A pedigree** has, in each place, the animal that the recorded parents lead to.
 - **Every missing parent** within six generations is found, once, with its nearest generation, and
   the nearest first. No recorded one is called missing.
-- **The parents with no row** that `suggest` lists are just those within six generations of an animal
-  that's up for mating, once each, whatever the limit and `--top`.
+- **The parents with no row** that `suggest` lists are just those within six generations of an
+  animal that's up for mating, once each, whatever the limit and `--top`.
 - **A score** is Wright's sum over that ram's and that ewe's lines, as src/wright.stet defines it
   with no masks or short cuts. That holds for both `suggest` and `explain`, so they agree.
 - **A ewe's list** is chosen by those scores from all the rams that are up for mating. It has none
@@ -134,6 +134,7 @@ Only tested:
   compared with plain code, on generated books that are cut in many places, and when reads fail.
 - Which cells name the same animal. That includes tags that look the same, and tags of over 8 bytes,
   which are matched up after the rows are in batches.
+- Which cells mean a missing parent, and the warning for a book with no `mate` column.
 - That other columns and empty rows change nothing, and that stray quotes among whole rows never
   lose one unnoticed.
 - That src/wright.stet is the right formula. Scores are compared with textbook values, and on
@@ -145,5 +146,5 @@ Only tested:
 - That the order of records makes no difference, on generated books that are read in pieces, and on
   the book of a million rows.
 - That a wether or an unsexed lamb is never up for mating, and that its row changes no report.
-- That a repeated tag or a parent of the wrong sex is rejected, and each rejection's message and
-  exit code, with loops of up to 200,000 generations.
+- That a repeated tag or a parent of the wrong sex, such as a wether, is rejected, and each
+  rejection's message and exit code, with loops of up to 200,000 generations.
