@@ -1,9 +1,10 @@
 # Notes
 
 ## Open questions about the spec
-- **Should one line with a whole row's commas be enough to suspect a stray quote?** Here it takes
-  two, so that notes can have line breaks. A ditto mark on a line that's short of commas, as in
-  `2,"` above `3,",ewe,,,yes`, looks just like such a note, and still joins the two rows unnoticed.
+- **Should a plan hold missing parents against an animal?** It doesn't, since the ticket gives just
+  three tests. But a missing parent counts as unrelated, so a ram with no records always fills up
+  before any ewe gets a related one, and when rams are short, a ewe with no records can take the
+  place of one whose score is known to be small. Only the flags show that.
 
 ## Rules that must always hold
 1. No ram is suggested for a ewe if their lamb's score is above my limit.
@@ -13,11 +14,18 @@
 4. Shuffling my records changes nothing in a report.
 5. If a parent is missing within those generations, I'm told.
 6. Records that make an animal its own ancestor are rejected, however long the loop.
-7. A stray quote never makes a complete row vanish unnoticed, however large the book and wherever
-   the quote falls. README.md gives the rule that finds one, and its limit.
-8. `suggest` names every parent with no row within six generations of an animal that's up for
-   mating.
+7. In a book whose rows are whole, a stray quote never makes one vanish unnoticed, however large the
+   book and wherever the quote falls. It takes two lines with a whole row's commas to show that rows
+   have run together, as README.md says.
+8. `suggest` and `plan` name every parent with no row within six generations of an animal that's up
+   for mating.
 9. Adding a sound row for a wether or an unsexed lamb changes nothing in a report.
+10. A plan never has a pair above my limit, a ewe twice, or a ram over his capacity. Every ewe that's
+    up for mating is placed or shown as unplaced.
+11. No other such plan is better. The better of two places more ewes, or else has the lower exact
+    total of scores, or else the lower sum of the squares of its mobs' sizes.
+12. Shuffling my records changes nothing in a plan, and its missing parents are flagged, in either
+    form.
 
 ## Other rules that a user would notice
 - The six generations are counted behind the ram and the ewe, whose parents are generation 1.
@@ -49,9 +57,20 @@
   asked about it. If its `mate` cell says yes, or any row names it as a parent, the book is rejected
   with its tag. Its row is otherwise checked like any other.
 - With no `mate` column, every ram and ewe that has a row is up for mating. If the book is accepted,
-  `suggest` warns of that on standard error, before its report.
+  `suggest` and `plan` warn of that on standard error, before anything else.
 - The whole file is rejected for a tag with two rows, a sire that's a ewe, a dam that's a ram, a cell
   that can't be read, a row with too many or too few cells, or two of a column that's used. Only
   the first fault that's found is reported.
 - A stray quote can widen the header. So if no row follows a header that runs over several lines,
   three commas count as a whole row's.
+- Only `plan` uses the `capacity` column, so only it rejects two of them, and it looks at that column
+  once the rest of the book is accepted. A capacity may have leading zeros, but no sign, comma or
+  point. `-` and the other marks for a missing parent aren't blanks there.
+- A plan has its rams and its ewes in tag order. Which of several equally good plans it is depends
+  only on the animals' tags, scores and capacities.
+- An unplaced ewe has "no suitable ram" if none that's up for mating is within the limit. Otherwise
+  "every suitable ram is full", and one with a capacity of 0 counts as full.
+- A plan's average is over the ewes that it places, exact and in lowest terms. If it places none,
+  there's no average or highest score.
+- With `--csv`, lines end in LF, and a tag is written as in the report, with quotes only if it has a
+  comma or a quote. The first line, the summary and the parents with no row go to standard error.
