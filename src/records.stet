@@ -17,6 +17,11 @@ pub data Record {
   is_proposed: Bool,  // Whether the animal is up for mating, or only here as an ancestor.
 }
 
+// The most ewes that a ram may get.
+pub type Capacity = Int where 0 <= it <= max_capacity
+
+pub const max_capacity = 1_000_000
+
 pub type Problem =
   | no_column(Text)
   | repeated_column(Text)
@@ -66,7 +71,7 @@ fn read_header(edit reader: csv.Reader) -> Columns {
   if not next_filled_row(edit reader) { fail Problem.no_column("tag") }
   reject_joined_rows(reader.row, reader.line, reader.row.size)
 
-  names = reader.row.map(name => normalize(name).lower_ascii())
+  names = headings(reader.row)
   Columns {
     count: names.size,
     tag: required_column(names, "tag"),
@@ -76,6 +81,8 @@ fn read_header(edit reader: csv.Reader) -> Columns {
     mate: find_column(names, "mate"),
   }
 }
+
+fn headings(header: [Text]) -> List<Text> { header.map(name => normalize(name).lower_ascii()) }
 
 fn required_column(names: [Text], name: Str) -> Size {
   find_column(names, name) else fail Problem.no_column(name)
@@ -103,6 +110,22 @@ pub fn parse(text: Str) -> List<Record> {
   // having too few cells.
   if records.is_empty() { reject_joined_rows(header, header_line, min_column_count) }
   records
+}
+
+// Returns, by tag, the capacity of each ram that's up for mating and has one of his own. The text
+// has to be one that `parse` accepts. Only a plan needs these, so other commands never look at
+// them.
+pub fn capacities(text: Str) -> Map<Text, Capacity> {
+  var reader = csv.reader(text, ','), found = Map<Text, Capacity>()
+  layout = read_header(edit reader)
+  column = find_column(headings(reader.row), "capacity") else return found
+  while next_filled_row(edit reader) {
+    record = read_record(reader, layout)
+    if record.sex is not :ram or not record.is_proposed { continue }
+    if read_capacity(Cell(reader, "capacity", column)) is some(own) { found[record.tag] = own }
+  }
+
+  found
 }
 
 // Two stray quotes make one cell of all the rows between them. A note's line breaks are allowed, so
@@ -178,6 +201,14 @@ fn read_is_proposed(cell: Cell) -> Bool {
   if yes_words.has(word) { return true }
   if no_words.has(word) { return false }
   fail cell.problem("yes, no or blank")
+}
+
+// Returns none for a blank.
+fn read_capacity(cell: Cell) -> Capacity? {
+  digits = normalize(cell.text)
+  if digits.is_empty() { return none }
+  if digits.parse_digits(10) is some(number) and number <= max_capacity { return number }
+  fail cell.problem("digits for 0 to {max_capacity.with_commas()}, or blank")
 }
 
 // A stray space, a small letter or a difference that can't be seen mustn't make one animal into

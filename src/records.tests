@@ -128,3 +128,29 @@ test "stray quotes in different columns are named, and not the number of cells" 
   expect parse("a,tag,sex,sire,dam,b\n,1,m,,,\"\n\",2,f,,,\n") fails Problem.stray_quote(2)
   expect parse("a,tag,sex,sire,dam,\"\n\",2,f,,,\n") fails Problem.stray_quote(1)
 }
+
+test "a ram that's up for mating may have a capacity of his own" {
+  cells: List<Text> = ["0", " 80\u{a0}", "", " ", "1000000", "{"0".repeat(30)}7"]
+  rows = List.filled_by(cells.size, at => "{cells[at]},r{at},ram,,\n")
+  expect capacities(",,\n Capacity,tag,sex,sire,dam\n\n{rows.join("")}")
+    == Map.of_pairs([("R0", 0), ("R1", 80), ("R4", 1_000_000), ("R5", 7)])
+  expect capacities("tag,sex,sire,dam\n1,ram,,\n").is_empty()
+}
+
+test "any other capacity is refused with its line, but only for a ram that's up for mating" {
+  cell =
+    each("2.5", "-1", "+1", "-", "n/a", "1,000", "1_0", "1 0", "1e3", "1000001", "9".repeat(30))
+  others = ["2,ram,,,no", "3,ewe,,,yes", "4,wether,,,"].map(row => "{row},\"{cell}\"\n")
+  text = "tag,sex,sire,dam,mate,capacity\n{others.join("")}"
+  expect capacities(text).is_empty()
+
+  with_him = text + "1,ram,,,yes,\"{cell}\"\n"
+  expect capacities(with_him) fails Problem.bad_cell(5, "capacity", _, _)
+  expect parse(with_him).size == 4
+}
+
+test "two capacity columns are refused only when capacities are read" {
+  text = "tag,sex,sire,dam,capacity,CAPACITY\n"
+  expect capacities(text) fails Problem.repeated_column("capacity")
+  expect refusal(text) == "accepted"
+}
