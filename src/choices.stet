@@ -1,0 +1,126 @@
+// Says which plans are allowed and which of them are best, and checks that a plan is one of those.
+//
+// Here a ram or a ewe is a position among those that are up for mating, and a plan is a list that
+// has each ewe's ram, or none if she's unplaced. So no ewe can be in it twice.
+import ./records { Capacity }
+import ./score { Score, whole }
+
+pub data Choices {
+  ewe_count: u32,
+  capacities: List<Capacity>,  // By ram.
+  highest: Score,              // The highest score that's suitable.
+
+  // By ewe, and then by ram. As one list, it's refused at once if there's no memory for it.
+  scores: List<u32>,
+} where scores.size == Int(ewe_count) * capacities.size
+
+pub spec fn Choices.score(self, ewe: Int, ram: Int) -> Int {
+  @scores.get(ewe * @capacities.size + ram) else 0
+}
+
+pub fn Choices.scores_of(self, ewe: Size) -> [u32] {
+  claim result.size == @capacities.size and every ram, each in result { each == @score(ewe, ram) }
+
+  @scores[ewe * @capacities.size..][..@capacities.size]
+}
+
+// ## The rules
+
+pub spec fn Choices.allows(self, plan: [u32?]) -> Bool {
+  // No pair is above the limit.
+  are_suitable = every ewe, place in plan {
+    if place is some(ram) { ram < @capacities.size and @score(ewe, ram) <= @highest }
+  }
+
+  // No ram is over his capacity.
+  have_room = every ram, capacity in @capacities { mob_size(plan, ram) <= capacity }
+
+  plan.size == @ewe_count and are_suitable and have_room
+}
+
+pub spec fn mob_size(plan: [u32?], ram: Int) -> Int {
+  plan.count(place => place is some(his) and his == ram)
+}
+
+pub spec fn placed_count(plan: [u32?]) -> Int { plan.count(place => place is not none) }
+
+pub spec fn Choices.total_score(self, plan: [u32?]) -> Int {
+  range_list(0, plan.size).sum(ewe => if plan[ewe] is some(ram) { @score(ewe, ram) } else { 0 })
+}
+
+pub spec fn Choices.sum_of_squares(self, plan: [u32?]) -> Int {
+  range_list(0, @capacities.size).sum(ram => mob_size(plan, ram) * mob_size(plan, ram))
+}
+
+// The breeder's three tests, in order.
+pub spec fn Choices.prefers(self, plan: [u32?], other: [u32?]) -> Bool {
+  if placed_count(plan) != placed_count(other) {
+    placed_count(plan) > placed_count(other)
+  } else if @total_score(plan) != @total_score(other) {
+    @total_score(plan) < @total_score(other)
+  } else {
+    @sum_of_squares(plan) < @sum_of_squares(other)
+  }
+}
+
+pub spec fn Choices.is_best(self, plan: [u32?]) -> Bool {
+  @allows(plan) and every other: List<u32?> {
+    if @allows(other) { not @prefers(other, plan) }
+  }
+}
+
+// ## The check
+
+// The three tests make one cost: `unplaced_cost` for each unplaced ewe, `score_cost` for each unit
+// of a score, and the square of each mob's size. There are fewer than 2^32 ewes, so each of those
+// outweighs all that the later ones can add up to.
+pub type Cost = i128
+
+pub const score_cost: Cost = 1 << 64
+pub const unplaced_cost: Cost = score_cost * whole * (1 << 32)
+
+// What one more ewe adds to the square of a mob's size.
+pub fn growth_cost(size: Int) -> Cost { 2 * Cost(size) + 1 }
+
+// Suppose that a ewe pays a ram's price on top of her own cost, and that he earns it. If no ewe and
+// no ram could do better alone at these prices, then no plan costs less, since the payments cancel.
+pub fn Choices.is_best_at(self, plan: [u32?], prices: [Cost]) -> Bool {
+  if plan.size != @ewe_count or prices.size != @capacities.size { return false }
+
+  for ewe, place in plan {
+    if not @is_best_for_ewe(ewe, place, prices) { return false }
+  }
+
+  for ram, size in mob_sizes(plan, prices.size) {
+    if not is_best_for_ram(size, @capacities[ram], prices[ram]) { return false }
+  }
+
+  true
+}
+
+fn Choices.is_best_for_ewe(self, ewe: Size, place: u32?, prices: [Cost]) -> Bool {
+  scores = @scores_of(ewe)
+  var paid = unplaced_cost
+  if place is some(ram) {
+    if ram >= scores.size or scores[ram] > @highest { return false }
+    paid = score_cost * scores[ram] + prices[ram]
+  }
+
+  paid <= unplaced_cost
+    and every ram, each in scores { each > @highest or paid <= score_cost * each + prices[ram] }
+}
+
+fn is_best_for_ram(size: Int, capacity: Capacity, price: Cost) -> Bool {
+  size <= capacity
+    and (size == capacity or price <= growth_cost(size))
+    and (size == 0 or price >= growth_cost(size - 1))
+}
+
+fn mob_sizes(plan: [u32?], ram_count: Size) -> List<Int> {
+  var sizes = List.filled(ram_count, 0)
+  for place in plan {
+    if place is some(ram) { sizes[ram] += 1 }
+  }
+
+  sizes
+}

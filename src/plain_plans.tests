@@ -1,0 +1,69 @@
+// Finds the best plans the slow way, by the ticket's words, with no costs or prices.
+import random
+import ./choices { Choices }
+import ./score { whole }
+
+// The seed also chooses how many scores tie, how many pairs are suitable and how much room there
+// is.
+pub fn random_choices(seed: u64, max_ewes: Size, max_rams: Size) -> Choices {
+  var rng = random.new(seed)
+  (ewe_count, ram_count) = (rng.below(max_ewes + 1), rng.below(max_rams + 1))
+  (steps, step) = [(1, 0), (2, 1), (3, whole / 2), (5, 1), (1000, 1), (whole, 1)][rng.below(6)]
+  room = (1 + rng.below(4)) * ewe_count.ceil_div(max(ram_count, 1))
+
+  // In a real flock, some rams are related to many ewes, and some ewes to many rams.
+  ranks = List.filled_by(ram_count, _ => rng.below(steps))
+  var scores = List<u32>()
+  for _ in 0..ewe_count {
+    hers = rng.below(steps)
+    for his in ranks {
+      scores.push(u32(step * [his, min(his, hers), rng.below(steps)][rng.below(3)]))
+    }
+  }
+
+  Choices {
+    ewe_count: u32(ewe_count),
+    capacities: List.filled_by(ram_count, _ => rng.below(room + 1)),
+    highest: step * max(rng.below(steps), rng.below(steps)),
+    scores,
+  }
+}
+
+// The number of unplaced ewes, the total score and the sum of squares. The lower is better.
+pub type Marks = (Int, Int, Int)
+
+// Returns none if the plan isn't allowed.
+pub fn marks_of(choices: Choices, plan: [u32?]) -> Marks? {
+  if plan.size != choices.ewe_count { return none }
+
+  var sizes = choices.capacities.map(_ => 0), total = 0
+  for ewe, place in plan {
+    ram = place else continue
+    score = choices.scores[ewe * sizes.size + ram]
+    sizes[ram] += 1
+    total += score
+    if score > choices.highest or sizes[ram] > choices.capacities[ram] { return none }
+  }
+
+  (plan.size - sizes.sum(), total, sizes.sum(size => size * size))
+}
+
+// Returns every way to give each ewe a ram or none, whether or not it's allowed.
+pub fn all_plans(choices: Choices) -> List<List<u32?>> {
+  var plans: List<List<u32?>> = [[]]
+  for _ in 0..choices.ewe_count {
+    for plan in replace(edit plans, []) {
+      for ram in 0..=choices.capacities.size {
+        var longer = copy plan
+        longer.push(if ram < choices.capacities.size { u32(ram) } else { none })
+        plans.push(longer)
+      }
+    }
+  }
+
+  plans
+}
+
+pub fn best_marks(choices: Choices) -> Marks? {
+  all_plans(choices).filter_map(plan => marks_of(choices, plan)).min()
+}
