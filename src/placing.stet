@@ -1,0 +1,119 @@
+// Finds the best plan, by the Hungarian method with a price for each ram.
+//
+// Ewes join one at a time, each by the cheapest *chain*. She goes to some ram, one of his ewes may
+// move on to another, and so on, until a mob grows or a ewe is left unplaced. Prices then rise just
+// enough that the plan so far passes `Choices.is_best_at`. That keeps each move's cost from being
+// negative, so Dijkstra's method finds the next chain, and it only has to search the rams.
+import ./choices { Choices, Cost, growth_cost, score_cost, unplaced_cost }
+import ./mob { Change, Mob, barred }
+
+// Returns each ewe's ram, or none if she's unplaced.
+pub fn best_plan(choices: Choices) -> List<u32?> {
+  var yard = Yard(choices)
+  for ewe in 0..choices.ewe_count { yard.add(choices, ewe) }
+
+  var plan = List<u32?>.filled(choices.ewe_count, none)
+  for ram, each in yard.mobs {
+    for ewe in each.ewes { plan[ewe] = u32(ram) }
+  }
+
+  if not choices.is_best_at(plan, yard.prices) { panic("each chain leaves the best plan so far") }
+  plan
+}
+
+// The best plan for the ewes that have joined. Both lists are by ram.
+type Yard { mobs: List<Mob>, prices: List<Cost> }
+
+fn Yard.new(choices: Choices) -> Yard {
+  ram_count = choices.capacities.size
+  Yard { mobs: List.filled_by(ram_count, ram => Mob(ram)), prices: List.filled(ram_count, Cost(0)) }
+}
+
+fn Yard.add(edit self, choices: Choices, ewe: u32) {
+  search = @search(choices, ewe)
+  for ram in search.visited {
+    @prices[ram] = search.cost - score_cost * search.changes[ram]
+  }
+
+  // The moves are made from the last to the first, so each fills the slot that the one before left.
+  var place = search.end, free_slot: Size? = none
+  while search.came_from[place] is some(ram) {
+    slot = @mobs[ram].cheapest_to_move(place)
+    @move(choices, @mobs[ram].ewes[slot], place, free_slot)
+    (place, free_slot) = (ram, slot)
+  }
+
+  @move(choices, ewe, place, free_slot)
+}
+
+fn Yard.move(edit self, choices: Choices, ewe: u32, place: Size, free_slot: Size?) {
+  edit mob = @mobs.get(place) else return  // She's unplaced, and no later chain can place her.
+  if free_slot is some(slot) { mob.put(choices, slot, ewe) } else { mob.add(choices, ewe) }
+}
+
+// The cheapest chains that have been found for one ewe.
+type Search {
+  changes: List<Int>,      // By place. It has what the chain to there adds to the total score.
+  came_from: List<Size?>,  // By place. It's none if she goes straight there.
+  visited: List<Size> = [],
+
+  // The cheapest whole chain ends at this place, and has this cost.
+  end: Size,
+  cost: Cost = unplaced_cost,
+}
+
+// With this change, a chain would cost more than leaving her unplaced.
+const unreached = Int(2 * unplaced_cost / score_cost)
+
+fn Yard.search(self, choices: Choices, ewe: u32) -> Search {
+  ram_count = @mobs.size
+  var search = Search {
+    changes: List.filled(ram_count + 1, unreached),
+    came_from: List<Size?>.filled(ram_count + 1, none),
+    end: ram_count,
+  }
+
+  var hers = List.filled(ram_count + 1, barred)
+  mob.find_changes(edit hers, choices, ewe, 0)
+  search.extend(self, choices, none, hers)
+
+  var waiting = List.filled_by(ram_count, ram => Size(ram))
+  while search.nearest(waiting, @prices) is some(at) {
+    ram = waiting.swap_remove(at)
+    search.visited.push(ram)
+    if @mobs[ram].lowest_changes() is some(moves) { search.extend(self, choices, ram, moves) }
+  }
+
+  search
+}
+
+// Returns a position in `waiting`, or none if no chain through those rams could be cheaper.
+fn Search.nearest(self, waiting: [Size], prices: [Cost]) -> Size? {
+  var nearest: Size? = none, lowest = @cost
+  for at, ram in waiting {
+    cost = score_cost * @changes[ram] + prices[ram]
+    if cost < lowest { (nearest, lowest) = (at, cost) }
+  }
+
+  nearest
+}
+
+// Tries one more move, from a ram or from the start. `moves` has its change for each place.
+fn Search.extend(edit self, yard: Yard, choices: Choices, from: Size?, moves: [Change]) {
+  so_far = if from is some(ram) { @changes[ram] } else { 0 }
+  for place, change in moves {
+    if so_far + change >= @changes[place] or change == barred { continue }
+
+    (@changes[place], @came_from[place]) = (so_far + change, from)
+    if yard.cost_to_end_at(choices, place) is some(last) {
+      cost = score_cost * @changes[place] + last
+      if cost < @cost { (@end, @cost) = (place, cost) }
+    }
+  }
+}
+
+// Returns none for a ram that's full.
+fn Yard.cost_to_end_at(self, choices: Choices, place: Size) -> Cost? {
+  mob = @mobs.get(place) else return unplaced_cost
+  if mob.ewes.size < choices.capacities[place] { growth_cost(mob.ewes.size) } else { none }
+}

@@ -1,0 +1,74 @@
+import graph
+import ./plain_plans { Marks, best_marks, marks_of, random_choices }
+import ./score { whole }
+import ./records
+
+fn plan_for(capacities: [Int], highest: Int, rows: [List<u32>]) -> List<u32?> {
+  best_plan(Choices {
+    ewe_count: u32(rows.size),
+    capacities: capacities.map(each => records.Capacity(each)),
+    highest,
+    scores: rows.join([]),
+  })
+}
+
+test "one more ewe is placed, even if every score then has to be the highest there is" {
+  rows = List.filled_by(50, ewe => List.filled_by(50, ram => {
+    u32(if ram == ewe { whole - 1 } else if ram == ewe + 1 { 0 } else { whole })
+  }))
+
+  expect plan_for(List.filled(50, 1), whole - 1, rows) == List.filled_by(50, ewe => some(u32(ewe)))
+}
+
+test "the least difference in score outweighs the most uneven mobs" {
+  expect plan_for([5000, 5000], 1, List.filled(5000, [0, 1])).all(place => place == 0)
+}
+
+test "a ewe that was placed gives way to a later one with a lower score" {
+  expect plan_for([1], 9, [[3], [2], [4]]) == [none, 0, none]
+}
+
+test "no plan of a small flock is better" (seed: u64) {
+  for more in 0..10 {
+    choices = random_choices(seed +% u64(more), 5, 3)
+    expect marks_of(choices, best_plan(choices)) == best_marks(choices)
+  }
+}
+
+// Asks the library for a flow from ewes to rams. A ram's nth ewe adds 2n - 1 to his square.
+fn marks_by_flow(choices: Choices) -> Marks {
+  (ewes, rams) = (Int(choices.ewe_count), choices.capacities.size)
+  (source, sink, weight) = (ewes + rams, ewes + rams + 1, ewes * ewes + 1)
+  var edges = List<(Int, Int, Int)>()
+  for ewe in 0..ewes {
+    edges.push((source, ewe, 0))
+    for ram, each in choices.scores_of(ewe) {
+      if each <= choices.highest { edges.push((ewe, ewes + ram, weight * each)) }
+    }
+  }
+
+  for ram, capacity in choices.capacities {
+    for n in 1..=min(capacity, ewes) { edges.push((ewes + ram, sink, 2 * n - 1)) }
+  }
+
+  network = graph.Network.from_edges(sink + 1, edges.map(edge => (edge.0, edge.1)))
+    else panic("each edge joins two nodes")
+  costs = edges.map(edge => u32(edge.2))
+  flow = network.min_cost_flow(source, sink, edges.map(_ => u32(1)), costs, ewes)
+  cost = Int(flow.cost(costs))
+  (ewes - flow.total, cost / weight, cost % weight)
+}
+
+test "a larger flock's plan is as good as the library's cheapest flow" (seed: u64) {
+  // The library's costs have 32 bits, which leaves 16 for a score.
+  var choices = random_choices(seed, 200, 25)
+  if choices.scores.any(each => each >= 1 << 16) {
+    choices = Choices {
+      ..choices,
+      highest: choices.highest >> 13,
+      scores: choices.scores.map(each => each >> 13),
+    }
+  }
+
+  expect marks_of(choices, best_plan(choices)) == marks_by_flow(choices)
+}
