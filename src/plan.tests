@@ -1,0 +1,46 @@
+import random
+import ./book
+import ./model
+import ./plain_plans { best_marks, marks_of }
+import ./samples { csv_of, entries_of, flock_of, random_sheep }
+import ./score { whole }
+
+fn sixteenths(numerator: Int) -> Limit {
+  Limit { numerator, denominator: 16, written: "{numerator}/16" }
+}
+
+test "a flock's plan is the best by the model's scores and each ram's own capacity" (seed: u64) {
+  var rng = random.new(seed), text = "tag,sex,sire,dam,mate\n", own = Map<Text, Capacity>()
+  all = random_sheep(seed, 20)
+  (rams, ewes) = ([14, 16, 18].sorted_by(at => all[at].tag[..]), [11, 13, 15, 17, 19])
+  for at, row in csv_of(entries_of(all)).lines()[1..] {
+    text.add("{row},{if rams.has(at) or ewes.has(at) { "y" } else { "n" }}\n")
+  }
+
+  (limit, usual) = (rng.below(9), 1 + rng.below(3))
+  var capacities = List.filled(rams.size, Capacity(usual)), scores = List<u32>()
+  for at, ram in rams {
+    if rng.below(2) == 0 { continue }
+    capacities[at] = rng.below(5)
+    own[all[ram].tag] = capacities[at]
+  }
+
+  for ewe in ewes.sorted_by(at => all[at].tag[..]) {
+    for ram in rams {
+      units = (model.path_score(all, ram, ewe, 6) * F64(whole)).to_int() else panic("it's finite")
+      scores.push(u32(units))
+    }
+  }
+
+  expected = Choices { ewe_count: 5, capacities, highest: limit * whole / 16, scores }
+  plan = Plan(book.parse(text, []), sixteenths(limit), usual, own)
+  expect marks_of(expected, plan.places) == best_marks(expected)
+}
+
+test "a plan says why each ewe is unplaced, and has her in just one group" {
+  flock = flock_of("R - -; E1 R -; E2 - E1; E3 - -; E4 - E2")
+  plan = Plan(flock, sixteenths(2), 2, Map())
+  expect plan.groups() == Groups { mobs: [[2, 3]], unplaced: [0, 1] }
+  expect List.filled_by(4, ewe => plan.score_of(ewe)) == [none, none, 0, whole / 16]
+  expect not plan.has_suitable_ram(0) and plan.has_suitable_ram(1)
+}
