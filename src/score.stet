@@ -14,6 +14,10 @@ pub type Score = Int where 0 <= it <= whole
 // Appends the score in its lowest terms, as in 3/32.
 pub fn add_fraction(edit out: Text, score: Score) {
   (numerator, denominator) = lowest_terms(score)
+  add_terms(edit out, numerator, denominator)
+}
+
+fn add_terms(edit out: Text, numerator: Int, denominator: Int) {
   if denominator == 1 { out.add("{numerator}") } else { out.add("{numerator}/{denominator}") }
 }
 
@@ -25,14 +29,49 @@ fn lowest_terms(score: Score) -> (Int, Int) {
   (score >> halvings, whole >> halvings)
 }
 
-// Appends the fraction and its percentage, as in 1/16 (6.25%). A ~ marks a rounded percentage.
+// Appends the fraction and its percentage, as in 1/16 (6.25%).
 pub fn add_with_percent(edit out: Text, score: Score) {
   add_fraction(edit out, score)
-  if score == 0 { return }
+  add_percent(edit out, score, whole)
+}
 
-  hundredths = (score * 10_000 + whole / 2) / whole
-  mark = if hundredths * whole == score * 10_000 { "" } else { "~" }
+// Appends nothing for 0. A ~ marks a rounded percentage.
+inline fn add_percent(edit out: Text, numerator: i128, denominator: i128) {
+  if numerator == 0 { return }
+
+  hundredths = Int((numerator * 10_000 + denominator / 2) / denominator)
+  mark = if hundredths * denominator == numerator * 10_000 { "" } else { "~" }
   out.add(" ({mark}{hundredths / 100}.{hundredths / 10 % 10}{hundredths % 10}%)")
+}
+
+// Appends the exact average as a score is written, though its denominator needn't be a power of 2.
+pub fn add_average(edit out: Text, scores: [Score]) {
+  require scores.size > 0
+
+  (numerator, denominator) = average(scores)
+  add_terms(edit out, numerator, denominator)
+  add_percent(edit out, numerator, denominator)
+}
+
+// Returns a numerator and a denominator, in their lowest terms.
+fn average(scores: [Score]) -> (Int, Int) {
+  require scores.size > 0
+
+  (total, units) = (scores.sum(), scores.size * whole)
+  common = total.gcd(units)
+  (total / common, units / common)
+}
+
+// Returns every digit, as in 0.0625. They come to an end, since `whole` is a power of 2.
+pub fn decimal(score: Score) -> Text {
+  var out = "{score / whole}", rest = score % whole
+  if rest != 0 { out.push('.') }
+  while rest != 0 {
+    out.add_int(10 * rest / whole)
+    rest = 10 * rest % whole
+  }
+
+  out
 }
 
 // The highest score that the breeder accepts. It's kept as it was written, and never rounded.
