@@ -5,7 +5,7 @@ import parallel
 import ./batches { Batch, Rows }
 import ./flock { Flock }
 import ./plain_flock { PlainFlock }
-import ./records { Columns }
+import ./records { Capacity, Columns }
 import ./simple_csv { Scanner }
 
 // Each core takes a piece of the file, and reads that a block at a time.
@@ -22,7 +22,17 @@ pub data Book { flock: Flock, columns: Columns }
 pub fn load(path: Path, wanted: [Text]) -> Book {
   if load_in_pieces(path, wanted, usual_sizes) is some(book) { return book }
 
+  read_whole(io.read_text(path), wanted)
+}
+
+// Also returns the rams' own capacities, by tag. The quick reader knows nothing of those, so that
+// they cost other commands nothing.
+pub fn load_with_capacities(path: Path) -> (Book, Map<Text, Capacity>) {
   text = io.read_text(path)
+  (read_whole(text, []), records.capacities(text))
+}
+
+fn read_whole(text: Str, wanted: [Text]) -> Book {
   Book { flock: parse(text, wanted), columns: records.columns(text) }
 }
 

@@ -1,4 +1,5 @@
 // flock suggest FILE --limit LIMIT [--top N]
+// flock plan FILE --limit LIMIT --capacity N
 // flock explain FILE RAM EWE
 //
 // Exits with 1 if the records are rejected or lack the pair, and with 2 for a bad command line or a
@@ -8,13 +9,15 @@ import io
 import system
 import ./book
 import ./explain
+import ./plan_report
 import ./records
 import ./report
 
 // Measures how closely rams and ewes are related, over six generations.
-// FILE is CSV, with the columns tag, sex, sire and dam, and optionally mate.
+// FILE is CSV, with the columns tag, sex, sire and dam, and optionally mate and capacity.
 type Command =
   | suggest(file: cli.File, report.Options)        // list the suitable rams for each ewe
+  | plan(file: cli.File, plan_report.Options)      // share the ewes out among the rams
   | explain(file: cli.File, ram: Text, ewe: Text)  // show how one pair is scored
 
 Command is cli.Cli
@@ -28,6 +31,11 @@ fn run(command: Command) {
       loaded = book.load(file.path(), [])
       if loaded.columns.mate is none { io.print_error(no_mate_warning) }
       report.write(loaded.flock, options)
+    }
+    :plan(file, options) => {
+      (loaded, capacities) = book.load_with_capacities(file.path())
+      if loaded.columns.mate is none { io.print_error(no_mate_warning) }
+      plan_report.write(loaded.flock, capacities, options)
     }
     :explain(file, ram, ewe) => {
       flock = book.load(file.path(), [records.normalize(ram), records.normalize(ewe)]).flock

@@ -248,3 +248,200 @@ test "a book with a mate column gets no warning, however it's read" with scenari
     expect run_command("suggest in --limit 0").stderr == ""
   })
 }
+
+test "plan moves a ewe from her best ram, so that another can be placed" with scenarios {
+  text = """
+    tag,sex,sire,dam,mate
+    1,ram,50,,yes
+    2,ram,51,,yes
+    10,ewe,51,,yes
+    11,ewe,2,,yes
+
+    """
+  with_book(text, () => {
+    stdout = """
+      2 ewes and 2 rams, with a limit of 1/8 over six generations
+      Placed 2 of 2 ewes: average score 1/16 (6.25%), highest 1/8 (12.50%)
+
+      Parents with no row (check these tags):
+        sire 50
+        sire 51
+
+      Ram 1: 1 ewe, capacity 1  [missing: dam of 1 in generation 1, and 2 more]
+        Ewe 11: 0, no shared ancestor found  [missing: dam of 11 in generation 1, and 3 more]
+
+      Ram 2: 1 ewe, capacity 1  [missing: dam of 2 in generation 1, and 2 more]
+        Ewe 10: 1/8 (12.50%), through 51 (1/8)  [missing: dam of 10 in generation 1, and 2 more]
+
+      """
+    expect run_command("plan in --limit 1/8 --capacity 1") == CommandResult { stdout }
+  })
+}
+
+test "plan finds the lowest total, within each ram's own capacity" with scenarios {
+  text = """
+    tag,sex,sire,dam,mate,capacity
+    1,ram,50,,yes,1
+    2,ram,,,yes,
+    60,ram,2,,no,
+    61,ewe,60,,no,
+    62,ewe,50,,no,
+    10,ewe,,61,yes,
+    11,ewe,60,,yes,
+    12,ewe,,62,yes,
+
+    """
+  with_book(text, () => {
+    stdout = """
+      3 ewes and 2 rams, with a limit of 1/8 over six generations
+      Placed 3 of 3 ewes: average score 1/48 (~2.08%), highest 1/16 (6.25%)
+
+      Parents with no row (check these tags):
+        sire 50
+
+      Ram 1: 1 ewe, capacity 1  [missing: dam of 1 in generation 1, and 2 more]
+        Ewe 11: 0, no shared ancestor found  [missing: dam of 11 in generation 1, and 3 more]
+
+      Ram 2: 2 ewes, capacity 2  [missing: sire of 2 in generation 1, and 1 more]
+        Ewe 10: 1/16 (6.25%), through 2 (1/16)  [missing: sire of 10 in generation 1, and 4 more]
+        Ewe 12: 0, no shared ancestor found  [missing: sire of 12 in generation 1, and 3 more]
+
+      """
+    expect run_command("plan in --limit 1/8 --capacity 2") == CommandResult { stdout }
+  })
+}
+
+test "plan makes the mobs as even as the scores allow" with scenarios {
+  text = """
+    tag,sex,sire,dam
+    1,ram,,
+    2,ram,50,
+    10,ewe,2,
+    11,ewe,50,
+    12,ewe,50,
+    13,ewe,,
+    W1,wether,1,13
+
+    """
+  with_book(text, () => {
+    stdout = """
+      4 ewes and 2 rams, with a limit of 1/4 over six generations
+      Placed 4 of 4 ewes: average score 0, highest 0
+
+      Parents with no row (check these tags):
+        sire 50
+
+      Ram 1: 3 ewes, capacity 1,000  [missing: sire of 1 in generation 1, and 1 more]
+        Ewe 10: 0, no shared ancestor found  [missing: dam of 10 in generation 1, and 3 more]
+        Ewe 11: 0, no shared ancestor found  [missing: dam of 11 in generation 1, and 2 more]
+        Ewe 12: 0, no shared ancestor found  [missing: dam of 12 in generation 1, and 2 more]
+
+      Ram 2: 1 ewe, capacity 1,000  [missing: dam of 2 in generation 1, and 2 more]
+        Ewe 13: 0, no shared ancestor found  [missing: sire of 13 in generation 1, and 1 more]
+
+      """
+    expect run_command("plan in --limit 1/4 --capacity 1000")
+      == CommandResult { stdout, stderr: warning }
+  })
+}
+
+test "plan shows an empty mob, and why each ewe is unplaced" with scenarios {
+  text = """
+    tag,sex,sire,dam,mate,capacity
+    1,ram,50,,yes,
+    2,ram,50,,yes,0
+    3,ram,,,no,sold
+    9,ewe,50,,yes,
+    10,ewe,1,,yes,
+    11,ewe,3,,yes,n/a
+    12,ewe,,9,yes,
+
+    """
+  with_book(text, () => {
+    stdout = """
+      4 ewes and 2 rams, with a limit of 1/16 over six generations
+      Placed 1 of 4 ewes: average score 0, highest 0
+
+      Parents with no row (check these tags):
+        sire 50
+
+      Ram 1: 1 ewe, capacity 1  [missing: dam of 1 in generation 1, and 2 more]
+        Ewe 11: 0, no shared ancestor found  [missing: dam of 11 in generation 1, and 2 more]
+
+      Ram 2: 0 ewes, capacity 0  [missing: dam of 2 in generation 1, and 2 more]
+
+      Not placed:
+        Ewe 9: no suitable ram  [missing: dam of 9 in generation 1, and 2 more]
+        Ewe 10: every suitable ram is full  [missing: dam of 10 in generation 1, and 3 more]
+        Ewe 12: every suitable ram is full  [missing: sire of 12 in generation 1, and 3 more]
+
+      """
+    expect run_command("plan in --limit 1/16 --capacity 1") == CommandResult { stdout }
+  })
+}
+
+test "a plan that places no ewe has no average" with scenarios {
+  text = """
+    tag,sex,sire,dam,mate
+    2,ewe,,,yes
+
+    """
+  with_book(text, () => {
+    stdout = """
+      1 ewe and 0 rams, with a limit of 0 over six generations
+      Placed 0 of 1 ewe
+
+      Not placed:
+        Ewe 2: no suitable ram  [missing: sire of 2 in generation 1, and 1 more]
+
+      """
+    expect run_command("plan in --limit 0 --capacity 1") == CommandResult { stdout }
+  })
+}
+
+test "only plan rejects a bad capacity, or two columns of them" with scenarios {
+  (text, message) = each(
+    (
+      "tag,sex,sire,dam,mate,capacity\n2,ewe,,,yes,\n1,ram,,,yes,2.5\n",
+      `line 3: capacity is "2.5", but must be digits for 0 to 1,000,000, or blank`,
+    ),
+    (
+      "tag,sex,sire,dam,mate,capacity,Capacity\n2,ewe,,,yes,,\n1,ram,,,yes,1,1\n",
+      "the header has more than one column named capacity",
+    ),
+  )
+
+  with_book(text, () => {
+    expect run_command("plan in --limit 0 --capacity 80")
+      == CommandResult { exit_code: 1, stderr: "flock: {message}\n" }
+
+    stdout = """
+      1 ewe and 1 ram, with a limit of 0 over six generations
+
+      Ewe 2: 1 of 1 ram suitable  [missing: sire of 2 in generation 1, and 1 more]
+        Ram 1: 0, no shared ancestor found  [missing: sire of 1 in generation 1, and 1 more]
+
+      """
+    expect run_command("suggest in --limit 0") == CommandResult { stdout }
+    expect run_command("explain in 1 2").exit_code == 0
+  })
+}
+
+test "plan needs a file, a limit and a capacity from 1 to 1,000,000" with scenarios {
+  with_records(family, () => {
+    for capacity in ["", "--capacity 0", "--capacity 1000001", "--capacity 2.5"] {
+      expect run_command("plan in --limit 0 {capacity}").exit_code == 2
+    }
+
+    expect run_command("plan in --capacity 1").exit_code == 2
+    expect run_command("plan x --limit 0 --capacity 1").exit_code == 2
+    expect run_command("plan in --limit 0 --capacity 1000000").stdout.contains("capacity 1,000,000")
+  })
+}
+
+test "rejected records give no plan, and no warning" with scenarios {
+  with_records("E1 - -; R1 R2 -; R2 R1 -", () => {
+    stderr = "flock: R1 is recorded as its own ancestor: R1, child of R2, child of R1\n"
+    expect run_command("plan in --limit 0 --capacity 1") == CommandResult { exit_code: 1, stderr }
+  })
+}

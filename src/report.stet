@@ -47,8 +47,7 @@ pub fn write(flock: Flock, options: Options) {
   )
 
   (ewes, phrases) = parallel.both_complete(() => flock.proposed(:ewe), () => Wording(flock, index))
-  print("{ewes.size.with_noun("ewe")} and {index.rams.size.with_noun("ram")}, ")
-  print("with a limit of {options.limit} over six generations\n")
+  print(wording.first_line(ewes.size, index.rams.size, options.limit))
   print(wording.rowless_list(flock, rowless))
 
   top = min(options.top else Int.max_value(), index.rams.size)

@@ -5,9 +5,14 @@ import ./flock { Flock, Id }
 import ./pedigree { Gap, Pedigree }
 import ./ram_index { RamIndex }
 import ./reasons { Reason, named_ancestors }
-import ./score { Score }
+import ./score { Limit, Score }
 
-// ## The parents that have no row
+// ## The top of a report
+
+pub fn first_line(ewe_count: Size, ram_count: Size, limit: Limit) -> Text {
+  mates = "{ewe_count.with_noun("ewe")} and {ram_count.with_noun("ram")}"
+  "{mates}, with a limit of {limit} over six generations\n"
+}
 
 pub fn rowless_list(flock: Flock, parents: [Id]) -> Text {
   if parents.is_empty() { return "" }
@@ -51,8 +56,22 @@ fn add_unnamed(edit out: Text, ancestors: Int) {
   if ancestors > named_ancestors { out.add(" and {ancestors - named_ancestors} more") }
 }
 
+// Appends a pair's score, and the ancestors that add most to it.
+pub fn add_reason(edit out: Text, flock: Flock, index: RamIndex, total: Score, reason: Reason) {
+  add_total(edit out, total)
+  if total == 0 { return }
+
+  for share in reason.largest().first_items(reason.count) {
+    add_ancestor(edit out, flock, index.ids[share.ancestor()])
+    add_share(edit out, share.score())
+  }
+
+  out.truncate(out.size - 1)
+  add_unnamed(edit out, reason.count)
+}
+
 // Ends a line, with a flag that names the nearest missing parent and counts the rest, if any.
-fn add_ending(edit out: Text, flock: Flock, gaps: [Gap]) {
+pub fn add_ending(edit out: Text, flock: Flock, gaps: [Gap]) {
   if gaps.first() is some(nearest) {
     out.add("  [missing: ")
     nearest.describe(edit out, flock)
@@ -239,17 +258,7 @@ fn Page.add_ram(edit self, ram: u32, total: Score, reason: Reason) {
   edit out = @text
   out.clear()
   add_opening(edit out, @flock, @index.rams[ram])
-  add_total(edit out, total)
-  if total != 0 {
-    for share in reason.largest().first_items(reason.count) {
-      add_ancestor(edit out, @flock, @index.ids[share.ancestor()])
-      add_share(edit out, share.score())
-    }
-
-    out.truncate(out.size - 1)
-    add_unnamed(edit out, reason.count)
-  }
-
+  add_reason(edit out, @flock, @index, total, reason)
   add_ending(edit out, @flock, @wording.gaps[ram])
   @bytes.extend(@text)
 }

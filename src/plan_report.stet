@@ -1,0 +1,81 @@
+// Writes a plan, with each ram's mob.
+import cli
+import ./flock { Flock, Id }
+import ./pairings { Pairings }
+import ./pedigree { Pedigree }
+import ./plan { Plan }
+import ./reasons { Reason }
+import ./records { Capacity, max_capacity }
+import ./report
+import ./score { Limit }
+import ./wording
+
+pub type UsualCapacity = Int where 1 <= it <= max_capacity
+
+pub data Options {
+  limit: Limit,             // the highest inbreeding to accept in a lamb, such as 1/16 or 6.25%
+  capacity: UsualCapacity,  // the most ewes for a ram that has no capacity in FILE
+}
+
+pub Options is cli.Cli { limit as "--limit LIMIT", capacity as "--capacity N" }
+
+// `capacities` has those that the book gives, by tag.
+pub fn write(flock: Flock, capacities: Map<Text, Capacity>, options: Options) {
+  plan = Plan(flock, options.limit, options.capacity, capacities)
+  top = wording.first_line(plan.ewes.size, plan.index.rams.size, options.limit)
+    + summary(plan)
+    + wording.rowless_list(flock, flock.rowless_parents())
+
+  report.print(top + mobs(flock, plan))
+}
+
+fn summary(plan: Plan) -> Text {
+  scores = List.filled_by(plan.ewes.size, ewe => plan.score_of(ewe)).filter_map(each => each)
+  var out = "Placed {scores.size.with_commas()} of {plan.ewes.size.with_noun("ewe")}"
+  if scores.max() is some(highest) {
+    out.add(": average score ")
+    score.add_average(edit out, scores)
+    out.add(", highest ")
+    score.add_with_percent(edit out, highest)
+  }
+
+  out + "\n"
+}
+
+fn mobs(flock: Flock, plan: Plan) -> Text {
+  var out = "", pairings = Pairings(plan.index)
+  groups = plan.groups()
+  for ram, mob in groups.mobs {
+    out.add("\nRam {flock.tag(plan.index.rams[ram])}: {mob.size.with_noun("ewe")}, ")
+    out.add("capacity {plan.choices.capacities[ram].with_commas()}")
+    add_flag(edit out, flock, plan.index.rams[ram])
+    for ewe in mob {
+      // A plan keeps only the scores, so her reason is found again.
+      var reason = Reason()
+      pairings.score(plan.index, Pedigree(flock, plan.ewes[ewe]))
+      pairings.each_join((joined, ancestor, added) => {
+        if joined == ram { reason.add(ancestor, added) }
+      })
+
+      out.add("  Ewe {flock.tag(plan.ewes[ewe])}: ")
+      wording.add_reason(edit out, flock, plan.index, pairings.scores[ram], reason)
+      add_flag(edit out, flock, plan.ewes[ewe])
+    }
+  }
+
+  if not groups.unplaced.is_empty() { out.add("\nNot placed:\n") }
+  for ewe in groups.unplaced {
+    out.add("  Ewe {flock.tag(plan.ewes[ewe])}: ")
+    out.add(
+      if plan.has_suitable_ram(ewe) { "every suitable ram is full" } else { "no suitable ram" }
+    )
+    add_flag(edit out, flock, plan.ewes[ewe])
+  }
+
+  out
+}
+
+// Ends an animal's line.
+fn add_flag(edit out: Text, flock: Flock, animal: Id) {
+  wording.add_ending(edit out, flock, Pedigree(flock, animal).gaps())
+}
