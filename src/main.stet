@@ -1,5 +1,5 @@
 // flock suggest FILE --limit LIMIT [--top N]
-// flock plan FILE --limit LIMIT --capacity N
+// flock plan FILE --limit LIMIT --capacity N [--csv]
 // flock explain FILE RAM EWE
 //
 // Exits with 1 if the records are rejected or lack the pair, and with 2 for a bad command line or a

@@ -445,3 +445,50 @@ test "rejected records give no plan, and no warning" with scenarios {
     expect run_command("plan in --limit 0 --capacity 1") == CommandResult { exit_code: 1, stderr }
   })
 }
+
+test "plan --csv has a row for each ewe, and its summary goes to standard error" with scenarios {
+  text = """
+    tag,sex,sire,dam,mate,capacity
+    1,ram,50,51,yes,
+    9,ewe,50,,no,
+    "A,7",ewe,,9,yes,
+    10,ewe,1,9,yes,
+    11,ewe,60,61,yes,
+
+    """
+  with_book(text, () => {
+    stdout = """
+      ewe,ram,score,ewe_missing,ram_missing
+      10,,,2,
+      11,1,0,2,2
+      "A,7",1,0.0625,1,2
+
+      """
+    stderr = """
+      3 ewes and 1 ram, with a limit of 6.25% over six generations
+      Placed 2 of 3 ewes: average score 1/32 (~3.13%), highest 1/16 (6.25%)
+
+      Parents with no row (check these tags):
+        sire 50
+        dam 51
+        sire 60
+        dam 61
+
+      """
+    expect run_command("plan in --limit 6.25% --capacity 5 --csv")
+      == CommandResult { stdout, stderr }
+  })
+}
+
+test "plan --csv quotes a tag only if it has a comma or a quote, and warns first" with scenarios {
+  tags: List<Text> = ["#1", "=1", "1 2", "1;2", "7/20", `"1""2"`, "TĀNE"]
+  rows = tags.map(tag => "{tag},ewe,,\n")
+  with_book("tag,sex,sire,dam\n\"R,1\",ram,,\n{rows.join("")}", () => {
+    lines = [0, 1, 2, 5, 3, 4, 6].map(at => "{tags[at]},\"R,1\",0,1,1\n")
+    top = "7 ewes and 1 ram, with a limit of 0 over six generations\n"
+    expect run_command("plan in --csv --limit 0 --capacity 7") == CommandResult {
+      stdout: "ewe,ram,score,ewe_missing,ram_missing\n{lines.join("")}",
+      stderr: "{warning}{top}Placed 7 of 7 ewes: average score 0, highest 0\n",
+    }
+  })
+}

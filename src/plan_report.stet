@@ -1,5 +1,7 @@
-// Writes a plan, with each ram's mob.
+// Writes a plan, as each ram's mob or as CSV.
 import cli
+import csv
+import io
 import ./flock { Flock, Id }
 import ./pairings { Pairings }
 import ./pedigree { Pedigree }
@@ -15,9 +17,12 @@ pub type UsualCapacity = Int where 1 <= it <= max_capacity
 pub data Options {
   limit: Limit,             // the highest inbreeding to accept in a lamb, such as 1/16 or 6.25%
   capacity: UsualCapacity,  // the most ewes for a ram that has no capacity in FILE
+  is_csv: Bool,             // print a row for each ewe, and send the summary to standard error
 }
 
-pub Options is cli.Cli { limit as "--limit LIMIT", capacity as "--capacity N" }
+pub Options is cli.Cli {
+  limit as "--limit LIMIT", capacity as "--capacity N", is_csv as "--csv"
+}
 
 // `capacities` has those that the book gives, by tag.
 pub fn write(flock: Flock, capacities: Map<Text, Capacity>, options: Options) {
@@ -26,7 +31,12 @@ pub fn write(flock: Flock, capacities: Map<Text, Capacity>, options: Options) {
     + summary(plan)
     + wording.rowless_list(flock, flock.rowless_parents())
 
-  report.print(top + mobs(flock, plan))
+  if options.is_csv {
+    io.print_error(top.trim_suffix("\n"))
+    report.print(rows(flock, plan))
+  } else {
+    report.print(top + mobs(flock, plan))
+  }
 }
 
 fn summary(plan: Plan) -> Text {
@@ -78,4 +88,26 @@ fn mobs(flock: Flock, plan: Plan) -> Text {
 // Ends an animal's line.
 fn add_flag(edit out: Text, flock: Flock, animal: Id) {
   wording.add_ending(edit out, flock, Pedigree(flock, animal).gaps())
+}
+
+fn rows(flock: Flock, plan: Plan) -> Text {
+  var out = csv.Writer.for_programs(',', :lf)
+  out.write_row(["ewe", "ram", "score", "ewe_missing", "ram_missing"])
+  for at, ewe in plan.ewes {
+    ram = plan.places[at].map(position => plan.index.rams[position])
+    out.write_row([
+      flock.tag(ewe),
+      ram.map(id => flock.tag(id)) else "",
+      plan.score_of(at).map(each => score.decimal(each)) else "",
+      missing_cell(flock, ewe),
+      ram.map(id => missing_cell(flock, id)) else "",
+    ])
+  }
+
+  out.take_text()
+}
+
+// Returns the generation of an animal's nearest missing parent, or a blank if it has none.
+fn missing_cell(flock: Flock, animal: Id) -> Text {
+  if Pedigree(flock, animal).gaps().first() is some(nearest) { "{nearest.generation}" } else { "" }
 }
