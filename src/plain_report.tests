@@ -74,7 +74,7 @@ fn ram_line(flock: Flock, ram: Id, total: Score, found: [Share]) -> Text {
   out + flag(flock, ram) + "\n"
 }
 
-fn flag(flock: Flock, animal: Id) -> Text {
+pub fn flag(flock: Flock, animal: Id) -> Text {
   gaps = Pedigree(flock, animal).gaps()
   nearest = gaps.first() else return ""
   var out = "  [missing: "
