@@ -1,4 +1,5 @@
 // Shares a flock's ewes out among its rams.
+import parallel
 import ./choices { Choices }
 import ./flock { Flock, Id }
 import ./pairings { Pairings }
@@ -31,15 +32,23 @@ pub fn Plan.new(flock: Flock, limit: Limit, usual: Capacity, own: Map<Text, Capa
   Plan { index, ewes, choices, places }
 }
 
+// The cores score this many ewes between them at a time, so that few scores are held twice.
+const ewes_per_round = 1 << 10
+
 fn all_scores(flock: Flock, index: RamIndex, ewes: [Id]) -> List<u32> {
-  var scores = List<u32>(), pairings = Pairings(index)
+  var scores = List<u32>()
   scores.reserve_exact(ewes.size * index.rams.size)
-  for ewe in ewes {
-    pairings.score(index, Pedigree(flock, ewe))
-    scores.extend(pairings.scores)
+  for round in ewes.chunks(ewes_per_round) {
+    for hers in parallel.map(round, ewe => her_scores(flock, index, ewe)) { scores.extend(hers) }
   }
 
   scores
+}
+
+fn her_scores(flock: Flock, index: RamIndex, ewe: Id) -> List<u32> {
+  var pairings = Pairings(index)
+  pairings.score(index, Pedigree(flock, ewe))
+  pairings.scores
 }
 
 // Returns a ewe's score with her ram, or none if she's unplaced.

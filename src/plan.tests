@@ -44,3 +44,11 @@ test "a plan says why each ewe is unplaced, and has her in just one group" {
   expect List.filled_by(4, ewe => plan.score_of(ewe)) == [none, none, 0, whole / 16]
   expect not plan.has_suitable_ram(0) and plan.has_suitable_ram(1)
 }
+
+test "ewes that take several rounds to score each get their own scores" {
+  ewes = List.filled_by(2 * ewes_per_round + 1, n => "E{n} R{n % 3} -")
+  plan = Plan(flock_of("R0 - -; R1 - -; {ewes.join(";")}"), sixteenths(0), 1, Map())
+  for ewe in 0..ewes.size {
+    expect plan.choices.scores_of(ewe) == [0, 1].map(ram => u32(Int(ewe % 3 == ram) * whole / 4))
+  }
+}

@@ -3,9 +3,10 @@ import cli
 import csv
 import io
 import ./flock { Flock, Id }
-import ./pairings { Pairings }
+import ./kinship { Scorer }
 import ./pedigree { Pedigree }
 import ./plan { Plan }
+import ./ram_index { RamIndex }
 import ./reasons { Reason }
 import ./records { Capacity, max_capacity }
 import ./report
@@ -53,22 +54,16 @@ fn summary(plan: Plan) -> Text {
 }
 
 fn mobs(flock: Flock, plan: Plan) -> Text {
-  var out = "", pairings = Pairings(plan.index)
+  var out = "", scorer = Scorer.new()
   groups = plan.groups()
   for ram, mob in groups.mobs {
     out.add("\nRam {flock.tag(plan.index.rams[ram])}: {mob.size.with_noun("ewe")}, ")
     out.add("capacity {plan.choices.capacities[ram].with_commas()}")
     add_flag(edit out, flock, plan.index.rams[ram])
     for ewe in mob {
-      // A plan keeps only the scores, so her reason is found again.
-      var reason = Reason()
-      pairings.score(plan.index, Pedigree(flock, plan.ewes[ewe]))
-      pairings.each_join((joined, ancestor, added) => {
-        if joined == ram { reason.add(ancestor, added) }
-      })
-
       out.add("  Ewe {flock.tag(plan.ewes[ewe])}: ")
-      wording.add_reason(edit out, flock, plan.index, pairings.scores[ram], reason)
+      reason = reason_for(edit scorer, flock, plan.index, plan.index.rams[ram], plan.ewes[ewe])
+      wording.add_reason(edit out, flock, plan.index, plan.choices.scores_of(ewe)[ram], reason)
       add_flag(edit out, flock, plan.ewes[ewe])
     }
   }
@@ -83,6 +78,14 @@ fn mobs(flock: Flock, plan: Plan) -> Text {
   }
 
   out
+}
+
+// A plan keeps only the scores, so each of its pairs is joined again.
+fn reason_for(edit scorer: Scorer, flock: Flock, index: RamIndex, ram: Id, ewe: Id) -> Reason {
+  var reason = Reason(), found = scorer.joins(flock, Pedigree(flock, ram), Pedigree(flock, ewe))
+  found.sort_by_int(joins => joins.ancestor)
+  for joins in found { reason.add(index.numbers[joins.ancestor], u32(joins.score)) }
+  reason
 }
 
 // Ends an animal's line.
