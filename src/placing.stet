@@ -53,8 +53,9 @@ fn Yard.move(edit self, choices: Choices, ewe: u32, place: Size, free_slot: Size
 
 // The cheapest chains that have been found for one ewe.
 type Search {
-  changes: List<Int>,      // By place. It has what the chain to there adds to the total score.
+  changes: List<Total>,    // By place. It has what the chain to there adds to the total score.
   came_from: List<Size?>,  // By place. It's none if she goes straight there.
+  waiting: Heap<Visit> = Heap(),
   visited: List<Size> = [],
 
   // The cheapest whole chain ends at this place, and has this cost.
@@ -62,13 +63,20 @@ type Search {
   cost: Cost = unplaced_cost,
 }
 
-// With this change, a chain would cost more than leaving her unplaced.
+// With this change, a chain would cost more than leaving her unplaced. A real one's is always less.
 const unreached = Int(2 * unplaced_cost / score_cost)
+
+type Total = Int where -unreached <= it <= unreached
+
+// A ram that a chain has reached. `cost` includes his price, and no chain through him costs less.
+type Visit { cost: Cost, ram: Size }
+
+fn is_cheaper(visit: Visit, other: Visit) -> Bool { visit.cost < other.cost }
 
 fn Yard.search(self, choices: Choices, ewe: u32) -> Search {
   ram_count = @mobs.size
   var search = Search {
-    changes: List.filled(ram_count + 1, unreached),
+    changes: List.filled(ram_count + 1, Total(unreached)),
     came_from: List<Size?>.filled(ram_count + 1, none),
     end: ram_count,
   }
@@ -76,10 +84,10 @@ fn Yard.search(self, choices: Choices, ewe: u32) -> Search {
   var hers = List.filled(ram_count + 1, barred)
   mob.find_changes(edit hers, choices, ewe, 0)
   search.extend(self, choices, none, hers)
+  while search.waiting.pop(is_cheaper) is some(Visit { cost, ram }) and cost < search.cost {
+    // A cheaper chain may have reached him since.
+    if cost > score_cost * search.changes[ram] + @prices[ram] { continue }
 
-  var waiting = List.filled_by(ram_count, ram => Size(ram))
-  while search.nearest(waiting, @prices) is some(at) {
-    ram = waiting.swap_remove(at)
     search.visited.push(ram)
     if @mobs[ram].lowest_changes() is some(moves) { search.extend(self, choices, ram, moves) }
   }
@@ -87,28 +95,46 @@ fn Yard.search(self, choices: Choices, ewe: u32) -> Search {
   search
 }
 
-// Returns a position in `waiting`, or none if no chain through those rams could be cheaper.
-fn Search.nearest(self, waiting: [Size], prices: [Cost]) -> Size? {
-  var nearest: Size? = none, lowest = @cost
-  for at, ram in waiting {
-    cost = score_cost * @changes[ram] + prices[ram]
-    if cost < lowest { (nearest, lowest) = (at, cost) }
-  }
-
-  nearest
-}
+// Few moves make a chain cheaper, so this many are tested at once.
+const moves_per_test = 32
 
 // Tries one more move, from a ram or from the start. `moves` has its change for each place.
-fn Search.extend(edit self, yard: Yard, choices: Choices, from: Size?, moves: [Change]) {
-  so_far = if from is some(ram) { @changes[ram] } else { 0 }
-  for place, change in moves {
-    if so_far + change >= @changes[place] or change == barred { continue }
+simd fn Search.extend(edit self, yard: Yard, choices: Choices, from: Size?, moves: [Change]) {
+  so_far: Total = if from is some(ram) { @changes[ram] } else { 0 }
+  for start in 0..moves.size by moves_per_test {
+    end = min(start + moves_per_test, moves.size)
+    if not shortens_any(so_far, moves[start..end], @changes[start..end]) { continue }
 
-    (@changes[place], @came_from[place]) = (so_far + change, from)
-    if yard.cost_to_end_at(choices, place) is some(last) {
-      cost = score_cost * @changes[place] + last
-      if cost < @cost { (@end, @cost) = (place, cost) }
+    for place in start..end {
+      if shortens(so_far, moves[place], @changes[place]) {
+        (@changes[place], @came_from[place]) = (so_far + moves[place], from)
+        @reach(yard, choices, place)
+      }
     }
+  }
+}
+
+inline fn shortens(so_far: Total, change: Change, known: Total) -> Bool {
+  (change != barred) & (so_far + change < known)
+}
+
+inline fn shortens_any(so_far: Total, moves: [Change], known: [Total]) -> Bool {
+  require moves.size == known.size
+
+  var found = 0
+  for at, change in moves { found |= Int(shortens(so_far, change, known[at])) }
+  found != 0
+}
+
+// The new chain to this place may end there, or go on by one of its ewes.
+fn Search.reach(edit self, yard: Yard, choices: Choices, place: Size) {
+  cost = score_cost * @changes[place]
+  if yard.cost_to_end_at(choices, place) is some(last) and cost + last < @cost {
+    (@end, @cost) = (place, cost + last)
+  }
+
+  if yard.prices.get(place) is some(price) and cost + price < @cost {
+    @waiting.push(Visit { cost: cost + price, ram: place }, is_cheaper)
   }
 }
 
