@@ -2,6 +2,8 @@
 //
 // Here a ram or a ewe is a position among those that are up for mating, and a plan is a list that
 // has each ewe's ram, or none if she's unplaced. So no ewe can be in it twice.
+part proofs/pricing
+
 import ./records { Capacity }
 import ./score { Score, whole }
 
@@ -69,6 +71,14 @@ pub spec fn Choices.is_best(self, plan: [u32?]) -> Bool {
   }
 }
 
+pub spec fn Choices.wastes_no_room(self, plan: [u32?]) -> Bool {
+  every ewe, place in plan {
+    every ram, capacity in @capacities {
+      if place is none and @score(ewe, ram) <= @highest { mob_size(plan, ram) == capacity }
+    }
+  }
+}
+
 // ## The check
 
 // The three tests make one cost: `unplaced_cost` for each unplaced ewe, `score_cost` for each unit
@@ -85,20 +95,35 @@ pub fn growth_cost(size: Int) -> Cost { 2 * Cost(size) + 1 }
 // Suppose that a ewe pays a ram's price on top of her own cost, and that he earns it. If no ewe and
 // no ram could do better alone at these prices, then no plan costs less, since the payments cancel.
 pub fn Choices.is_best_at(self, plan: [u32?], prices: [Cost]) -> Bool {
+  claim if result { @is_best(plan) }
+
+  // No ewe is left out while a ram that suits her has room.
+  claim if result { @wastes_no_room(plan) }
+
   if plan.size != @ewe_count or prices.size != @capacities.size { return false }
 
   for ewe, place in plan {
+    invariant every done in 0..ewe { @suits_ewe(done, plan[done], prices) }
+
     if not @is_best_for_ewe(ewe, place, prices) { return false }
   }
 
   for ram, size in mob_sizes(plan, prices.size) {
+    invariant every done in 0..ram {
+      suits_ram(mob_size(plan, done), @capacities[done], prices[done])
+    }
+
     if not is_best_for_ram(size, @capacities[ram], prices[ram]) { return false }
   }
 
+  proof settled_plan_is_best(self, plan, prices)
   true
 }
 
 fn Choices.is_best_for_ewe(self, ewe: Size, place: u32?, prices: [Cost]) -> Bool {
+  proved require prices.size == @capacities.size
+  claim if result { @suits_ewe(ewe, place, prices) }
+
   scores = @scores_of(ewe)
   var paid = unplaced_cost
   if place is some(ram) {
@@ -117,8 +142,12 @@ fn is_best_for_ram(size: Int, capacity: Capacity, price: Cost) -> Bool {
 }
 
 fn mob_sizes(plan: [u32?], ram_count: Size) -> List<Int> {
+  claim result.size == ram_count and every ram, size in result { size == mob_size(plan, ram) }
+
   var sizes = List.filled(ram_count, 0)
-  for place in plan {
+  for done, place in plan {
+    invariant every ram, size in sizes { size == mob_size(plan[..done], ram) }
+
     if place is some(ram) { sizes[ram] += 1 }
   }
 

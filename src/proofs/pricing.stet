@@ -1,0 +1,181 @@
+// Why a plan is the best if, at some prices, no ewe and no ram could do better alone.
+part of choices
+
+spec fn price_of(prices: [Cost], place: u32?) -> Int {
+  if place is some(ram) { prices.get(ram) else 0 } else { 0 }
+}
+
+spec fn Choices.own_cost(self, ewe: Int, place: u32?) -> Int {
+  if place is some(ram) { score_cost * @score(ewe, ram) } else { unplaced_cost }
+}
+
+spec fn Choices.suits_ewe(self, ewe: Int, place: u32?, prices: [Cost]) -> Bool {
+  paid = @own_cost(ewe, place) + price_of(prices, place)
+  is_suitable = if place is some(ram) { ram < prices.size and @score(ewe, ram) <= @highest }
+  is_suitable and paid <= unplaced_cost and every ram, price in prices {
+    if @score(ewe, ram) <= @highest { paid <= score_cost * @score(ewe, ram) + price }
+  }
+}
+
+spec fn suits_ram(size: Int, capacity: Int, price: Int) -> Bool {
+  0 <= size <= capacity
+    and (size == capacity or price <= 2 * size + 1)
+    and (size == 0 or price >= 2 * size - 1)
+}
+
+spec fn Choices.is_settled(self, plan: [u32?], prices: [Cost]) -> Bool {
+  plan.size == @ewe_count
+    and prices.size == @capacities.size
+    and (every ewe, place in plan { @suits_ewe(ewe, place, prices) })
+    and every ram, price in prices { suits_ram(mob_size(plan, ram), @capacities[ram], price) }
+}
+
+// ## What the ewes pay, the rams earn
+
+spec fn earnings(plan: [u32?], prices: [Cost], end: Int) -> Int {
+  range_list(0, end).sum(ram => (prices.get(ram) else 0) * mob_size(plan, ram))
+}
+
+spec fn payments(plan: [u32?], prices: [Cost]) -> Int { plan.sum(place => price_of(prices, place)) }
+
+proof fn one_rams_earnings(plan: [u32?], prices: [Cost], ram: Int) {
+  require 0 <= ram < prices.size
+  claim payments(plan, prices[..ram + 1])
+    == payments(plan, prices[..ram]) + prices[ram] * mob_size(plan, ram)
+
+  if plan.size > 0 { one_rams_earnings(plan[..plan.size - 1], prices, ram) }
+}
+
+proof fn payments_are_earned(plan: [u32?], prices: [Cost], end: Int) {
+  require 0 <= end <= prices.size
+  decreases end
+  claim payments(plan, prices[..end]) == earnings(plan, prices, end)
+
+  if end > 0 {
+    payments_are_earned(plan, prices, end - 1)
+    one_rams_earnings(plan, prices, end - 1)
+  }
+}
+
+// ## No other plan costs less
+
+spec fn Choices.ewes_cost(self, plan: [u32?]) -> Int {
+  unplaced_cost * (plan.size - placed_count(plan)) + score_cost * @total_score(plan)
+}
+
+proof fn ewes_pay_no_less(choices: Choices, plan: [u32?], other: [u32?], prices: [Cost]) {
+  require plan.size == other.size
+  require every ewe, place in plan { choices.suits_ewe(ewe, place, prices) }
+  require every ewe, place in other {
+    if place is some(ram) {
+      ram < prices.size and choices.score(ewe, ram) <= choices.highest
+    }
+  }
+
+  claim choices.ewes_cost(plan) + payments(plan, prices)
+    <= choices.ewes_cost(other) + payments(other, prices)
+
+  if plan.size > 0 {
+    ewes_pay_no_less(choices, plan[..plan.size - 1], other[..plan.size - 1], prices)
+    one_more_ewe(choices, plan)
+    one_more_ewe(choices, other)
+  }
+}
+
+proof fn one_more_ewe(choices: Choices, plan: [u32?]) {
+  require plan.size > 0
+  claim choices.ewes_cost(plan)
+    == choices.ewes_cost(plan[..plan.size - 1])
+      + choices.own_cost(plan.size - 1, plan[plan.size - 1])
+}
+
+proof fn ram_does_no_better(size: Int, other: Int, capacity: Int, price: Int) {
+  require suits_ram(size, capacity, price), 0 <= other <= capacity
+  claim size * size - price * size <= other * other - price * other
+
+  prove (other - size) * (other + size - price) >= 0
+}
+
+spec fn squares(plan: [u32?], end: Int) -> Int {
+  range_list(0, end).sum(ram => mob_size(plan, ram) * mob_size(plan, ram))
+}
+
+proof fn rams_do_no_better(
+  choices: Choices,
+  plan: [u32?],
+  other: [u32?],
+  prices: [Cost],
+  end: Int,
+) {
+  require choices.is_settled(plan, prices), choices.allows(other), 0 <= end <= prices.size
+  decreases end
+  claim squares(plan, end) - earnings(plan, prices, end)
+    <= squares(other, end) - earnings(other, prices, end)
+
+  if end > 0 {
+    ram = end - 1
+    rams_do_no_better(choices, plan, other, prices, ram)
+    ram_does_no_better(
+      mob_size(plan, ram),
+      mob_size(other, ram),
+      choices.capacities[ram],
+      prices[ram],
+    )
+  }
+}
+
+// ## Each test outweighs the later ones
+
+spec fn placed_below(plan: [u32?], end: Int) -> Int {
+  plan.count(place => place is some(ram) and ram < end)
+}
+
+proof fn one_more_mob(plan: [u32?], ram: Int) {
+  claim placed_below(plan, ram + 1) == placed_below(plan, ram) + mob_size(plan, ram)
+}
+
+proof fn squares_are_bounded(plan: [u32?], end: Int) {
+  require end >= 0, plan.size < 1 << 32
+  decreases end
+  claim 0 <= squares(plan, end) <= (1 << 32) * placed_below(plan, end)
+
+  if end > 0 {
+    squares_are_bounded(plan, end - 1)
+    one_more_mob(plan, end - 1)
+    size = mob_size(plan, end - 1)
+    prove 0 <= size * size <= (1 << 32) * size
+  }
+}
+
+proof fn total_is_bounded(choices: Choices, plan: [u32?]) {
+  require choices.allows(plan)
+  claim 0 <= choices.total_score(plan) <= whole * plan.size
+}
+
+proof fn no_plan_is_preferred(choices: Choices, plan: [u32?], other: [u32?], prices: [Cost]) {
+  require choices.is_settled(plan, prices), choices.allows(other)
+  claim not choices.prefers(other, plan)
+
+  ewes_pay_no_less(choices, plan, other, prices)
+  rams_do_no_better(choices, plan, other, prices, prices.size)
+  payments_are_earned(plan, prices, prices.size)
+  payments_are_earned(other, prices, prices.size)
+  prove choices.ewes_cost(plan) + choices.sum_of_squares(plan)
+    <= choices.ewes_cost(other) + choices.sum_of_squares(other)
+
+  squares_are_bounded(plan, prices.size)
+  squares_are_bounded(other, prices.size)
+  total_is_bounded(choices, plan)
+  total_is_bounded(choices, other)
+}
+
+proof fn settled_plan_is_best(choices: Choices, plan: [u32?], prices: [Cost]) {
+  require choices.is_settled(plan, prices)
+  claim choices.is_best(plan) and choices.wastes_no_room(plan)
+
+  prove every other: List<u32?> {
+    if choices.allows(other) { not choices.prefers(other, plan) }
+  } by {
+    no_plan_is_preferred(choices, plan, other, prices)
+  }
+}
