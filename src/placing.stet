@@ -9,6 +9,9 @@ import ./mob { Change, Mob, barred }
 
 // Returns each ewe's ram, or none if she's unplaced.
 pub fn best_plan(choices: Choices) -> List<u32?> {
+  // The search isn't proved. These hold because its answer is checked.
+  claim choices.is_best(result) and choices.wastes_no_room(result)
+
   var yard = Yard(choices)
   for ewe in 0..choices.ewe_count { yard.add(choices, ewe) }
 

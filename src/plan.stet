@@ -1,6 +1,6 @@
 // Shares a flock's ewes out among its rams.
 import parallel
-import ./choices { Choices }
+import ./choices { Choices, mob_size }
 import ./flock { Flock, Id }
 import ./pairings { Pairings }
 import ./pedigree { Pedigree }
@@ -16,9 +16,36 @@ pub type Plan {
   pub readonly choices: Choices,
   pub readonly places: List<u32?>,  // By ewe. It has her ram's position in `index.rams`.
 }
+  claim @choices.ewe_count == @ewes.size and @choices.capacities.size == @index.rams.size
+  claim @choices.is_best(@places) and @choices.wastes_no_room(@places)
 
 // `own` has the capacities that the book gives, by tag. Every other ram has the `usual` one.
 pub fn Plan.new(flock: Flock, limit: Limit, usual: Capacity, own: Map<Text, Capacity>) -> Plan {
+  // It's chosen for just the animals that are up for mating, by their scores and the breeder's
+  // limit.
+  claim identical(result.index.flock, flock)
+    and flock.proposes_just(:ram, result.index.rams)
+    and flock.proposes_just(:ewe, result.ewes)
+  claim every at, ewe in result.ewes {
+    every ram in 0..result.index.rams.size {
+      result.choices.score(at, ram) == result.index.pair(ram, ewe).score()
+    }
+  }
+
+  claim every each: Score { (each <= result.choices.highest) == limit.admits(each) }
+
+  // No pair is above the limit, and no ram is over his own capacity.
+  claim every at, place in result.places {
+    if place is some(ram) {
+      limit.admits(result.index.pair(ram, result.ewes[at]).score())
+    }
+  }
+
+  claim every at, ram in result.index.rams {
+    result.choices.capacities[at] == (own.get(flock.tag(ram)) else usual)
+      and mob_size(result.places, at) <= result.choices.capacities[at]
+  }
+
   index = RamIndex.new(flock, flock.proposed(:ram))
   ewes = flock.proposed(:ewe)
   choices = Choices {
@@ -36,16 +63,47 @@ pub fn Plan.new(flock: Flock, limit: Limit, usual: Capacity, own: Map<Text, Capa
 const ewes_per_round = 1 << 10
 
 fn all_scores(flock: Flock, index: RamIndex, ewes: [Id]) -> List<u32> {
+  proved require identical(index.flock, flock)
+  claim are_scores(result, index, ewes)
+
   var scores = List<u32>()
   scores.reserve_exact(ewes.size * index.rams.size)
-  for round in ewes.chunks(ewes_per_round) {
-    for hers in parallel.map(round, ewe => her_scores(flock, index, ewe)) { scores.extend(hers) }
+  var done = 0
+  while done < ewes.size {
+    invariant 0 <= done <= ewes.size and are_scores(scores, index, ewes[..done])
+
+    round = ewes[done..].first_items(ewes_per_round)
+    for at, hers in parallel.map(round, ewe => her_scores(flock, index, ewe)) {
+      invariant are_scores(scores, index, ewes[..done + at])
+
+      proof one_more_row(scores, hers, index, ewes[..done + at + 1])
+      scores.extend(hers)
+    }
+
+    done += round.size
   }
 
   scores
 }
 
+spec fn are_scores(scores: [u32], index: RamIndex, ewes: [Id]) -> Bool {
+  scores.size == ewes.size * index.rams.size and every at, ewe in ewes {
+    every ram in 0..index.rams.size {
+      scores.get(at * index.rams.size + ram) is some(each) and each == index.pair(ram, ewe).score()
+    }
+  }
+}
+
+proof fn one_more_row(scores: [u32], hers: [u32], index: RamIndex, ewes: [Id]) {
+  require ewes.size > 0, are_scores(scores, index, ewes[..ewes.size - 1])
+  require index.are_scores(hers, ewes[ewes.size - 1])
+  claim are_scores(scores + hers, index, ewes)
+}
+
 fn her_scores(flock: Flock, index: RamIndex, ewe: Id) -> List<u32> {
+  proved require identical(index.flock, flock)
+  claim index.are_scores(result, ewe)
+
   var pairings = Pairings(index)
   pairings.score(index, Pedigree(flock, ewe))
   pairings.scores
@@ -55,15 +113,34 @@ fn her_scores(flock: Flock, index: RamIndex, ewe: Id) -> List<u32> {
 pub fn Plan.score_of(self, ewe: Size) -> Score? { Score(@choices.scores_of(ewe)[try @places[ewe]]) }
 
 pub fn Plan.has_suitable_ram(self, ewe: Size) -> Bool {
+  claim result == any ram in 0..@index.rams.size { @choices.score(ewe, ram) <= @choices.highest }
+
   @choices.scores_of(ewe).any(each => each <= @choices.highest)
 }
 
 // The ewes of each ram, and those that have none, as positions in `Plan.ewes` and in its order.
 pub data Groups { mobs: List<List<Size>>, unplaced: List<Size> }
 
+pub spec fn is_group(group: [Size], places: [u32?], ram: Int?) -> Bool {
+  every ewe: Size {
+    belongs = ewe < places.size
+      and if places[ewe] is some(his) { ram == Int(his) } else { ram is none }
+    group.count_of(ewe) == Int(belongs)
+  }
+}
+
 pub fn Plan.groups(self) -> Groups {
+  // Each ewe is listed once, with her own ram or as unplaced, and no other is listed.
+  claim result.mobs.size == @index.rams.size
+  claim every ram, mob in result.mobs { is_group(mob, @places, ram) }
+  claim is_group(result.unplaced, @places, none)
+
   var mobs = List.filled(@index.rams.size, List<Size>()), unplaced = List<Size>()
   for ewe, place in @places {
+    invariant mobs.size == @index.rams.size
+    invariant every ram, mob in mobs { is_group(mob, @places[..ewe], ram) }
+    invariant is_group(unplaced, @places[..ewe], none)
+
     if place is some(ram) { mobs[ram].push(ewe) } else { unplaced.push(ewe) }
   }
 

@@ -27,6 +27,19 @@ pub Options is cli.Cli {
 
 // `capacities` has those that the book gives, by tag.
 pub fn write(flock: Flock, capacities: Map<Text, Capacity>, options: Options) {
+  // There's one plan, and it's made by the breeder's options.
+  claim Plan.new.calls.size == 1
+  claim before Plan.new(planned, limit, usual, own) {
+    identical(planned, flock)
+      and limit == options.limit
+      and usual == options.capacity
+      and identical(own, capacities)
+  }
+
+  // Both forms have the parents with no row.
+  claim if succeeds { wording.rowless_list.calls.size == 1 }
+  claim before wording.rowless_list(_, parents) { flock.are_rowless_parents(parents) }
+
   plan = Plan(flock, options.limit, options.capacity, capacities)
   top = wording.first_line(plan.ewes.size, plan.index.rams.size, options.limit)
     + summary(plan)
@@ -82,6 +95,9 @@ fn mobs(flock: Flock, plan: Plan) -> Text {
 
 // A plan keeps only the scores, so each of its pairs is joined again.
 fn reason_for(edit scorer: Scorer, flock: Flock, index: RamIndex, ram: Id, ewe: Id) -> Reason {
+  proved require scorer.is_right_about(flock)
+  claim scorer.is_right_about(flock)
+
   var reason = Reason(), found = scorer.joins(flock, Pedigree(flock, ram), Pedigree(flock, ewe))
   found.sort_by_int(joins => joins.ancestor)
   for joins in found { reason.add(index.numbers[joins.ancestor], u32(joins.score)) }

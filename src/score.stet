@@ -56,6 +56,7 @@ pub fn add_average(edit out: Text, scores: [Score]) {
 // Returns a numerator and a denominator, in their lowest terms.
 fn average(scores: [Score]) -> (Int, Int) {
   require scores.size > 0
+  claim result.1 > 0 and result.0 * (scores.size * whole) == scores.sum() * result.1
 
   (total, units) = (scores.sum(), scores.size * whole)
   common = total.gcd(units)
