@@ -109,10 +109,6 @@ pub fn Choices.is_best_at(self, plan: [u32?], prices: [Cost]) -> Bool {
   }
 
   for ram, size in mob_sizes(plan, prices.size) {
-    invariant every done in 0..ram {
-      suits_ram(mob_size(plan, done), @capacities[done], prices[done])
-    }
-
     if not is_best_for_ram(size, @capacities[ram], prices[ram]) { return false }
   }
 
@@ -145,9 +141,7 @@ fn mob_sizes(plan: [u32?], ram_count: Size) -> List<Int> {
   claim result.size == ram_count and every ram, size in result { size == mob_size(plan, ram) }
 
   var sizes = List.filled(ram_count, 0)
-  for done, place in plan {
-    invariant every ram, size in sizes { size == mob_size(plan[..done], ram) }
-
+  for place in plan {
     if place is some(ram) { sizes[ram] += 1 }
   }
 

@@ -70,13 +70,10 @@ fn all_scores(flock: Flock, index: RamIndex, ewes: [Id]) -> List<u32> {
   scores.reserve_exact(ewes.size * index.rams.size)
   var done = 0
   while done < ewes.size {
-    invariant 0 <= done <= ewes.size and are_scores(scores, index, ewes[..done])
-
     round = ewes[done..].first_items(ewes_per_round)
     for at, hers in parallel.map(round, ewe => her_scores(flock, index, ewe)) {
       invariant are_scores(scores, index, ewes[..done + at])
 
-      proof one_more_row(scores, hers, index, ewes[..done + at + 1])
       scores.extend(hers)
     }
 
@@ -92,12 +89,6 @@ spec fn are_scores(scores: [u32], index: RamIndex, ewes: [Id]) -> Bool {
       scores.get(at * index.rams.size + ram) is some(each) and each == index.pair(ram, ewe).score()
     }
   }
-}
-
-proof fn one_more_row(scores: [u32], hers: [u32], index: RamIndex, ewes: [Id]) {
-  require ewes.size > 0, are_scores(scores, index, ewes[..ewes.size - 1])
-  require index.are_scores(hers, ewes[ewes.size - 1])
-  claim are_scores(scores + hers, index, ewes)
 }
 
 fn her_scores(flock: Flock, index: RamIndex, ewe: Id) -> List<u32> {
@@ -137,9 +128,7 @@ pub fn Plan.groups(self) -> Groups {
 
   var mobs = List.filled(@index.rams.size, List<Size>()), unplaced = List<Size>()
   for ewe, place in @places {
-    invariant mobs.size == @index.rams.size
     invariant every ram, mob in mobs { is_group(mob, @places[..ewe], ram) }
-    invariant is_group(unplaced, @places[..ewe], none)
 
     if place is some(ram) { mobs[ram].push(ewe) } else { unplaced.push(ewe) }
   }

@@ -93,6 +93,7 @@ proof fn ram_does_no_better(size: Int, other: Int, capacity: Int, price: Int) {
   require suits_ram(size, capacity, price), 0 <= other <= capacity
   claim size * size - price * size <= other * other - price * other
 
+  // This is the difference between the two sides, and its factors never have opposite signs.
   prove (other - size) * (other + size - price) >= 0
 }
 
@@ -130,10 +131,6 @@ spec fn placed_below(plan: [u32?], end: Int) -> Int {
   plan.count(place => place is some(ram) and ram < end)
 }
 
-proof fn one_more_mob(plan: [u32?], ram: Int) {
-  claim placed_below(plan, ram + 1) == placed_below(plan, ram) + mob_size(plan, ram)
-}
-
 proof fn squares_are_bounded(plan: [u32?], end: Int) {
   require end >= 0, plan.size < 1 << 32
   decreases end
@@ -141,7 +138,6 @@ proof fn squares_are_bounded(plan: [u32?], end: Int) {
 
   if end > 0 {
     squares_are_bounded(plan, end - 1)
-    one_more_mob(plan, end - 1)
     size = mob_size(plan, end - 1)
     prove 0 <= size * size <= (1 << 32) * size
   }
@@ -160,13 +156,14 @@ proof fn no_plan_is_preferred(choices: Choices, plan: [u32?], other: [u32?], pri
   rams_do_no_better(choices, plan, other, prices, prices.size)
   payments_are_earned(plan, prices, prices.size)
   payments_are_earned(other, prices, prices.size)
+
+  // The payments cancel, and leave just the two plans' costs.
   prove choices.ewes_cost(plan) + choices.sum_of_squares(plan)
     <= choices.ewes_cost(other) + choices.sum_of_squares(other)
 
   squares_are_bounded(plan, prices.size)
   squares_are_bounded(other, prices.size)
   total_is_bounded(choices, plan)
-  total_is_bounded(choices, other)
 }
 
 proof fn settled_plan_is_best(choices: Choices, plan: [u32?], prices: [Cost]) {
