@@ -2,9 +2,9 @@
 
 ## Open questions about the spec
 - **Should a plan hold missing parents against an animal?** It doesn't, since the ticket gives just
-  three tests. But a missing parent counts as unrelated, so a ram with no records always fills up
-  before any ewe gets a related one, and when rams are short, a ewe with no records can take the
-  place of one whose score is known to be small. Only the flags show that.
+  three tests. But a missing parent counts as unrelated, so a ram with no records scores 0 with all
+  but his own descendants, and is preferred to one whose score is known to be small. When rams are
+  short, so is a ewe with no records. Only the flags show that.
 
 ## Rules that must always hold
 1. No ram is suggested for a ewe if their lamb's score is above my limit.
@@ -20,8 +20,8 @@
 8. `suggest` and `plan` name every parent with no row within six generations of an animal that's up
    for mating.
 9. Adding a sound row for a wether or an unsexed lamb changes nothing in a report.
-10. A plan never has a pair above my limit, a ewe twice, or a ram over his capacity. Every ewe that's
-    up for mating is placed or shown as unplaced.
+10. A plan never has a pair above my limit, a ewe twice, or a ram over his capacity. Every ewe
+    that's up for mating is placed or shown as unplaced.
 11. No other such plan is better. The better of two places more ewes, or else has the lower exact
     total of scores, or else the lower sum of the squares of its mobs' sizes.
 12. Shuffling my records changes nothing in a plan, and its missing parents are flagged, in either

@@ -1,7 +1,8 @@
 # flock
 
-Lists the rams that suit each ewe, by how inbred their lamb would be. Each score is Wright's
-coefficient of inbreeding, as an exact fraction, over six generations behind the ram and the ewe.
+Lists the rams that suit each ewe, by how inbred their lamb would be, and shares the ewes out among
+them. Each score is Wright's coefficient of inbreeding, as an exact fraction, over six generations
+behind the ram and the ewe.
 
 Build it with `stet build -o tmp/flock`.
 
@@ -14,7 +15,8 @@ They're a CSV file with a row for each animal, in any order, as in [example.csv]
 | `tag` | The animal's tag |
 | `sex` | `ram` or `ewe`. It may also be `wether` or blank, if it's not a parent or up for mating |
 | `sire`, `dam` | The father's and the mother's tags, or blank if unknown |
-| `mate` | `yes` if it's up for mating, and `no` or blank if not. Without this column, every ram and ewe is, and `suggest` warns of that |
+| `mate` | `yes` if it's up for mating, and `no` or blank if not. Without this column, every ram and ewe is, and `suggest` and `plan` warn of that |
+| `capacity` | Optional, and only for `plan`. The most ewes that this ram may get, in digits from 0 to 1,000,000, or blank for `--capacity`. It's ignored unless he's a ram that's up for mating |
 
 A cell may have line breaks if it's in quotes. But two stray quotes, such as ditto marks, would then
 swallow the rows between them. So a row that runs over several lines is rejected if two of those
@@ -52,6 +54,48 @@ bought ram, but it may be a typing mistake, such as 007 for 7, and then that ani
 other, even the ram that's suggested. The list has all that are within six generations of an animal
 that's up for mating.
 
+## Making up the mobs
+
+    $ tmp/flock plan example.csv --limit 1/16 --capacity 1
+    2 ewes and 3 rams, with a limit of 1/16 over six generations
+    Placed 2 of 2 ewes: average score 1/32 (~3.13%), highest 1/16 (6.25%)
+
+    Parents with no row (check these tags):
+      sire 103
+      dam 104
+      dam 204
+      dam 205
+
+    Ram 201: 0 ewes, capacity 1  [missing: sire of 101 in generation 2, and 3 more]
+
+    Ram 301: 1 ewe, capacity 1  [missing: sire of 103 (no row) in generation 3, and 7 more]
+      Ewe 304: 1/16 (6.25%), through 101 (1/32), 102 (1/32)  [missing: sire of 204 (no row) in generation 2, and 5 more]
+
+    Ram 302: 1 ewe, capacity 1  [missing: sire of 204 (no row) in generation 2, and 5 more]
+      Ewe 303: 0, no shared ancestor found  [missing: sire of 205 (no row) in generation 2, and 5 more]
+
+Each ewe gets at most one ram within the limit. `--capacity`, from 1 to 1,000,000, is the most ewes
+for a ram that has no `capacity` of his own. The plan places as many ewes as possible, then has the
+lowest total of scores, and then the most even mobs, by the sum of the squares of their sizes. Any
+other ewes come last, under `Not placed:`, with `no suitable ram` or `every suitable ram is full`.
+That still exits with 0.
+
+**Check the flags here too.** A missing parent counts as unrelated, so a plan favors the animals
+with the poorest records.
+
+`--csv` gives the same plan for a spreadsheet or a drafting gate. The first line, the summary and
+the parents with no row then go to standard error.
+
+    $ tmp/flock plan example.csv --limit 1/16 --capacity 1 --csv 2> summary.txt
+    ewe,ram,score,ewe_missing,ram_missing
+    303,302,0,2,2
+    304,301,0.0625,2,3
+
+The score is an exact decimal. The last two cells have the generation of that animal's nearest
+missing parent, or are blank if it has none. An unplaced ewe's `ram`, `score` and `ram_missing` are
+blank. Tags aren't escaped for a spreadsheet, so import those two columns as text, or it may take
+7/20 for a date and =1 for a formula.
+
 ## Checking one pair
 
     $ tmp/flock explain example.csv 301 303
@@ -64,7 +108,7 @@ that's up for mating.
 
 It goes on to list every missing parent.
 
-Both commands exit with 1 if the records are rejected, as when an animal is its own ancestor, and
+All three commands exit with 1 if the records are rejected, as when an animal is its own ancestor, and
 with 2 for a bad command line, a file that can't be read, or output that can't be written. If a
 pipe is closed early, as by `head`, they stop quietly with 141.
 
@@ -77,6 +121,10 @@ rejects all of the ewe's lines that overlap it, and a count of bits weighs the r
 
 `suggest` files all of the rams' lines by their ancestor, so a ewe only meets the lines that end at
 hers, and only needs the masks where those could overlap (src/ram_index.stet and src/pairings.stet).
+
+`plan` scores every pair in that way. It then adds one ewe at a time, by the cheapest chain of moves
+from mob to mob, and keeps a price for each ram (src/placing.stet and src/mob.stet). At the end,
+those prices show that no plan is better (src/choices.stet).
 
 The book is read in pieces on every core. Every row is checked, but only parents and mates are kept
 (src/book.stet, src/shard.stet and src/flock.stet).
@@ -91,6 +139,9 @@ On four cores, with the output thrown away:
 | `suggest --limit 1/32` | 0.12 s | 34 MB |
 | `suggest --limit 1/32 --top 5` | 0.05 s | 34 MB |
 | `explain` | 0.03 s | 34 MB |
+| `plan --limit 1/32 --capacity 1000`, which is ample | 1.4 s | 200 MB |
+| `plan --limit 1/32 --capacity 84`, which is just enough | 1.4 s | 200 MB |
+| `plan --limit 1/32 --capacity 50`, which is too little | 1.2 s | 200 MB |
 
 The full report is 876 MB, so it takes about 0.3 s into a file, and 0.45 s into a pipe.
 
@@ -99,6 +150,11 @@ that are all over 8 bytes make it 0.4 s and 250 MB. A book that comes through a 
 in 0.3 s and 200 MB, as is one with an empty row above its header, and one with line breaks inside
 cells may be. So is a rejected book, to name its first fault, which can take a few seconds and
 400 MB.
+
+`plan` always reads the book whole. It takes 4 s if one ram has nearly all of the room, and about
+5 s for a closely bred flock with as many rams and ewes. It needs 8 bytes for each pair, so with all
+of that book's 513,000 ewes it takes 19 s and 1.3 GB. With all of its rams too, as when the `mate`
+column is left out, it runs out of memory, and exits with 102.
 
 ## What's proved, and what's tested
 
@@ -115,19 +171,26 @@ Proved, for all inputs:
 - **A pedigree** has, in each place, the animal that the recorded parents lead to.
 - **Every missing parent** within six generations is found, once, with its nearest generation, and
   the nearest first. No recorded one is called missing.
-- **The parents with no row** that `suggest` lists are just those within six generations of an
+- **The parents with no row** that `suggest` and `plan` list are just those within six generations of an
   animal that's up for mating, once each, whatever the limit and `--top`.
 - **A score** is Wright's sum over that ram's and that ewe's lines, as src/wright.stet defines it
-  with no masks or short cuts. That holds for both `suggest` and `explain`, so they agree.
+  with no masks or short cuts. That holds for `suggest`, `plan` and `explain`, so they agree.
 - **A ewe's list** is chosen by those scores from all the rams that are up for mating. It has none
   above the limit, none twice, the lowest score first, and no more than `--top`. A ram within the
   limit is only left out if the list is full of ones that are at least as good. Her count of
   suitable rams is exact.
-- Putting a score in its lowest terms doesn't change its value.
+- **The check on a plan** passes only one that has no pair above the limit, no ram over his
+  capacity, and no ewe left out while a suitable ram has room, and that no other such plan beats by
+  the three tests in order. It's given just the rams and ewes that are up for mating, their scores,
+  the limit, and each ram's capacity as it was read.
+- **Each ewe** in a plan is in just one mob, or else among the unplaced.
+- Putting a score or an average in its lowest terms doesn't change its value.
 
 The claims are at the top of each function, or below a type, and src/proofs/ has the lemmas.
 
 Checked at run time: no halving in a score drops a bit, so each is exact, and no score is above 1.
+Every plan goes through the check above, and one that failed it would be a panic, with nothing
+printed.
 
 Only tested:
 - Reading the file, turning tags into numbers and back, and packing rows into batches. Those are
@@ -137,14 +200,19 @@ Only tested:
 - Which cells mean a missing parent, and the warning for a book with no `mate` column.
 - That other columns and empty rows change nothing, and that stray quotes among whole rows never
   lose one unnoticed.
+- That the search always finds a plan that passes the check. Its plans are compared with every
+  possible plan of small flocks, and with a library's cheapest flow for larger ones.
+- Reading the `capacity` column, and that `suggest` and `explain` ignore it.
+- A plan's printed text in both forms, including its order, its summary, its decimals, its flags and
+  why a ewe is unplaced. Reasons and flags are compared with those of `suggest`'s plain code.
 - That src/wright.stet is the right formula. Scores are compared with textbook values, and on
   generated flocks with both the tabular method and a plain list of paths.
 - The printed text, including flags and `explain`'s table; which ancestors a reason names, and their
   shares; and the order of rams with equal scores, and of the parents with no row.
-- That the ewes listed are just those that are up for mating, in tag order, and that `explain` finds
-  the two animals that were asked for.
-- That the order of records makes no difference, on generated books that are read in pieces, and on
-  the book of a million rows.
+- That the ewes that `suggest` lists are just those that are up for mating, in tag order, and that
+  `explain` finds the two animals that were asked for.
+- That the order of records makes no difference to a report or a plan, on generated books and on the
+  book of a million rows.
 - That a wether or an unsexed lamb is never up for mating, and that its row changes no report.
 - That a repeated tag or a parent of the wrong sex, such as a wether, is rejected, and each
   rejection's message and exit code, with loops of up to 200,000 generations.

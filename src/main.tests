@@ -102,6 +102,16 @@ test "the example gives the report that's in the README" with scenarios {
   })
 }
 
+test "the example gives the plans that are in the README" with scenarios {
+  (option, redirect) = each(("", ""), (" --csv", " 2> summary.txt"))
+  scenarios.run(main, autostart: false, files: [("example.csv", example.utf8_lossy())], () => {
+    command = "plan example.csv --limit 1/16 --capacity 1{option}"
+    lines = run_command(command).stdout
+    indented = lines.lines().map(line => if line.is_empty() { "" } else { "    {line}" }).join("\n")
+    expect readme.contains("{command}{redirect}\n{indented}\n\n")
+  })
+}
+
 test "a book with two ditto marks is rejected" with scenarios {
   text = "tag,notes,sex,sire,dam,mate\n1,bought,ram,,,yes\n2,\",ewe,1,,yes\n3,\",ewe,,,yes\n"
   with_book(text, () => {
