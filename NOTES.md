@@ -58,14 +58,14 @@
   with its tag. Its row is otherwise checked like any other.
 - With no `mate` column, every ram and ewe that has a row is up for mating. If the book is accepted,
   `suggest` and `plan` warn of that on standard error, before anything else.
-- The whole file is rejected for a tag with two rows, a sire that's a ewe, a dam that's a ram, a cell
-  that can't be read, a row with too many or too few cells, or two of a column that's used. Only
-  the first fault that's found is reported.
+- The whole file is rejected for a tag with two rows, a sire that's a ewe, a dam that's a ram, a
+  cell that can't be read, a row with too many or too few cells, or two of a column that's used.
+  Only the first fault that's found is reported.
 - A stray quote can widen the header. So if no row follows a header that runs over several lines,
   three commas count as a whole row's.
-- Only `plan` uses the `capacity` column, so only it rejects two of them, and it looks at that column
-  once the rest of the book is accepted. A capacity may have leading zeros, but no sign, comma or
-  point. `-` and the other marks for a missing parent aren't blanks there.
+- Only `plan` uses the `capacity` column, so only it rejects two of them, and it looks at that
+  column once the rest of the book is accepted. A capacity may have leading zeros, but no sign,
+  comma or point. `-` and the other marks for a missing parent aren't blanks there.
 - A plan has its rams and its ewes in tag order. Which of several equally good plans it is depends
   only on the animals' tags, scores and capacities.
 - An unplaced ewe has "no suitable ram" if none that's up for mating is within the limit. Otherwise

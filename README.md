@@ -108,8 +108,8 @@ blank. Tags aren't escaped for a spreadsheet, so import those two columns as tex
 
 It goes on to list every missing parent.
 
-All three commands exit with 1 if the records are rejected, as when an animal is its own ancestor, and
-with 2 for a bad command line, a file that can't be read, or output that can't be written. If a
+All three commands exit with 1 if the records are rejected, as when an animal is its own ancestor,
+and with 2 for a bad command line, a file that can't be read, or output that can't be written. If a
 pipe is closed early, as by `head`, they stop quietly with 141.
 
 ## How it works
@@ -164,15 +164,15 @@ that are handed to the code that prints them. They're about runs that finish wit
 Proved, for all inputs:
 - **The limit** is exactly the fraction or percentage that was written, and comparing a score with
   it doesn't round. Any limit up to 100% is accepted, if its denominator is below 2^63.
-- **The flock** has every parent and every animal that's up for mating, once each, with the sex, sire
-  and dam that its row gives.
+- **The flock** has every parent and every animal that's up for mating, once each, with the sex,
+  sire and dam that its row gives.
 - **A loop** of any length gives no flock, whichever rows it's in. The check for loops raises no
   false alarm. That a sound book passes the other checks is only tested.
 - **A pedigree** has, in each place, the animal that the recorded parents lead to.
 - **Every missing parent** within six generations is found, once, with its nearest generation, and
   the nearest first. No recorded one is called missing.
-- **The parents with no row** that `suggest` and `plan` list are just those within six generations of an
-  animal that's up for mating, once each, whatever the limit and `--top`.
+- **The parents with no row** that `suggest` and `plan` list are just those within six generations
+  of an animal that's up for mating, once each, whatever the limit and `--top`.
 - **A score** is Wright's sum over that ram's and that ewe's lines, as src/wright.stet defines it
   with no masks or short cuts. That holds for `suggest`, `plan` and `explain`, so they agree.
 - **A ewe's list** is chosen by those scores from all the rams that are up for mating. It has none
