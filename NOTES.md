@@ -1,10 +1,10 @@
 # Notes
 
 ## Open questions about the spec
-- **Should a plan hold missing parents against an animal?** It doesn't, since the ticket gives just
-  three tests. But a missing parent counts as unrelated, so a ram with no records scores 0 with all
-  but his own descendants, and is preferred to one whose score is known to be small. When rams are
-  short, so is a ewe with no records. Only the flags show that.
+- **What if a choice is above the limit, or a ram is chosen for more ewes than his capacity?** The
+  ticket says that she goes in his mob, but doesn't lift rule 10, and rule 13 forbids another ram.
+  So `plan` prints no plan, names the choice and exits with 1. The breeder can then change the
+  choice, the limit or the capacity. Should such a choice stand instead, or leave her unplaced?
 
 ## Rules that must always hold
 1. No ram is suggested for a ewe if their lamb's score is above my limit.
@@ -22,14 +22,17 @@
 9. Adding a sound row for a wether or an unsexed lamb changes nothing in a report.
 10. A plan never has a pair above my limit, a ewe twice, or a ram over his capacity. Every ewe
     that's up for mating is placed or shown as unplaced.
-11. No other such plan is better. The better of two places more ewes, or else has the lower exact
-    total of scores, or else the lower sum of the squares of its mobs' sizes.
+11. No other such plan that keeps my choices is better. The better of two places more ewes, or else
+    has the lower exact total of scores, or else the lower sum of the squares of its mobs' sizes.
+    The ewes that I chose rams for count in all three.
 12. Shuffling my records changes nothing in a plan, and its missing parents are flagged, in either
     form.
+13. A ewe that I chose a ram for is never given a different one. Any plan has her in his mob.
 
 ## Other rules that a user would notice
 - The six generations are counted behind the ram and the ewe, whose parents are generation 1.
-- A pair with missing parents is offered, with its flag. A missing parent counts as unrelated.
+- A pair with missing parents is offered, with its flag. A missing parent counts as unrelated. A
+  plan flags it too, and doesn't hold it against the animal.
 - A line counts if it has at most six steps. A shared ancestor's own inbreeding counts too, over
   what's left of the six generations behind its nearest place in either pedigree.
 - The limit has no default, and a pair that's exactly at it is suitable. A bare number other than 0
@@ -66,8 +69,11 @@
 - Only `plan` uses the `capacity` column, so only it rejects two of them, and it looks at that
   column once the rest of the book is accepted. A capacity may have leading zeros, but no sign,
   comma or point. `-` and the other marks for a missing parent aren't blanks there.
+- A choice that names anything but a ram that's up for mating is rejected with the ewe's line.
+- Choices are compared with the limit and the capacities once the book is accepted, so after any
+  warning. Only the first ewe in tag order whose choice clashes with them is named, with her line.
 - A plan has its rams and its ewes in tag order. Which of several equally good plans it is depends
-  only on the animals' tags, scores and capacities.
+  only on the animals' tags, scores, capacities and chosen rams.
 - An unplaced ewe has "no suitable ram" if none that's up for mating is within the limit. Otherwise
   "every suitable ram is full", and one with a capacity of 0 counts as full.
 - A plan's average is over the ewes that it places, exact and in lowest terms. If it places none,
