@@ -11,10 +11,11 @@ pub data Choices {
   ewe_count: u32,
   capacities: List<Capacity>,  // By ram.
   highest: Score,              // The highest score that's suitable.
+  chosen: List<u32?>,          // By ewe. It has the ram that the breeder chose for her, if any.
 
   // By ewe, and then by ram. As one list, it's refused at once if there's no memory for it.
   scores: List<u32>,
-} where scores.size == Int(ewe_count) * capacities.size
+} where scores.size == Int(ewe_count) * capacities.size, chosen.size == ewe_count
 
 pub spec fn Choices.score(self, ewe: Int, ram: Int) -> Int {
   @scores.get(ewe * @capacities.size + ram) else 0
@@ -37,7 +38,12 @@ pub spec fn Choices.allows(self, plan: [u32?]) -> Bool {
   // No ram is over his capacity.
   have_room = every ram, capacity in @capacities { mob_size(plan, ram) <= capacity }
 
-  plan.size == @ewe_count and are_suitable and have_room
+  plan.size == @ewe_count and are_suitable and have_room and keeps_chosen(plan, @chosen)
+}
+
+// Each ewe that has a chosen ram is in his mob.
+pub spec fn keeps_chosen(plan: [u32?], chosen: [u32?]) -> Bool {
+  plan.size == chosen.size and every ewe, ram in chosen { ram is none or plan[ewe] == ram }
 }
 
 pub spec fn mob_size(plan: [u32?], ram: Int) -> Int {
@@ -94,6 +100,7 @@ pub fn growth_cost(size: Int) -> Cost { 2 * Cost(size) + 1 }
 
 // Suppose that a ewe pays a ram's price on top of her own cost, and that he earns it. If no ewe and
 // no ram could do better alone at these prices, then no plan costs less, since the payments cancel.
+// A ewe can't leave her chosen ram, and he can't give her up.
 pub fn Choices.is_best_at(self, plan: [u32?], prices: [Cost]) -> Bool {
   claim if result { @is_best(plan) }
 
@@ -108,8 +115,9 @@ pub fn Choices.is_best_at(self, plan: [u32?], prices: [Cost]) -> Bool {
     if not @is_best_for_ewe(ewe, place, prices) { return false }
   }
 
+  chosen_counts = @chosen_counts()
   for ram, size in mob_sizes(plan, prices.size) {
-    if not is_best_for_ram(size, @capacities[ram], prices[ram]) { return false }
+    if not is_best_for_ram(size, chosen_counts[ram], @capacities[ram], prices[ram]) { return false }
   }
 
   proof settled_plan_is_best(self, plan, prices)
@@ -127,15 +135,20 @@ fn Choices.is_best_for_ewe(self, ewe: Size, place: u32?, prices: [Cost]) -> Bool
     paid = score_cost * scores[ram] + prices[ram]
   }
 
+  if @chosen[ewe] is not none { return place == @chosen[ewe] }
+
   paid <= unplaced_cost
     and every ram, each in scores { each > @highest or paid <= score_cost * each + prices[ram] }
 }
 
-fn is_best_for_ram(size: Int, capacity: Capacity, price: Cost) -> Bool {
+fn is_best_for_ram(size: Int, chosen_count: Int, capacity: Capacity, price: Cost) -> Bool {
   size <= capacity
     and (size == capacity or price <= growth_cost(size))
-    and (size == 0 or price >= growth_cost(size - 1))
+    and (size == chosen_count or price >= growth_cost(size - 1))
 }
+
+// Returns how many ewes each ram was chosen for.
+pub fn Choices.chosen_counts(self) -> List<Int> { mob_sizes(@chosen, @capacities.size) }
 
 fn mob_sizes(plan: [u32?], ram_count: Size) -> List<Int> {
   claim result.size == ram_count and every ram, size in result { size == mob_size(plan, ram) }

@@ -1,8 +1,14 @@
 import random
-import ./plain_plans { all_plans, best_marks, marks_of, random_choices }
+import ./plain_plans { all_plans, best_marks, marks_of, random_choices, with_chosen_rams }
 
 // The second ewe only suits the first ram.
-const crossed = Choices { ewe_count: 2, capacities: [1, 1], highest: 5, scores: [0, 5, 1, 6] }
+const crossed = Choices {
+  ewe_count: 2,
+  capacities: [1, 1],
+  highest: 5,
+  chosen: [none, none],
+  scores: [0, 5, 1, 6],
+}
 
 test "the check takes the best plan at the right prices, and no other plan" {
   prices: List<Cost> = [5 * score_cost + 1, 1]
@@ -17,9 +23,17 @@ test "the check refuses a plan that lacks a ewe or a price, or has a ram that is
   expect not crossed.is_best_at([2, 0], prices)
 }
 
+test "the check refuses a plan that moves a ewe from her chosen ram, or leaves her out" {
+  choices = Choices { ..crossed, chosen: [0, none] }
+  prices: List<Cost> = [unplaced_cost, 0]
+  expect all_plans(choices).filter(plan => choices.is_best_at(plan, prices)) == [[0, none]]
+  expect not choices.is_best_at([1, 0], [5 * score_cost + 1, 1])
+}
+
 test "no prices get a worse plan past the check" (seed: u64) {
   var rng = random.new(seed)
-  choices = random_choices(seed, 3, 2)
+  free = random_choices(seed, 3, 2)
+  choices = each(free, with_chosen_rams(seed, free))
   (plans, best) = (all_plans(choices), best_marks(choices))
   for _ in 0..50 {
     prices = choices.capacities.map(_ => {

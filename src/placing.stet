@@ -4,6 +4,8 @@
 // move on to another, and so on, until a mob grows or a ewe is left unplaced. Prices then rise just
 // enough that the plan so far passes `Choices.is_best_at`. That keeps each move's cost from being
 // negative, so Dijkstra's method finds the next chain, and it only has to search the rams.
+//
+// A ewe with a chosen ram never moves, so she's in no Mob, and only counts toward his mob's size.
 import ./choices { Choices, Cost, growth_cost, score_cost, unplaced_cost }
 import ./mob { Change, Mob, barred }
 
@@ -13,9 +15,11 @@ pub fn best_plan(choices: Choices) -> List<u32?> {
   claim choices.is_best(result) and choices.wastes_no_room(result)
 
   var yard = Yard(choices)
-  for ewe in 0..choices.ewe_count { yard.add(choices, ewe) }
+  for ewe in 0..choices.ewe_count {
+    if choices.chosen[ewe] is none { yard.add(choices, ewe) }
+  }
 
-  var plan = List<u32?>.filled(choices.ewe_count, none)
+  var plan = choices.chosen
   for ram, each in yard.mobs {
     for ewe in each.ewes { plan[ewe] = u32(ram) }
   }
@@ -24,12 +28,16 @@ pub fn best_plan(choices: Choices) -> List<u32?> {
   plan
 }
 
-// The best plan for the ewes that have joined. Both lists are by ram.
-type Yard { mobs: List<Mob>, prices: List<Cost> }
+// The best plan for the ewes that have joined. Each list is by ram.
+type Yard { mobs: List<Mob>, chosen_counts: List<Int>, prices: List<Cost> }
 
 fn Yard.new(choices: Choices) -> Yard {
   ram_count = choices.capacities.size
-  Yard { mobs: List.filled_by(ram_count, ram => Mob(ram)), prices: List.filled(ram_count, Cost(0)) }
+  Yard {
+    mobs: List.filled_by(ram_count, ram => Mob(ram)),
+    chosen_counts: choices.chosen_counts(),
+    prices: List.filled(ram_count, Cost(0)),
+  }
 }
 
 fn Yard.add(edit self, choices: Choices, ewe: u32) {
@@ -144,5 +152,6 @@ fn Search.reach(edit self, yard: Yard, choices: Choices, place: Size) {
 // Returns none for a ram that's full.
 fn Yard.cost_to_end_at(self, choices: Choices, place: Size) -> Cost? {
   mob = @mobs.get(place) else return unplaced_cost
-  if mob.ewes.size < choices.capacities[place] { growth_cost(mob.ewes.size) } else { none }
+  size = @chosen_counts[place] + mob.ewes.size
+  if size < choices.capacities[place] { growth_cost(size) } else { none }
 }

@@ -1,5 +1,5 @@
 import graph
-import ./plain_plans { Marks, best_marks, marks_of, random_choices }
+import ./plain_plans { Marks, best_marks, marks_of, random_choices, with_chosen_rams }
 import ./score { whole }
 import ./records
 
@@ -8,6 +8,7 @@ fn plan_for(capacities: [Int], highest: Int, rows: [List<u32>]) -> List<u32?> {
     ewe_count: u32(rows.size),
     capacities: capacities.map(each => records.Capacity(each)),
     highest,
+    chosen: List<u32?>.filled(rows.size, none),
     scores: rows.join([]),
   })
 }
@@ -35,20 +36,34 @@ test "no plan of a small flock is better" (seed: u64) {
   }
 }
 
-// Asks the library for a flow from ewes to rams. A ram's nth ewe adds 2n - 1 to his square.
+test "no plan of a small flock that keeps the same chosen rams is better" (seed: u64) {
+  for more in 0..10 {
+    choices = with_chosen_rams(seed +% u64(more), random_choices(seed +% u64(more), 5, 3))
+    expect marks_of(choices, best_plan(choices)) == best_marks(choices)
+  }
+}
+
+// Asks the library for a flow from ewes to rams. A ram's nth ewe adds 2n - 1 to his square. A ewe
+// with a chosen ram has one of his first places to herself.
 fn marks_by_flow(choices: Choices) -> Marks {
   (ewes, rams) = (Int(choices.ewe_count), choices.capacities.size)
   (source, sink, weight) = (ewes + rams, ewes + rams + 1, ewes * ewes + 1)
-  var edges = List<(Int, Int, Int)>()
+  var edges = List<(Int, Int, Int)>(), taken = List.filled(rams, 0)
   for ewe in 0..ewes {
     edges.push((source, ewe, 0))
+    if choices.chosen[ewe] is some(ram) {
+      taken[ram] += 1
+      edges.push((ewe, sink, weight * choices.scores_of(ewe)[ram] + 2 * taken[ram] - 1))
+      continue
+    }
+
     for ram, each in choices.scores_of(ewe) {
       if each <= choices.highest { edges.push((ewe, ewes + ram, weight * each)) }
     }
   }
 
   for ram, capacity in choices.capacities {
-    for n in 1..=min(capacity, ewes) { edges.push((ewes + ram, sink, 2 * n - 1)) }
+    for n in taken[ram] + 1..=min(capacity, ewes) { edges.push((ewes + ram, sink, 2 * n - 1)) }
   }
 
   network = graph.Network.from_edges(sink + 1, edges.map(edge => (edge.0, edge.1)))
@@ -70,5 +85,8 @@ test "a larger flock's plan is as good as the library's cheapest flow" (seed: u6
     }
   }
 
+  expect marks_of(choices, best_plan(choices)) == marks_by_flow(choices)
+
+  choices = with_chosen_rams(seed, choices)
   expect marks_of(choices, best_plan(choices)) == marks_by_flow(choices)
 }

@@ -25,8 +25,27 @@ pub fn random_choices(seed: u64, max_ewes: Size, max_rams: Size) -> Choices {
     ewe_count: u32(ewe_count),
     capacities: List.filled_by(ram_count, _ => rng.below(room + 1)),
     highest: step * max(rng.below(steps), rng.below(steps)),
+    chosen: List<u32?>.filled(ewe_count, none),
     scores,
   }
+}
+
+// Chooses rams for a few ewes or for most, within the limit and the capacities. The first rams are
+// the favorites, so that the mobs start out uneven.
+pub fn with_chosen_rams(seed: u64, choices: Choices) -> Choices {
+  if choices.capacities.is_empty() { return choices }
+
+  var rng = random.new(~seed), room = copy choices.capacities, chosen = choices.chosen
+  one_in = 1 + rng.below(4)
+  for ewe, edit hers in chosen {
+    ram = min(rng.below(room.size), rng.below(room.size))
+    if rng.below(one_in) == 0 and room[ram] > 0 and choices.scores_of(ewe)[ram] <= choices.highest {
+      hers = u32(ram)
+      room[ram] -= 1
+    }
+  }
+
+  Choices { ..choices, chosen }
 }
 
 // The number of unplaced ewes, the total score and the sum of squares. The lower is better.
@@ -38,6 +57,7 @@ pub fn marks_of(choices: Choices, plan: [u32?]) -> Marks? {
 
   var sizes = choices.capacities.map(_ => 0), total = 0
   for ewe, place in plan {
+    if choices.chosen[ewe] is some(wanted) and place != wanted { return none }
     ram = place else continue
     score = choices.scores[ewe * sizes.size + ram]
     sizes[ram] += 1

@@ -52,6 +52,7 @@ pub fn Plan.new(flock: Flock, limit: Limit, usual: Capacity, own: Map<Text, Capa
     ewe_count: u32(ewes.size),
     capacities: index.rams.map(ram => own.get(flock.tag(ram)) else usual),
     highest: limit.highest_score(),
+    chosen: List<u32?>.filled(ewes.size, none),
     scores: all_scores(flock, index, ewes),
   }
 

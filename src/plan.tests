@@ -32,7 +32,8 @@ test "a flock's plan is the best by the model's scores and each ram's own capaci
     }
   }
 
-  expected = Choices { ewe_count: 5, capacities, highest: limit * whole / 16, scores }
+  chosen = List<u32?>.filled(5, none)
+  expected = Choices { ewe_count: 5, capacities, highest: limit * whole / 16, chosen, scores }
   plan = Plan(book.parse(text, []), sixteenths(limit), usual, own)
   expect marks_of(expected, plan.places) == best_marks(expected)
 }
