@@ -22,6 +22,9 @@ pub type Capacity = Int where 0 <= it <= max_capacity
 
 pub const max_capacity = 1_000_000
 
+// The ram that the breeder chose for a ewe, and the line of her row.
+pub data ChosenRam { line_number: Int, tag: Text }
+
 pub type Problem =
   | no_column(Text)
   | repeated_column(Text)
@@ -94,6 +97,11 @@ fn find_column(names: [Text], name: Str) -> Size? {
 }
 
 pub fn parse(text: Str) -> List<Record> {
+  parse_and_visit(text, (_, _) => {})
+}
+
+// `visit` gets each record, while the reader is still at its row.
+fn parse_and_visit(text: Str, visit: fn(csv.Reader, Record) fails Problem) -> List<Record> {
   var reader = csv.reader(text, ','), records = List<Record>()
   layout = read_header(edit reader)
   (header, header_line) = (reader.row, reader.line)
@@ -103,13 +111,42 @@ pub fn parse(text: Str) -> List<Record> {
       fail csv.ParseError { line: reader.line, kind: :wrong_cell_count }
     }
 
-    records.push(read_record(reader, layout))
+    record = read_record(reader, layout)
+    visit(reader, record)
+    records.push(record)
   }
 
   // A header that has swallowed rows can be wider than they were. Any later row would show that, by
   // having too few cells.
   if records.is_empty() { reject_joined_rows(header, header_line, min_column_count) }
   records
+}
+
+// Also returns the chosen rams, by their ewes' tags. They're read in the same pass as the records,
+// so that a blank column doesn't slow a plan down.
+pub fn parse_with_chosen_rams(text: Str) -> (List<Record>, Map<Text, ChosenRam>) {
+  var header = csv.reader(text, ','), chosen = Map<Text, ChosenRam>()
+  _ = read_header(edit header)
+  column = find_column(headings(header.row), "chosen_ram") else return (parse(text), chosen)
+
+  var rams = Set<Text>()
+  records = parse_and_visit(text, (reader, record) => {
+    if not record.is_proposed { return }
+
+    if record.sex is :ram {
+      rams.add(record.tag)
+    } else if read_tag(Cell(reader, "chosen_ram", column)) is some(tag) {
+      chosen[record.tag] = ChosenRam { line_number: reader.line, tag }
+    }
+  })
+
+  for _, ram in chosen {
+    if not rams.has(ram.tag) {
+      fail Problem.bad_cell(ram.line_number, "chosen_ram", ram.tag, "a ram that's up for mating")
+    }
+  }
+
+  (records, chosen)
 }
 
 // Returns, by tag, the capacity of each ram that's up for mating and has one of his own. The text

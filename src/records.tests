@@ -154,3 +154,36 @@ test "two capacity columns are refused only when capacities are read" {
   expect capacities(text) fails Problem.repeated_column("capacity")
   expect refusal(text) == "accepted"
 }
+
+fn chosen_rams(rows: Str) -> Map<Text, ChosenRam> {
+  text = "tag,sex,sire,dam,mate, Chosen_Ram\n{rows}"
+  plain = parse(text) catch _ { panic("other commands ignore the column") }
+  (all, chosen) = parse_with_chosen_rams(text)
+  expect all == plain
+  chosen
+}
+
+test "a chosen ram is read like a sire, and his row may come after hers" {
+  cell = each("T\u{100}NE", " t\u{101}ne\u{a0}", "Ta\u{304}ne\u{200b}")
+  expect chosen_rams("\ne1,ewe,,,yes,{cell}\nT\u{101}ne,ram,,,yes,\n")
+    == Map.of_pairs([("E1", ChosenRam { line_number: 3, tag: "T\u{100}NE" })])
+}
+
+test "a blank or any mark for a missing parent is no choice" {
+  cell = each("", " ", "-", "?", "na", "N/A", "#N/A", "None", "null", "unknown", "0", "0000")
+  expect chosen_rams("1,ewe,,,yes,{cell}\n").is_empty()
+}
+
+test "a choice of anything but a ram that's up for mating is refused, if she's up for mating" {
+  cell = each("01", "2", "3", "4", "5", "6", "50", "99", "1 2", "1\u{202e}", "1\u{7}1")
+  rows = ["1,ram,50,,yes", "2,ram,,,no", "3,ewe,,,no", "4,wether,,,"].map(row => "{row},{cell}\n")
+  others = "{rows.join("")}5,ewe,,,yes,\n"
+  expect chosen_rams(others).is_empty()
+  expect chosen_rams("{others}6,ewe,,,yes,{cell}\n") fails Problem.bad_cell(7, "chosen_ram", _, _)
+}
+
+test "two chosen_ram columns are refused only when choices are read" {
+  text = "tag,sex,sire,dam,chosen_ram,CHOSEN_RAM\n"
+  expect parse_with_chosen_rams(text) fails Problem.repeated_column("chosen_ram")
+  expect refusal(text) == "accepted"
+}
