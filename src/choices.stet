@@ -85,6 +85,22 @@ pub spec fn Choices.wastes_no_room(self, plan: [u32?]) -> Bool {
   }
 }
 
+// ## Chosen rams that no plan can keep
+
+// `count` is the number of ewes that he was chosen for.
+pub type Clash = above_limit(ewe: Size, ram: u32) | over_capacity(ewe: Size, ram: u32, count: Int)
+
+pub fn Choices.first_clash(self) -> Clash? {
+  counts = @chosen_counts()
+  for ewe, hers in @chosen {
+    ram = hers else continue
+    if @scores_of(ewe)[ram] > @highest { return :above_limit(ewe, ram) }
+    if counts[ram] > @capacities[ram] { return :over_capacity(ewe, ram, counts[ram]) }
+  }
+
+  none
+}
+
 // ## The check
 
 // The three tests make one cost: `unplaced_cost` for each unplaced ewe, `score_cost` for each unit

@@ -45,3 +45,17 @@ test "no prices get a worse plan past the check" (seed: u64) {
     }
   }
 }
+
+test "a chosen ram clashes if he's above the limit or over his capacity, but not if he's at them" {
+  expect Choices { ..crossed, chosen: [1, 0] }.first_clash() is none
+  expect Choices { ..crossed, chosen: [0, 1] }.first_clash() == :above_limit(1, 1)
+  expect Choices { ..crossed, chosen: [0, 0] }.first_clash() == :over_capacity(0, 0, 2)
+}
+
+test "there's a clash just when no plan can keep the chosen rams" (seed: u64) {
+  free = random_choices(seed, 3, 3)
+  for chosen in all_plans(free) {
+    choices = Choices { ..free, chosen }
+    expect (choices.first_clash() is not none) == (best_marks(choices) is none)
+  }
+}

@@ -9,7 +9,7 @@
 import ./choices { Choices, Cost, growth_cost, score_cost, unplaced_cost }
 import ./mob { Change, Mob, barred }
 
-// Returns each ewe's ram, or none if she's unplaced.
+// Returns each ewe's ram, or none if she's unplaced. `choices` must have no clash.
 pub fn best_plan(choices: Choices) -> List<u32?> {
   // The search isn't proved. These hold because its answer is checked.
   claim choices.is_best(result) and choices.wastes_no_room(result)
