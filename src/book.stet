@@ -5,7 +5,7 @@ import parallel
 import ./batches { Batch, Rows }
 import ./flock { Flock }
 import ./plain_flock { PlainFlock }
-import ./records { Capacity, Columns }
+import ./records { Capacity, ChosenRam, Columns, Record }
 import ./simple_csv { Scanner }
 
 // Each core takes a piece of the file, and reads that a block at a time.
@@ -22,23 +22,22 @@ pub data Book { flock: Flock, columns: Columns }
 pub fn load(path: Path, wanted: [Text]) -> Book {
   if load_in_pieces(path, wanted, usual_sizes) is some(book) { return book }
 
-  read_whole(io.read_text(path), wanted)
-}
-
-// Also returns the rams' own capacities, by tag. The quick reader knows nothing of those, so that
-// they cost other commands nothing.
-pub fn load_with_capacities(path: Path) -> (Book, Map<Text, Capacity>) {
   text = io.read_text(path)
-  (read_whole(text, []), records.capacities(text))
-}
-
-fn read_whole(text: Str, wanted: [Text]) -> Book {
   Book { flock: parse(text, wanted), columns: records.columns(text) }
 }
 
+// Also returns the rams' own capacities and the ewes' chosen rams, by tag. The quick reader knows
+// nothing of those, so that they cost other commands nothing.
+pub fn load_for_plan(path: Path) -> (Book, Map<Text, Capacity>, Map<Text, ChosenRam>) {
+  text = io.read_text(path)
+  (all, chosen) = records.parse_with_chosen_rams(text)
+  (Book { flock: link(all, []), columns: records.columns(text) }, records.capacities(text), chosen)
+}
+
 // This is slower, but it can read any book, and it fails with the first fault of a bad one.
-pub fn parse(text: Str, wanted: [Text]) -> Flock {
-  all = records.parse(text)
+pub fn parse(text: Str, wanted: [Text]) -> Flock { link(records.parse(text), wanted) }
+
+fn link(all: [Record], wanted: [Text]) -> Flock {
   sorted = parallel.map(all.chunks(batches.max_rows).list(), chunk => {
     var rows = Rows.new()
     for record in chunk { rows.add(record) }

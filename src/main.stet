@@ -2,8 +2,8 @@
 // flock plan FILE --limit LIMIT --capacity N [--csv]
 // flock explain FILE RAM EWE
 //
-// Exits with 1 if the records are rejected or lack the pair, and with 2 for a bad command line or a
-// file that can't be read.
+// Exits with 1 if the records are rejected, lack the pair or have a choice that no plan can keep,
+// and with 2 for a bad command line or a file that can't be read.
 import cli
 import io
 import system
@@ -14,7 +14,8 @@ import ./records
 import ./report
 
 // Measures how closely rams and ewes are related, over six generations.
-// FILE is CSV, with the columns tag, sex, sire and dam, and optionally mate and capacity.
+// FILE is CSV, with the columns tag, sex, sire and dam, and optionally mate, capacity and
+// chosen_ram.
 type Command =
   | suggest(file: cli.File, report.Options)        // list the suitable rams for each ewe
   | plan(file: cli.File, plan_report.Options)      // share the ewes out among the rams
@@ -33,9 +34,9 @@ fn run(command: Command) {
       report.write(loaded.flock, options)
     }
     :plan(file, options) => {
-      (loaded, capacities) = book.load_with_capacities(file.path())
+      (loaded, capacities, chosen) = book.load_for_plan(file.path())
       if loaded.columns.mate is none { io.print_error(no_mate_warning) }
-      plan_report.write(loaded.flock, capacities, options)
+      plan_report.write(loaded.flock, capacities, chosen, options)
     }
     :explain(file, ram, ewe) => {
       flock = book.load(file.path(), [records.normalize(ram), records.normalize(ewe)]).flock

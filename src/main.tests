@@ -502,3 +502,184 @@ test "plan --csv quotes a tag only if it has a comma or a quote, and warns first
     }
   })
 }
+
+test "a chosen ewe is marked, and stays with her ram though another would score lower"
+    with scenarios {
+  text = """
+    tag,sex,sire,dam,mate,chosen_ram
+    1,ram,50,,yes,
+    2,ram,,,yes,
+    8,ewe,50,,no,
+    10,ewe,,8,yes,1
+    11,ewe,,,yes,
+
+    """
+  with_book(text, () => {
+    stdout = """
+      2 ewes and 2 rams, with a limit of 1/8 over six generations
+      Placed 2 of 2 ewes: average score 1/32 (~3.13%), highest 1/16 (6.25%)
+
+      Parents with no row (check these tags):
+        sire 50
+
+      Ram 1: 1 ewe, capacity 2  [missing: dam of 1 in generation 1, and 2 more]
+        Ewe 10 (chosen): 1/16 (6.25%), through 50 (1/16)  [missing: sire of 10 in generation 1, and 3 more]
+
+      Ram 2: 1 ewe, capacity 2  [missing: sire of 2 in generation 1, and 1 more]
+        Ewe 11: 0, no shared ancestor found  [missing: sire of 11 in generation 1, and 1 more]
+
+      """
+    expect run_command("plan in --limit 1/8 --capacity 2") == CommandResult { stdout }
+  })
+}
+
+test "a choice stands though another ewe then goes unplaced" with scenarios {
+  text = """
+    tag,sex,sire,dam,mate,capacity,chosen_ram
+    1,ram,,,yes,1,
+    2,ram,,,yes,,
+    10,ewe,2,,yes,,
+    11,ewe,,,yes,,1
+
+    """
+  with_book(text, () => {
+    stdout = """
+      2 ewes and 2 rams, with a limit of 1/16 over six generations
+      Placed 1 of 2 ewes: average score 0, highest 0
+
+      Ram 1: 1 ewe, capacity 1  [missing: sire of 1 in generation 1, and 1 more]
+        Ewe 11 (chosen): 0, no shared ancestor found  [missing: sire of 11 in generation 1, and 1 more]
+
+      Ram 2: 0 ewes, capacity 5  [missing: sire of 2 in generation 1, and 1 more]
+
+      Not placed:
+        Ewe 10: every suitable ram is full  [missing: dam of 10 in generation 1, and 2 more]
+
+      """
+    expect run_command("plan in --limit 1/16 --capacity 5") == CommandResult { stdout }
+  })
+}
+
+test "chosen ewes count in their mob's size, and keep their places in tag order" with scenarios {
+  text = """
+    tag,sex,sire,dam,mate,chosen_ram
+    13,ewe,,,yes,1
+    12,ewe,,,yes,
+    11,ewe,,,yes,1
+    10,ewe,2,,yes,
+    9,ewe,,,yes,1
+    14,ewe,,,yes,
+    2,ram,,,yes,
+    1,ram,,,yes,
+
+    """
+  with_book(text, () => {
+    stdout = """
+      6 ewes and 2 rams, with a limit of 1/4 over six generations
+      Placed 6 of 6 ewes: average score 0, highest 0
+
+      Ram 1: 4 ewes, capacity 10  [missing: sire of 1 in generation 1, and 1 more]
+        Ewe 9 (chosen): 0, no shared ancestor found  [missing: sire of 9 in generation 1, and 1 more]
+        Ewe 10: 0, no shared ancestor found  [missing: dam of 10 in generation 1, and 2 more]
+        Ewe 11 (chosen): 0, no shared ancestor found  [missing: sire of 11 in generation 1, and 1 more]
+        Ewe 13 (chosen): 0, no shared ancestor found  [missing: sire of 13 in generation 1, and 1 more]
+
+      Ram 2: 2 ewes, capacity 10  [missing: sire of 2 in generation 1, and 1 more]
+        Ewe 12: 0, no shared ancestor found  [missing: sire of 12 in generation 1, and 1 more]
+        Ewe 14: 0, no shared ancestor found  [missing: sire of 14 in generation 1, and 1 more]
+
+      """
+    expect run_command("plan in --limit 1/4 --capacity 10") == CommandResult { stdout }
+  })
+}
+
+test "plan --csv keeps a choice, in the same columns" with scenarios {
+  text = """
+    tag,sex,sire,dam,mate,Chosen_Ram
+    A1,ram,50,,yes,sold
+    B2,ram,,,yes,
+    8,ewe,50,,no,99
+    10,ewe,,8,yes, a1 
+    11,ewe,50,,yes,#N/A
+    12,ewe,,8,yes,0
+
+    """
+  with_book(text, () => {
+    stdout = """
+      ewe,ram,score,ewe_missing,ram_missing
+      10,A1,0.0625,1,1
+      11,B2,0,1,1
+      12,B2,0,1,1
+
+      """
+    stderr = """
+      3 ewes and 2 rams, with a limit of 12.5% over six generations
+      Placed 3 of 3 ewes: average score 1/48 (~2.08%), highest 1/16 (6.25%)
+
+      Parents with no row (check these tags):
+        sire 50
+
+      """
+    expect run_command("plan in --limit 12.5% --capacity 3 --csv")
+      == CommandResult { stdout, stderr }
+  })
+}
+
+test "plan rejects a choice of a ram that isn't up for mating, or of a mistyped tag"
+    with scenarios {
+  (rows, start) = each(
+    ("1,ram,,,yes,\n2,ram,,,no,\n10,ewe,,,yes,2\n", `line 4: chosen_ram is "2"`),
+    ("10,ewe,,,yes,007\n7,ram,,,yes,\n", `line 2: chosen_ram is "007"`),
+  )
+
+  with_book("tag,sex,sire,dam,mate,chosen_ram\n{rows}", () => {
+    stderr = "flock: {start}, but must be a ram that's up for mating\n"
+    expect run_command("plan in --limit 1/16 --capacity 5")
+      == CommandResult { exit_code: 1, stderr }
+  })
+}
+
+test "only plan rejects two chosen_ram columns" with scenarios {
+  rows = "1,ram,,,yes,,\n10,ewe,,,yes,{each("1", "99")},1\n"
+  with_book("tag,sex,sire,dam,mate,chosen_ram,chosen_ram\n{rows}", () => {
+    stderr = "flock: the header has more than one column named chosen_ram\n"
+    expect run_command("plan in --limit 1/16 --capacity 5")
+      == CommandResult { exit_code: 1, stderr }
+
+    stdout = """
+      1 ewe and 1 ram, with a limit of 0 over six generations
+
+      Ewe 10: 1 of 1 ram suitable  [missing: sire of 10 in generation 1, and 1 more]
+        Ram 1: 0, no shared ancestor found  [missing: sire of 1 in generation 1, and 1 more]
+
+      """
+    expect run_command("suggest in --limit 0") == CommandResult { stdout }
+    expect run_command("explain in 1 10").exit_code == 0
+  })
+}
+
+test "a choice above the limit or over a capacity gives no plan, in either form" with scenarios {
+  (own, options, message) = each(
+    (
+      "",
+      "--limit 24.99% --capacity 2",
+      "line 5: ewe 10 and her chosen ram 1 score 1/4 (25.00%), which is above the limit of 24.99%",
+    ),
+    ("", "--limit 1/4 --capacity 1", "line 4: ram 1 is chosen for 2 ewes, but his capacity is 1"),
+    ("0", "--limit 1/4 --capacity 2", "line 4: ram 1 is chosen for 2 ewes, but his capacity is 0"),
+  )
+
+  rows = "1,ram,,,yes,{own},\n2,ram,,,yes,9,\n9,ewe,,,yes,,1\n10,ewe,1,,yes,,1\n"
+  with_book("tag,sex,sire,dam,mate,capacity,chosen_ram\n{rows}", () => {
+    expect run_command("plan in {options}{each("", " --csv")}")
+      == CommandResult { exit_code: 1, stderr: "flock: {message}\n" }
+  })
+}
+
+test "choices stand if they're just at the limit and the ram's own capacity" with scenarios {
+  rows = "1,ram,,,2,\n2,ram,,,9,\n9,ewe,,,,1\n10,ewe,1,,,1\n11,wether,,,,sold\n"
+  with_book("tag,sex,sire,dam,capacity,chosen_ram\n{rows}", () => {
+    expect run_command("plan in --limit 1/4 --capacity 1 --csv").stdout
+      == "ewe,ram,score,ewe_missing,ram_missing\n9,1,0,1,1\n10,1,0.25,1,1\n"
+  })
+}

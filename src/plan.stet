@@ -6,7 +6,7 @@ import ./pairings { Pairings }
 import ./pedigree { Pedigree }
 import ./placing
 import ./ram_index { RamIndex }
-import ./records { Capacity }
+import ./records { Capacity, ChosenRam }
 import ./score { Limit, Score }
 
 // Rams and ewes are both in tag order, so the order of the records can't decide a tie.
@@ -19,31 +19,69 @@ pub type Plan {
   claim @choices.ewe_count == @ewes.size and @choices.capacities.size == @index.rams.size
   claim @choices.is_best(@places) and @choices.wastes_no_room(@places)
 
+// A choice that no plan can keep. `line_number` is the ewe's.
+pub type Problem =
+  | above_limit(line_number: Int, ewe: Text, ram: Text, total: Score, limit: Limit)
+  | over_capacity(line_number: Int, ram: Text, count: Int, capacity: Capacity)
+
+pub Problem is Shown {
+  fn text(self) -> Text {
+    match self {
+      :above_limit(line_number, ewe, ram, total, limit) => {
+        var out = "line {line_number}: ewe {ewe} and her chosen ram {ram} score "
+        score.add_with_percent(edit out, total)
+        "{out}, which is above the limit of {limit}"
+      }
+      :over_capacity(line_number, ram, count, capacity) =>
+        "line {line_number}: ram {ram} is chosen for {count.with_noun("ewe")}, "
+          + "but his capacity is {capacity.with_commas()}"
+    }
+  }
+}
+
 // `own` has the capacities that the book gives, by tag. Every other ram has the `usual` one.
-pub fn Plan.new(flock: Flock, limit: Limit, usual: Capacity, own: Map<Text, Capacity>) -> Plan {
+// `chosen` is by the ewe's tag, and its rams have to be up for mating.
+pub fn Plan.new(
+  flock: Flock,
+  limit: Limit,
+  usual: Capacity,
+  own: Map<Text, Capacity>,
+  chosen: Map<Text, ChosenRam>,
+) -> Plan {
   // It's chosen for just the animals that are up for mating, by their scores and the breeder's
   // limit.
-  claim identical(result.index.flock, flock)
-    and flock.proposes_just(:ram, result.index.rams)
-    and flock.proposes_just(:ewe, result.ewes)
-  claim every at, ewe in result.ewes {
-    every ram in 0..result.index.rams.size {
-      result.choices.score(at, ram) == result.index.pair(ram, ewe).score()
+  claim if succeeds {
+    identical(result.index.flock, flock)
+      and flock.proposes_just(:ram, result.index.rams)
+      and flock.proposes_just(:ewe, result.ewes)
+  }
+
+  claim if succeeds {
+    every at, ewe in result.ewes {
+      every ram in 0..result.index.rams.size {
+        result.choices.score(at, ram) == result.index.pair(ram, ewe).score()
+      }
     }
   }
 
-  claim every each: Score { (each <= result.choices.highest) == limit.admits(each) }
+  claim if succeeds {
+    every each: Score { (each <= result.choices.highest) == limit.admits(each) }
+  }
 
   // No pair is above the limit, and no ram is over his own capacity.
-  claim every at, place in result.places {
-    if place is some(ram) {
-      limit.admits(result.index.pair(ram, result.ewes[at]).score())
+  claim if succeeds {
+    every at, place in result.places {
+      if place is some(ram) {
+        limit.admits(result.index.pair(ram, result.ewes[at]).score())
+      }
     }
   }
 
-  claim every at, ram in result.index.rams {
-    result.choices.capacities[at] == (own.get(flock.tag(ram)) else usual)
-      and mob_size(result.places, at) <= result.choices.capacities[at]
+  claim if succeeds {
+    every at, ram in result.index.rams {
+      result.choices.capacities[at] == (own.get(flock.tag(ram)) else usual)
+        and mob_size(result.places, at) <= result.choices.capacities[at]
+    }
   }
 
   index = RamIndex.new(flock, flock.proposed(:ram))
@@ -52,12 +90,37 @@ pub fn Plan.new(flock: Flock, limit: Limit, usual: Capacity, own: Map<Text, Capa
     ewe_count: u32(ewes.size),
     capacities: index.rams.map(ram => own.get(flock.tag(ram)) else usual),
     highest: limit.highest_score(),
-    chosen: List<u32?>.filled(ewes.size, none),
+    chosen: chosen_positions(flock, index.rams, ewes, chosen),
     scores: all_scores(flock, index, ewes),
+  }
+
+  if choices.first_clash() is some(clash) {
+    (:above_limit(ewe, ram) | :over_capacity(ewe, ram, _)) = clash
+    hers = flock.tag(ewes[ewe])
+    ChosenRam { line_number, tag } = chosen.get(hers) else panic("only a chosen ram can clash")
+    fail match clash {
+      :above_limit(_, _) =>
+        Problem.above_limit(line_number, hers, tag, choices.scores_of(ewe)[ram], limit)
+      :over_capacity(_, _, count) =>
+        Problem.over_capacity(line_number, tag, count, choices.capacities[ram])
+    }
   }
 
   places = placing.best_plan(choices)
   Plan { index, ewes, choices, places }
+}
+
+// Returns the position in `rams` of each ewe's chosen ram, or none if she has none.
+fn chosen_positions(
+  flock: Flock,
+  rams: [Id],
+  ewes: [Id],
+  chosen: Map<Text, ChosenRam>,
+) -> List<u32?> {
+  tags = rams.map(ram => flock.tag(ram))
+  ewes.map(ewe => {
+    chosen.get(flock.tag(ewe)).map(ram => u32(tags.find(ram.tag) else panic("he's up for mating")))
+  })
 }
 
 // The cores score this many ewes between them at a time, so that few scores are held twice.

@@ -34,13 +34,13 @@ test "a flock's plan is the best by the model's scores and each ram's own capaci
 
   chosen = List<u32?>.filled(5, none)
   expected = Choices { ewe_count: 5, capacities, highest: limit * whole / 16, chosen, scores }
-  plan = Plan(book.parse(text, []), sixteenths(limit), usual, own)
+  plan = Plan(book.parse(text, []), sixteenths(limit), usual, own, Map())
   expect marks_of(expected, plan.places) == best_marks(expected)
 }
 
 test "a plan says why each ewe is unplaced, and has her in just one group" {
   flock = flock_of("R - -; E1 R -; E2 - E1; E3 - -; E4 - E2")
-  plan = Plan(flock, sixteenths(2), 2, Map())
+  plan = Plan(flock, sixteenths(2), 2, Map(), Map())
   expect plan.groups() == Groups { mobs: [[2, 3]], unplaced: [0, 1] }
   expect List.filled_by(4, ewe => plan.score_of(ewe)) == [none, none, 0, whole / 16]
   expect not plan.has_suitable_ram(0) and plan.has_suitable_ram(1)
@@ -48,7 +48,7 @@ test "a plan says why each ewe is unplaced, and has her in just one group" {
 
 test "ewes that take several rounds to score each get their own scores" {
   ewes = List.filled_by(2 * ewes_per_round + 1, n => "E{n} R{n % 3} -")
-  plan = Plan(flock_of("R0 - -; R1 - -; {ewes.join(";")}"), sixteenths(0), 1, Map())
+  plan = Plan(flock_of("R0 - -; R1 - -; {ewes.join(";")}"), sixteenths(0), 1, Map(), Map())
   for ewe in 0..ewes.size {
     expect plan.choices.scores_of(ewe) == [0, 1].map(ram => u32(Int(ewe % 3 == ram) * whole / 4))
   }

@@ -8,7 +8,7 @@ import ./pedigree { Pedigree }
 import ./plan { Plan }
 import ./ram_index { RamIndex }
 import ./reasons { Reason }
-import ./records { Capacity, max_capacity }
+import ./records { Capacity, ChosenRam, max_capacity }
 import ./report
 import ./score { Limit }
 import ./wording
@@ -25,22 +25,28 @@ pub Options is cli.Cli {
   limit as "--limit LIMIT", capacity as "--capacity N", is_csv as "--csv"
 }
 
-// `capacities` has those that the book gives, by tag.
-pub fn write(flock: Flock, capacities: Map<Text, Capacity>, options: Options) {
+// `capacities` and `chosen` have those that the book gives, by tag.
+pub fn write(
+  flock: Flock,
+  capacities: Map<Text, Capacity>,
+  chosen: Map<Text, ChosenRam>,
+  options: Options,
+) {
   // There's one plan, and it's made by the breeder's options.
   claim Plan.new.calls.size == 1
-  claim before Plan.new(planned, limit, usual, own) {
+  claim before Plan.new(planned, limit, usual, own, kept) {
     identical(planned, flock)
       and limit == options.limit
       and usual == options.capacity
       and identical(own, capacities)
+      and identical(kept, chosen)
   }
 
   // Both forms have the parents with no row.
   claim if succeeds { wording.rowless_list.calls.size == 1 }
   claim before wording.rowless_list(_, parents) { flock.are_rowless_parents(parents) }
 
-  plan = Plan(flock, options.limit, options.capacity, capacities)
+  plan = Plan(flock, options.limit, options.capacity, capacities, chosen)
   top = wording.first_line(plan.ewes.size, plan.index.rams.size, options.limit)
     + summary(plan)
     + wording.rowless_list(flock, flock.rowless_parents())
@@ -74,7 +80,8 @@ fn mobs(flock: Flock, plan: Plan) -> Text {
     out.add("capacity {plan.choices.capacities[ram].with_commas()}")
     add_flag(edit out, flock, plan.index.rams[ram])
     for ewe in mob {
-      out.add("  Ewe {flock.tag(plan.ewes[ewe])}: ")
+      mark = if plan.choices.chosen[ewe] is none { "" } else { " (chosen)" }
+      out.add("  Ewe {flock.tag(plan.ewes[ewe])}{mark}: ")
       reason = reason_for(edit scorer, flock, plan.index, plan.index.rams[ram], plan.ewes[ewe])
       wording.add_reason(edit out, flock, plan.index, plan.choices.scores_of(ewe)[ram], reason)
       add_flag(edit out, flock, plan.ewes[ewe])

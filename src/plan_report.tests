@@ -12,7 +12,8 @@ with Stdout = FakeStdout.new(), Stderr = FakeStderr {}
 // Returns what's written to standard output, and to standard error.
 fn printed(text: Str, options: Options) -> (Text, Text) {
   (out, err) = (Stdout.out.size, Stderr.bytes.size)
-  write(book.parse(text, []), records.capacities(text), options)
+  (_, chosen) = records.parse_with_chosen_rams(text)
+  write(book.parse(text, []), records.capacities(text), chosen, options)
   (Stdout.out[out..].utf8_lossy(), Stderr.bytes[err..].utf8_lossy())
 }
 
