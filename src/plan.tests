@@ -9,7 +9,9 @@ fn sixteenths(numerator: Int) -> Limit {
   Limit { numerator, denominator: 16, written: "{numerator}/16" }
 }
 
-test "a flock's plan is the best by the model's scores and each ram's own capacity" (seed: u64) {
+test "a flock's plan is the best by the model's scores, each ram's own capacity and any choices" (
+  seed: u64,
+) {
   var rng = random.new(seed), text = "tag,sex,sire,dam,mate\n", own = Map<Text, Capacity>()
   all = random_sheep(seed, 20)
   (rams, ewes) = ([14, 16, 18].sorted_by(at => all[at].tag[..]), [11, 13, 15, 17, 19])
@@ -25,17 +27,29 @@ test "a flock's plan is the best by the model's scores and each ram's own capaci
     own[all[ram].tag] = capacities[at]
   }
 
-  for ewe in ewes.sorted_by(at => all[at].tag[..]) {
+  ewes_by_tag = ewes.sorted_by(at => all[at].tag[..])
+  for ewe in ewes_by_tag {
     for ram in rams {
       units = (model.path_score(all, ram, ewe, 6) * F64(whole)).to_int() else panic("it's finite")
       scores.push(u32(units))
     }
   }
 
-  chosen = List<u32?>.filled(5, none)
+  // These may be above the limit, or over a capacity.
+  var chosen = List<u32?>.filled(5, none), by_tag = Map<Text, ChosenRam>()
+  for _ in 0..each(0, 1, 3) {
+    (ewe, ram) = (rng.below(5), rng.below(3))
+    chosen[ewe] = u32(ram)
+    by_tag[all[ewes_by_tag[ewe]].tag] = ChosenRam { line_number: 1, tag: all[rams[ram]].tag }
+  }
+
   expected = Choices { ewe_count: 5, capacities, highest: limit * whole / 16, chosen, scores }
-  plan = Plan(book.parse(text, []), sixteenths(limit), usual, own, Map())
-  expect marks_of(expected, plan.places) == best_marks(expected)
+  flock = book.parse(text, [])
+  if best_marks(expected) is some(best) {
+    expect marks_of(expected, Plan(flock, sixteenths(limit), usual, own, by_tag).places) == best
+  } else {
+    expect Plan(flock, sixteenths(limit), usual, own, by_tag) fails Problem
+  }
 }
 
 test "a plan says why each ewe is unplaced, and has her in just one group" {

@@ -24,13 +24,35 @@ fn random_rows(edit rng: random.Rng) -> List<Text> {
   for at, row in csv_of(entries_of(all)).lines()[1..] {
     if rng.below(30) == 0 { continue }
     mate = if rng.below(if all[at].is_ram { 6 } else { 2 }) == 0 { "y" } else { "n" }
-    rows.push("{row},{mate},{if rng.below(3) == 0 { "{rng.below(6)}" } else { "" }}\n")
+    rows.push("{row},{mate},{if rng.below(3) == 0 { "{rng.below(6)}" } else { "" }},\n")
   }
 
   rows
 }
 
-fn book_of(rows: [Text]) -> Text { "tag,sex,sire,dam,mate,capacity\n{rows.join("")}" }
+// Chooses rams for some of the ewes, within the limit and the capacities. Returns them by her tag.
+fn choose_rams(edit rng: random.Rng, edit rows: [Text], options: Options) -> Map<Text, Text> {
+  flock = book.parse(book_of(rows), [])
+  var room = records.capacities(book_of(rows)), chosen = Map<Text, Text>(), scorer = Scorer.new()
+  (rams, ewes) = (flock.proposed(:ram), flock.proposed(:ewe))
+  for edit row in rows {
+    ewe = flock.find(row.cut(',').0) else continue
+    ram = rng.choice(rams) else continue
+    if not ewes.has(ewe) or rng.below(2) == 0 { continue }
+
+    total = scorer.pair_score(flock, Pedigree(flock, ram), Pedigree(flock, ewe))
+    edit left = room.get_or_insert(flock.tag(ram), options.capacity)
+    if left == 0 or total > options.limit.highest_score() { continue }
+
+    left -= 1
+    chosen[flock.tag(ewe)] = flock.tag(ram)
+    row = row.replace("\n", "{flock.tag(ram).lower_ascii()}\n")
+  }
+
+  chosen
+}
+
+fn book_of(rows: [Text]) -> Text { "tag,sex,sire,dam,mate,capacity,chosen_ram\n{rows.join("")}" }
 
 fn random_options(edit rng: random.Rng) -> Options {
   numerator = rng.below(9)
@@ -41,9 +63,10 @@ fn random_options(edit rng: random.Rng) -> Options {
 test "shuffling the records changes nothing in a plan, in either form" (seed: u64, is_csv: Bool) {
   var rng = random.new(seed), rows = random_rows(edit rng)
   options = Options { ..random_options(edit rng), is_csv }
+  if each(false, true) { _ = choose_rams(edit rng, edit rows, options) }
   in_order = printed(book_of(rows), options)
 
-  rows.push("W,wether,NO ROW,,,sold\n")
+  rows.push("W,wether,NO ROW,,,sold,sold\n")
   rng.shuffle(edit rows)
   expect printed(book_of(rows), options) == in_order
 }
@@ -54,8 +77,15 @@ fn generation_in(flag_text: Str) -> Text {
 
 // Which ram each ewe has is taken from the CSV, and all the rest from the plain code for `suggest`.
 test "both forms give the same plan, with the reasons and flags that suggest gives" (seed: u64) {
-  var rng = random.new(seed), scorer = Scorer.new()
-  (text, options) = (book_of(random_rows(edit rng)), random_options(edit rng))
+  var rng = random.new(seed), scorer = Scorer.new(), rows = random_rows(edit rng)
+  options = random_options(edit rng)
+  chosen = if each(false, true) {
+    choose_rams(edit rng, edit rows, options)
+  } else {
+    Map<Text, Text>()
+  }
+
+  text = book_of(rows)
   flock = book.parse(text, [])
   suggested = plain_report.report(flock, options.limit, none)
   (sheet, top) = printed(text, Options { ..options, is_csv: true })
@@ -85,7 +115,9 @@ test "both forms give the same plan, with the reasons and flags that suggest giv
       expect row[1] == "" and row[2] == "" and row[4] == ""
     }
 
-    lines.get_or_insert(row[1], "").add("  Ewe {row[0]}: {words}{flag(flock, ewe)}\n")
+    if chosen.get(row[0]) is some(ram) { expect row[1] == ram }
+    mark = if chosen.has(row[0]) { " (chosen)" } else { "" }
+    lines.get_or_insert(row[1], "").add("  Ewe {row[0]}{mark}: {words}{flag(flock, ewe)}\n")
   }
 
   var totals = "Placed {scores.size} of {cells.size.with_noun("ewe")}"
@@ -114,7 +146,7 @@ test "both forms give the same plan, with the reasons and flags that suggest giv
 test "a flock with no ewes has empty mobs, and one with no animals has just a summary" {
   limit = Limit { numerator: 0, denominator: 1, written: "0" }
   options = Options { limit, capacity: 1, is_csv: false }
-  expect printed(book_of(["1,ram,,,y,\n"]), options).0.contains("\n\nRam 1: 0 ewes, capacity 1  [")
+  expect printed(book_of(["1,ram,,,y,,\n"]), options).0.contains("\n\nRam 1: 0 ewes, capacity 1  [")
 
   top = "0 ewes and 0 rams, with a limit of 0 over six generations\nPlaced 0 of 0 ewes\n"
   expect printed(book_of([]), options) == (top, "")
