@@ -30,6 +30,10 @@ test "$(grep -c 'every suitable ram is full' report)" = 10000
 { head -n 1 book.csv; tail -n +2 book.csv | LC_ALL=C sort -t , -k 3; } |
   plan /dev/stdin --limit 1/32 --capacity 50 | cmp - report
 
+# Nor does a column with no choices in it.
+awk '{ print $0 "," (NR == 1 ? "chosen_ram" : "") }' book.csv |
+  plan /dev/stdin --limit 1/32 --capacity 50 | cmp - report
+
 # The CSV has the same pairs.
 plan book.csv --limit 1/32 --capacity 50 --csv > plan.csv 2> err
 test "$(head -n 2 err)" = "$(head -n 2 report)"
@@ -42,3 +46,14 @@ awk -F , '{ print $0 "," (NR == 1 ? "capacity" : $1 == "5014/26" ? 1000000 : "")
   book.csv > lopsided.csv
 plan lopsided.csv --limit 100% --capacity 5 > report
 test "$(mob_sizes report)" = '299x5 1x23,505 '
+
+# A ram that's chosen for 500 ewes gets just those, and the rest are shared out evenly.
+awk -F , '{
+  is_chosen = $2 == "ewe" && $5 == "yes" && ++ewes % 50 == 0
+  if (is_chosen) print $1, "5014/26:" > "wanted"
+  print $0 "," (NR == 1 ? "chosen_ram" : is_chosen ? "5014/26" : "")
+}' book.csv > chosen.csv
+plan chosen.csv --limit 100% --capacity 1000 > report
+test "$(mob_sizes report)" = '18x81 281x82 1x500 '
+awk '/^Ram / { ram = $2 } $3 == "(chosen):" { print $2, ram }' report | sort > pairs
+sort wanted | cmp - pairs
