@@ -91,11 +91,26 @@ pub spec fn Choices.wastes_no_room(self, plan: [u32?]) -> Bool {
 pub type Clash = above_limit(ewe: Size, ram: u32) | over_capacity(ewe: Size, ram: u32, count: Int)
 
 pub fn Choices.first_clash(self) -> Clash? {
+  // There's a clash just when no plan is allowed. Otherwise the chosen pairs alone make one.
+  claim if result is none {
+    @allows(@chosen)
+  } else {
+    every plan: List<u32?> { not @allows(plan) }
+  }
+
   counts = @chosen_counts()
   for ewe, hers in @chosen {
     ram = hers else continue
     if @scores_of(ewe)[ram] > @highest { return :above_limit(ewe, ram) }
-    if counts[ram] > @capacities[ram] { return :over_capacity(ewe, ram, counts[ram]) }
+    if counts[ram] > @capacities[ram] {
+      prove every plan: List<u32?> {
+        if @allows(plan) { counts[ram] <= mob_size(plan, ram) }
+      } by {
+        mob_has_its_chosen(plan, @chosen, ram)
+      }
+
+      return :over_capacity(ewe, ram, counts[ram])
+    }
   }
 
   none

@@ -84,6 +84,22 @@ pub fn Plan.new(
     }
   }
 
+  // A ewe with a chosen ram gets him, and no other ewe is tied to a ram.
+  claim if succeeds {
+    every at, ewe in result.ewes {
+      if chosen.get(flock.tag(ewe)) is some(hers) {
+        result.places[at] is some(ram)
+          and flock.tag(result.index.rams[ram]) == hers.tag
+          and result.choices.chosen[at] == ram
+      } else {
+        result.choices.chosen[at] is none
+      }
+    }
+  }
+
+  // It's only refused for a clash.
+  claim if fails { Choices.first_clash returned some(_) }
+
   index = RamIndex.new(flock, flock.proposed(:ram))
   ewes = flock.proposed(:ewe)
   choices = Choices {

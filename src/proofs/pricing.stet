@@ -12,22 +12,26 @@ spec fn Choices.own_cost(self, ewe: Int, place: u32?) -> Int {
 spec fn Choices.suits_ewe(self, ewe: Int, place: u32?, prices: [Cost]) -> Bool {
   paid = @own_cost(ewe, place) + price_of(prices, place)
   is_suitable = if place is some(ram) { ram < prices.size and @score(ewe, ram) <= @highest }
-  is_suitable and paid <= unplaced_cost and every ram, price in prices {
+  is_cheapest = paid <= unplaced_cost and every ram, price in prices {
     if @score(ewe, ram) <= @highest { paid <= score_cost * @score(ewe, ram) + price }
   }
+
+  is_suitable and if @chosen.get(ewe) is some(some(ram)) { place == ram } else { is_cheapest }
 }
 
-spec fn suits_ram(size: Int, capacity: Int, price: Int) -> Bool {
+spec fn suits_ram(size: Int, chosen_count: Int, capacity: Int, price: Int) -> Bool {
   0 <= size <= capacity
     and (size == capacity or price <= 2 * size + 1)
-    and (size == 0 or price >= 2 * size - 1)
+    and (size == chosen_count or price >= 2 * size - 1)
 }
 
 spec fn Choices.is_settled(self, plan: [u32?], prices: [Cost]) -> Bool {
   plan.size == @ewe_count
     and prices.size == @capacities.size
     and (every ewe, place in plan { @suits_ewe(ewe, place, prices) })
-    and every ram, price in prices { suits_ram(mob_size(plan, ram), @capacities[ram], price) }
+    and every ram, price in prices {
+      suits_ram(mob_size(plan, ram), mob_size(@chosen, ram), @capacities[ram], price)
+    }
 }
 
 // ## What the ewes pay, the rams earn
@@ -72,6 +76,10 @@ proof fn ewes_pay_no_less(choices: Choices, plan: [u32?], other: [u32?], prices:
     }
   }
 
+  require every ewe, place in other {
+    if choices.chosen.get(ewe) is some(some(ram)) { place == ram }
+  }
+
   claim choices.ewes_cost(plan) + payments(plan, prices)
     <= choices.ewes_cost(other) + payments(other, prices)
 
@@ -89,8 +97,17 @@ proof fn one_more_ewe(choices: Choices, plan: [u32?]) {
       + choices.own_cost(plan.size - 1, plan[plan.size - 1])
 }
 
-proof fn ram_does_no_better(size: Int, other: Int, capacity: Int, price: Int) {
-  require suits_ram(size, capacity, price), 0 <= other <= capacity
+proof fn mob_has_its_chosen(plan: [u32?], chosen: [u32?], ram: Int) {
+  require keeps_chosen(plan, chosen)
+  claim mob_size(chosen, ram) <= mob_size(plan, ram)
+
+  if plan.size > 0 {
+    mob_has_its_chosen(plan[..plan.size - 1], chosen[..plan.size - 1], ram)
+  }
+}
+
+proof fn ram_does_no_better(size: Int, other: Int, chosen_count: Int, capacity: Int, price: Int) {
+  require suits_ram(size, chosen_count, capacity, price), chosen_count <= other <= capacity
   claim size * size - price * size <= other * other - price * other
 
   // This is the difference between the two sides, and its factors never have opposite signs.
@@ -116,9 +133,11 @@ proof fn rams_do_no_better(
   if end > 0 {
     ram = end - 1
     rams_do_no_better(choices, plan, other, prices, ram)
+    mob_has_its_chosen(other, choices.chosen, ram)
     ram_does_no_better(
       mob_size(plan, ram),
       mob_size(other, ram),
+      mob_size(choices.chosen, ram),
       choices.capacities[ram],
       prices[ram],
     )
