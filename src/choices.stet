@@ -102,15 +102,7 @@ pub fn Choices.first_clash(self) -> Clash? {
   for ewe, hers in @chosen {
     ram = hers else continue
     if @scores_of(ewe)[ram] > @highest { return :above_limit(ewe, ram) }
-    if counts[ram] > @capacities[ram] {
-      prove every plan: List<u32?> {
-        if @allows(plan) { counts[ram] <= mob_size(plan, ram) }
-      } by {
-        mob_has_its_chosen(plan, @chosen, ram)
-      }
-
-      return :over_capacity(ewe, ram, counts[ram])
-    }
+    if counts[ram] > @capacities[ram] { return :over_capacity(ewe, ram, counts[ram]) }
   }
 
   none

@@ -97,15 +97,6 @@ proof fn one_more_ewe(choices: Choices, plan: [u32?]) {
       + choices.own_cost(plan.size - 1, plan[plan.size - 1])
 }
 
-proof fn mob_has_its_chosen(plan: [u32?], chosen: [u32?], ram: Int) {
-  require keeps_chosen(plan, chosen)
-  claim mob_size(chosen, ram) <= mob_size(plan, ram)
-
-  if plan.size > 0 {
-    mob_has_its_chosen(plan[..plan.size - 1], chosen[..plan.size - 1], ram)
-  }
-}
-
 proof fn ram_does_no_better(size: Int, other: Int, chosen_count: Int, capacity: Int, price: Int) {
   require suits_ram(size, chosen_count, capacity, price), chosen_count <= other <= capacity
   claim size * size - price * size <= other * other - price * other
@@ -133,7 +124,6 @@ proof fn rams_do_no_better(
   if end > 0 {
     ram = end - 1
     rams_do_no_better(choices, plan, other, prices, ram)
-    mob_has_its_chosen(other, choices.chosen, ram)
     ram_does_no_better(
       mob_size(plan, ram),
       mob_size(other, ram),
