@@ -17,6 +17,7 @@ They're a CSV file with a row for each animal, in any order, as in [example.csv]
 | `sire`, `dam` | The father's and the mother's tags, or blank if unknown |
 | `mate` | `yes` if it's up for mating, and `no` or blank if not. Without this column, every ram and ewe is, and `suggest` and `plan` warn of that |
 | `capacity` | Optional, and only for `plan`. The most ewes that this ram may get, in digits from 0 to 1,000,000, or blank for `--capacity`. It's ignored unless he's a ram that's up for mating |
+| `chosen_ram` | Optional, and only for `plan`. The tag of the ram that this ewe is to get. It's read like `sire`, so a blank or any mark for a missing parent means no choice. It's ignored unless she's a ewe that's up for mating |
 
 A cell may have line breaks if it's in quotes. But two stray quotes, such as ditto marks, would then
 swallow the rows between them. So a row that runs over several lines is rejected if two of those
@@ -96,6 +97,25 @@ missing parent, or are blank if it has none. An unplaced ewe's `ram`, `score` an
 blank. Tags aren't escaped for a spreadsheet, so import those two columns as text, or it may take
 7/20 for a date and =1 for a formula.
 
+## Choosing a ewe's ram yourself
+
+Put his tag in her `chosen_ram` cell. `plan` puts her in his mob, and marks her line:
+
+    Ewe 10 (chosen): 1/16 (6.25%), through 50 (1/16)
+
+She takes one of his places, and counts in his mob's size and in the summary. The other ewes are
+shared out around your choices, by the same three tests over the whole plan. A choice stands even if
+another plan would place more ewes or have a lower total. `--csv` gives the same plan, with no mark.
+
+`plan` rejects the book if a choice names anything but a ram that's up for mating, or if there are
+two `chosen_ram` columns.
+
+**The limit and the capacities apply to your choices too.** If one breaks them, `plan` names the
+first such choice, prints no plan and exits with 1. Change the choice, the limit or his capacity.
+
+    flock: line 5: ewe 10 and her chosen ram 1 score 1/4 (25.00%), which is above the limit of 1/16
+    flock: line 4: ram 1 is chosen for 2 ewes, but his capacity is 1
+
 ## Checking one pair
 
     $ tmp/flock explain example.csv 301 303
@@ -124,7 +144,8 @@ hers, and only needs the masks where those could overlap (src/ram_index.stet and
 
 `plan` scores every pair in that way. It then adds one ewe at a time, by the cheapest chain of moves
 from mob to mob, and keeps a price for each ram (src/placing.stet and src/mob.stet). At the end,
-those prices show that no plan is better (src/choices.stet).
+those prices show that no plan is better (src/choices.stet). A ewe with a chosen ram takes her place
+first, and never moves.
 
 The book is read in pieces on every core. Every row is checked, but only parents and mates are kept
 (src/book.stet, src/shard.stet and src/flock.stet).
@@ -154,7 +175,8 @@ cells may be. So is a rejected book, to name its first fault, which can take a f
 `plan` always reads the book whole. It takes 4 s if one ram has nearly all of the room, and about
 5 s for a closely bred flock with as many rams and ewes. It needs 8 bytes for each pair, so with all
 of that book's 513,000 ewes it takes 19 s and 1.3 GB. With all of its rams too, as when the `mate`
-column is left out, it runs out of memory, and exits with 102.
+column is left out, it runs out of memory, and exits with 102. A `chosen_ram` column makes little
+difference to its time, and a blank one makes none.
 
 ## What's proved, and what's tested
 
@@ -180,9 +202,12 @@ Proved, for all inputs:
   limit is only left out if the list is full of ones that are at least as good. Her count of
   suitable rams is exact.
 - **The check on a plan** passes only one that has no pair above the limit, no ram over his
-  capacity, and no ewe left out while a suitable ram has room, and that no other such plan beats by
-  the three tests in order. It's given just the rams and ewes that are up for mating, their scores,
-  the limit, and each ram's capacity as it was read.
+  capacity, every choice kept, and no ewe left out while a suitable ram has room, and that no other
+  such plan beats by the three tests in order. It's given just the rams and ewes that are up for
+  mating, their scores, the limit, and each ram's capacity and each ewe's chosen ram as they were
+  read.
+- **A choice clashes** with the limit or a capacity just when no plan within those could keep all of
+  the choices.
 - **Each ewe** in a plan is in just one mob, or else among the unplaced.
 - Putting a score or an average in its lowest terms doesn't change its value.
 
@@ -202,9 +227,12 @@ Only tested:
   lose one unnoticed.
 - That the search always finds a plan that passes the check. Its plans are compared with every
   possible plan of small flocks, and with a library's cheapest flow for larger ones.
-- Reading the `capacity` column, and that `suggest` and `explain` ignore it.
-- A plan's printed text in both forms, including its order, its summary, its decimals, its flags and
-  why a ewe is unplaced. Reasons and flags are compared with those of `suggest`'s plain code.
+- Reading the `capacity` and `chosen_ram` columns, and that `suggest` and `explain` ignore them.
+- That a choice of anything but a ram that's up for mating is rejected, and the message for a clash,
+  including which choice it names.
+- A plan's printed text in both forms, including its order, its summary, its decimals, its flags,
+  its `(chosen)` marks and why a ewe is unplaced. Reasons and flags are compared with those of
+  `suggest`'s plain code.
 - That src/wright.stet is the right formula. Scores are compared with textbook values, and on
   generated flocks with both the tabular method and a plain list of paths.
 - The printed text, including flags and `explain`'s table; which ancestors a reason names, and their
