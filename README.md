@@ -180,59 +180,65 @@ difference to its time, and a blank one makes none.
 
 ## What's proved, and what's tested
 
-The proofs start once the rows have been read and packed into batches, and stop at the values
-that are handed to the code that prints them. They're about runs that finish without a panic.
+The proofs cover the work between reading the book and printing the answer. Reading and printing
+are only tested, so a row that's misread can still give a wrong answer. The proofs are about runs
+that finish, and don't rule out a crash or running out of memory.
 
 Proved, for all inputs:
 - **The limit** is exactly the fraction or percentage that was written, and comparing a score with
-  it doesn't round. Any limit up to 100% is accepted, if its denominator is below 2^63.
+  it doesn't round. Any limit up to 100% is accepted, if it's a percentage with at most 16 decimal
+  places, or a fraction whose denominator is below 2^63.
 - **The flock** has every parent and every animal that's up for mating, once each, with the sex,
   sire and dam that its row gives.
-- **A loop** of any length gives no flock, whichever rows it's in. The check for loops raises no
-  false alarm. That a sound book passes the other checks is only tested.
+- **An animal that's its own ancestor** is never accepted, however long the loop and whichever rows
+  it's in. The check for loops raises no false alarm. That a sound book passes the other checks is
+  only tested.
 - **A pedigree** has, in each place, the animal that the recorded parents lead to.
 - **Every missing parent** within six generations is found, once, with its nearest generation, and
   the nearest first. No recorded one is called missing.
 - **The parents with no row** that `suggest` and `plan` list are just those within six generations
   of an animal that's up for mating, once each, whatever the limit and `--top`.
-- **A score** is Wright's sum over that ram's and that ewe's lines, as src/wright.stet defines it
-  with no masks or short cuts. That holds for `suggest`, `plan` and `explain`, so they agree.
+- **A score** is Wright's coefficient for that ram and that ewe, as src/wright.stet defines it.
+  `suggest`, `plan` and `explain` all go by that same score.
 - **A ewe's list** is chosen by those scores from all the rams that are up for mating. It has none
   above the limit, none twice, the lowest score first, and no more than `--top`. A ram within the
   limit is only left out if the list is full of ones that are at least as good. Her count of
   suitable rams is exact.
-- **The check on a plan** passes only one that has no pair above the limit, no ram over his
-  capacity, every choice kept, and no ewe left out while a suitable ram has room, and that no other
-  such plan beats by the three tests in order. It's given just the rams and ewes that are up for
-  mating, their scores, the limit, and each ram's capacity and each ewe's chosen ram as they were
-  read.
-- **A choice clashes** with the limit or a capacity just when no plan within those could keep all of
-  the choices.
+- **The check on a plan** never passes one that breaks the rules for a plan, which are below. It
+  goes by just the rams and ewes that are up for mating, their scores and your limit.
+- **Your choices** are found to clash with the limit or a capacity if, and only if, no plan within
+  those could keep them all.
 - **Each ewe** in a plan is in just one mob, or else among the unplaced.
 - Putting a score or an average in its lowest terms doesn't change its value.
 
 The claims are at the top of each function, or below a type, and src/proofs/ has the lemmas.
 
-Checked at run time: no halving in a score drops a bit, so each is exact, and no score is above 1.
-Every plan goes through the check above, and one that failed it would be a panic, with nothing
-printed.
+Checked on every run, which stops with an error if a check fails:
+- **The rules for a plan,** before any of it is printed. No pair is above the limit, and no ram is
+  over his capacity. Each ewe with a chosen ram gets him. No ewe is left out while a suitable ram
+  has room. No other plan that keeps these rules is better, going first by the most ewes placed,
+  then by the lowest total of scores, and then by the most even mobs.
+- **Each score** is worked out with no rounding, and is at most 1.
 
 Only tested:
-- Reading the file, turning tags into numbers and back, and packing rows into batches. Those are
-  compared with plain code, on generated books that are cut in many places, and when reads fail.
-- Which cells name the same animal. That includes tags that look the same, and tags of over 8 bytes,
-  which are matched up after the rows are in batches.
+- Reading the file's rows and tags. That's compared with a simpler reader, on generated books that
+  are cut in many places, and when reads fail.
+- Which cells name the same animal. That includes tags that look the same, and tags of over 8 bytes.
 - Which cells mean a missing parent, and the warning for a book with no `mate` column.
-- That other columns and empty rows change nothing, and that stray quotes among whole rows never
-  lose one unnoticed.
+- That other columns and empty rows change nothing.
+- That stray quotes never lose a whole row unnoticed, where each row is on one line that ends in LF
+  or CR LF. They can lose one beside a note with a line break, or across a lone CR, as
+  [REVIEWS.md](REVIEWS.md) shows.
 - That the search always finds a plan that passes the check. Its plans are compared with every
   possible plan of small flocks, and with a library's cheapest flow for larger ones.
-- Reading the `capacity` and `chosen_ram` columns, and that `suggest` and `explain` ignore them.
+- Reading the `capacity` and `chosen_ram` columns, and matching their cells to animals by tag. The
+  check on a plan can't notice a capacity or a choice that was missed there.
+- That `suggest` and `explain` ignore those two columns.
 - That a choice of anything but a ram that's up for mating is rejected, and the message for a clash,
   including which choice it names.
-- A plan's printed text in both forms, including its order, its summary, its decimals, its flags,
-  its `(chosen)` marks and why a ewe is unplaced. Reasons and flags are compared with those of
-  `suggest`'s plain code.
+- That a printed plan, in either form, shows the pairs and scores that were checked. Also its
+  order, its summary, its decimals, its flags, its `(chosen)` marks and why a ewe is unplaced.
+  Reasons and flags are compared with those of `suggest`'s plain code.
 - That src/wright.stet is the right formula. Scores are compared with textbook values, and on
   generated flocks with both the tabular method and a plain list of paths.
 - The printed text, including flags and `explain`'s table; which ancestors a reason names, and their
