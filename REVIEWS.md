@@ -70,3 +70,61 @@ line endings.
 - These were settled before, and still do what README.md says. A ditto mark in a row that's a cell
   short can lose the next row. A ewe whose sire is typed 007 is given ram 7, with 007 listed as
   having no row. A plan prefers a ram with no records to one who's known to be slightly related.
+
+## 2027-01-08, at 4b2a4e8
+
+Two more bugs, both minor. No score was wrong, and every plan was a best one, for a book that was
+read correctly. The code hasn't changed since the review above, and its three bugs are still there.
+
+### What I tried
+- About 2,400 larger flocks against a separate model, with up to 74 rams and 1,300 ewes, tags of up
+  to 300 characters, and scores as fine as 1/2^28. Each ewe's list, each mob, their reasons and
+  flags, and `explain`'s rows all agreed. No chain of moves could improve a plan.
+- The program from before chosen rams (e50f377). It gave the same plan for the 741 of those flocks
+  that had no choices, and for the million-row book, which took it about as long.
+- 38,484 small books of whole rows, with up to four stray quotes in their ignored columns and
+  headings. Only 48 lost a row, as in bug 1.
+- The million-row book with six styles of tag, with notes of several lines, and widened to 2.2 GB.
+  Also 16,384 columns, a loop of a million animals and a mob of a million ewes. Each run took under
+  4 s. A plan for 16,540 rams took 12 s.
+- Other encodings, separators and line endings, odd options, one core, input and output that stall
+  for 70 s, a run that's suspended and resumed, and output that's closed or reaches a size limit.
+
+### Bugs, worst first
+
+**1. A stray quote in the header, with three more below it, can lose rows.** It's unlikely in a real
+book: every row has to be caught between quotes, or the book is rejected.
+
+    paddock,tag,sex,sire,dam,mate,"
+    ",1,ram,,,yes,
+    Top,2,ewe,,,yes,"
+    ",3,ewe,,,yes,
+
+- Run `suggest book.csv --limit 0`, or `plan book.csv --limit 0 --capacity 5`.
+- Right: reject the book, with exit 1, by rule 7 in NOTES.md. Each row is on one line and has all
+  seven cells, which is the case that README.md says never loses a row. With `x` for each quote,
+  there are 2 ewes and 1 ram, and both ewes are placed.
+- The program exits with 0 and reports `1 ewe and 0 rams`. Ram 1 and ewe 3 are gone.
+
+**2. A tag with a macron or an accent is listed as if it were longer.** This only affects the order.
+
+    tag,sex,sire,dam,mate
+    MĀ1,ewe,,,yes
+    MAI1,ewe,,,yes
+
+- Run either command as above.
+- Right: MĀ1 and then MAI1, since NOTES.md says that shorter tags come first.
+- The program lists MAI1 first.
+
+### Gaps for the owner to decide
+- **A ditto mark for a sire is taken as a tag,** when it's properly quoted, as a spreadsheet saves
+  it. With the rows `1,ram,,,yes`, `2,ewe,1,,yes` and `3,ewe,"""",,yes`, a plan gives ewe 3 her
+  sire, scored 0. It does list `sire "` as having no row. Should that cell be refused?
+- **Some tags that look the same are different animals.** A ewe whose sire is `A-1`, written with a
+  no-break hyphen (U+2011), scores 0 with ram `A-1`. So does `A1` with a Cyrillic A, and `ß1` isn't
+  matched with its capital `ẞ1`. Each is listed as having no row, but a breeder who checks it will
+  see nothing wrong. Should the hyphens at least be one character, as the spaces are?
+- **A column headed `Capacity (ewes)` is ignored with no warning,** like `Chosen Ram` above. A ram
+  whose cell there says 0 is given ewes.
+- **With no `mate` column, `suggest --top 5` takes minutes on the million-row book.** It warns
+  first. I stopped it after 100 s, at 150,000 of 513,000 ewes. README.md only mentions `plan` here.
