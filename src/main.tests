@@ -683,3 +683,17 @@ test "choices stand if they're just at the limit and the ram's own capacity" wit
       == "ewe,ram,score,ewe_missing,ram_missing\n9,1,0,1,1\n10,1,0.25,1,1\n"
   })
 }
+
+test "a ditto mark for a parent rejects the book, whichever row it's on" with scenarios {
+  (rows, start) = each(
+    ("2,ewe,1,,yes\n3,ewe,\"\"\"\",,yes\n", "line 4: sire"),
+    ("2,ewe,,,yes\n8,wether,1,2,no\n9,wether,1, ” ” ,no\n", "line 5: dam"),
+  )
+
+  with_book("tag,sex,sire,dam,mate\n1,ram,,,yes\n{rows}", () => {
+    stderr = "flock: {start} is just ditto marks, so write the tag out\n"
+    for arguments in ["plan in --limit 0 --capacity 5", "suggest in --limit 0", "explain in 1 2"] {
+      expect run_command(arguments) == CommandResult { exit_code: 1, stderr }
+    }
+  })
+}
