@@ -136,6 +136,53 @@ test "every reader keeps a tag that's only like a mark for a missing parent" {
   }
 }
 
+const ditto_marks: List<Text> = [`"`, "'", "“", "”", "‘", "’", "\u{2033}", "\u{3003}"]
+
+// Returns up to 20 ditto marks, perhaps with spaces around and between them.
+fn ditto_cell(edit rng: random.Rng, marks: [Text]) -> Text {
+  gaps: List<Text> = if rng.below(2) == 0 { [""] } else { ["", " ", "  "] }
+  count = 1 + rng.below(if rng.below(2) == 0 { 3 } else { 20 })
+  List.filled_by(count, _ => pick(edit rng, gaps) + pick(edit rng, marks)).join("")
+    + pick(edit rng, gaps)
+}
+
+// Quotes a cell only if it has to, as a spreadsheet does.
+fn saved(cell: Str) -> Text {
+  if cell.has('"') { "\"{cell.replace(`"`, `""`)}\"" } else { cell }
+}
+
+// The apostrophe is drawn by itself too, since it's the only mark that the quick reader sees.
+test "no reader takes a cell of ditto marks for an animal, on any row" (seed: u64) {
+  var rng = random.new(seed)
+  for marks in [ditto_marks, ["'"]] {
+    for name in ["tag", "sire", "dam"] {
+      var rows = cells_of(random_book(u64(rng.below(1 << 32))))
+      (row, column) = (1 + rng.below(rows.size - 1), rows[0].find(name) else panic("it's required"))
+      cell = ditto_cell(edit rng, marks)
+      rows[row][column] = saved(if marks.size > 1 { respell(edit rng, cell) } else { cell })
+
+      sizes = Sizes { piece: 7 + rng.below(500), block: u16(300 + rng.below(500)) }
+      expect listing_in_pieces(text_of(rows), sizes) is none
+      expect (listing(load("book", []).flock) catch e { "{e}" })
+        == "line {row + 1}: {name} is just ditto marks, so write the tag out"
+    }
+  }
+}
+
+test "every reader keeps a tag that has more than ditto marks, and ignores them elsewhere" (
+  seed: u64,
+) {
+  var rng = random.new(seed)
+  for marks in [ditto_marks, ["'"]] {
+    cell = ditto_cell(edit rng, marks)
+    for tag in ["B{cell}", "{cell}B", "{cell}0{cell}"] {
+      text = "tag,sex,sire,dam,note\n1,f,{saved(tag)},,{saved(cell)}\n{saved(tag)},m,,,\n"
+      expect listing_in_pieces(text, usual_sizes)
+        == "1 ewe {tag.trim()} - row mate\n{tag.trim()} ram - - row mate\n"
+    }
+  }
+}
+
 fn empty_row(edit rng: random.Rng) -> Text {
   List
     .filled_by(1 + rng.below(8), _ => pick(edit rng, ["", "", " ", "\t", "\"\"", "\u{a0}"]))
