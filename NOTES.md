@@ -28,6 +28,7 @@
 12. Shuffling my records changes nothing in a plan, and its missing parents are flagged, in either
     form.
 13. A ewe that I chose a ram for is never given a different one. Any plan has her in his mob.
+14. A cell of ditto marks is never taken for an animal.
 
 ## Other rules that a user would notice
 - The six generations are counted behind the ram and the ewe, whose parents are generation 1.
@@ -69,7 +70,8 @@
 - Only `plan` uses the `capacity` column, so only it rejects two of them, and it looks at that
   column once the rest of the book is accepted. A capacity may have leading zeros, but no sign,
   comma or point. `-` and the other marks for a missing parent aren't blanks there.
-- A choice that names anything but a ram that's up for mating is rejected with the ewe's line.
+- A choice that names anything but a ram that's up for mating, as a ditto mark does, is rejected
+  with the ewe's line.
 - Choices are compared with the limit and the capacities once the book is accepted, so after any
   warning. Only the first ewe in tag order whose choice clashes with them is named, with her line.
 - A plan has its rams and its ewes in tag order. Which of several equally good plans it is depends

@@ -19,6 +19,10 @@ They're a CSV file with a row for each animal, in any order, as in [example.csv]
 | `capacity` | Optional, and only for `plan`. The most ewes that this ram may get, in digits from 0 to 1,000,000, or blank for `--capacity`. It's ignored unless he's a ram that's up for mating |
 | `chosen_ram` | Optional, and only for `plan`. The tag of the ram that this ewe is to get. It's read like `sire`, so a blank or any mark for a missing parent means no choice. It's ignored unless she's a ewe that's up for mating |
 
+**Write every tag out.** On any row, a `tag`, `sire` or `dam` that's just ditto marks, with or
+without spaces, gets the book rejected. The marks are `" ' “ ” ‘ ’ ″ 〃`. A tag such as `O'B1` is
+fine, and so are ditto marks in a column that's ignored.
+
 A cell may have line breaks if it's in quotes. But two stray quotes, such as ditto marks, would then
 swallow the rows between them. So a row that runs over several lines is rejected if two of those
 lines each have enough commas for a whole row. That's one fewer than the header has columns,
@@ -225,6 +229,7 @@ Only tested:
   are cut in many places, and when reads fail.
 - Which cells name the same animal. That includes tags that look the same, and tags of over 8 bytes.
 - Which cells mean a missing parent, and the warning for a book with no `mate` column.
+- That a cell of ditto marks is never taken for an animal.
 - That other columns and empty rows change nothing.
 - That stray quotes never lose a whole row unnoticed, where each row is on one line that ends in LF
   or CR LF. They can lose one beside a note with a line break, or across a lone CR, as

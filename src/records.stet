@@ -29,6 +29,7 @@ pub type Problem =
   | no_column(Text)
   | repeated_column(Text)
   | stray_quote(line_number: Int)
+  | ditto(line_number: Int, column: Text)
   | cannot_mate(line_number: Int, tag: Text)
   | bad_cell(line_number: Int, column: Text, cell: Text, expected: Text)
 
@@ -39,6 +40,8 @@ pub Problem is Shown {
       :repeated_column(name) => "the header has more than one column named {name}"
       :stray_quote(line_number) =>
         "line {line_number}: several rows seem to have run together, so look for a stray quote"
+      :ditto(line_number, column) =>
+        "line {line_number}: {column} is just ditto marks, so write the tag out"
       :cannot_mate(line_number, tag) =>
         "line {line_number}: {tag} is {Sex.neither.described}, so it can't be up for mating"
       :bad_cell(line_number, column, cell, expected) =>
@@ -52,6 +55,13 @@ pub Problem is Shown {
 pub const unknown_marks: List<Text> = ["", "-", "?", "NA", "N/A", "#N/A", "NONE", "NULL", "UNKNOWN"]
 
 pub fn is_all_zeros(word: [u8]) -> Bool { word.all(byte => byte == '0') }
+
+// Whether a trimmed cell only says "as above". Rows may be in any order, so that names no animal.
+pub fn is_ditto(word: Str) -> Bool {
+  not word.is_empty() and word.chars.all(character => {
+    character is ' ' | '"' | '\'' | '“' | '”' | '‘' | '’' | '\u{2033}' | '\u{3003}'
+  })
+}
 
 pub const ram_words: List<Text> = ["RAM", "MALE", "M"]
 pub const ewe_words: List<Text> = ["EWE", "FEMALE", "F"]
@@ -186,10 +196,10 @@ fn next_filled_row(edit reader: csv.Reader) -> Bool {
 
 fn read_record(reader: csv.Reader, layout: Columns) -> Record {
   tag_cell = Cell(reader, "tag", layout.tag)
-  tag = read_tag(tag_cell) else fail tag_cell.problem("an animal's tag")
+  tag = read_animal(tag_cell) else fail tag_cell.problem("an animal's tag")
   sex = read_sex(Cell(reader, "sex", layout.sex))
-  sire = read_tag(Cell(reader, "sire", layout.sire))
-  dam = read_tag(Cell(reader, "dam", layout.dam))
+  sire = read_animal(Cell(reader, "sire", layout.sire))
+  dam = read_animal(Cell(reader, "dam", layout.dam))
   is_proposed = if layout.mate is some(at) {
     read_is_proposed(Cell(reader, "mate", at))
   } else {
@@ -208,6 +218,13 @@ fn Cell.new(reader: csv.Reader, column: Str, at: Size) -> Cell {
 
 fn Cell.problem(self, expected: Str) -> Problem {
   :bad_cell(@line_number, @column, @text, expected)
+}
+
+// Reads a `tag`, `sire` or `dam` cell, where any new tag makes an animal.
+fn read_animal(cell: Cell) -> Text? {
+  tag = try read_tag(cell)
+  if is_ditto(tag) { fail Problem.ditto(cell.line_number, cell.column) }
+  tag
 }
 
 fn read_tag(cell: Cell) -> Text? {

@@ -175,7 +175,7 @@ test "a blank or any mark for a missing parent is no choice" {
 }
 
 test "a choice of anything but a ram that's up for mating is refused, if she's up for mating" {
-  cell = each("01", "2", "3", "4", "5", "6", "50", "99", "1 2", "1\u{202e}", "1\u{7}1")
+  cell = each("01", "2", "3", "4", "5", "6", "50", "99", "1 2", "”", "1\u{202e}", "1\u{7}1")
   rows = ["1,ram,50,,yes", "2,ram,,,no", "3,ewe,,,no", "4,wether,,,"].map(row => "{row},{cell}\n")
   others = "{rows.join("")}5,ewe,,,yes,\n"
   expect chosen_rams(others).is_empty()

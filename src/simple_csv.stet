@@ -167,9 +167,10 @@ simd fn Scanner.read_rows(self, text: [u8], edit rows: Rows, first_row: Size) ->
     for row, sex in sexes { are_proposed[row] = sex is not :neither }
   }
 
-  _ = @read_tags(text, @columns.sire, edit rows.sires[first_row..], edit rows.long_tags)
-  _ = @read_tags(text, @columns.dam, edit rows.dams[first_row..], edit rows.long_tags)
-  @read_tags(text, @columns.tag, edit words, edit rows.long_tags)
+  sires = @read_tags(text, @columns.sire, edit rows.sires[first_row..], edit rows.long_tags)
+  dams = @read_tags(text, @columns.dam, edit rows.dams[first_row..], edit rows.long_tags)
+  animals = @read_tags(text, @columns.tag, edit words, edit rows.long_tags)
+  animals is :all_tags and sires is not :ditto and dams is not :ditto
 }
 
 inline fn Scanner.copy_column(self, column: Size, edit out: [Word]) {
@@ -221,41 +222,47 @@ inline fn choose<n>(word: Word, list: [Word; n], if_listed: u64, otherwise: u64)
   choice
 }
 
-// Returns whether every cell has a tag.
+type TagCells = all_tags | some_unknown | ditto
+
+// Stops at a cell of ditto marks.
 simd fn Scanner.read_tags(
   self,
   text: [u8],
   column: Size,
   edit out: [Tag],
   edit long_tags: LongTags,
-) -> Bool {
+) -> TagCells {
   simd512.enable()
   @copy_column(column, edit out)
-  var unknowns = u64(0), long_ones = u64(0)
+  var unknowns = u64(0), unusual = u64(0)
   for edit tag in out {
     var is_unknown = is_all_zeros(tag)
     for mark in unknown_words { is_unknown |= tag == mark }
     unknowns |= u64(is_unknown)
-    long_ones |= u64(tag == too_long)
+    unusual |= u64(needs_its_text(tag))
     tag = if is_unknown { no_tag } else { tag }
   }
 
-  if long_ones != 0 {
+  if unusual != 0 {
     for row, edit tag in out {
-      if tag != too_long { continue }
+      if not needs_its_text(tag) { continue }
       cell = row * @columns.count + column
-      trimmed = text[@starts[cell]..@starts[cell + 1] - 1].trim()
+      trimmed = text[@starts[cell]..@starts[cell + 1] - 1].trim().utf8() else panic("it's ASCII")
+      if records.is_ditto(trimmed) { return :ditto }
       if records.is_all_zeros(trimmed) {
         tag = no_tag
         unknowns = 1
       } else {
-        tag = long_tags.add(trimmed.utf8() else panic("the block is ASCII"))
+        tag = long_tags.add(trimmed)
       }
     }
   }
 
-  unknowns == 0
+  if unknowns == 0 { :all_tags } else { :some_unknown }
 }
+
+// The only ditto mark in a simple block is the apostrophe, so a cell of them ends in one.
+inline fn needs_its_text(word: Word) -> Bool { (word == too_long) | (word & 0xff == '\'') }
 
 // The digit 0 is 0x30, which is the only character that's three times its own 0x10 bit.
 inline fn is_all_zeros(word: Word) -> Bool { word == 3 * (word & 0x1010_1010_1010_1010) }

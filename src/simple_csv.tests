@@ -3,6 +3,7 @@ test "usual rows are read the quick way, and others are left alone" {
   (block, is_read) = each(
     ("18466/26,ewe,7/20,,yes\n", true),
     ("18466/26, F ,7/20,n/a,y\r\n", true),
+    ("18466/26,ewe,7/20,',yes\n", false),
     ("18466/26,ewe,\"7/20\",,yes\n", false),
   )
 
@@ -25,4 +26,13 @@ test "wethers and unsexed lambs are read the quick way, and aren't up for mating
   var scanner = Scanner(records.columns("tag,sex,sire,dam,{each("mate", "note")}"))
   expect scanner.add_block(edit text, u16(block.size), edit rows)
   expect rows.sexes == [:neither, :neither, :ram] and rows.are_proposed == [false, false, true]
+}
+
+test "an apostrophe in a tag or a note doesn't cost a block the quick way" {
+  block = "O'B1,ewe,7',,'\n"
+  var text = List.filled(buffer_size, u8(',')), rows = Rows.new()
+  text[..block.size].copy_from(block.bytes)
+  var scanner = Scanner(records.columns("tag,sex,sire,dam,note"))
+  expect scanner.add_block(edit text, u16(block.size), edit rows)
+  expect rows.tags == [tags.short("O'B1")] and rows.sires == [tags.short("7'")]
 }
