@@ -697,3 +697,40 @@ test "a ditto mark for a parent rejects the book, whichever row it's on" with sc
     }
   })
 }
+
+test "a column headed Chosen Ram has the choices" with scenarios {
+  with_book("tag,sex,sire,dam,mate,Chosen Ram\n1,ram,,,yes,\n2,ram,,,yes,\n3,ewe,,,yes,2\n", () => {
+    stdout = """
+      1 ewe and 2 rams, with a limit of 0 over six generations
+      Placed 1 of 1 ewe: average score 0, highest 0
+
+      Ram 1: 0 ewes, capacity 5  [missing: sire of 1 in generation 1, and 1 more]
+
+      Ram 2: 1 ewe, capacity 5  [missing: sire of 2 in generation 1, and 1 more]
+        Ewe 3 (chosen): 0, no shared ancestor found  [missing: sire of 3 in generation 1, and 1 more]
+
+      """
+    expect run_command("plan in --limit 0 --capacity 5") == CommandResult { stdout }
+  })
+}
+
+fn column_warning(number: Int) -> Text {
+  "flock: warning: column {number} is ignored, as its heading isn't capacity or chosen_ram\n"
+}
+
+test "only plan warns that a column headed Capacity (ewes) is ignored" with scenarios {
+  with_book("tag,sex,sire,dam,mate,Capacity (ewes)\n1,ram,,,yes,0\n3,ewe,,,yes,\n", () => {
+    stdout = """
+      1 ewe and 1 ram, with a limit of 0 over six generations
+      Placed 1 of 1 ewe: average score 0, highest 0
+
+      Ram 1: 1 ewe, capacity 5  [missing: sire of 1 in generation 1, and 1 more]
+        Ewe 3: 0, no shared ancestor found  [missing: sire of 3 in generation 1, and 1 more]
+
+      """
+    expect run_command("plan in --limit 0 --capacity 5")
+      == CommandResult { stdout, stderr: column_warning(6) }
+    expect run_command("suggest in --limit 0").stderr == ""
+    expect run_command("explain in 1 3").stderr == ""
+  })
+}
