@@ -1,4 +1,5 @@
 // These tests run the real main on a simulated machine.
+import random
 import server/scenarios { CommandResult, run_command }
 import ./samples { csv_of, sibling_line }
 
@@ -732,5 +733,81 @@ test "only plan warns that a column headed Capacity (ewes) is ignored" with scen
       == CommandResult { stdout, stderr: column_warning(6) }
     expect run_command("suggest in --limit 0").stderr == ""
     expect run_command("explain in 1 3").stderr == ""
+  })
+}
+
+type Meaning = choices | capacities | near_miss | other
+
+// Returns a heading in any case, perhaps with characters that can't be seen.
+fn random_heading(edit rng: random.Rng, meaning: Meaning) -> Text {
+  words: List<Text> = match meaning {
+    :choices => ["chosen_ram", "chosen ram", "chosen-ram", "chosen\u{a0}ram"]
+    :capacities => ["capacity"]
+    :near_miss => ["chosen", "chosenram", "chosen  ram", "chosen\nram", "chosen\u{2011}ram"]
+      + ["ram chosen", "unchosen", "chosen_ram2", "capacity (ewes)", "max_capacity", "capacity?"]
+      + ["chosen capacity"]
+    :other => ["", "ram", "choice", "chose n", "cap", "capacit", "notes"]
+  }
+
+  var heading = ""
+  for character in words[rng.below(words.size)].chars {
+    heading.add(if rng.below(2) == 0 { "{character}".upper_ascii() } else { "{character}" })
+    if rng.below(30) == 0 { heading.add("\u{200b}") }
+  }
+
+  "\"{" ".repeat(rng.below(2))}{heading}{" ".repeat(rng.below(2))}\""
+}
+
+// Any column that's drawn would change the plan if it were read, as either kind.
+test "a heading with chosen or capacity in it is obeyed or warned of, and no other is" (
+  seed: u64,
+  has_mates: Bool,
+) with scenarios {
+  var rng = random.new(seed)
+  var meanings = List.filled_by(rng.below(6), _ => [Meaning.near_miss, :other][rng.below(2)])
+  for used in [Meaning.choices, :capacities] {
+    if rng.below(2) == 0 { meanings.insert(rng.below(meanings.size + 1), used) }
+  }
+
+  var header = "", expected: Text = if has_mates { "" } else { warning }
+  for at, meaning in meanings {
+    header.add("{random_heading(edit rng, meaning)},")
+    if meaning is :near_miss { expected.add(column_warning(at + 1)) }
+  }
+
+  rows = [("0,", "1,ram"), ("7,", "2,ram"), ("2,", "3,ewe")].map(
+    ((cell, animal)) => "{cell.repeat(meanings.size)}{animal},,,yes\n"
+  )
+  with_book(
+    "{header}tag,sex,sire,dam,{if has_mates { "mate" } else { "x" }}\n{rows.join("")}",
+    () => {
+      run = run_command("plan in --limit 0 --capacity 5")
+      expect (run.exit_code, run.stderr) == (0, expected)
+      expect run.stdout.contains("Ewe 3 (chosen)") == meanings.has(:choices)
+      expect run.stdout.contains("capacity 7") == meanings.has(:capacities)
+      expect run_command("plan in --limit 0 --capacity 5 --csv").stderr
+        .starts_with("{expected}1 ewe")
+    },
+  )
+}
+
+test "an ignored column is only warned of once the book is accepted, and before a clash"
+    with scenarios {
+  (rows, stderr) = each(
+    ("3,ewe,3,,yes,,\n", "flock: 3 is the sire of 3, but a ewe elsewhere\n"),
+    (
+      "3,ewe,,,yes,9,\n",
+      "flock: line 3: chosen_ram is \"9\", but must be a ram that's up for mating\n",
+    ),
+    (
+      "3,ewe,1,,yes,1,\n",
+      column_warning(7)
+        + "flock: line 3: ewe 3 and her chosen ram 1 score 1/4 (25.00%), "
+        + "which is above the limit of 0\n",
+    ),
+  )
+
+  with_book("tag,sex,sire,dam,mate,chosen-ram,chosen by\n1,ram,,,yes,,\n{rows}", () => {
+    expect run_command("plan in --limit 0 --capacity 5") == CommandResult { exit_code: 1, stderr }
   })
 }
