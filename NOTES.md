@@ -29,6 +29,7 @@
     form.
 13. A ewe that I chose a ram for is never given a different one. Any plan has her in his mob.
 14. A cell of ditto marks is never taken for an animal.
+15. `plan` never silently ignores a column whose heading contains `chosen` or `capacity`.
 
 ## Other rules that a user would notice
 - The six generations are counted behind the ram and the ewe, whose parents are generation 1.

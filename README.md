@@ -19,6 +19,13 @@ They're a CSV file with a row for each animal, in any order, as in [example.csv]
 | `capacity` | Optional, and only for `plan`. The most ewes that this ram may get, in digits from 0 to 1,000,000, or blank for `--capacity`. It's ignored unless he's a ram that's up for mating |
 | `chosen_ram` | Optional, and only for `plan`. The tag of the ram that this ewe is to get. It's read like `sire`, so a blank or any mark for a missing parent means no choice. It's ignored unless she's a ewe that's up for mating |
 
+Headings may be in any case. `chosen ram` and `chosen-ram`, with a plain hyphen, are the same
+heading as `chosen_ram`. Any other column is ignored. But if its heading contains `chosen` or
+`capacity`, as `Capacity (ewes)` does, `plan` warns of it on standard error, and carries on. There's
+a line for each, counting columns from 1, straight after any warning about `mate`.
+
+    flock: warning: column 6 is ignored, as its heading isn't capacity or chosen_ram
+
 **Write every tag out.** On any row, a `tag`, `sire` or `dam` that's just ditto marks, with or
 without spaces, gets the book rejected. The marks are `" ' “ ” ‘ ’ ″ 〃`. A tag such as `O'B1` is
 fine, and so are ditto marks in a column that's ignored.
@@ -238,7 +245,8 @@ Only tested:
   possible plan of small flocks, and with a library's cheapest flow for larger ones.
 - Reading the `capacity` and `chosen_ram` columns, and matching their cells to animals by tag. The
   check on a plan can't notice a capacity or a choice that was missed there.
-- That `suggest` and `explain` ignore those two columns.
+- That `plan` either reads or warns of each column whose heading contains `chosen` or `capacity`.
+- That `suggest` and `explain` ignore those columns.
 - That a choice of anything but a ram that's up for mating is rejected, and the message for a clash,
   including which choice it names.
 - That a printed plan, in either form, shows the pairs and scores that were checked. Also its

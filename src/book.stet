@@ -26,12 +26,20 @@ pub fn load(path: Path, wanted: [Text]) -> Book {
   Book { flock: parse(text, wanted), columns: records.columns(text) }
 }
 
-// Also returns the rams' own capacities and the ewes' chosen rams, by tag. The quick reader knows
-// nothing of those, so that they cost other commands nothing.
-pub fn load_for_plan(path: Path) -> (Book, Map<Text, Capacity>, Map<Text, ChosenRam>) {
+// What only a plan needs. The rams' own capacities and the ewes' chosen rams are by tag.
+pub data PlanColumns {
+  capacities: Map<Text, Capacity>,
+  chosen: Map<Text, ChosenRam>,
+  misnamed: List<Size>,
+}
+
+// The quick reader knows nothing of a plan's columns, so that they cost other commands nothing.
+pub fn load_for_plan(path: Path) -> (Book, PlanColumns) {
   text = io.read_text(path)
   (all, chosen) = records.parse_with_chosen_rams(text)
-  (Book { flock: link(all, []), columns: records.columns(text) }, records.capacities(text), chosen)
+  book = Book { flock: link(all, []), columns: records.columns(text) }
+  misnamed = records.misnamed_columns(text)
+  (book, PlanColumns { capacities: records.capacities(text), chosen, misnamed })
 }
 
 // This is slower, but it can read any book, and it fails with the first fault of a bad one.

@@ -26,6 +26,10 @@ Command is cli.Cli
 const no_mate_warning =
   "flock: warning: no column named mate, so every ram and ewe is up for mating"
 
+fn misnamed_warning(column: Size) -> Text {
+  "flock: warning: column {column + 1} is ignored, as its heading isn't capacity or chosen_ram"
+}
+
 fn run(command: Command) {
   match command {
     :suggest(file, options) => {
@@ -34,9 +38,10 @@ fn run(command: Command) {
       report.write(loaded.flock, options)
     }
     :plan(file, options) => {
-      (loaded, capacities, chosen) = book.load_for_plan(file.path())
+      (loaded, extra) = book.load_for_plan(file.path())
       if loaded.columns.mate is none { io.print_error(no_mate_warning) }
-      plan_report.write(loaded.flock, capacities, chosen, options)
+      for column in extra.misnamed { io.print_error(misnamed_warning(column)) }
+      plan_report.write(loaded.flock, extra.capacities, extra.chosen, options)
     }
     :explain(file, ram, ewe) => {
       flock = book.load(file.path(), [records.normalize(ram), records.normalize(ewe)]).flock

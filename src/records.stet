@@ -95,7 +95,24 @@ fn read_header(edit reader: csv.Reader) -> Columns {
   }
 }
 
-fn headings(header: [Text]) -> List<Text> { header.map(name => normalize(name).lower_ascii()) }
+fn headings(header: [Text]) -> List<Text> {
+  header.map(cell => {
+    name = normalize(cell).lower_ascii()
+    if name is "chosen ram" | "chosen-ram" { "chosen_ram" } else { name }
+  })
+}
+
+// Returns the positions of the columns that seem to be meant for a plan, but that it ignores.
+pub fn misnamed_columns(text: Str) -> List<Size> {
+  var reader = csv.reader(text, ','), found = List<Size>()
+  _ = read_header(edit reader)
+  for at, name in headings(reader.row) {
+    if name is "capacity" | "chosen_ram" { continue }
+    if name.contains("capacity") or name.contains("chosen") { found.push(at) }
+  }
+
+  found
+}
 
 fn required_column(names: [Text], name: Str) -> Size {
   find_column(names, name) else fail Problem.no_column(name)

@@ -183,7 +183,7 @@ test "a choice of anything but a ram that's up for mating is refused, if she's u
 }
 
 test "two chosen_ram columns are refused only when choices are read" {
-  text = "tag,sex,sire,dam,chosen_ram,CHOSEN_RAM\n"
+  text = "tag,sex,sire,dam,chosen_ram,{each("CHOSEN_RAM", "Chosen Ram", "chosen-ram")}\n"
   expect parse_with_chosen_rams(text) fails Problem.repeated_column("chosen_ram")
   expect refusal(text) == "accepted"
 }
