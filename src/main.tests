@@ -811,3 +811,31 @@ test "an ignored column is only warned of once the book is accepted, and before 
     expect run_command("plan in --limit 0 --capacity 5") == CommandResult { exit_code: 1, stderr }
   })
 }
+
+test "a ewe's sire is the same ram with any dash, and a lone dash is no sire" with scenarios {
+  rows =
+    "A\u{2013}1,ram,\u{2014},,yes\n2,ewe,A\u{2011}1,,yes\n3,ewe,\u{2014},,yes\n4,ewe,a-1,,yes\n"
+  with_book("tag,sex,sire,dam,mate\n{rows}", () => {
+    stdout = """
+      3 ewes and 1 ram, with a limit of 1/4 over six generations
+
+      Ewe 2: 1 of 1 ram suitable  [missing: dam of 2 in generation 1, and 2 more]
+        Ram A-1: 1/4 (25.00%), through A-1 (1/4)  [missing: sire of A-1 in generation 1, and 1 more]
+
+      Ewe 3: 1 of 1 ram suitable  [missing: sire of 3 in generation 1, and 1 more]
+        Ram A-1: 0, no shared ancestor found  [missing: sire of A-1 in generation 1, and 1 more]
+
+      Ewe 4: 1 of 1 ram suitable  [missing: dam of 4 in generation 1, and 2 more]
+        Ram A-1: 1/4 (25.00%), through A-1 (1/4)  [missing: sire of A-1 in generation 1, and 1 more]
+
+      """
+    expect run_command("suggest in --limit 1/4") == CommandResult { stdout }
+  })
+}
+
+test "two rows whose tags differ only in a dash are rejected" with scenarios {
+  with_book("tag,sex,sire,dam,mate\nA-1,ram,,,yes\nA\u{2212}1,ram,,,yes\n2,ewe,,,yes\n", () => {
+    stderr = "flock: A-1 is recorded twice, on lines 2 and 3\n"
+    expect run_command("suggest in --limit 0") == CommandResult { exit_code: 1, stderr }
+  })
+}
