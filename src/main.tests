@@ -1,7 +1,7 @@
 // These tests run the real main on a simulated machine.
 import random
 import server/scenarios { CommandResult, run_command }
-import ./samples { csv_of, sibling_line }
+import ./samples { csv_of, entries_of, random_sheep, sibling_line }
 
 fn with_book(text: Str, scene: fn()) {
   scenarios.run(main, autostart: false, files: [("in", text)], scene)
@@ -836,6 +836,56 @@ test "a ewe's sire is the same ram with any dash, and a lone dash is no sire" wi
 test "two rows whose tags differ only in a dash are rejected" with scenarios {
   with_book("tag,sex,sire,dam,mate\nA-1,ram,,,yes\nA\u{2212}1,ram,,,yes\n2,ewe,,,yes\n", () => {
     stderr = "flock: A-1 is recorded twice, on lines 2 and 3\n"
+    expect run_command("suggest in --limit 0") == CommandResult { exit_code: 1, stderr }
+  })
+}
+
+fn with_any_dashes(edit rng: random.Rng, text: Str) -> Text {
+  dashes = "-\u{2010}\u{2011}\u{2012}\u{2013}\u{2014}\u{2015}\u{2212}".char_list()
+  var swapped = ""
+  for character in text.chars {
+    swapped.push_char(if character == '-' { dashes[rng.below(dashes.size)] } else { character })
+  }
+
+  swapped
+}
+
+// A missing parent, and a ewe's cell if she has no chosen ram, are each a lone dash.
+test "swapping dashes, in the book or on the command line, changes nothing that's printed" (
+  seed: u64,
+) with scenarios {
+  var rng = random.new(seed), all = random_sheep(seed, 20)
+  for edit sheep in all {
+    sheep.tag += ["", "-", "-1", "--Ā", "-OF-THE-STUD"][rng.below(5)]
+  }
+
+  var text = "tag,sex,sire,dam,chosen_ram\n"
+  for row in csv_of(entries_of(all)).lines()[1..] {
+    text.add("{row},{if rng.below(3) == 0 { all[2 * rng.below(10)].tag } else { "-" }}\n")
+  }
+
+  commands: List<(Text, Text, Int)> = [
+    ("suggest in --limit 1/4", "", 0),
+    ("plan in --limit 100% --capacity 10", "", 0),
+    ("plan in --limit 100% --capacity 10 --csv", "", 0),
+    ("explain in", "{all[18].tag} {all[19].tag}", 0),
+    ("explain in", "{all[18].tag} no-such-ewe", 1),
+  ]
+  with_book(text, () => {
+    for (command, pair, exit_code) in commands {
+      scenarios.write_file("in", text)
+      plain = run_command("{command} {pair}")
+      expect plain.exit_code == exit_code
+
+      scenarios.write_file("in", with_any_dashes(edit rng, text))
+      expect run_command("{command} {with_any_dashes(edit rng, pair)}") == plain
+    }
+  })
+}
+
+test "a row's own tag can't be a lone dash, which is printed plainly" with scenarios {
+  with_book("tag,sex,sire,dam\n{each("-", "\u{2014}")},ram,,\n", () => {
+    stderr = "flock: line 2: tag is \"-\", but must be an animal's tag\n"
     expect run_command("suggest in --limit 0") == CommandResult { exit_code: 1, stderr }
   })
 }

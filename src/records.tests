@@ -60,6 +60,7 @@ test "a character is part of a tag just as far as it can be seen" {
       character = Char.of(u32(code)) else continue
       cell = "1{character}2"
       tag = tag_from(cell)
+      expect (tag == "1-2") == (code is 0x2d | 0x2010..=0x2015 | 0x2212)
       if character.is_unsafe_to_print() {
         expect tag is none
       } else if unicode.is_default_ignorable(character) {
@@ -75,7 +76,7 @@ test "a character is part of a tag just as far as it can be seen" {
 }
 
 test "tags that can be told apart are different animals" {
-  cells: List<Text> = ["A", "Ā", "Á", "12", "1 2", "1-2", "012", "1²"]
+  cells: List<Text> = ["A", "\u{410}", "Ā", "Á", "12", "1 2", "1-2", "012", "1²"]
   expect Set.of(cells.filter_map(cell => tag_from(cell))).size == cells.size
 }
 
