@@ -30,6 +30,7 @@
 13. A ewe that I chose a ram for is never given a different one. Any plan has her in his mob.
 14. A cell of ditto marks is never taken for an animal.
 15. `plan` never silently ignores a column whose heading contains `chosen` or `capacity`.
+16. Swapping one of README.md's dashes for another in a tag changes no report or plan.
 
 ## Other rules that a user would notice
 - The six generations are counted behind the ram and the ewe, whose parents are generation 1.

@@ -30,6 +30,10 @@ a line for each, counting columns from 1, straight after any warning about `mate
 without spaces, gets the book rejected. The marks are `" ' “ ” ‘ ’ ″ 〃`. A tag such as `O'B1` is
 fine, and so are ditto marks in a column that's ignored.
 
+In a tag, whether it's in the book or on the command line, the dashes U+2010 to U+2015 and the minus
+sign U+2212 are a plain `-`, and are printed so. A parent that's a lone dash is missing. Other
+lookalikes, such as a Cyrillic A, stay different.
+
 A cell may have line breaks if it's in quotes. But two stray quotes, such as ditto marks, would then
 swallow the rows between them. So a row that runs over several lines is rejected if two of those
 lines each have enough commas for a whole row. That's one fewer than the header has columns,
@@ -234,7 +238,8 @@ Checked on every run, which stops with an error if a check fails:
 Only tested:
 - Reading the file's rows and tags. That's compared with a simpler reader, on generated books that
   are cut in many places, and when reads fail.
-- Which cells name the same animal. That includes tags that look the same, and tags of over 8 bytes.
+- Which cells name the same animal. That includes tags that look the same, tags with different
+  dashes, and tags of over 8 bytes.
 - Which cells mean a missing parent, and the warning for a book with no `mate` column.
 - That a cell of ditto marks is never taken for an animal.
 - That other columns and empty rows change nothing.

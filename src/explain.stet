@@ -42,8 +42,8 @@ fn working(flock: Flock, ram: Id, ewe: Id) -> Text {
 }
 
 fn find(flock: Flock, sex: Sex, tag: Str) -> Id {
-  if flock.find(records.normalize(tag)) is some(id) and flock.sex(id) == sex { return id }
-  fail NotFound { sex, tag }
+  if flock.find(records.normalize_tag(tag)) is some(id) and flock.sex(id) == sex { return id }
+  fail NotFound { sex, tag: records.with_plain_dashes(tag) }
 }
 
 fn join_table(flock: Flock, all_joins: [Joins], ewe: Pedigree) -> Text {

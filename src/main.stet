@@ -44,7 +44,7 @@ fn run(command: Command) {
       plan_report.write(loaded.flock, extra.capacities, extra.chosen, options)
     }
     :explain(file, ram, ewe) => {
-      flock = book.load(file.path(), [records.normalize(ram), records.normalize(ewe)]).flock
+      flock = book.load(file.path(), [records.normalize_tag(ram), records.normalize_tag(ewe)]).flock
       report.print(explain.pair(flock, ram, ewe))
     }
   }

@@ -213,7 +213,7 @@ fn next_filled_row(edit reader: csv.Reader) -> Bool {
 
 fn read_record(reader: csv.Reader, layout: Columns) -> Record {
   tag_cell = Cell(reader, "tag", layout.tag)
-  tag = read_animal(tag_cell) else fail tag_cell.problem("an animal's tag")
+  tag = read_animal(tag_cell) else fail tag_cell.tag_problem("an animal's tag")
   sex = read_sex(Cell(reader, "sex", layout.sex))
   sire = read_animal(Cell(reader, "sire", layout.sire))
   dam = read_animal(Cell(reader, "dam", layout.dam))
@@ -237,6 +237,10 @@ fn Cell.problem(self, expected: Str) -> Problem {
   :bad_cell(@line_number, @column, @text, expected)
 }
 
+fn Cell.tag_problem(self, expected: Str) -> Problem {
+  :bad_cell(@line_number, @column, with_plain_dashes(@text), expected)
+}
+
 // Reads a `tag`, `sire` or `dam` cell, where any new tag makes an animal.
 fn read_animal(cell: Cell) -> Text? {
   tag = try read_tag(cell)
@@ -245,10 +249,10 @@ fn read_animal(cell: Cell) -> Text? {
 }
 
 fn read_tag(cell: Cell) -> Text? {
-  tag = normalize(cell.text)
+  tag = normalize_tag(cell.text)
   if tag.chars.any(character => character.is_unsafe_to_print())
       or cell.text.chars.any(is_direction_mark) {
-    fail cell.problem("printable")
+    fail cell.tag_problem("printable")
   }
 
   if unknown_marks.has(tag) or is_all_zeros(tag) { none } else { tag }
@@ -284,7 +288,7 @@ fn read_capacity(cell: Cell) -> Capacity? {
 
 // A stray space, a small letter or a difference that can't be seen mustn't make one animal into
 // two, and hide a relationship.
-pub fn normalize(cell: Str) -> Text {
+fn normalize(cell: Str) -> Text {
   if cell.is_ascii() { return unicode.trim(cell).upper_ascii() }
 
   var visible = ""
@@ -295,4 +299,18 @@ pub fn normalize(cell: Str) -> Text {
   }
 
   unicode.nfc(unicode.upper(unicode.nfd(unicode.trim(visible))))
+}
+
+// Every tag goes through this, from the book or the command line. A heading keeps its dashes.
+pub fn normalize_tag(cell: Str) -> Text { with_plain_dashes(normalize(cell)) }
+
+pub fn with_plain_dashes(take text: Text) -> Text {
+  if text.is_ascii() { return text }
+
+  var plain = ""
+  for character in text.chars {
+    plain.push_char(if character is '\u{2010}'..='\u{2015}' | '\u{2212}' { '-' } else { character })
+  }
+
+  plain
 }
