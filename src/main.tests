@@ -889,3 +889,29 @@ test "a row's own tag can't be a lone dash, which is printed plainly" with scena
     expect run_command("suggest in --limit 0") == CommandResult { exit_code: 1, stderr }
   })
 }
+
+test "two ditto marks are rejected when a lone CR ends the line between them" with scenarios {
+  text = "tag,notes,sex,sire,dam,mate\n1,bought,ram,,,yes\n2,\",ewe,1,,yes\r3,\",ewe,,,yes\n"
+  with_book(text, () => {
+    stderr = "flock: line 3: several rows seem to have run together, so look for a stray quote\n"
+    for arguments in ["suggest in --limit 0", "plan in --limit 0 --capacity 5", "explain in 1 2"] {
+      expect run_command(arguments) == CommandResult { exit_code: 1, stderr }
+    }
+  })
+}
+
+test "a note may have a lone CR or a ditto mark, and a tag an apostrophe" with scenarios {
+  rows = "O'B1,ram,,,yes,\"bought in 2024\rgood feet, teeth\"\n2,ewe,O'B1,,yes,\"\"\"\"\n"
+  with_book("tag,sex,sire,dam,mate,notes\n{rows}3,ewe,,,yes,\n", () => {
+    stdout = """
+      2 ewes and 1 ram, with a limit of 0 over six generations
+
+      Ewe 2: 0 of 1 ram suitable  [missing: dam of 2 in generation 1, and 2 more]
+
+      Ewe 3: 1 of 1 ram suitable  [missing: sire of 3 in generation 1, and 1 more]
+        Ram O'B1: 0, no shared ancestor found  [missing: sire of O'B1 in generation 1, and 1 more]
+
+      """
+    expect run_command("suggest in --limit 0") == CommandResult { stdout }
+  })
+}
