@@ -234,6 +234,29 @@ test "ditto marks in any two rows are rejected with the first one's line, wherev
   expect message.starts_with("line {first + 1}: ") and message.contains("stray quote")
 }
 
+// The header has unused cells too, and one pair of quotes may run from it to the last row.
+test "however its lines end, a book with two stray quotes is read in full or rejected" {
+  used: List<(Text, Text)> = [("tag,sex", "sire,dam"), ("1,m", ","), ("2,f", "1,")]
+  lines = used[..each(2, 3)]
+  endings = lines.map(_ => each("\n", "\r\n", "\r"))
+  whole = ["1 ram - - row mate\n", "2 ewe 1 - row mate\n"][..lines.size - 1].join("")
+  for second in 0..3 * lines.size {
+    for first in 0..second {
+      cells =
+        List.filled_by(3 * lines.size, at => if at == first or at == second { "\"" } else { "" })
+      var text = ""
+      for at, (left, right) in lines {
+        text.add("{cells[3 * at]},{left},{cells[3 * at + 1]},{right},{cells[3 * at + 2]}")
+        text.add(endings[at])
+      }
+
+      io.save("book", text)
+      expect (text, listing(load("book", []).flock) catch _ { whole }) == (text, whole)
+      expect (text, listing(load_for_plan("book").0.flock) catch _ { whole }) == (text, whole)
+    }
+  }
+}
+
 test "whichever read fails, a book is read in full or not at all" {
   text = random_book(1)
   io.save("book", text)

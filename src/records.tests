@@ -116,13 +116,18 @@ test "wherever two quotes fall, every row is read or the book is rejected" {
 
 test "a row is rejected just when two of its lines have a whole row's commas" {
   (first, second, third) = (each(0..4), each(3..6), each(0..4))
-  note = [first, second, third].map(commas => ",".repeat(commas)).join(each("\n", "\r\n"))
+  endings = [each("\n", "\r\n", "\r"), each("\n", "\r\n", "\r")]
+  note = "{",".repeat(first)}{endings[0]}{",".repeat(second)}{endings[1]}{",".repeat(third)}"
   text = "tag,sex,\"the\nnotes\",sire,dam\n1,m,\"a\nb\",,\n2,f,\"{note}\",1,\n"
   if Int(first + 2 >= 4) + Int(second >= 4) + Int(third + 2 >= 4) >= 2 {
     expect parse(text) fails Problem.stray_quote(5)
   } else {
     expect parse(text)[1].sire == "1"
   }
+}
+
+test "a lone CR in a note adds nothing to later line numbers" {
+  expect parse("tag,sex,sire,dam,note\n1,m,,,\"a\rb\"\n2,f,,,\n")[1].line_number == 3
 }
 
 test "stray quotes in different columns are named, and not the number of cells" {
