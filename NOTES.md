@@ -14,9 +14,8 @@
 4. Shuffling my records changes nothing in a report.
 5. If a parent is missing within those generations, I'm told.
 6. Records that make an animal its own ancestor are rejected, however long the loop.
-7. In a book whose rows are whole, a stray quote never makes one vanish unnoticed, however large the
-   book and wherever the quote falls. It takes two lines with a whole row's commas to show that rows
-   have run together, as README.md says.
+7. A row that runs over several lines is rejected if two of them each have a whole row's commas,
+   however large the book. For that test, a lone CR inside quotes ends a line too.
 8. `suggest` and `plan` name every parent with no row within six generations of an animal that's up
    for mating.
 9. Adding a sound row for a wether or an unsexed lamb changes nothing in a report.
@@ -69,6 +68,7 @@
   Only the first fault that's found is reported.
 - A stray quote can widen the header. So if no row follows a header that runs over several lines,
   three commas count as a whole row's.
+- Line numbers count only the lines that end in LF or CR LF. A lone CR outside quotes is refused.
 - Only `plan` uses the `capacity` column, so only it rejects two of them, and it looks at that
   column once the rest of the book is accepted. A capacity may have leading zeros, but no sign,
   comma or point. `-` and the other marks for a missing parent aren't blanks there.

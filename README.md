@@ -37,9 +37,16 @@ lookalikes, such as a Cyrillic A, stay different.
 A cell may have line breaks if it's in quotes. But two stray quotes, such as ditto marks, would then
 swallow the rows between them. So a row that runs over several lines is rejected if two of those
 lines each have enough commas for a whole row. That's one fewer than the header has columns,
-counting commas inside quotes. This rule has a limit either way. A real note with that many commas
-is rejected too, so take some out. And a stray quote can be missed if it's on a line that's short
-of commas, and only one whole row is joined to it.
+counting commas inside quotes. For this test, a lone CR inside quotes ends a line too. A real note
+with that many commas is rejected as well, so take some out.
+
+That's the only test for stray quotes, and they can still lose a row unnoticed in three cases:
+- **A short row.** One quote is on a line that's short of commas, and only one whole row is joined
+  to it.
+- **A note with a line break.** One quote is in the same row as such a note, so that neither part of
+  that row has a whole row's commas.
+- **A stray quote in the header.** With more of them below, it can make the header wider than the
+  rows, so that none of their lines has enough commas.
 
 ## Choosing rams
 
@@ -243,9 +250,8 @@ Only tested:
 - Which cells mean a missing parent, and the warning for a book with no `mate` column.
 - That a cell of ditto marks is never taken for an animal.
 - That other columns and empty rows change nothing.
-- That stray quotes never lose a whole row unnoticed, where each row is on one line that ends in LF
-  or CR LF. They can lose one beside a note with a line break, or across a lone CR, as
-  [REVIEWS.md](REVIEWS.md) shows.
+- The two-line test for stray quotes, with lines that end in LF, CR LF or a lone CR. Its limits are
+  under [The records](#the-records).
 - That the search always finds a plan that passes the check. Its plans are compared with every
   possible plan of small flocks, and with a library's cheapest flow for larger ones.
 - Reading the `capacity` and `chosen_ram` columns, and matching their cells to animals by tag. The

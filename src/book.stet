@@ -93,6 +93,9 @@ fn read_header(file: io.File, sizes: Sizes) -> Header {
   size = file.read_at(0, edit buffer)
   end = buffer[..size].find('\n') else fail NotInPieces {}
   line = buffer[..end + 1].utf8() else fail NotInPieces {}
+
+  // With a lone CR, this one line may have swallowed every row, and then no block would be checked.
+  _ = records.parse(line)
   Header { line, columns: records.columns(line) }
 }
 

@@ -193,11 +193,13 @@ pub fn capacities(text: Str) -> Map<Text, Capacity> {
 }
 
 // Two stray quotes make one cell of all the rows between them. A note's line breaks are allowed, so
-// long as no more than one of the row's lines has the commas of a whole row.
+// long as no more than one of the row's lines has the commas of a whole row. A lone CR ends a line
+// here, though it doesn't count in line numbers.
 fn reject_joined_rows(row: [Text], line_number: Int, column_count: Size) {
-  if not row.any(cell => cell.has('\n')) { return }
+  if not row.any(cell => cell.has('\n') or cell.has('\r')) { return }
 
-  if row.join(",").lines().count(line => line.count(",") >= column_count - 1) >= 2 {
+  text = row.join(",").replace("\r\n", "\n").replace("\r", "\n")
+  if text.lines().count(line => line.count(",") >= column_count - 1) >= 2 {
     fail Problem.stray_quote(line_number)
   }
 }
