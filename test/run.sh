@@ -17,3 +17,17 @@ code=0
 test "$code" = 1
 test ! -s out
 grep -q '4 is recorded as its own ancestor' err
+
+# Runs with standard error on a full disk. That mustn't change the output.
+exits_with() {
+  wanted=$1
+  shift
+  "$PROGRAM" "$@" > whole 2> err || true
+  code=0
+  "$PROGRAM" "$@" > out 2> /dev/full || code=$?
+  test "$code" = "$wanted"
+  cmp out whole
+}
+
+printf 'tag,sex,sire,dam,mate\n1,ram,50,,yes\n3,ewe,,,yes\n' > mates.csv
+exits_with 2 plan mates.csv --limit 0 --capacity 1 --csv
