@@ -7,6 +7,7 @@
 import cli
 import io
 import system
+import unix { Stderr }
 import ./book
 import ./explain
 import ./plan_report
@@ -51,6 +52,9 @@ fn run(command: Command) {
 }
 
 fn main() -> u8 {
+  // A run never exits with 0 after a warning or a summary couldn't be written.
+  claim if result == 0 { Stderr.write never returned :failed(_) }
+
   command = cli.read<Command>("flock") catch e { return cli.report(e) }
   run(command) catch e {
     return io.report(if e is io.Error(_) { 2 } else { 1 }, "flock: {system.unquoted_line("{e}")}")

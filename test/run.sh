@@ -31,3 +31,15 @@ exits_with() {
 
 printf 'tag,sex,sire,dam,mate\n1,ram,50,,yes\n3,ewe,,,yes\n' > mates.csv
 exits_with 2 plan mates.csv --limit 0 --capacity 1 --csv
+
+# A lost warning turns a 0 into a 2, and leaves any other code alone.
+printf 'tag,sex,sire,dam\n1,ram,,\n3,ewe,,\n' > no_mate.csv
+printf 'tag,sex,sire,dam,mate,chosen\n1,ram,,,yes,\n3,ewe,,,yes,1\n' > misnamed.csv
+printf 'tag,sex,sire,dam,chosen_ram\n1,ram,,,\n3,ewe,1,,1\n' > clash.csv
+exits_with 2 suggest no_mate.csv --limit 0
+exits_with 2 plan no_mate.csv --limit 0 --capacity 1
+exits_with 2 plan misnamed.csv --limit 0 --capacity 1
+exits_with 1 plan clash.csv --limit 0 --capacity 1
+exits_with 0 suggest misnamed.csv --limit 0
+exits_with 0 plan mates.csv --limit 0 --capacity 1
+exits_with 0 explain no_mate.csv 1 3
