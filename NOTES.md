@@ -82,5 +82,7 @@
   "every suitable ram is full", and one with a capacity of 0 counts as full.
 - A plan's average is over the ewes that it places, exact and in lowest terms. If it places none,
   there's no average or highest score.
+- A run that can't write a warning or a summary still prints its report or plan in full. It then
+  exits with 2 and no message, unless it has failed in another way, which keeps its own code.
 - With `--csv`, lines end in LF, and a tag is written as in the report, with quotes only if it has a
   comma or a quote. The first line, the summary and the parents with no row go to standard error.

@@ -151,8 +151,10 @@ first such choice, prints no plan and exits with 1. Change the choice, the limit
 It goes on to list every missing parent.
 
 All three commands exit with 1 if the records are rejected, as when an animal is its own ancestor,
-and with 2 for a bad command line, a file that can't be read, or output that can't be written. If a
-pipe is closed early, as by `head`, they stop quietly with 141.
+and with 2 for a bad command line, a file that can't be read, or output that can't be written. A run
+that would have exited with 0 also exits with 2 if standard error can't take a warning, or the
+summary of `--csv`. If a pipe on standard output is closed early, as by `head`, they stop quietly
+with 141.
 
 ## How it works
 
@@ -202,9 +204,9 @@ difference to its time, and a blank one makes none.
 
 ## What's proved, and what's tested
 
-The proofs cover the work between reading the book and printing the answer. Reading and printing
-are only tested, so a row that's misread can still give a wrong answer. The proofs are about runs
-that finish, and don't rule out a crash or running out of memory.
+The proofs mostly cover the work between reading the book and printing the answer. What's read and
+printed is only tested, so a row that's misread can still give a wrong answer. The proofs are about
+runs that finish, and don't rule out a crash or running out of memory.
 
 Proved, for all inputs:
 - **The limit** is exactly the fraction or percentage that was written, and comparing a score with
@@ -231,6 +233,8 @@ Proved, for all inputs:
 - **Your choices** are found to clash with the limit or a capacity if, and only if, no plan within
   those could keep them all.
 - **Each ewe** in a plan is in just one mob, or else among the unplaced.
+- **A run never exits with 0** after a warning or a summary couldn't be written to standard error.
+  That it exits with 2, and still prints its output, is only tested.
 - Putting a score or an average in its lowest terms doesn't change its value.
 
 The claims are at the top of each function, or below a type, and src/proofs/ has the lemmas.

@@ -3,13 +3,14 @@
 // flock explain FILE RAM EWE
 //
 // Exits with 1 if the records are rejected, lack the pair or have a choice that no plan can keep,
-// and with 2 for a bad command line or a file that can't be read.
+// and with 2 for a bad command line, a file that can't be read, or output or a warning that's lost.
 import cli
 import io
 import system
 import unix { Stderr }
 import ./book
 import ./explain
+import ./notices { Notices }
 import ./plan_report
 import ./records
 import ./report
@@ -25,24 +26,28 @@ type Command =
 Command is cli.Cli
 
 const no_mate_warning =
-  "flock: warning: no column named mate, so every ram and ewe is up for mating"
+  "flock: warning: no column named mate, so every ram and ewe is up for mating\n"
 
 fn misnamed_warning(column: Size) -> Text {
-  "flock: warning: column {column + 1} is ignored, as its heading isn't capacity or chosen_ram"
+  "flock: warning: column {column + 1} is ignored, as its heading isn't capacity or chosen_ram\n"
 }
 
-fn run(command: Command) {
+fn run(command: Command, edit notices: Notices) {
+  // Every failed write is noted, and there's no other way to standard error.
+  claim if not notices.is_any_lost { Stderr.write never returned :failed(_) }
+  claim never uses Log except [Notices.print]
+
   match command {
     :suggest(file, options) => {
       loaded = book.load(file.path(), [])
-      if loaded.columns.mate is none { io.print_error(no_mate_warning) }
+      if loaded.columns.mate is none { notices.print(no_mate_warning) }
       report.write(loaded.flock, options)
     }
     :plan(file, options) => {
       (loaded, extra) = book.load_for_plan(file.path())
-      if loaded.columns.mate is none { io.print_error(no_mate_warning) }
-      for column in extra.misnamed { io.print_error(misnamed_warning(column)) }
-      plan_report.write(loaded.flock, extra.capacities, extra.chosen, options)
+      if loaded.columns.mate is none { notices.print(no_mate_warning) }
+      for column in extra.misnamed { notices.print(misnamed_warning(column)) }
+      plan_report.write(loaded.flock, extra.capacities, extra.chosen, options, edit notices)
     }
     :explain(file, ram, ewe) => {
       flock = book.load(file.path(), [records.normalize_tag(ram), records.normalize_tag(ewe)]).flock
@@ -56,9 +61,10 @@ fn main() -> u8 {
   claim if result == 0 { Stderr.write never returned :failed(_) }
 
   command = cli.read<Command>("flock") catch e { return cli.report(e) }
-  run(command) catch e {
+  var notices = Notices()
+  run(command, edit notices) catch e {
     return io.report(if e is io.Error(_) { 2 } else { 1 }, "flock: {system.unquoted_line("{e}")}")
   }
 
-  0
+  if notices.is_any_lost { 2 } else { 0 }
 }

@@ -1,9 +1,10 @@
 // Writes a plan, as each ram's mob or as CSV.
 import cli
 import csv
-import io
+import unix { Stderr }
 import ./flock { Flock, Id }
 import ./kinship { Scorer }
+import ./notices { Notices }
 import ./pedigree { Pedigree }
 import ./plan { Plan }
 import ./ram_index { RamIndex }
@@ -31,6 +32,7 @@ pub fn write(
   capacities: Map<Text, Capacity>,
   chosen: Map<Text, ChosenRam>,
   options: Options,
+  edit notices: Notices,
 ) {
   // There's one plan, and it's made by the breeder's options.
   claim Plan.new.calls.size == 1
@@ -46,13 +48,18 @@ pub fn write(
   claim if succeeds { wording.rowless_list.calls.size == 1 }
   claim before wording.rowless_list(_, parents) { flock.are_rowless_parents(parents) }
 
+  // A summary that's lost is noted, and no earlier loss is forgotten.
+  claim if not notices.is_any_lost {
+    not old notices.is_any_lost and Stderr.write never returned :failed(_)
+  }
+
   plan = Plan(flock, options.limit, options.capacity, capacities, chosen)
   top = wording.first_line(plan.ewes.size, plan.index.rams.size, options.limit)
     + summary(plan)
     + wording.rowless_list(flock, flock.rowless_parents())
 
   if options.is_csv {
-    io.print_error(top.trim_suffix("\n"))
+    notices.print(top)
     report.print(rows(flock, plan))
   } else {
     report.print(top + mobs(flock, plan))

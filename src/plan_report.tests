@@ -13,7 +13,8 @@ with Stdout = FakeStdout.new(), Stderr = FakeStderr {}
 fn printed(text: Str, options: Options) -> (Text, Text) {
   (out, err) = (Stdout.out.size, Stderr.bytes.size)
   (_, chosen) = records.parse_with_chosen_rams(text)
-  write(book.parse(text, []), records.capacities(text), chosen, options)
+  var notices = Notices()
+  write(book.parse(text, []), records.capacities(text), chosen, options, edit notices)
   (Stdout.out[out..].utf8_lossy(), Stderr.bytes[err..].utf8_lossy())
 }
 
