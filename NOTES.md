@@ -1,10 +1,7 @@
 # Notes
 
 ## Open questions about the spec
-- **What if a choice is above the limit, or a ram is chosen for more ewes than his capacity?** The
-  ticket says that she goes in his mob, but doesn't lift rule 10, and rule 13 forbids another ram.
-  So `plan` prints no plan, names the choice and exits with 1. The breeder can then change the
-  choice, the limit or the capacity. Should such a choice stand instead, or leave her unplaced?
+None.
 
 ## Rules that must always hold
 1. No ram is suggested for a ewe if their lamb's score is above my limit.
@@ -40,7 +37,8 @@
 - The limit has no default, and a pair that's exactly at it is suitable. A bare number other than 0
   is refused, since 0.5 could mean 50% or 0.5%. A percentage may have up to 16 decimal places.
 - Rams are listed by lowest score, then by most complete generations of records, then by tag. Ewes
-  are listed by tag. Shorter tags come first, so 9 is before 10.
+  are listed by tag. Shorter tags come first, so 9 is before 10. A letter with a macron or an accent
+  counts as longer than a plain one.
 - A ram above the limit is counted but not named. `explain` scores any ram and ewe, whatever their
   `mate` cells say, and exits with 1 if it can't find them.
 - A reason names the three ancestors that add most, and a flag names the nearest missing parent.
@@ -66,6 +64,7 @@
 - The whole file is rejected for a tag with two rows, a sire that's a ewe, a dam that's a ram, a
   cell that can't be read, a row with too many or too few cells, or two of a column that's used.
   Only the first fault that's found is reported.
+- Rule 7 is the only test for stray quotes. README.md gives its limits.
 - A stray quote can widen the header. So if no row follows a header that runs over several lines,
   three commas count as a whole row's.
 - Line numbers count only the lines that end in LF or CR LF. A lone CR outside quotes is refused.
@@ -74,6 +73,8 @@
   comma or point. `-` and the other marks for a missing parent aren't blanks there.
 - A choice that names anything but a ram that's up for mating, as a ditto mark does, is rejected
   with the ewe's line.
+- A choice that's above the limit or over a capacity is refused: there's no plan, and the exit code
+  is 1.
 - Choices are compared with the limit and the capacities once the book is accepted, so after any
   warning. Only the first ewe in tag order whose choice clashes with them is named, with her line.
 - A plan has its rams and its ewes in tag order. Which of several equally good plans it is depends

@@ -68,6 +68,9 @@ That's the only test for stray quotes, and they can still lose a row unnoticed i
 
 The limit is a fraction, or a percentage such as `6.25%`. `--top 5` lists only each ewe's best five.
 
+Ewes are listed in tag order, as they are in a plan. Shorter tags come first, so 9 is before 10. A
+letter with a macron or an accent counts as longer than a plain one, so MAI1 is before MĀ1.
+
 **Take care with a `[missing: …]` flag.** A missing parent counts as unrelated, so the pair may be
 closer than its score says. The nearer the generation, the more it can hide. Parents are
 generation 1. A flag names only the nearest missing parent, and `explain` lists them all.
