@@ -216,7 +216,7 @@ test "a damaged book is read as the plain code reads it, or not at all" (seed: u
   }
 }
 
-test "ditto marks in any two rows are rejected with the first one's line, wherever a book is cut" (
+test "stray quotes in any two rows are rejected with the first one's line, wherever a book is cut" (
   seed: u64,
 ) {
   var rng = random.new(seed)

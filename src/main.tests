@@ -113,7 +113,7 @@ test "the example gives the plans that are in the README" with scenarios {
   })
 }
 
-test "a book with two ditto marks is rejected" with scenarios {
+test "a book with two stray quotes is rejected" with scenarios {
   text = "tag,notes,sex,sire,dam,mate\n1,bought,ram,,,yes\n2,\",ewe,1,,yes\n3,\",ewe,,,yes\n"
   with_book(text, () => {
     stderr = "flock: line 3: several rows seem to have run together, so look for a stray quote\n"
@@ -890,7 +890,7 @@ test "a row's own tag can't be a lone dash, which is printed plainly" with scena
   })
 }
 
-test "two ditto marks are rejected when a lone CR ends the line between them" with scenarios {
+test "two stray quotes are rejected when a lone CR ends the line between them" with scenarios {
   text = "tag,notes,sex,sire,dam,mate\n1,bought,ram,,,yes\n2,\",ewe,1,,yes\r3,\",ewe,,,yes\n"
   with_book(text, () => {
     stderr = "flock: line 3: several rows seem to have run together, so look for a stray quote\n"

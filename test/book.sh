@@ -32,13 +32,13 @@ test "$code" = 1
 test ! -s out
 grep -q 'FIRST is recorded as its own ancestor' err
 
-# Ditto marks are found in neighboring rows, and at the two ends of the book.
+# Stray quotes are found in neighboring rows, and at the two ends of the book.
 for lines in '500000 500001' "2 $(wc -l < book.csv)"; do
   set -- $lines
   awk -v first="$1" -v second="$2" '{ print $0 "," (NR == first || NR == second ? "\"" : "") }' \
-    book.csv > dittoed.csv
+    book.csv > stray_quotes.csv
   code=0
-  "$PROGRAM" suggest dittoed.csv --limit 1/32 > out 2> err || code=$?
+  "$PROGRAM" suggest stray_quotes.csv --limit 1/32 > out 2> err || code=$?
   test "$code" = 1
   test ! -s out
   grep -q "line $1: .* stray quote" err
