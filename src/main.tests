@@ -27,6 +27,14 @@ test "a bad command line or a missing file exits with 2" with scenarios {
   })
 }
 
+test "a bare number is refused as a limit, since 0.5 could mean 50% or 0.5%" with scenarios {
+  with_book("tag,sex,sire,dam,mate\n1,ram,,,yes\n2,ewe,,,yes\n", () => {
+    refusal = run_command("suggest in --limit 0.5")
+    expect (refusal.exit_code, refusal.stdout) == (2, "")
+    expect refusal.stderr.contains("must be a fraction")
+  })
+}
+
 test "plan needs a file, a limit and a capacity from 1 to 1,000,000" with scenarios {
   with_records(family, () => {
     for capacity in ["", "--capacity 0", "--capacity 1000001", "--capacity 2.5"] {

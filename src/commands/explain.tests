@@ -2,6 +2,40 @@
 import server/scenarios { CommandResult, run_command }
 import ../main { family, with_book, with_records }
 
+test "explain shows an ancestor's own inbreeding, and every missing parent" with scenarios {
+  text = """
+    tag,sex,sire,dam,mate
+    A-1,ram,5,,no
+    B2,ewe,5,,no
+    5,ram,3,4,no
+    4,ewe,3,,no
+
+    """
+  with_book(text, () => {
+    stdout = """
+      Ram A-1 with ewe B2: 5/32 (~15.63%)
+
+      After a line's leading 1, each 0 steps to a sire and each 1 to a dam.
+      Ancestor  Ram's line  Ewe's line  Own inbreeding  Adds
+      5         10          10          1/4             5/32
+
+      Missing behind ram A-1:
+        dam of A-1 in generation 1
+        sire of 3 (no row) in generation 3
+        dam of 3 (no row) in generation 3
+        dam of 4 in generation 3
+
+      Missing behind ewe B2:
+        dam of B2 in generation 1
+        sire of 3 (no row) in generation 3
+        dam of 3 (no row) in generation 3
+        dam of 4 in generation 3
+
+      """
+    expect run_command("explain in a\u{2013}1 b2") == CommandResult { stdout }
+  })
+}
+
 test "explain scores any pair that's in the records" with scenarios {
   with_records(family, () => {
     expect run_command("explain in R1 E1").stdout.starts_with("Ram R1 with ewe E1: 1/4 (25.00%)\n")

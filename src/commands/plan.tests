@@ -349,6 +349,26 @@ test "a choice above the limit or over a capacity gives no plan, in either form"
   })
 }
 
+test "of several choices that clash, the first ewe's in tag order is named" with scenarios {
+  (rows, option, message) = each(
+    (
+      "1,ram,,,yes,,\n10,ewe,1,,yes,,1\n9,ewe,1,,yes,,1\n",
+      "",
+      "line 4: ewe 9 and her chosen ram 1 score 1/4 (25.00%), which is above the limit of 1/16",
+    ),
+    (
+      "1,ram,,,yes,1,\n10,ewe,1,,yes,,1\n9,ewe,,,yes,,1\n",
+      " --csv",
+      "line 4: ram 1 is chosen for 2 ewes, but his capacity is 1",
+    ),
+  )
+
+  with_book("tag,sex,sire,dam,mate,capacity,chosen_ram\n{rows}", () => {
+    expect run_command("plan in --limit 1/16 --capacity 5{option}")
+      == CommandResult { exit_code: 1, stderr: "flock: {message}\n" }
+  })
+}
+
 test "choices stand if they're just at the limit and the ram's own capacity" with scenarios {
   rows = "1,ram,,,2,\n2,ram,,,9,\n9,ewe,,,,1\n10,ewe,1,,,1\n11,wether,,,,sold\n"
   with_book("tag,sex,sire,dam,capacity,chosen_ram\n{rows}", () => {

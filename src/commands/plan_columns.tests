@@ -162,6 +162,57 @@ test "only plan rejects two chosen_ram columns" with scenarios {
 
 // ## The order of faults and warnings
 
+test "a bad choice is named before a loop, and a loop before a bad capacity" with scenarios {
+  (choice, message) = each(
+    ("99", `line 5: chosen_ram is "99", but must be a ram that's up for mating`),
+    ("1", "2 is recorded as its own ancestor: 2, child of 3, child of 2"),
+  )
+
+  rows = "1,ram,,,yes,many,\n2,ram,3,,no,,\n3,ram,2,,no,,\n10,ewe,,,yes,,{choice}\n"
+  with_book("tag,sex,sire,dam,mate,capacity,chosen_ram\n{rows}", () => {
+    expect run_command("plan in --limit 1/16 --capacity 5")
+      == CommandResult { exit_code: 1, stderr: "flock: {message}\n" }
+  })
+}
+
+// A fault is in an extra heading or in a row. Its row goes above those of the faults that outrank
+// it, so that the order of the lines can't be what decides.
+test "each kind of fault is only named if the book has none that outranks it" with scenarios {
+  ranked: List<(Text, Text, Text)> = [
+    ("chosen_ram", "", "the header has more than one column named chosen_ram"),
+    ("", "5,hen,,,,,", `line 6: sex is "hen", but must be ram, ewe, wether or blank`),
+    ("", "4,ewe,,,yes,,9", `line 5: chosen_ram is "9", but must be a ram that's up for mating`),
+    ("", "3,ram,3,,,,", "3 is recorded as its own ancestor: 3, child of 3"),
+    ("capacity", "", "the header has more than one column named capacity"),
+    ("", "1,m,,,y,x,", `line 2: capacity is "x", but must be digits for 0 to 1,000,000, or blank`),
+  ]
+
+  faults = ranked[each(0..ranked.size)..]
+  headings = faults.map(((heading, _, _)) => ",{heading}").join("")
+  rows = faults.map(((_, row, _)) => "{row}{",".repeat(faults.size)}\n").reversed().join("")
+  (_, _, message) = faults[0]
+  with_book("tag,sex,sire,dam,mate,capacity,chosen_ram{headings}\n{rows}", () => {
+    expect run_command("plan in --limit 0 --capacity 5")
+      == CommandResult { exit_code: 1, stderr: "flock: {message}\n" }
+  })
+}
+
+test "the warning about mate comes first, then each column's, and then the summary" with scenarios {
+  header = "\u{feff},,\r\nChosen by,tag,sex,sire,dam,chosen-ram,Capacity,Old capacity\r\n"
+  rows = ",1,m,,,,1,9\r\n,2,male,,,,,0\r\n\r\nme,m\u{101}1,f,,,1,,\r\n,mai1,female,,,,,\r\n"
+  with_book(header + rows, () => {
+    summary = """
+      2 ewes and 2 rams, with a limit of 0 over six generations
+      Placed 2 of 2 ewes: average score 0, highest 0
+
+      """
+    expect run_command("plan in --limit 0 --capacity 5 --csv") == CommandResult {
+      stdout: "ewe,ram,score,ewe_missing,ram_missing\nMAI1,2,0,1,1\nM\u{100}1,1,0,1,1\n",
+      stderr: "{mate_warning}{column_warning(1)}{column_warning(8)}{summary}",
+    }
+  })
+}
+
 test "an ignored column is only warned of once the book is accepted, and before a clash"
     with scenarios {
   (rows, stderr) = each(

@@ -30,6 +30,41 @@ test "suggest lists the rams within the limit" with scenarios {
   })
 }
 
+test "--top keeps the lowest scores, and fuller records come first in a tie" with scenarios {
+  text = """
+    tag,sex,sire,dam,mate
+    9,ewe,20,21,yes
+    1,ram,22,23,yes
+    2,ram,,,yes
+    3,ram,60,61,yes
+    20,ram,50,51,yes
+    22,ram,50,51,no
+    21,ewe,52,53,no
+    23,ewe,52,53,no
+
+    """
+  with_book(text, () => {
+    stdout = """
+      1 ewe and 4 rams, with a limit of 25% over six generations
+
+      Parents with no row (check these tags):
+        sire 50
+        dam 51
+        sire 52
+        dam 53
+        sire 60
+        dam 61
+
+      Ewe 9: 4 of 4 rams suitable, best 3 listed  [missing: sire of 50 (no row) in generation 3, and 7 more]
+        Ram 3: 0, no shared ancestor found  [missing: sire of 60 (no row) in generation 2, and 3 more]
+        Ram 2: 0, no shared ancestor found  [missing: sire of 2 in generation 1, and 1 more]
+        Ram 1: 1/8 (12.50%), through 50 (1/32), 51 (1/32), 52 (1/32) and 1 more  [missing: sire of 50 (no row) in generation 3, and 7 more]
+
+      """
+    expect run_command("suggest in --limit 25% --top 3") == CommandResult { stdout }
+  })
+}
+
 test "a reason names the three ancestors that add most" with scenarios {
   with_records(sibling_line(6), () => {
     expect run_command("suggest in --limit 100%").stdout.contains(
