@@ -4,8 +4,7 @@ import unicode
 import ./explain
 import ./plain_report
 import ./report
-import ./samples { listing, plain_listing, random_sheep }
-import ./score { Limit }
+import ./samples { limit_of, listing, plain_listing, random_sheep }
 
 with Fs, Disk, FileInfo, FileControl = FakeDisk.new(), Stdout = FakeStdout.new()
 
@@ -338,7 +337,7 @@ test "rows in any order, read in pieces, give the same report and the same worki
   shuffled =
     load_in_pieces("book", pair, save_shuffled(edit rng, rows))?.flock else panic("it's valid")
 
-  limit = Limit { numerator: 1, denominator: 4, written: "1/4" }
+  limit = limit_of("1/4")
   top: report.Count? = if rng.below(2) == 0 { none } else { 1 + rng.below(12) }
   report.write(shuffled, report.Options { limit, top })
   expect Stdout.out.utf8_lossy() == plain_report.report(in_order, limit, top)
@@ -364,7 +363,7 @@ test "rows for wethers and unsexed lambs change nothing in a report" (seed: u64,
   io.save("book", header + text_of(rows))
   after = load_in_pieces("book", [], Sizes { piece: 500, block: 100 }) else panic("it's valid")
 
-  limit = Limit { numerator: 1, denominator: 4, written: "1/4" }
+  limit = limit_of("1/4")
   report.write(after.flock, report.Options { limit, top: none })
   with_them = Stdout.out.utf8_lossy()
   report.write(before, report.Options { limit, top: none })

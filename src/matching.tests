@@ -1,7 +1,7 @@
 import random
 import ./pairings { Pairings }
 import ./ram_index { RamIndex }
-import ./samples { flock_of, id_of }
+import ./samples { flock_of, id_of, limit_of }
 
 // R1 is E's father, R2 her half brother and R3 her half cousin. R4 to R6 are unrelated to her, and
 // only R5 has parents.
@@ -12,7 +12,7 @@ fn tags_within(limit: Str) -> List<Text> {
   index = RamIndex.new(flock, ranked_rams(flock))
   var pairings = Pairings.new(index)
   pairings.score(index, Pedigree(flock, id_of(flock, "E")))
-  best_rams(pairings.scores, Limit.read(limit) else panic("that's a limit"), index.rams.size)
+  best_rams(pairings.scores, limit_of(limit), index.rams.size)
     .map(ram => flock.tag(index.rams[ram]))
 }
 
@@ -33,10 +33,11 @@ test "the best rams are the first of a plain sort" (seed: u64, size: u8, top: u8
     2 * Int(size),
     _ => u32(rng.below(score.whole + 1) >> rng.below(12)) / u32(step) * u32(step),
   )
-  limit = Limit { numerator: sixteenths % 17, denominator: 16, written: "" }
+  numerator = Int(sixteenths % 17)
+  limit = limit_of("{numerator}/16")
   suitable = List
     .filled_by(scores.size, ram => u32(ram))
-    .filter(ram => Int(scores[ram]) * 16 <= limit.numerator * score.whole)
+    .filter(ram => Int(scores[ram]) * 16 <= numerator * score.whole)
     .sorted_by(ram => scores[ram])
   expect count_suitable(scores, limit) == suitable.size
   expect best_rams(scores, limit, scores.size) == suitable

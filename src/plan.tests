@@ -2,12 +2,8 @@ import random
 import ./book
 import ./model
 import ./plain_plans { best_marks, marks_of }
-import ./samples { csv_of, entries_of, flock_of, random_sheep }
+import ./samples { csv_of, entries_of, flock_of, limit_of, random_sheep }
 import ./score { whole }
-
-fn sixteenths(numerator: Int) -> Limit {
-  Limit { numerator, denominator: 16, written: "{numerator}/16" }
-}
 
 test "a flock's plan is the best by the model's scores, each ram's own capacity and any choices" (
   seed: u64,
@@ -19,7 +15,7 @@ test "a flock's plan is the best by the model's scores, each ram's own capacity 
     text.add("{row},{if rams.has(at) or ewes.has(at) { "y" } else { "n" }}\n")
   }
 
-  (limit, usual) = (rng.below(9), 1 + rng.below(3))
+  (sixteenths, usual) = (rng.below(9), 1 + rng.below(3))
   var capacities = List.filled(rams.size, Capacity(usual)), scores = List<u32>()
   for at, ram in rams {
     if rng.below(2) == 0 { continue }
@@ -43,18 +39,18 @@ test "a flock's plan is the best by the model's scores, each ram's own capacity 
     by_tag[all[ewes_by_tag[ewe]].tag] = ChosenRam { line_number: 1, tag: all[rams[ram]].tag }
   }
 
-  expected = Choices { ewe_count: 5, capacities, highest: limit * whole / 16, chosen, scores }
-  flock = book.parse(text, [])
+  expected = Choices { ewe_count: 5, capacities, highest: sixteenths * whole / 16, chosen, scores }
+  (flock, limit) = (book.parse(text, []), limit_of("{sixteenths}/16"))
   if best_marks(expected) is some(best) {
-    expect marks_of(expected, Plan(flock, sixteenths(limit), usual, own, by_tag).places) == best
+    expect marks_of(expected, Plan(flock, limit, usual, own, by_tag).places) == best
   } else {
-    expect Plan(flock, sixteenths(limit), usual, own, by_tag) fails Problem
+    expect Plan(flock, limit, usual, own, by_tag) fails Problem
   }
 }
 
 test "a plan says why each ewe is unplaced, and has her in just one group" {
   flock = flock_of("R - -; E1 R -; E2 - E1; E3 - -; E4 - E2")
-  plan = Plan(flock, sixteenths(2), 2, Map(), Map())
+  plan = Plan(flock, limit_of("2/16"), 2, Map(), Map())
   expect plan.groups() == Groups { mobs: [[2, 3]], unplaced: [0, 1] }
   expect List.filled_by(4, ewe => plan.score_of(ewe)) == [none, none, 0, whole / 16]
   expect not plan.has_suitable_ram(0) and plan.has_suitable_ram(1)
@@ -62,7 +58,7 @@ test "a plan says why each ewe is unplaced, and has her in just one group" {
 
 test "ewes that take several rounds to score each get their own scores" {
   ewes = List.filled_by(2 * ewes_per_round + 1, n => "E{n} R{n % 3} -")
-  plan = Plan(flock_of("R0 - -; R1 - -; {ewes.join(";")}"), sixteenths(0), 1, Map(), Map())
+  plan = Plan(flock_of("R0 - -; R1 - -; {ewes.join(";")}"), limit_of("0"), 1, Map(), Map())
   for ewe in 0..ewes.size {
     expect plan.choices.scores_of(ewe) == [0, 1].map(ram => u32(Int(ewe % 3 == ram) * whole / 4))
   }

@@ -5,7 +5,7 @@ import ./book
 import ./kinship { Scorer }
 import ./plain_report { flag }
 import ./records
-import ./samples { csv_of, entries_of, id_of, random_sheep }
+import ./samples { csv_of, entries_of, id_of, limit_of, random_sheep }
 
 with Stdout = FakeStdout.new(), Stderr = FakeStderr {}
 
@@ -56,8 +56,7 @@ fn choose_rams(edit rng: random.Rng, edit rows: [Text], options: Options) -> Map
 fn book_of(rows: [Text]) -> Text { "tag,sex,sire,dam,mate,capacity,chosen_ram\n{rows.join("")}" }
 
 fn random_options(edit rng: random.Rng) -> Options {
-  numerator = rng.below(9)
-  limit = Limit { numerator, denominator: 16, written: "{numerator}/16" }
+  limit = limit_of("{rng.below(9)}/16")
   Options { limit, capacity: 1 + rng.below(6), is_csv: false }
 }
 
@@ -145,8 +144,7 @@ test "both forms give the same plan, with the reasons and flags that suggest giv
 }
 
 test "a flock with no ewes has empty mobs, and one with no animals has just a summary" {
-  limit = Limit { numerator: 0, denominator: 1, written: "0" }
-  options = Options { limit, capacity: 1, is_csv: false }
+  options = Options { limit: limit_of("0"), capacity: 1, is_csv: false }
   expect printed(book_of(["1,ram,,,y,,\n"]), options).0.contains("\n\nRam 1: 0 ewes, capacity 1  [")
 
   top = "0 ewes and 0 rams, with a limit of 0 over six generations\nPlaced 0 of 0 ewes\n"

@@ -3,14 +3,13 @@ import system { FakeStdout }
 import ./book
 import ./model
 import ./plain_report
-import ./samples { Sheep, csv_of, entries_of, flock_of, random_sheep }
+import ./samples { Sheep, csv_of, entries_of, flock_of, limit_of, random_sheep }
 
 with Stdout = FakeStdout.new()
 
 fn report_of(flock: Flock, limit: Str, top: Count? = none) -> Text {
   start = Stdout.out.size
-  options = Options { limit: Limit.read(limit) else panic("that's a limit"), top }
-  write(flock, options)
+  write(flock, Options { limit: limit_of(limit), top })
   Stdout.out[start..].utf8_lossy()
 }
 
@@ -60,7 +59,7 @@ test "a report is just what the plain code writes" (seed: u64, numerator: Sixtee
   lines = csv_of(entries_of(all))
   rows = lines.lines()[1..].map(row => "{row},{if rng.below(3) == 0 { "y" } else { "n" }}\n")
   flock = book.parse("tag,sex,sire,dam,mate\n{rows.join("")}", [])
-  limit = Limit { numerator, denominator: 16, written: "{numerator}/16" }
+  limit = limit_of("{numerator}/16")
   count = top.map(n => Count(1 + n % 8))
   expect report_of(flock, limit.written, count) == plain_report.report(flock, limit, count)
 }
@@ -119,7 +118,7 @@ test "a report of several pages has each ewe once and in order, whichever page i
   flock = flock_of(List.filled_by(50, n => "E{n} R{n % 3} -; R{n} - -").join(";"))
   expect 50 * 50 > lines_per_page
 
-  limit = Limit { numerator: 1, denominator: 8, written: "1/8" }
+  limit = limit_of("1/8")
   simulate(only: [], () => write(flock, Options { limit, top: none }))
   expect Stdout.out.utf8_lossy() == plain_report.report(flock, limit, none)
 }

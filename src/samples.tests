@@ -1,10 +1,13 @@
-// Flocks for the other tests.
+// Flocks, books and limits for the other tests.
 import random
 import ./book
 import ./descent { Parent }
 import ./flock { Flock, Id }
 import ./plain_flock { PlainFlock }
 import ./records { Sex }
+import ./score { Limit }
+
+pub fn limit_of(text: Str) -> Limit { Limit.read(text) else panic("that's a limit") }
 
 // Turns "R1 R2 E2; E1 - E2" into CSV. Each entry is a tag, its sire and its dam, and the tags that
 // start with R are rams.

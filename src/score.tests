@@ -1,10 +1,10 @@
+import ./samples { limit_of }
+
 fn shown(score: Score) -> Text {
   var out = ""
   add_with_percent(edit out, score)
   out
 }
-
-fn limit(text: Str) -> Limit { Limit.read(text) else panic("that's a limit") }
 
 fn Limit.allows(self, score: Score) -> Bool { score <= @highest_score() }
 
@@ -51,16 +51,16 @@ test "a decimal has every digit, and no zero at its end" (score: Score) {
 }
 
 test "a limit allows its own value, and nothing above it" {
-  sixteenth = limit(each("1/16", "2/32", "6.25%", "06.2500000000000000%"))
+  sixteenth = limit_of(each("1/16", "2/32", "6.25%", "06.2500000000000000%"))
   expect sixteenth.allows(whole / 16) and not sixteenth.allows(whole / 16 + 1)
 
-  zero = limit(each("0", "0%", "0/7"))
+  zero = limit_of(each("0", "0%", "0/7"))
   expect zero.allows(0) and not zero.allows(1)
 
-  expect limit("1/3").allows(whole / 3) and not limit("1/3").allows(whole / 3 + 1)
-  expect not limit("6.2499999999999999%").allows(whole / 16)
-  expect not limit("9223372036854775806/9223372036854775807").allows(whole)
-  expect limit("100%").allows(whole)
+  expect limit_of("1/3").allows(whole / 3) and not limit_of("1/3").allows(whole / 3 + 1)
+  expect not limit_of("6.2499999999999999%").allows(whole / 16)
+  expect not limit_of("9223372036854775806/9223372036854775807").allows(whole)
+  expect limit_of("100%").allows(whole)
 }
 
 test "a limit that's unclear or out of range is refused" {
@@ -69,6 +69,6 @@ test "a limit that's unclear or out of range is refused" {
 }
 
 test "a percentage may have 16 decimal places, and no more" {
-  expect limit("100.0000000000000000%").allows(whole)
+  expect limit_of("100.0000000000000000%").allows(whole)
   expect Limit.read("0.00000000000000000%") is none
 }
