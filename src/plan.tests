@@ -2,18 +2,16 @@ import random
 import ./book
 import ./model
 import ./plain_plans { best_marks, marks_of }
-import ./samples { csv_of, entries_of, flock_of, limit_of, random_sheep }
+import ./samples { book_with, flock_of, limit_of, random_sheep }
 import ./score { whole }
 
 test "a flock's plan is the best by the model's scores, each ram's own capacity and any choices" (
   seed: u64,
 ) {
-  var rng = random.new(seed), text = "tag,sex,sire,dam,mate\n", own = Map<Text, Capacity>()
+  var rng = random.new(seed), own = Map<Text, Capacity>()
   all = random_sheep(seed, 20)
   (rams, ewes) = ([14, 16, 18].sorted_by(at => all[at].tag[..]), [11, 13, 15, 17, 19])
-  for at, row in csv_of(entries_of(all)).lines()[1..] {
-    text.add("{row},{if rams.has(at) or ewes.has(at) { "y" } else { "n" }}\n")
-  }
+  text = book_with(all, "mate", at => if rams.has(at) or ewes.has(at) { "y" } else { "n" })
 
   (sixteenths, usual) = (rng.below(9), 1 + rng.below(3))
   var capacities = List.filled(rams.size, Capacity(usual)), scores = List<u32>()

@@ -5,7 +5,7 @@ import ./book
 import ./kinship { Scorer }
 import ./plain_report { flag }
 import ./records
-import ./samples { csv_of, entries_of, id_of, limit_of, random_sheep }
+import ./samples { id_of, limit_of, random_sheep, rows_of }
 
 with Stdout = FakeStdout.new(), Stderr = FakeStderr {}
 
@@ -20,15 +20,13 @@ fn printed(text: Str, options: Options) -> (Text, Text) {
 
 // Some tags are long, some parents have no row, and some rams have a capacity of their own.
 fn random_rows(edit rng: random.Rng) -> List<Text> {
-  var all = random_sheep(u64(rng.below(1 << 32)), 60), rows = List<Text>()
+  var all = random_sheep(u64(rng.below(1 << 32)), 60)
   for edit sheep in all { sheep.tag += ["", "", "Ā", "-OF-THE-STUD"][rng.below(4)] }
-  for at, row in csv_of(entries_of(all)).lines()[1..] {
-    if rng.below(30) == 0 { continue }
+  rows_of(all, at => {
+    if rng.below(30) == 0 { return none }
     mate = if rng.below(if all[at].is_ram { 6 } else { 2 }) == 0 { "y" } else { "n" }
-    rows.push("{row},{mate},{if rng.below(3) == 0 { "{rng.below(6)}" } else { "" }},\n")
-  }
-
-  rows
+    "{mate},{if rng.below(3) == 0 { "{rng.below(6)}" } else { "" }},"
+  })
 }
 
 // Chooses rams for some of the ewes, within the limit and the capacities. Returns them by her tag.

@@ -3,7 +3,7 @@ import system { FakeStdout }
 import ./book
 import ./model
 import ./plain_report
-import ./samples { Sheep, csv_of, entries_of, flock_of, limit_of, random_sheep }
+import ./samples { Sheep, book_with, csv_of, entries_of, flock_of, limit_of, random_sheep }
 
 with Stdout = FakeStdout.new()
 
@@ -56,9 +56,7 @@ test "a report is just what the plain code writes" (seed: u64, numerator: Sixtee
   var rng = random.new(seed), all = random_sheep(seed, 50)
   for edit sheep in all { sheep.tag += "Ā".repeat([0, 0, 0, 2, 5, 70][rng.below(6)]) }
 
-  lines = csv_of(entries_of(all))
-  rows = lines.lines()[1..].map(row => "{row},{if rng.below(3) == 0 { "y" } else { "n" }}\n")
-  flock = book.parse("tag,sex,sire,dam,mate\n{rows.join("")}", [])
+  flock = book.parse(book_with(all, "mate", _ => if rng.below(3) == 0 { "y" } else { "n" }), [])
   limit = limit_of("{numerator}/16")
   count = top.map(n => Count(1 + n % 8))
   expect report_of(flock, limit.written, count) == plain_report.report(flock, limit, count)
@@ -72,17 +70,18 @@ test "the parents with no row are just those on the model's paths, whatever the 
   var rng = random.new(seed), all = random_sheep(seed, 60)
   for edit sheep in all { sheep.tag += ["", "", "-", "-OF-THE-STUD"][rng.below(4)] }
 
-  var text = "tag,sex,sire,dam,mate\n", dropped = Set<Int>(), near = Set<Int>()
-  for at, row in csv_of(entries_of(all)).lines()[1..] {
+  var dropped = Set<Int>(), near = Set<Int>()
+  text = book_with(all, "mate", at => {
     if rng.below(6) == 0 {
       dropped.add(at)
+      none
     } else if rng.below(20) == 0 {
-      text.add("{row},y\n")
       for path in model.paths(without_rows(all, dropped), at, 6) { near.extend(path) }
+      "y"
     } else {
-      text.add("{row},n\n")
+      "n"
     }
-  }
+  })
 
   expected = near.intersection(dropped)
     .keys()

@@ -78,6 +78,22 @@ pub fn entries_of(all: [Sheep]) -> Text {
   all.map(sheep => "{sheep.tag} {tag_of(all, sheep.sire)} {tag_of(all, sheep.dam)}").join(";")
 }
 
+// Returns their rows of CSV. `more_cells` takes a sheep's position, and returns the cells that
+// follow its dam's, or none to leave its row out.
+pub fn rows_of(all: [Sheep], more_cells: fn(Int) -> Text?) -> List<Text> {
+  var rows = List<Text>()
+  for at, row in csv_of(entries_of(all)).lines()[1..] {
+    if more_cells(at) is some(cells) { rows.push("{row},{cells}\n") }
+  }
+
+  rows
+}
+
+// Puts a header above `rows_of`.
+pub fn book_with(all: [Sheep], more_headings: Str, more_cells: fn(Int) -> Text?) -> Text {
+  "tag,sex,sire,dam,{more_headings}\n{rows_of(all, more_cells).join("")}"
+}
+
 fn tag_of(all: [Sheep], parent: Int?) -> Str {
   if parent is some(at) { all[at].tag } else { "-" }
 }

@@ -2,7 +2,7 @@
 import random
 import server/scenarios { CommandResult, run_command }
 import ../main { mate_warning, with_book, with_records }
-import ../samples { csv_of, entries_of, random_sheep }
+import ../samples { book_with, random_sheep }
 
 // ## Which cells name the same animal
 
@@ -97,10 +97,9 @@ test "swapping dashes, in the book or on the command line, changes nothing that'
     sheep.tag += ["", "-", "-1", "--Ā", "-OF-THE-STUD"][rng.below(5)]
   }
 
-  var text = "tag,sex,sire,dam,chosen_ram\n"
-  for row in csv_of(entries_of(all)).lines()[1..] {
-    text.add("{row},{if rng.below(3) == 0 { all[2 * rng.below(10)].tag } else { "-" }}\n")
-  }
+  text = book_with(all, "chosen_ram", _ => {
+    if rng.below(3) == 0 { all[2 * rng.below(10)].tag } else { "-" }
+  })
 
   commands: List<(Text, Text, Int)> = [
     ("suggest in --limit 1/4", "", 0),
