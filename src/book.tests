@@ -53,11 +53,13 @@ fn random_book(seed: u64) -> Text {
   text + pick(edit rng, ["", ending])
 }
 
-// Returns the rows of a `random_book`, without its quotes.
+fn unquoted_book(seed: u64) -> Text { random_book(seed).replace("\"", "") }
+
+// Splits a book that has no comma or line break inside a cell. Cells keep their quotes.
 fn cells_of(text: Str) -> List<List<Text>> {
   text.lines()
     .filter(line => not line.is_empty())
-    .map(line => line.split(',').map(cell => cell.replace("\"", "")))
+    .map(line => line.split(',').map(cell => copy cell))
 }
 
 fn text_of(rows: [List<Text>]) -> Text { rows.map(row => "{row.join(",")}\n").join("") }
@@ -88,27 +90,23 @@ const spaces: List<Text> = [" ", "\u{a0}", "\u{2009}", "\u{202f}"]
 
 test "books that look the same have the same flock" (seed: u64) {
   var rng = random.new(seed)
-  text = random_book(seed).replace("\"", "").replace("STUD-X", "Tāne ệ")
-  retyped = text.lines()
-    .filter(line => not line.is_empty())
-    .map(line => line.split(',').map(cell => respell(edit rng, cell)).join(","))
-    .join("\n")
+  text = unquoted_book(seed).replace("STUD-X", "Tāne ệ")
+  rows = cells_of(text).map(row => row.map(cell => respell(edit rng, cell)))
+  retyped = text_of(rows).trim_suffix("\n")
   expect listing_in_pieces(retyped, Sizes { piece: 500, block: 300 }) == plain_listing(text)
 }
 
 test "other columns change nothing, whatever they're called and wherever they are" (seed: u64) {
   var rng = random.new(seed)
   text = random_book(seed)
-  var rows = text.lines()
-    .filter(line => not line.is_empty())
-    .map(line => line.split(',').map(cell => copy cell))
+  var rows = cells_of(text)
   for _ in 0..=rng.below(5) {
     column = rng.below(rows[0].size + 1)
     rows[0].insert(column, pick(edit rng, ["", "note", " Note", "date", "sire 2", "tags"]))
     for edit row in rows[1..] { row.insert(column, pick(edit rng, ["", "1", "ram", "yes"])) }
   }
 
-  wider = rows.map(row => row.join(",")).join("\n")
+  wider = text_of(rows).trim_suffix("\n")
   expect listing_in_pieces(wider, Sizes { piece: 500, block: 300 }) == plain_listing(text)
 }
 
@@ -155,7 +153,7 @@ test "no reader takes a cell of ditto marks for an animal, on any row" (seed: u6
   var rng = random.new(seed)
   for marks in [ditto_marks, ["'"]] {
     for name in ["tag", "sire", "dam"] {
-      var rows = cells_of(random_book(u64(rng.below(1 << 32))))
+      var rows = cells_of(unquoted_book(u64(rng.below(1 << 32))))
       (row, column) = (1 + rng.below(rows.size - 1), rows[0].find(name) else panic("it's required"))
       cell = ditto_cell(edit rng, marks)
       rows[row][column] = saved(if marks.size > 1 { respell(edit rng, cell) } else { cell })
@@ -219,7 +217,7 @@ test "stray quotes in any two rows are rejected with the first one's line, where
   seed: u64,
 ) {
   var rng = random.new(seed)
-  var rows = cells_of(random_book(seed))
+  var rows = cells_of(unquoted_book(seed))
   column = rng.below(rows[0].size + 1)
   first = rng.below(rows.size - 1)
   second = first + 1 + rng.below(rows.size - first - 1)
