@@ -2,6 +2,7 @@
 # Runs the built program on a flock book of a million rows, with 7.5 million pairs. The checksums
 # are of what the program printed before it was tuned.
 set -eu
+. "$(dirname "$0")/helpers.sh"
 
 awk -f "$(dirname "$0")/book.awk" > book.csv
 test "$(cksum < book.csv)" = "2898705505 32389786"
@@ -26,20 +27,12 @@ test "$("$PROGRAM" suggest twins.csv --limit 1/32 --top 5 | cksum)" = "920521748
   tail -n +2 book.csv
   echo 'THE LAST EWE,ewe,FIRST,,no'
 } > looped.csv
-code=0
-"$PROGRAM" suggest looped.csv --limit 1/32 > out 2> err || code=$?
-test "$code" = 1
-test ! -s out
-grep -q 'FIRST is recorded as its own ancestor' err
+expect_rejection 'FIRST is recorded as its own ancestor' "$PROGRAM" suggest looped.csv --limit 1/32
 
 # Stray quotes are found in neighboring rows, and at the two ends of the book.
 for lines in '500000 500001' "2 $(wc -l < book.csv)"; do
   set -- $lines
   awk -v first="$1" -v second="$2" '{ print $0 "," (NR == first || NR == second ? "\"" : "") }' \
     book.csv > stray_quotes.csv
-  code=0
-  "$PROGRAM" suggest stray_quotes.csv --limit 1/32 > out 2> err || code=$?
-  test "$code" = 1
-  test ! -s out
-  grep -q "line $1: .* stray quote" err
+  expect_rejection "line $1: .* stray quote" "$PROGRAM" suggest stray_quotes.csv --limit 1/32
 done

@@ -1,6 +1,7 @@
 #!/bin/sh
 # Runs the built program on half a million pairs, and on a very deep pedigree.
 set -eu
+. "$(dirname "$0")/helpers.sh"
 
 header=tag,sex,sire,dam,mate
 
@@ -58,7 +59,4 @@ flock explain deep.csv R6 E > out
 grep -q '^Ram R6 with ewe E: 1/128 ' out
 
 echo R200000,ram,R1,,no >> deep.csv
-code=0
-flock suggest deep.csv --limit 0 2> err || code=$?
-test "$code" = 1
-grep -q 'R1 is recorded as its own ancestor' err
+expect_rejection 'R1 is recorded as its own ancestor' flock suggest deep.csv --limit 0

@@ -1,6 +1,7 @@
 #!/bin/sh
 # Tests the output and exit codes of the built program, $PROGRAM. It runs in an empty folder.
 set -eu
+. "$(dirname "$0")/helpers.sh"
 
 printf 'tag,sex,sire,dam\n1,ram,,\n2,ram,,\n3,ewe,1,\n' > flock.csv
 "$PROGRAM" suggest flock.csv --limit 6.25% > out
@@ -12,11 +13,7 @@ cat flock.csv | "$PROGRAM" suggest /dev/stdin --limit 6.25% 2> err | cmp - out
 grep -q 'no column named mate' err
 
 echo '4,ram,4,' >> flock.csv
-code=0
-"$PROGRAM" suggest flock.csv --limit 6.25% > out 2> err || code=$?
-test "$code" = 1
-test ! -s out
-grep -q '4 is recorded as its own ancestor' err
+expect_rejection '4 is recorded as its own ancestor' "$PROGRAM" suggest flock.csv --limit 6.25%
 
 # Runs with standard error on a full disk. That mustn't change the output.
 exits_with() {
