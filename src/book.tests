@@ -1,6 +1,7 @@
 import random
 import system { FakeDisk, FakeStdout }
 import unicode
+import ./cells { BadCell }
 import ./explain
 import ./plain_report
 import ./report
@@ -120,7 +121,7 @@ test "every reader takes each mark for a missing parent as a blank, and refuses 
     expect listing_in_pieces("tag,sex,sire,dam\n1,m,{cell},{cell}\n2,f,{cell},\n", usual_sizes)
       == "1 ram - - row mate\n2 ewe - - row mate\n"
     expect listing_in_pieces("tag,sex,sire,dam\n{cell},m,1,2\n", usual_sizes) is none
-    expect load("book", []) fails records.Problem.bad_cell(2, "tag", _, _)
+    expect load("book", []) fails BadCell { line_number: 2, column: "tag", .. }
   }
 }
 

@@ -6,6 +6,7 @@ import ./kinship { Joins, Scorer }
 import ./pedigree { Pedigree }
 import ./records { Sex }
 import ./score { Score }
+import ./tag_text
 import ./wright { Pair }
 
 pub type NotFound { sex: Sex, tag: Text }
@@ -42,8 +43,8 @@ fn working(flock: Flock, ram: Id, ewe: Id) -> Text {
 }
 
 fn find(flock: Flock, sex: Sex, tag: Str) -> Id {
-  if flock.find(records.normalize_tag(tag)) is some(id) and flock.sex(id) == sex { return id }
-  fail NotFound { sex, tag: records.with_plain_dashes(tag) }
+  if flock.find(tag_text.normalize(tag)) is some(id) and flock.sex(id) == sex { return id }
+  fail NotFound { sex, tag: tag_text.with_plain_dashes(tag) }
 }
 
 fn join_table(flock: Flock, all_joins: [Joins], ewe: Pedigree) -> Text {

@@ -12,8 +12,8 @@ import ./book
 import ./explain
 import ./notices { Notices }
 import ./plan_report
-import ./records
 import ./report
+import ./tag_text
 
 // Measures how closely rams and ewes are related, over six generations.
 // FILE is CSV, with the columns tag, sex, sire and dam, and optionally mate, capacity and
@@ -50,7 +50,7 @@ fn run(command: Command, edit notices: Notices) {
       plan_report.write(loaded.flock, extra.capacities, extra.chosen, options, edit notices)
     }
     :explain(file, ram, ewe) => {
-      flock = book.load(file.path(), [records.normalize_tag(ram), records.normalize_tag(ewe)]).flock
+      flock = book.load(file.path(), [tag_text.normalize(ram), tag_text.normalize(ewe)]).flock
       report.print(explain.pair(flock, ram, ewe))
     }
   }

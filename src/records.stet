@@ -1,6 +1,7 @@
 // Reads the breeder's CSV file, and checks each row by itself.
 import csv
-import unicode
+import ./cells { Cell, normalize }
+import ./tag_text
 
 pub table Sex | described: Str {
   ram         | "a ram"
@@ -29,9 +30,7 @@ pub type Problem =
   | no_column(Text)
   | repeated_column(Text)
   | stray_quote(line_number: Int)
-  | ditto(line_number: Int, column: Text)
   | cannot_mate(line_number: Int, tag: Text)
-  | bad_cell(line_number: Int, column: Text, cell: Text, expected: Text)
 
 pub Problem is Shown {
   fn text(self) -> Text {
@@ -40,27 +39,10 @@ pub Problem is Shown {
       :repeated_column(name) => "the header has more than one column named {name}"
       :stray_quote(line_number) =>
         "line {line_number}: several rows seem to have run together, so look for a stray quote"
-      :ditto(line_number, column) =>
-        "line {line_number}: {column} is just ditto marks, so write the tag out"
       :cannot_mate(line_number, tag) =>
         "line {line_number}: {tag} is {Sex.neither.described}, so it can't be up for mating"
-      :bad_cell(line_number, column, cell, expected) =>
-        "line {line_number}: {column} is \"{cell}\", but must be {expected}"
     }
   }
-}
-
-// What flock books write for a parent that isn't known, besides any number of zeros. If one of
-// these were taken for a tag, the parent wouldn't be flagged as missing.
-pub const unknown_marks: List<Text> = ["", "-", "?", "NA", "N/A", "#N/A", "NONE", "NULL", "UNKNOWN"]
-
-pub fn is_all_zeros(word: [u8]) -> Bool { word.all(byte => byte == '0') }
-
-// Whether a trimmed cell only says "as above". Rows may be in any order, so that names no animal.
-pub fn is_ditto(word: Str) -> Bool {
-  not word.is_empty() and word.chars.all(character => {
-    character is ' ' | '"' | '\'' | '“' | '”' | '‘' | '’' | '\u{2033}' | '\u{3003}'
-  })
 }
 
 pub const ram_words: List<Text> = ["RAM", "MALE", "M"]
@@ -128,7 +110,7 @@ pub fn parse(text: Str) -> List<Record> {
 }
 
 // `visit` gets each record, while the reader is still at its row.
-fn parse_and_visit(text: Str, visit: fn(csv.Reader, Record) fails Problem) -> List<Record> {
+fn parse_and_visit(text: Str, visit: fn(csv.Reader, Record) fails cells.BadCell) -> List<Record> {
   var reader = csv.reader(text, ','), records = List<Record>()
   layout = read_header(edit reader)
   (header, header_line) = (reader.row, reader.line)
@@ -162,14 +144,16 @@ pub fn parse_with_chosen_rams(text: Str) -> (List<Record>, Map<Text, ChosenRam>)
 
     if record.sex is :ram {
       rams.add(record.tag)
-    } else if read_tag(Cell(reader, "chosen_ram", column)) is some(tag) {
+    } else if tag_text.read_tag(cell_at(reader, "chosen_ram", column)) is some(tag) {
       chosen[record.tag] = ChosenRam { line_number: reader.line, tag }
     }
   })
 
   for _, ram in chosen {
     if not rams.has(ram.tag) {
-      fail Problem.bad_cell(ram.line_number, "chosen_ram", ram.tag, "a ram that's up for mating")
+      fail Cell { line_number: ram.line_number, column: "chosen_ram", text: ram.tag }.problem(
+        "a ram that's up for mating"
+      )
     }
   }
 
@@ -186,7 +170,7 @@ pub fn capacities(text: Str) -> Map<Text, Capacity> {
   while next_filled_row(edit reader) {
     record = read_record(reader, layout)
     if record.sex is not :ram or not record.is_proposed { continue }
-    if read_capacity(Cell(reader, "capacity", column)) is some(own) { found[record.tag] = own }
+    if read_capacity(cell_at(reader, "capacity", column)) is some(own) { found[record.tag] = own }
   }
 
   found
@@ -214,13 +198,12 @@ fn next_filled_row(edit reader: csv.Reader) -> Bool {
 }
 
 fn read_record(reader: csv.Reader, layout: Columns) -> Record {
-  tag_cell = Cell(reader, "tag", layout.tag)
-  tag = read_animal(tag_cell) else fail tag_cell.tag_problem("an animal's tag")
-  sex = read_sex(Cell(reader, "sex", layout.sex))
-  sire = read_animal(Cell(reader, "sire", layout.sire))
-  dam = read_animal(Cell(reader, "dam", layout.dam))
+  tag = tag_text.read_own_tag(cell_at(reader, "tag", layout.tag))
+  sex = read_sex(cell_at(reader, "sex", layout.sex))
+  sire = tag_text.read_animal(cell_at(reader, "sire", layout.sire))
+  dam = tag_text.read_animal(cell_at(reader, "dam", layout.dam))
   is_proposed = if layout.mate is some(at) {
-    read_is_proposed(Cell(reader, "mate", at))
+    read_is_proposed(cell_at(reader, "mate", at))
   } else {
     sex is not :neither
   }
@@ -229,40 +212,8 @@ fn read_record(reader: csv.Reader, layout: Columns) -> Record {
   Record { line_number: reader.line, tag, sex, sire, dam, is_proposed }
 }
 
-type Cell { line_number: Int, column: Str, text: Str }
-
-fn Cell.new(reader: csv.Reader, column: Str, at: Size) -> Cell {
+fn cell_at(reader: csv.Reader, column: Str, at: Size) -> Cell {
   Cell { line_number: reader.line, column, text: reader.row[at] }
-}
-
-fn Cell.problem(self, expected: Str) -> Problem {
-  :bad_cell(@line_number, @column, @text, expected)
-}
-
-fn Cell.tag_problem(self, expected: Str) -> Problem {
-  :bad_cell(@line_number, @column, with_plain_dashes(@text), expected)
-}
-
-// Reads a `tag`, `sire` or `dam` cell, where any new tag makes an animal.
-fn read_animal(cell: Cell) -> Text? {
-  tag = try read_tag(cell)
-  if is_ditto(tag) { fail Problem.ditto(cell.line_number, cell.column) }
-  tag
-}
-
-fn read_tag(cell: Cell) -> Text? {
-  tag = normalize_tag(cell.text)
-  if tag.chars.any(character => character.is_unsafe_to_print())
-      or cell.text.chars.any(is_direction_mark) {
-    fail cell.tag_problem("printable")
-  }
-
-  if unknown_marks.has(tag) or is_all_zeros(tag) { none } else { tag }
-}
-
-// These are invisible, but they can make a tag look like another by turning it around.
-fn is_direction_mark(character: Char) -> Bool {
-  character.is_unsafe_to_print() and unicode.is_default_ignorable(character)
 }
 
 fn read_sex(cell: Cell) -> Sex {
@@ -286,33 +237,4 @@ fn read_capacity(cell: Cell) -> Capacity? {
   if digits.is_empty() { return none }
   if digits.parse_digits(10) is some(number) and number <= max_capacity { return number }
   fail cell.problem("digits for 0 to {max_capacity.with_commas()}, or blank")
-}
-
-// A stray space, a small letter or a difference that can't be seen mustn't make one animal into
-// two, and hide a relationship.
-fn normalize(cell: Str) -> Text {
-  if cell.is_ascii() { return unicode.trim(cell).upper_ascii() }
-
-  var visible = ""
-  for character in cell.chars {
-    if unicode.is_default_ignorable(character) { continue }
-    is_gap = character.is_space() and not character.is_unsafe_to_print()
-    visible.push_char(if is_gap { ' ' } else { character })
-  }
-
-  unicode.nfc(unicode.upper(unicode.nfd(unicode.trim(visible))))
-}
-
-// Every tag goes through this, from the book or the command line. A heading keeps its dashes.
-pub fn normalize_tag(cell: Str) -> Text { with_plain_dashes(normalize(cell)) }
-
-pub fn with_plain_dashes(take text: Text) -> Text {
-  if text.is_ascii() { return text }
-
-  var plain = ""
-  for character in text.chars {
-    plain.push_char(if character is '\u{2010}'..='\u{2015}' | '\u{2212}' { '-' } else { character })
-  }
-
-  plain
 }

@@ -1,3 +1,5 @@
+import ./cells { BadCell }
+
 fn refusal(text: Str) -> Text {
   _ = parse(text) catch e { return "{e}" }
   "accepted"
@@ -23,7 +25,7 @@ test "a mate column chooses the animals that are proposed" {
 
 test "no other word stands for a wether or a blank sex" {
   sex = each("?", "-", "0", "unknown", "none", "neither", "w")
-  expect parse("tag,sex,sire,dam\n1,{sex},,") fails Problem.bad_cell(2, "sex", _, _)
+  expect parse("tag,sex,sire,dam\n1,{sex},,") fails BadCell { line_number: 2, column: "sex", .. }
 }
 
 test "a bad row is refused with its line" {
@@ -45,39 +47,6 @@ test "a missing column is refused" {
 test "an invisible character isn't a parent, and doesn't hide the mate column" {
   expect parse("tag,sex,sire,dam\n1,ram,\u{200b},")[0].sire is none
   expect not parse("tag,sex,sire,dam,mate\u{200b}\n1,ram,,,no")[0].is_proposed
-}
-
-// Returns none if the tag is refused.
-fn tag_from(cell: Str) -> Text? {
-  records = parse("tag,sex,sire,dam\n\"{cell.replace("\"", "\"\"")}\",m,,") catch _ { return none }
-  records[0].tag
-}
-
-// The first plane has every kind of character, and the fourteenth has the other invisible ones.
-test "a character is part of a tag just as far as it can be seen" {
-  for (first, end) in [(0, 0x1_0000), (0xe_0000, 0xe_1000)] {
-    for code in first..end {
-      character = Char.of(u32(code)) else continue
-      cell = "1{character}2"
-      tag = tag_from(cell)
-      expect (tag == "1-2") == (code is 0x2d | 0x2010..=0x2015 | 0x2212)
-      if character.is_unsafe_to_print() {
-        expect tag is none
-      } else if unicode.is_default_ignorable(character) {
-        expect tag == "12"
-      } else if character.is_space() {
-        expect tag == "1 2"
-      } else {
-        expect tag is some(text) and text != "12" and text != "1 2"
-        expect tag_from(unicode.nfd(cell)) == tag and tag.map(text => normalize(text)) == tag
-      }
-    }
-  }
-}
-
-test "tags that can be told apart are different animals" {
-  cells: List<Text> = ["A", "\u{410}", "Ā", "Á", "12", "1 2", "1-2", "012", "1²"]
-  expect Set.of(cells.filter_map(cell => tag_from(cell))).size == cells.size
 }
 
 test "other columns are ignored even if they have the same heading" {
@@ -151,7 +120,7 @@ test "any other capacity is refused with its line, but only for a ram that's up 
   expect capacities(text).is_empty()
 
   with_him = text + "1,ram,,,yes,\"{cell}\"\n"
-  expect capacities(with_him) fails Problem.bad_cell(5, "capacity", _, _)
+  expect capacities(with_him) fails BadCell { line_number: 5, column: "capacity", .. }
   expect parse(with_him).size == 4
 }
 
@@ -185,7 +154,11 @@ test "a choice of anything but a ram that's up for mating is refused, if she's u
   rows = ["1,ram,50,,yes", "2,ram,,,no", "3,ewe,,,no", "4,wether,,,"].map(row => "{row},{cell}\n")
   others = "{rows.join("")}5,ewe,,,yes,\n"
   expect chosen_rams(others).is_empty()
-  expect chosen_rams("{others}6,ewe,,,yes,{cell}\n") fails Problem.bad_cell(7, "chosen_ram", _, _)
+  expect chosen_rams("{others}6,ewe,,,yes,{cell}\n") fails BadCell {
+    line_number: 7,
+    column: "chosen_ram",
+    ..,
+  }
 }
 
 test "two chosen_ram columns are refused only when choices are read" {

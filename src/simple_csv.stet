@@ -4,6 +4,7 @@ import masks
 import cpu/simd512
 import ./batches { Rows }
 import ./records { Columns, Sex }
+import ./tag_text
 import ./tags { LongTags, Tag, max_short_size, no_tag }
 
 // A vector can be loaded from any offset that a u16 holds, with no test. It may go past the block.
@@ -134,7 +135,7 @@ inline fn first_bytes(eight: u64, size: u64) -> Word {
   if size > max_short_size { too_long } else if size > 0 { eight >> (64 - 8 * size) } else { 0 }
 }
 
-const unknown_words = packed<9>(records.unknown_marks)
+const unknown_words = packed<9>(tag_text.unknown_marks)
 const ram_words = packed<3>(records.ram_words)
 const ewe_words = packed<3>(records.ewe_words)
 const neither_words = packed<2>(records.neither_words)
@@ -248,8 +249,8 @@ simd fn Scanner.read_tags(
       if not needs_its_text(tag) { continue }
       cell = row * @columns.count + column
       trimmed = text[@starts[cell]..@starts[cell + 1] - 1].trim().utf8() else panic("it's ASCII")
-      if records.is_ditto(trimmed) { return :ditto }
-      if records.is_all_zeros(trimmed) {
+      if tag_text.is_ditto(trimmed) { return :ditto }
+      if tag_text.is_all_zeros(trimmed) {
         tag = no_tag
         unknowns = 1
       } else {
