@@ -2,7 +2,7 @@ import random
 import system { FakeDisk, FakeStdout }
 import unicode
 import ./cells { BadCell }
-import ./explain
+import ./explain { Wanted }
 import ./plain_report
 import ./report
 import ./samples { limit_of, listing, plain_listing, random_sheep }
@@ -340,7 +340,9 @@ test "rows in any order, read in pieces, give the same report and the same worki
   top: report.Count? = if rng.below(2) == 0 { none } else { 1 + rng.below(12) }
   report.write(shuffled, report.Options { limit, top })
   expect Stdout.out.utf8_lossy() == plain_report.report(in_order, limit, top)
-  expect explain.pair(shuffled, "RAM", "EWE") == explain.pair(in_order, "RAM", "EWE")
+
+  (ram, ewe) = (Wanted("RAM"), Wanted("EWE"))
+  expect explain.pair(shuffled, ram, ewe) == explain.pair(in_order, ram, ewe)
 }
 
 test "rows for wethers and unsexed lambs change nothing in a report" (seed: u64, has_mates: Bool) {

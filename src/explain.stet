@@ -15,8 +15,16 @@ pub NotFound is Shown {
   fn text(self) -> Text { "the records have no {@sex} with the tag {@tag}" }
 }
 
-pub fn pair(flock: Flock, ram_tag: Str, ewe_tag: Str) -> Text {
-  working(flock, find(flock, :ram, ram_tag), find(flock, :ewe, ewe_tag))
+// An animal that's named on the command line. If it isn't found, the message repeats `as_typed`,
+// which keeps its case and spaces.
+pub type Wanted { pub readonly tag: Text, as_typed: Text }
+
+pub fn Wanted.new(argument: Str) -> Wanted {
+  Wanted { tag: tag_text.normalize(argument), as_typed: tag_text.with_plain_dashes(argument) }
+}
+
+pub fn pair(flock: Flock, ram: Wanted, ewe: Wanted) -> Text {
+  working(flock, find(flock, :ram, ram), find(flock, :ewe, ewe))
 }
 
 fn working(flock: Flock, ram: Id, ewe: Id) -> Text {
@@ -42,9 +50,9 @@ fn working(flock: Flock, ram: Id, ewe: Id) -> Text {
   out + missing_parents(flock, ram) + missing_parents(flock, ewe)
 }
 
-fn find(flock: Flock, sex: Sex, tag: Str) -> Id {
-  if flock.find(tag_text.normalize(tag)) is some(id) and flock.sex(id) == sex { return id }
-  fail NotFound { sex, tag: tag_text.with_plain_dashes(tag) }
+fn find(flock: Flock, sex: Sex, wanted: Wanted) -> Id {
+  if flock.find(wanted.tag) is some(id) and flock.sex(id) == sex { return id }
+  fail NotFound { sex, tag: wanted.as_typed }
 }
 
 fn join_table(flock: Flock, all_joins: [Joins], ewe: Pedigree) -> Text {

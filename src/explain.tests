@@ -24,20 +24,22 @@ test "each join is listed, and an overlapping one isn't" {
       dam of R0 (no row) in generation 3
 
     """
-  expect pair(flock_of("R R1 -; E R1 E1; R1 R0 -; E1 R0 -"), "r", "e") == expected
+  flock = flock_of("R R1 -; E R1 E1; R1 R0 -; E1 R0 -")
+  expect pair(flock, Wanted("r"), Wanted("e")) == expected
 }
 
 test "complete records have nothing missing, and an ancestor's inbreeding is shown" {
-  text = pair(flock_of(sibling_line(6)), "R6", "E6")
+  text = pair(flock_of(sibling_line(6)), Wanted("R6"), Wanted("E6"))
   expect text.contains("R5        10          10          19/32           51/256\n")
   expect not text.contains("Missing")
 }
 
 test "it takes a ram and then a ewe" {
   flock = flock_of("R - -; E - -")
-  expect pair(flock, "R", "E").starts_with("Ram R with ewe E: 0, no shared ancestor found\n")
-  expect pair(flock, "E", "R") fails NotFound { sex: :ram, tag: "E" }
-  expect pair(flock, "R", "E2") fails NotFound { sex: :ewe, tag: "E2" }
+  expect pair(flock, Wanted("R"), Wanted("E"))
+    .starts_with("Ram R with ewe E: 0, no shared ancestor found\n")
+  expect pair(flock, Wanted("E"), Wanted("R")) fails NotFound { sex: :ram, tag: "E" }
+  expect pair(flock, Wanted("R"), Wanted("E2")) fails NotFound { sex: :ewe, tag: "E2" }
 }
 
 fn value_of(text: Str) -> F64? {
@@ -48,7 +50,7 @@ fn value_of(text: Str) -> F64? {
 test "each row follows Wright's formula, and the rows add up to the model's score" (seed: u64) {
   all = random_sheep(seed, 40)
   var total = 0.0
-  for line in pair(flock_of(entries_of(all)), all[38].tag, all[39].tag).lines() {
+  for line in pair(flock_of(entries_of(all)), Wanted(all[38].tag), Wanted(all[39].tag)).lines() {
     [_, his, hers, own, adds] = line.words().list() else continue
     (some(inbreeding), some(added)) =
       (value_of(own), value_of(adds)) else panic("those are fractions")

@@ -9,11 +9,10 @@ import io
 import system
 import unix { Stderr }
 import ./book
-import ./explain
+import ./explain { Wanted }
 import ./notices { Notices }
 import ./plan_report
 import ./report
-import ./tag_text
 
 // Measures how closely rams and ewes are related, over six generations.
 // FILE is CSV, with the columns tag, sex, sire and dam, and optionally mate, capacity and
@@ -49,8 +48,9 @@ fn run(command: Command, edit notices: Notices) {
       for column in extra.misnamed { notices.print(misnamed_warning(column)) }
       plan_report.write(loaded.flock, extra.capacities, extra.chosen, options, edit notices)
     }
-    :explain(file, ram, ewe) => {
-      flock = book.load(file.path(), [tag_text.normalize(ram), tag_text.normalize(ewe)]).flock
+    :explain(file, ram_tag, ewe_tag) => {
+      (ram, ewe) = (Wanted(ram_tag), Wanted(ewe_tag))
+      flock = book.load(file.path(), [ram.tag, ewe.tag]).flock
       report.print(explain.pair(flock, ram, ewe))
     }
   }
