@@ -5,7 +5,7 @@ import parallel
 import ./batches { Batch, Rows }
 import ./flock { Flock }
 import ./plain_flock { PlainFlock }
-import ./records { Capacity, ChosenRam, Columns, Record }
+import ./records { Columns, Record }
 import ./simple_csv { Scanner }
 
 // Each core takes a piece of the file, and reads that a block at a time.
@@ -26,26 +26,11 @@ pub fn load(path: Path, wanted: [Text]) -> Book {
   Book { flock: parse(text, wanted), columns: records.columns(text) }
 }
 
-// What only a plan needs. The rams' own capacities and the ewes' chosen rams are by tag.
-pub data PlanColumns {
-  capacities: Map<Text, Capacity>,
-  chosen: Map<Text, ChosenRam>,
-  misnamed: List<Size>,
-}
-
-// The quick reader knows nothing of a plan's columns, so that they cost other commands nothing.
-pub fn load_for_plan(path: Path) -> (Book, PlanColumns) {
-  text = io.read_text(path)
-  (all, chosen) = records.parse_with_chosen_rams(text)
-  book = Book { flock: link(all, []), columns: records.columns(text) }
-  misnamed = records.misnamed_columns(text)
-  (book, PlanColumns { capacities: records.capacities(text), chosen, misnamed })
-}
-
 // This is slower, but it can read any book, and it fails with the first fault of a bad one.
 pub fn parse(text: Str, wanted: [Text]) -> Flock { link(records.parse(text), wanted) }
 
-fn link(all: [Record], wanted: [Text]) -> Flock {
+// Fails with the first fault, if the records can't all be true.
+pub fn link(all: [Record], wanted: [Text]) -> Flock {
   sorted = parallel.map(all.chunks(batches.max_rows).list(), chunk => {
     var rows = Rows.new()
     for record in chunk { rows.add(record) }

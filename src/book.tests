@@ -4,6 +4,7 @@ import unicode
 import ./cells { BadCell }
 import ./explain { Wanted }
 import ./plain_report
+import ./plan_book
 import ./report
 import ./samples { limit_of, listing, plain_listing, random_sheep }
 
@@ -250,7 +251,7 @@ test "however its lines end, a book with two stray quotes is read in full or rej
 
       io.save("book", text)
       expect (text, listing(load("book", []).flock) catch _ { whole }) == (text, whole)
-      expect (text, listing(load_for_plan("book").0.flock) catch _ { whole }) == (text, whole)
+      expect (text, listing(plan_book.load("book").flock) catch _ { whole }) == (text, whole)
     }
   }
 }

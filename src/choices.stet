@@ -4,7 +4,7 @@
 // has each ewe's ram, or none if she's unplaced. So no ewe can be in it twice.
 part proofs/pricing
 
-import ./records { Capacity }
+import ./plan_book { Capacity }
 import ./score { Score, whole }
 
 pub data Choices {

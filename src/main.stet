@@ -11,6 +11,7 @@ import unix { Stderr }
 import ./book
 import ./explain { Wanted }
 import ./notices { Notices }
+import ./plan_book
 import ./plan_report
 import ./report
 
@@ -43,10 +44,10 @@ fn run(command: Command, edit notices: Notices) {
       report.write(loaded.flock, options)
     }
     :plan(file, options) => {
-      (loaded, extra) = book.load_for_plan(file.path())
+      loaded = plan_book.load(file.path())
       if loaded.columns.mate is none { notices.print(no_mate_warning) }
-      for column in extra.misnamed { notices.print(misnamed_warning(column)) }
-      plan_report.write(loaded.flock, extra.capacities, extra.chosen, options, edit notices)
+      for column in loaded.misnamed { notices.print(misnamed_warning(column)) }
+      plan_report.write(loaded, options, edit notices)
     }
     :explain(file, ram_tag, ewe_tag) => {
       (ram, ewe) = (Wanted(ram_tag), Wanted(ewe_tag))

@@ -1,12 +1,12 @@
 import graph
 import ./plain_plans { Marks, best_marks, marks_of, random_choices, with_chosen_rams }
+import ./plan_book { Capacity }
 import ./score { whole }
-import ./records
 
 fn plan_for(capacities: [Int], highest: Int, rows: [List<u32>]) -> List<u32?> {
   best_plan(Choices {
     ewe_count: u32(rows.size),
-    capacities: capacities.map(each => records.Capacity(each)),
+    capacities: capacities.map(each => Capacity(each)),
     highest,
     chosen: List<u32?>.filled(rows.size, none),
     scores: rows.join([]),

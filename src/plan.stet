@@ -5,8 +5,8 @@ import ./flock { Flock, Id }
 import ./pairings { Pairings }
 import ./pedigree { Pedigree }
 import ./placing
+import ./plan_book { Capacity, ChosenRam }
 import ./ram_index { RamIndex }
-import ./records { Capacity, ChosenRam }
 import ./score { Limit, Score }
 
 // Rams and ewes are both in tag order, so the order of the records can't decide a tie.

@@ -7,9 +7,9 @@ import ./kinship { Scorer }
 import ./notices { Notices }
 import ./pedigree { Pedigree }
 import ./plan { Plan }
+import ./plan_book { PlanBook, max_capacity }
 import ./ram_index { RamIndex }
 import ./reasons { Reason }
-import ./records { Capacity, ChosenRam, max_capacity }
 import ./report
 import ./score { Limit }
 import ./wording
@@ -26,34 +26,28 @@ pub Options is cli.Cli {
   limit as "--limit LIMIT", capacity as "--capacity N", is_csv as "--csv"
 }
 
-// `capacities` and `chosen` have those that the book gives, by tag.
-pub fn write(
-  flock: Flock,
-  capacities: Map<Text, Capacity>,
-  chosen: Map<Text, ChosenRam>,
-  options: Options,
-  edit notices: Notices,
-) {
+pub fn write(book: PlanBook, options: Options, edit notices: Notices) {
   // There's one plan, and it's made by the breeder's options.
   claim Plan.new.calls.size == 1
   claim before Plan.new(planned, limit, usual, own, kept) {
-    identical(planned, flock)
+    identical(planned, book.flock)
       and limit == options.limit
       and usual == options.capacity
-      and identical(own, capacities)
-      and identical(kept, chosen)
+      and identical(own, book.capacities)
+      and identical(kept, book.chosen)
   }
 
   // Both forms have the parents with no row.
   claim if succeeds { wording.rowless_list.calls.size == 1 }
-  claim before wording.rowless_list(_, parents) { flock.are_rowless_parents(parents) }
+  claim before wording.rowless_list(_, parents) { book.flock.are_rowless_parents(parents) }
 
   // A summary that's lost is noted, and no earlier loss is forgotten.
   claim if not notices.is_any_lost {
     not old notices.is_any_lost and Stderr.write never returned :failed(_)
   }
 
-  plan = Plan(flock, options.limit, options.capacity, capacities, chosen)
+  flock = book.flock
+  plan = Plan(flock, options.limit, options.capacity, book.capacities, book.chosen)
   top = wording.first_line(plan.ewes.size, plan.index.rams.size, options.limit)
     + summary(plan)
     + wording.rowless_list(flock, flock.rowless_parents())

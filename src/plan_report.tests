@@ -1,10 +1,8 @@
 import random
 import system { FakeStdout }
 import unix { FakeStderr }
-import ./book
 import ./kinship { Scorer }
 import ./plain_report { flag }
-import ./records
 import ./samples { id_of, limit_of, random_sheep, rows_of }
 
 with Stdout = FakeStdout.new(), Stderr = FakeStderr {}
@@ -12,9 +10,8 @@ with Stdout = FakeStdout.new(), Stderr = FakeStderr {}
 // Returns what's written to standard output, and to standard error.
 fn printed(text: Str, options: Options) -> (Text, Text) {
   (out, err) = (Stdout.out.size, Stderr.bytes.size)
-  (_, chosen) = records.parse_with_chosen_rams(text)
   var notices = Notices()
-  write(book.parse(text, []), records.capacities(text), chosen, options, edit notices)
+  write(plan_book.parse(text), options, edit notices)
   (Stdout.out[out..].utf8_lossy(), Stderr.bytes[err..].utf8_lossy())
 }
 
@@ -31,8 +28,8 @@ fn random_rows(edit rng: random.Rng) -> List<Text> {
 
 // Chooses rams for some of the ewes, within the limit and the capacities. Returns them by her tag.
 fn choose_rams(edit rng: random.Rng, edit rows: [Text], options: Options) -> Map<Text, Text> {
-  flock = book.parse(book_of(rows), [])
-  var room = records.capacities(book_of(rows)), chosen = Map<Text, Text>(), scorer = Scorer.new()
+  PlanBook { flock, capacities, .. } = plan_book.parse(book_of(rows))
+  var room = copy capacities, chosen = Map<Text, Text>(), scorer = Scorer.new()
   (rams, ewes) = (flock.proposed(:ram), flock.proposed(:ewe))
   for edit row in rows {
     ewe = flock.find(row.cut(',').0) else continue
@@ -84,7 +81,7 @@ test "both forms give the same plan, with the reasons and flags that suggest giv
   }
 
   text = book_of(rows)
-  flock = book.parse(text, [])
+  PlanBook { flock, capacities, .. } = plan_book.parse(text)
   suggested = plain_report.report(flock, options.limit, none)
   (sheet, top) = printed(text, Options { ..options, is_csv: true })
   cells = csv.rows(sheet, ',')[1..]
@@ -131,7 +128,7 @@ test "both forms give the same plan, with the reasons and flags that suggest giv
   for ram in flock.proposed(:ram) {
     tag = flock.tag(ram)
     size = cells.count(row => row[1] == tag)
-    capacity = records.capacities(text).get(tag) else options.capacity
+    capacity = capacities.get(tag) else options.capacity
     expect size <= capacity
     expected.add("\nRam {tag}: {size.with_noun("ewe")}, capacity {capacity}{flag(flock, ram)}\n")
     expected.add(lines.get(tag) else "")

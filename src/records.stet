@@ -18,14 +18,6 @@ pub data Record {
   is_proposed: Bool,  // Whether the animal is up for mating, or only here as an ancestor.
 }
 
-// The most ewes that a ram may get.
-pub type Capacity = Int where 0 <= it <= max_capacity
-
-pub const max_capacity = 1_000_000
-
-// The ram that the breeder chose for a ewe, and the line of her row.
-pub data ChosenRam { line_number: Int, tag: Text }
-
 pub type Problem =
   | no_column(Text)
   | repeated_column(Text)
@@ -56,124 +48,94 @@ pub data Columns { count: Size, tag: Size, sex: Size, sire: Size, dam: Size, mat
 
 const min_column_count = 4
 
-pub fn columns(header: Str) -> Columns {
-  var reader = csv.reader(header, ',')
-  read_header(edit reader)
-}
-
-// A `csv.named_reader` would refuse any heading that's repeated, even for a column that's ignored.
-fn read_header(edit reader: csv.Reader) -> Columns {
-  if not next_filled_row(edit reader) { fail Problem.no_column("tag") }
-  reject_joined_rows(reader.row, reader.line, reader.row.size)
-
-  names = headings(reader.row)
-  Columns {
-    count: names.size,
-    tag: required_column(names, "tag"),
-    sex: required_column(names, "sex"),
-    sire: required_column(names, "sire"),
-    dam: required_column(names, "dam"),
-    mate: find_column(names, "mate"),
-  }
-}
-
-fn headings(header: [Text]) -> List<Text> {
-  header.map(cell => {
-    name = normalize(cell).lower_ascii()
-    if name is "chosen ram" | "chosen-ram" { "chosen_ram" } else { name }
-  })
-}
-
-// Returns the positions of the columns that seem to be meant for a plan, but that it ignores.
-pub fn misnamed_columns(text: Str) -> List<Size> {
-  var reader = csv.reader(text, ','), found = List<Size>()
-  _ = read_header(edit reader)
-  for at, name in headings(reader.row) {
-    if name is "capacity" | "chosen_ram" { continue }
-    if name.contains("capacity") or name.contains("chosen") { found.push(at) }
-  }
-
-  found
-}
-
-fn required_column(names: [Text], name: Str) -> Size {
-  find_column(names, name) else fail Problem.no_column(name)
-}
-
-fn find_column(names: [Text], name: Str) -> Size? {
-  if names.count(other => other == name) > 1 { fail Problem.repeated_column(name) }
-  names.find(name)
-}
+pub fn columns(header: Str) -> Columns { Reader(header).columns }
 
 pub fn parse(text: Str) -> List<Record> {
-  parse_and_visit(text, (_, _) => {})
-}
-
-// `visit` gets each record, while the reader is still at its row.
-fn parse_and_visit(text: Str, visit: fn(csv.Reader, Record) fails cells.BadCell) -> List<Record> {
-  var reader = csv.reader(text, ','), records = List<Record>()
-  layout = read_header(edit reader)
-  (header, header_line) = (reader.row, reader.line)
-  while next_filled_row(edit reader) {
-    reject_joined_rows(reader.row, reader.line, layout.count)
-    if reader.row.size != layout.count {
-      fail csv.ParseError { line: reader.line, kind: :wrong_cell_count }
-    }
-
-    record = read_record(reader, layout)
-    visit(reader, record)
-    records.push(record)
-  }
-
-  // A header that has swallowed rows can be wider than they were. Any later row would show that, by
-  // having too few cells.
-  if records.is_empty() { reject_joined_rows(header, header_line, min_column_count) }
+  var reader = Reader(text), records = List<Record>()
+  while reader.next() is some(record) { records.push(record) }
   records
 }
 
-// Also returns the chosen rams, by their ewes' tags. They're read in the same pass as the records,
-// so that a blank column doesn't slow a plan down.
-pub fn parse_with_chosen_rams(text: Str) -> (List<Record>, Map<Text, ChosenRam>) {
-  var header = csv.reader(text, ','), chosen = Map<Text, ChosenRam>()
-  _ = read_header(edit header)
-  column = find_column(headings(header.row), "chosen_ram") else return (parse(text), chosen)
+// ## The header
 
-  var rams = Set<Text>()
-  records = parse_and_visit(text, (reader, record) => {
-    if not record.is_proposed { return }
+pub type Header { line_number: Int, row: List<Text>, pub readonly names: List<Text> }
 
-    if record.sex is :ram {
-      rams.add(record.tag)
-    } else if tag_text.read_tag(cell_at(reader, "chosen_ram", column)) is some(tag) {
-      chosen[record.tag] = ChosenRam { line_number: reader.line, tag }
-    }
-  })
-
-  for _, ram in chosen {
-    if not rams.has(ram.tag) {
-      fail Cell { line_number: ram.line_number, column: "chosen_ram", text: ram.tag }.problem(
-        "a ram that's up for mating"
-      )
-    }
-  }
-
-  (records, chosen)
+// A `csv.named_reader` would refuse any heading that's repeated, even for a column that's ignored.
+fn read_header(edit rows: csv.Reader) -> Header {
+  if not next_filled_row(edit rows) { fail Problem.no_column("tag") }
+  reject_joined_rows(rows.row, rows.line, rows.row.size)
+  Header { line_number: rows.line, row: rows.row, names: rows.row.map(cell => column_name(cell)) }
 }
 
-// Returns, by tag, the capacity of each ram that's up for mating and has one of his own. The text
-// has to be one that `parse` accepts. Only a plan needs these, so other commands never look at
-// them.
-pub fn capacities(text: Str) -> Map<Text, Capacity> {
-  var reader = csv.reader(text, ','), found = Map<Text, Capacity>()
-  layout = read_header(edit reader)
-  column = find_column(headings(reader.row), "capacity") else return found
-  while next_filled_row(edit reader) {
-    record = read_record(reader, layout)
-    if record.sex is not :ram or not record.is_proposed { continue }
-    if read_capacity(cell_at(reader, "capacity", column)) is some(own) { found[record.tag] = own }
+fn column_name(heading: Str) -> Text {
+  name = normalize(heading).lower_ascii()
+  if name is "chosen ram" | "chosen-ram" { "chosen_ram" } else { name }
+}
+
+fn Header.columns(self) -> Columns {
+  Columns {
+    count: @names.size,
+    tag: @required_column("tag"),
+    sex: @required_column("sex"),
+    sire: @required_column("sire"),
+    dam: @required_column("dam"),
+    mate: @optional_column("mate"),
+  }
+}
+
+fn Header.required_column(self, name: Str) -> Size {
+  @optional_column(name) else fail Problem.no_column(name)
+}
+
+fn Header.optional_column(self, name: Str) -> Size? {
+  @reject_repeats(name)
+  @names.find(name)
+}
+
+pub fn Header.reject_repeats(self, name: Str) {
+  if @names.count(other => other == name) > 1 { fail Problem.repeated_column(name) }
+}
+
+// ## The rows
+
+// Gives one record at a time, so that a caller can look at the other cells of its row.
+pub type Reader {
+  pub readonly header: Header,
+  pub readonly columns: Columns,
+  rows: csv.Reader,
+  has_rows: Bool = false,
+}
+
+pub fn Reader.new(text: Str) -> Reader {
+  var rows = csv.reader(text, ',')
+  header = read_header(edit rows)
+  Reader { columns: header.columns(), header, rows }
+}
+
+// Returns none at the end of the text.
+pub fn Reader.next(edit self) -> Record? {
+  if not next_filled_row(edit @rows) {
+    // A header that has swallowed rows can be wider than they were. Any later row would show that,
+    // by having too few cells.
+    if not @has_rows {
+      reject_joined_rows(@header.row, @header.line_number, min_column_count)
+    }
+
+    return none
   }
 
-  found
+  @has_rows = true
+  reject_joined_rows(@rows.row, @rows.line, @columns.count)
+  if @rows.row.size != @columns.count {
+    fail csv.ParseError { line: @rows.line, kind: :wrong_cell_count }
+  }
+
+  @record()
+}
+
+// Returns a cell of the latest record's row. `column` is its name in any message.
+pub fn Reader.cell(self, column: Str, at: Size) -> Cell {
+  Cell { line_number: @rows.line, column, text: @rows.row[at] }
 }
 
 // Two stray quotes make one cell of all the rows between them. A note's line breaks are allowed, so
@@ -197,23 +159,19 @@ fn next_filled_row(edit reader: csv.Reader) -> Bool {
   false
 }
 
-fn read_record(reader: csv.Reader, layout: Columns) -> Record {
-  tag = tag_text.read_own_tag(cell_at(reader, "tag", layout.tag))
-  sex = read_sex(cell_at(reader, "sex", layout.sex))
-  sire = tag_text.read_animal(cell_at(reader, "sire", layout.sire))
-  dam = tag_text.read_animal(cell_at(reader, "dam", layout.dam))
-  is_proposed = if layout.mate is some(at) {
-    read_is_proposed(cell_at(reader, "mate", at))
+fn Reader.record(self) -> Record {
+  tag = tag_text.read_own_tag(@cell("tag", @columns.tag))
+  sex = read_sex(@cell("sex", @columns.sex))
+  sire = tag_text.read_animal(@cell("sire", @columns.sire))
+  dam = tag_text.read_animal(@cell("dam", @columns.dam))
+  is_proposed = if @columns.mate is some(at) {
+    read_is_proposed(@cell("mate", at))
   } else {
     sex is not :neither
   }
 
-  if is_proposed and sex is :neither { fail Problem.cannot_mate(reader.line, tag) }
-  Record { line_number: reader.line, tag, sex, sire, dam, is_proposed }
-}
-
-fn cell_at(reader: csv.Reader, column: Str, at: Size) -> Cell {
-  Cell { line_number: reader.line, column, text: reader.row[at] }
+  if is_proposed and sex is :neither { fail Problem.cannot_mate(@rows.line, tag) }
+  Record { line_number: @rows.line, tag, sex, sire, dam, is_proposed }
 }
 
 fn read_sex(cell: Cell) -> Sex {
@@ -229,12 +187,4 @@ fn read_is_proposed(cell: Cell) -> Bool {
   if yes_words.has(word) { return true }
   if no_words.has(word) { return false }
   fail cell.problem("yes, no or blank")
-}
-
-// Returns none for a blank.
-fn read_capacity(cell: Cell) -> Capacity? {
-  digits = normalize(cell.text)
-  if digits.is_empty() { return none }
-  if digits.parse_digits(10) is some(number) and number <= max_capacity { return number }
-  fail cell.problem("digits for 0 to {max_capacity.with_commas()}, or blank")
 }
