@@ -171,7 +171,7 @@ hers, and only needs the masks where those could overlap (src/ram_index.stet and
 
 `plan` scores every pair in that way. It then adds one ewe at a time, by the cheapest chain of moves
 from mob to mob, and keeps a price for each ram (src/placing.stet and src/mob.stet). At the end,
-those prices show that no plan is better (src/choices.stet). A ewe with a chosen ram takes her place
+those prices show that no plan is better (src/puzzle.stet). A ewe with a chosen ram takes her place
 first, and never moves.
 
 The book is read in pieces on every core. Every row is checked, but only parents and mates are kept

@@ -284,12 +284,12 @@ fn Flock.near_mates(self) -> List<Bool> {
 }
 
 // Adds their parents to a set of animals, which has an item for each id.
-fn Flock.with_parents(self, chosen: [Bool]) -> List<Bool> {
-  claim @adds_parents(result, chosen, chosen.size)
+fn Flock.with_parents(self, members: [Bool]) -> List<Bool> {
+  claim @adds_parents(result, members, members.size)
 
-  var more = copy chosen
-  for child, is_chosen in chosen {
-    for parent in @parents[child] { more[parent] |= is_chosen }
+  var more = copy members
+  for child, is_member in members {
+    for parent in @parents[child] { more[parent] |= is_member }
   }
 
   more

@@ -1,7 +1,7 @@
 // One ram's ewes while a plan is being made, and which of them is the cheapest to move to each
 // other place. A *place* is a ram, or else the position after the last ram, for the ewes that are
 // unplaced.
-import ./choices { Choices }
+import ./puzzle { Puzzle }
 
 // What a move adds to the total score, which may be negative.
 pub type Change = i32
@@ -10,9 +10,9 @@ pub type Change = i32
 pub const barred: Change = Change.max_value()
 
 // Finds a ewe's change for each place, if she has this score now.
-pub simd fn find_changes(edit changes: [Change], choices: Choices, ewe: Size, current: u32) {
-  scores = choices.scores_of(ewe)
-  highest = u32(choices.highest)
+pub simd fn find_changes(edit changes: [Change], puzzle: Puzzle, ewe: Size, current: u32) {
+  scores = puzzle.scores_of(ewe)
+  highest = u32(puzzle.highest)
   for ram, edit change in changes[..scores.size] {
     change = if scores[ram] <= highest { Change(scores[ram]) - Change(current) } else { barred }
   }
@@ -31,16 +31,16 @@ pub type Mob {
 
 pub fn Mob.new(ram: Size) -> Mob { Mob { ram } }
 
-pub fn Mob.add(edit self, choices: Choices, ewe: u32) {
+pub fn Mob.add(edit self, puzzle: Puzzle, ewe: u32) {
   @ewes.push(ewe)
-  @lowest.push(List.filled(choices.capacities.size + 1, barred))
-  @refresh(choices, @ewes.size - 1)
+  @lowest.push(List.filled(puzzle.capacities.size + 1, barred))
+  @refresh(puzzle, @ewes.size - 1)
 }
 
 // The ewe that was in this slot leaves the mob.
-pub fn Mob.put(edit self, choices: Choices, slot: Size, ewe: u32) {
+pub fn Mob.put(edit self, puzzle: Puzzle, slot: Size, ewe: u32) {
   @ewes[slot] = ewe
-  @refresh(choices, slot)
+  @refresh(puzzle, slot)
 }
 
 // Returns the lowest change for each place, or none if the mob is empty.
@@ -62,11 +62,11 @@ fn slots_below(lowest: [List<Change>], slot: Size) -> [List<Change>] {
 }
 
 // Brings a slot up to date, and all of those above it.
-simd fn Mob.refresh(edit self, choices: Choices, changed: Size) {
+simd fn Mob.refresh(edit self, puzzle: Puzzle, changed: Size) {
   var slot = changed
   loop {
     var row = replace(edit @lowest[slot], [])
-    find_changes(edit row, choices, @ewes[slot], choices.scores_of(@ewes[slot])[@ram])
+    find_changes(edit row, puzzle, @ewes[slot], puzzle.scores_of(@ewes[slot])[@ram])
     for below in slots_below(@lowest, slot) {
       for place, edit change in row { change = min(change, below[place]) }
     }

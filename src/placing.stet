@@ -2,46 +2,46 @@
 //
 // Ewes join one at a time, each by the cheapest *chain*. She goes to some ram, one of his ewes may
 // move on to another, and so on, until a mob grows or a ewe is left unplaced. Prices then rise just
-// enough that the plan so far passes `Choices.is_best_at`. That keeps each move's cost from being
+// enough that the plan so far passes `Puzzle.is_best_at`. That keeps each move's cost from being
 // negative, so Dijkstra's method finds the next chain, and it only has to search the rams.
 //
 // A ewe with a chosen ram never moves, so she's in no Mob, and only counts toward his mob's size.
-import ./choices { Choices, Cost, growth_cost, score_cost, unplaced_cost }
 import ./mob { Change, Mob, barred }
+import ./puzzle { Puzzle, Cost, growth_cost, score_cost, unplaced_cost }
 
-// Returns each ewe's ram, or none if she's unplaced. `choices` must have no clash.
-pub fn best_plan(choices: Choices) -> List<u32?> {
+// Returns each ewe's ram, or none if she's unplaced. `puzzle` must have no clash.
+pub fn best_plan(puzzle: Puzzle) -> List<u32?> {
   // The search isn't proved. These hold because its answer is checked.
-  claim choices.is_best(result) and choices.wastes_no_room(result)
+  claim puzzle.is_best(result) and puzzle.wastes_no_room(result)
 
-  var yard = Yard(choices)
-  for ewe in 0..choices.ewe_count {
-    if choices.chosen[ewe] is none { yard.add(choices, ewe) }
+  var yard = Yard(puzzle)
+  for ewe in 0..puzzle.ewe_count {
+    if puzzle.chosen[ewe] is none { yard.add(puzzle, ewe) }
   }
 
-  var plan = choices.chosen
+  var plan = puzzle.chosen
   for ram, each in yard.mobs {
     for ewe in each.ewes { plan[ewe] = u32(ram) }
   }
 
-  if not choices.is_best_at(plan, yard.prices) { panic("each chain leaves the best plan so far") }
+  if not puzzle.is_best_at(plan, yard.prices) { panic("each chain leaves the best plan so far") }
   plan
 }
 
 // The best plan for the ewes that have joined. Each list is by ram.
 type Yard { mobs: List<Mob>, chosen_counts: List<Int>, prices: List<Cost> }
 
-fn Yard.new(choices: Choices) -> Yard {
-  ram_count = choices.capacities.size
+fn Yard.new(puzzle: Puzzle) -> Yard {
+  ram_count = puzzle.capacities.size
   Yard {
     mobs: List.filled_by(ram_count, ram => Mob(ram)),
-    chosen_counts: choices.chosen_counts(),
+    chosen_counts: puzzle.chosen_counts(),
     prices: List.filled(ram_count, Cost(0)),
   }
 }
 
-fn Yard.add(edit self, choices: Choices, ewe: u32) {
-  search = @search(choices, ewe)
+fn Yard.add(edit self, puzzle: Puzzle, ewe: u32) {
+  search = @search(puzzle, ewe)
   for ram in search.visited {
     @prices[ram] = search.cost - score_cost * search.changes[ram]
   }
@@ -50,16 +50,16 @@ fn Yard.add(edit self, choices: Choices, ewe: u32) {
   var place = search.end, free_slot: Size? = none
   while search.came_from[place] is some(ram) {
     slot = @mobs[ram].cheapest_to_move(place)
-    @move(choices, @mobs[ram].ewes[slot], place, free_slot)
+    @move(puzzle, @mobs[ram].ewes[slot], place, free_slot)
     (place, free_slot) = (ram, slot)
   }
 
-  @move(choices, ewe, place, free_slot)
+  @move(puzzle, ewe, place, free_slot)
 }
 
-fn Yard.move(edit self, choices: Choices, ewe: u32, place: Size, free_slot: Size?) {
+fn Yard.move(edit self, puzzle: Puzzle, ewe: u32, place: Size, free_slot: Size?) {
   edit mob = @mobs.get(place) else return  // She's unplaced, and no later chain can place her.
-  if free_slot is some(slot) { mob.put(choices, slot, ewe) } else { mob.add(choices, ewe) }
+  if free_slot is some(slot) { mob.put(puzzle, slot, ewe) } else { mob.add(puzzle, ewe) }
 }
 
 // The cheapest chains that have been found for one ewe.
@@ -84,7 +84,7 @@ type Visit { cost: Cost, ram: Size }
 
 fn is_cheaper(visit: Visit, other: Visit) -> Bool { visit.cost < other.cost }
 
-fn Yard.search(self, choices: Choices, ewe: u32) -> Search {
+fn Yard.search(self, puzzle: Puzzle, ewe: u32) -> Search {
   ram_count = @mobs.size
   var search = Search {
     changes: List.filled(ram_count + 1, Total(unreached)),
@@ -93,14 +93,14 @@ fn Yard.search(self, choices: Choices, ewe: u32) -> Search {
   }
 
   var hers = List.filled(ram_count + 1, barred)
-  mob.find_changes(edit hers, choices, ewe, 0)
-  search.extend(self, choices, none, hers)
+  mob.find_changes(edit hers, puzzle, ewe, 0)
+  search.extend(self, puzzle, none, hers)
   while search.waiting.pop(is_cheaper) is some(Visit { cost, ram }) and cost < search.cost {
     // A cheaper chain may have reached him since.
     if cost > score_cost * search.changes[ram] + @prices[ram] { continue }
 
     search.visited.push(ram)
-    if @mobs[ram].lowest_changes() is some(moves) { search.extend(self, choices, ram, moves) }
+    if @mobs[ram].lowest_changes() is some(moves) { search.extend(self, puzzle, ram, moves) }
   }
 
   search
@@ -110,7 +110,7 @@ fn Yard.search(self, choices: Choices, ewe: u32) -> Search {
 const moves_per_test = 32
 
 // Tries one more move, from a ram or from the start. `moves` has its change for each place.
-simd fn Search.extend(edit self, yard: Yard, choices: Choices, from: Size?, moves: [Change]) {
+simd fn Search.extend(edit self, yard: Yard, puzzle: Puzzle, from: Size?, moves: [Change]) {
   so_far: Total = if from is some(ram) { @changes[ram] } else { 0 }
   for start in 0..moves.size by moves_per_test {
     end = min(start + moves_per_test, moves.size)
@@ -119,7 +119,7 @@ simd fn Search.extend(edit self, yard: Yard, choices: Choices, from: Size?, move
     for place in start..end {
       if shortens(so_far, moves[place], @changes[place]) {
         (@changes[place], @came_from[place]) = (so_far + moves[place], from)
-        @reach(yard, choices, place)
+        @reach(yard, puzzle, place)
       }
     }
   }
@@ -138,9 +138,9 @@ inline fn shortens_any(so_far: Total, moves: [Change], known: [Total]) -> Bool {
 }
 
 // The new chain to this place may end there, or go on by one of its ewes.
-fn Search.reach(edit self, yard: Yard, choices: Choices, place: Size) {
+fn Search.reach(edit self, yard: Yard, puzzle: Puzzle, place: Size) {
   cost = score_cost * @changes[place]
-  if yard.cost_to_end_at(choices, place) is some(last) and cost + last < @cost {
+  if yard.cost_to_end_at(puzzle, place) is some(last) and cost + last < @cost {
     (@end, @cost) = (place, cost + last)
   }
 
@@ -150,8 +150,8 @@ fn Search.reach(edit self, yard: Yard, choices: Choices, place: Size) {
 }
 
 // Returns none for a ram that's full.
-fn Yard.cost_to_end_at(self, choices: Choices, place: Size) -> Cost? {
+fn Yard.cost_to_end_at(self, puzzle: Puzzle, place: Size) -> Cost? {
   mob = @mobs.get(place) else return unplaced_cost
   size = @chosen_counts[place] + mob.ewes.size
-  if size < choices.capacities[place] { growth_cost(size) } else { none }
+  if size < puzzle.capacities[place] { growth_cost(size) } else { none }
 }

@@ -1,10 +1,10 @@
 import graph
-import ./plain_plans { Marks, best_marks, marks_of, random_choices, with_chosen_rams }
+import ./plain_plans { Marks, best_marks, marks_of, random_puzzle, with_chosen_rams }
 import ./plan_book { Capacity }
 import ./score { whole }
 
 fn plan_for(capacities: [Int], highest: Int, rows: [List<u32>]) -> List<u32?> {
-  best_plan(Choices {
+  best_plan(Puzzle {
     ewe_count: u32(rows.size),
     capacities: capacities.map(each => Capacity(each)),
     highest,
@@ -31,38 +31,38 @@ test "a ewe that was placed gives way to a later one with a lower score" {
 
 test "no plan of a small flock is better" (seed: u64) {
   for more in 0..10 {
-    choices = random_choices(seed +% u64(more), 5, 3)
-    expect marks_of(choices, best_plan(choices)) == best_marks(choices)
+    puzzle = random_puzzle(seed +% u64(more), 5, 3)
+    expect marks_of(puzzle, best_plan(puzzle)) == best_marks(puzzle)
   }
 }
 
 test "no plan of a small flock that keeps the same chosen rams is better" (seed: u64) {
   for more in 0..10 {
-    choices = with_chosen_rams(seed +% u64(more), random_choices(seed +% u64(more), 5, 3))
-    expect marks_of(choices, best_plan(choices)) == best_marks(choices)
+    puzzle = with_chosen_rams(seed +% u64(more), random_puzzle(seed +% u64(more), 5, 3))
+    expect marks_of(puzzle, best_plan(puzzle)) == best_marks(puzzle)
   }
 }
 
 // Asks the library for a flow from ewes to rams. A ram's nth ewe adds 2n - 1 to his square. A ewe
 // with a chosen ram has one of his first places to herself.
-fn marks_by_flow(choices: Choices) -> Marks {
-  (ewes, rams) = (Int(choices.ewe_count), choices.capacities.size)
+fn marks_by_flow(puzzle: Puzzle) -> Marks {
+  (ewes, rams) = (Int(puzzle.ewe_count), puzzle.capacities.size)
   (source, sink, weight) = (ewes + rams, ewes + rams + 1, ewes * ewes + 1)
   var edges = List<(Int, Int, Int)>(), taken = List.filled(rams, 0)
   for ewe in 0..ewes {
     edges.push((source, ewe, 0))
-    if choices.chosen[ewe] is some(ram) {
+    if puzzle.chosen[ewe] is some(ram) {
       taken[ram] += 1
-      edges.push((ewe, sink, weight * choices.scores_of(ewe)[ram] + 2 * taken[ram] - 1))
+      edges.push((ewe, sink, weight * puzzle.scores_of(ewe)[ram] + 2 * taken[ram] - 1))
       continue
     }
 
-    for ram, each in choices.scores_of(ewe) {
-      if each <= choices.highest { edges.push((ewe, ewes + ram, weight * each)) }
+    for ram, each in puzzle.scores_of(ewe) {
+      if each <= puzzle.highest { edges.push((ewe, ewes + ram, weight * each)) }
     }
   }
 
-  for ram, capacity in choices.capacities {
+  for ram, capacity in puzzle.capacities {
     for n in taken[ram] + 1..=min(capacity, ewes) { edges.push((ewes + ram, sink, 2 * n - 1)) }
   }
 
@@ -76,17 +76,17 @@ fn marks_by_flow(choices: Choices) -> Marks {
 
 test "a larger flock's plan is as good as the library's cheapest flow" (seed: u64) {
   // The library's costs have 32 bits, which leaves 16 for a score.
-  var choices = random_choices(seed, 200, 25)
-  if choices.scores.any(each => each >= 1 << 16) {
-    choices = Choices {
-      ..choices,
-      highest: choices.highest >> 13,
-      scores: choices.scores.map(each => each >> 13),
+  var puzzle = random_puzzle(seed, 200, 25)
+  if puzzle.scores.any(each => each >= 1 << 16) {
+    puzzle = Puzzle {
+      ..puzzle,
+      highest: puzzle.highest >> 13,
+      scores: puzzle.scores.map(each => each >> 13),
     }
   }
 
-  expect marks_of(choices, best_plan(choices)) == marks_by_flow(choices)
+  expect marks_of(puzzle, best_plan(puzzle)) == marks_by_flow(puzzle)
 
-  choices = with_chosen_rams(seed, choices)
-  expect marks_of(choices, best_plan(choices)) == marks_by_flow(choices)
+  puzzle = with_chosen_rams(seed, puzzle)
+  expect marks_of(puzzle, best_plan(puzzle)) == marks_by_flow(puzzle)
 }

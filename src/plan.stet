@@ -1,11 +1,11 @@
 // Shares a flock's ewes out among its rams.
 import parallel
-import ./choices { Choices, mob_size }
 import ./flock { Flock, Id }
 import ./pairings { Pairings }
 import ./pedigree { Pedigree }
 import ./placing
 import ./plan_book { Capacity, ChosenRam }
+import ./puzzle { Puzzle, mob_size }
 import ./ram_index { RamIndex }
 import ./score { Limit, Score }
 
@@ -13,11 +13,11 @@ import ./score { Limit, Score }
 pub type Plan {
   pub readonly index: RamIndex,
   pub readonly ewes: List<Id>,
-  pub readonly choices: Choices,
+  pub readonly puzzle: Puzzle,
   pub readonly places: List<u32?>,  // By ewe. It has her ram's position in `index.rams`.
 }
-  claim @choices.ewe_count == @ewes.size and @choices.capacities.size == @index.rams.size
-  claim @choices.is_best(@places) and @choices.wastes_no_room(@places)
+  claim @puzzle.ewe_count == @ewes.size and @puzzle.capacities.size == @index.rams.size
+  claim @puzzle.is_best(@places) and @puzzle.wastes_no_room(@places)
 
 // A choice that no plan can keep. `line_number` is the ewe's.
 pub type Problem =
@@ -59,13 +59,13 @@ pub fn Plan.new(
   claim if succeeds {
     every at, ewe in result.ewes {
       every ram in 0..result.index.rams.size {
-        result.choices.score(at, ram) == result.index.pair(ram, ewe).score()
+        result.puzzle.score(at, ram) == result.index.pair(ram, ewe).score()
       }
     }
   }
 
   claim if succeeds {
-    every each: Score { (each <= result.choices.highest) == limit.admits(each) }
+    every each: Score { (each <= result.puzzle.highest) == limit.admits(each) }
   }
 
   // No pair is above the limit, and no ram is over his own capacity.
@@ -79,8 +79,8 @@ pub fn Plan.new(
 
   claim if succeeds {
     every at, ram in result.index.rams {
-      result.choices.capacities[at] == (own.get(flock.tag(ram)) else usual)
-        and mob_size(result.places, at) <= result.choices.capacities[at]
+      result.puzzle.capacities[at] == (own.get(flock.tag(ram)) else usual)
+        and mob_size(result.places, at) <= result.puzzle.capacities[at]
     }
   }
 
@@ -90,19 +90,19 @@ pub fn Plan.new(
       if chosen.get(flock.tag(ewe)) is some(hers) {
         result.places[at] is some(ram)
           and flock.tag(result.index.rams[ram]) == hers.tag
-          and result.choices.chosen[at] == ram
+          and result.puzzle.chosen[at] == ram
       } else {
-        result.choices.chosen[at] is none
+        result.puzzle.chosen[at] is none
       }
     }
   }
 
   // It's only refused for a clash.
-  claim if fails { Choices.first_clash returned some(_) }
+  claim if fails { Puzzle.first_clash returned some(_) }
 
   index = RamIndex.new(flock, flock.proposed(:ram))
   ewes = flock.proposed(:ewe)
-  choices = Choices {
+  puzzle = Puzzle {
     ewe_count: u32(ewes.size),
     capacities: index.rams.map(ram => own.get(flock.tag(ram)) else usual),
     highest: limit.highest_score(),
@@ -110,20 +110,20 @@ pub fn Plan.new(
     scores: all_scores(flock, index, ewes),
   }
 
-  if choices.first_clash() is some(clash) {
+  if puzzle.first_clash() is some(clash) {
     (:above_limit(ewe, ram) | :over_capacity(ewe, ram, _)) = clash
     hers = flock.tag(ewes[ewe])
     ChosenRam { line_number, tag } = chosen.get(hers) else panic("only a chosen ram can clash")
     fail match clash {
       :above_limit(_, _) =>
-        Problem.above_limit(line_number, hers, tag, choices.scores_of(ewe)[ram], limit)
+        Problem.above_limit(line_number, hers, tag, puzzle.scores_of(ewe)[ram], limit)
       :over_capacity(_, _, count) =>
-        Problem.over_capacity(line_number, tag, count, choices.capacities[ram])
+        Problem.over_capacity(line_number, tag, count, puzzle.capacities[ram])
     }
   }
 
-  places = placing.best_plan(choices)
-  Plan { index, ewes, choices, places }
+  places = placing.best_plan(puzzle)
+  Plan { index, ewes, puzzle, places }
 }
 
 // Returns the position in `rams` of each ewe's chosen ram, or none if she has none.
@@ -181,12 +181,12 @@ fn her_scores(flock: Flock, index: RamIndex, ewe: Id) -> List<u32> {
 }
 
 // Returns a ewe's score with her ram, or none if she's unplaced.
-pub fn Plan.score_of(self, ewe: Size) -> Score? { Score(@choices.scores_of(ewe)[try @places[ewe]]) }
+pub fn Plan.score_of(self, ewe: Size) -> Score? { Score(@puzzle.scores_of(ewe)[try @places[ewe]]) }
 
 pub fn Plan.has_suitable_ram(self, ewe: Size) -> Bool {
-  claim result == any ram in 0..@index.rams.size { @choices.score(ewe, ram) <= @choices.highest }
+  claim result == any ram in 0..@index.rams.size { @puzzle.score(ewe, ram) <= @puzzle.highest }
 
-  @choices.scores_of(ewe).any(each => each <= @choices.highest)
+  @puzzle.scores_of(ewe).any(each => each <= @puzzle.highest)
 }
 
 // The ewes of each ram, and those that have none, as positions in `Plan.ewes` and in its order.

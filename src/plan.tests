@@ -37,7 +37,7 @@ test "a flock's plan is the best by the model's scores, each ram's own capacity 
     by_tag[all[ewes_by_tag[ewe]].tag] = ChosenRam { line_number: 1, tag: all[rams[ram]].tag }
   }
 
-  expected = Choices { ewe_count: 5, capacities, highest: sixteenths * whole / 16, chosen, scores }
+  expected = Puzzle { ewe_count: 5, capacities, highest: sixteenths * whole / 16, chosen, scores }
   (flock, limit) = (book.parse(text, []), limit_of("{sixteenths}/16"))
   if best_marks(expected) is some(best) {
     expect marks_of(expected, Plan(flock, limit, usual, own, by_tag).places) == best
@@ -58,6 +58,6 @@ test "ewes that take several rounds to score each get their own scores" {
   ewes = List.filled_by(2 * ewes_per_round + 1, n => "E{n} R{n % 3} -")
   plan = Plan(flock_of("R0 - -; R1 - -; {ewes.join(";")}"), limit_of("0"), 1, Map(), Map())
   for ewe in 0..ewes.size {
-    expect plan.choices.scores_of(ewe) == [0, 1].map(ram => u32(Int(ewe % 3 == ram) * whole / 4))
+    expect plan.puzzle.scores_of(ewe) == [0, 1].map(ram => u32(Int(ewe % 3 == ram) * whole / 4))
   }
 }

@@ -78,13 +78,13 @@ fn mobs(flock: Flock, plan: Plan) -> Text {
   groups = plan.groups()
   for ram, mob in groups.mobs {
     out.add("\nRam {flock.tag(plan.index.rams[ram])}: {mob.size.with_noun("ewe")}, ")
-    out.add("capacity {plan.choices.capacities[ram].with_commas()}")
+    out.add("capacity {plan.puzzle.capacities[ram].with_commas()}")
     add_flag(edit out, flock, plan.index.rams[ram])
     for ewe in mob {
-      mark = if plan.choices.chosen[ewe] is none { "" } else { " (chosen)" }
+      mark = if plan.puzzle.chosen[ewe] is none { "" } else { " (chosen)" }
       out.add("  Ewe {flock.tag(plan.ewes[ewe])}{mark}: ")
       reason = reason_for(edit scorer, flock, plan.index, plan.index.rams[ram], plan.ewes[ewe])
-      wording.add_reason(edit out, flock, plan.index, plan.choices.scores_of(ewe)[ram], reason)
+      wording.add_reason(edit out, flock, plan.index, plan.puzzle.scores_of(ewe)[ram], reason)
       add_flag(edit out, flock, plan.ewes[ewe])
     }
   }

@@ -1,15 +1,15 @@
 // Why a plan is the best if, at some prices, no ewe and no ram could do better alone.
-part of choices
+part of puzzle
 
 spec fn price_of(prices: [Cost], place: u32?) -> Int {
   if place is some(ram) { prices.get(ram) else 0 } else { 0 }
 }
 
-spec fn Choices.own_cost(self, ewe: Int, place: u32?) -> Int {
+spec fn Puzzle.own_cost(self, ewe: Int, place: u32?) -> Int {
   if place is some(ram) { score_cost * @score(ewe, ram) } else { unplaced_cost }
 }
 
-spec fn Choices.suits_ewe(self, ewe: Int, place: u32?, prices: [Cost]) -> Bool {
+spec fn Puzzle.suits_ewe(self, ewe: Int, place: u32?, prices: [Cost]) -> Bool {
   paid = @own_cost(ewe, place) + price_of(prices, place)
   is_suitable = if place is some(ram) { ram < prices.size and @score(ewe, ram) <= @highest }
   is_cheapest = paid <= unplaced_cost and every ram, price in prices {
@@ -25,7 +25,7 @@ spec fn suits_ram(size: Int, chosen_count: Int, capacity: Int, price: Int) -> Bo
     and (size == chosen_count or price >= 2 * size - 1)
 }
 
-spec fn Choices.is_settled(self, plan: [u32?], prices: [Cost]) -> Bool {
+spec fn Puzzle.is_settled(self, plan: [u32?], prices: [Cost]) -> Bool {
   plan.size == @ewe_count
     and prices.size == @capacities.size
     and (every ewe, place in plan { @suits_ewe(ewe, place, prices) })
@@ -63,38 +63,37 @@ proof fn payments_are_earned(plan: [u32?], prices: [Cost], end: Int) {
 
 // ## No other plan costs less
 
-spec fn Choices.ewes_cost(self, plan: [u32?]) -> Int {
+spec fn Puzzle.ewes_cost(self, plan: [u32?]) -> Int {
   unplaced_cost * (plan.size - placed_count(plan)) + score_cost * @total_score(plan)
 }
 
-proof fn ewes_pay_no_less(choices: Choices, plan: [u32?], other: [u32?], prices: [Cost]) {
+proof fn ewes_pay_no_less(puzzle: Puzzle, plan: [u32?], other: [u32?], prices: [Cost]) {
   require plan.size == other.size
-  require every ewe, place in plan { choices.suits_ewe(ewe, place, prices) }
+  require every ewe, place in plan { puzzle.suits_ewe(ewe, place, prices) }
   require every ewe, place in other {
     if place is some(ram) {
-      ram < prices.size and choices.score(ewe, ram) <= choices.highest
+      ram < prices.size and puzzle.score(ewe, ram) <= puzzle.highest
     }
   }
 
   require every ewe, place in other {
-    if choices.chosen.get(ewe) is some(some(ram)) { place == ram }
+    if puzzle.chosen.get(ewe) is some(some(ram)) { place == ram }
   }
 
-  claim choices.ewes_cost(plan) + payments(plan, prices)
-    <= choices.ewes_cost(other) + payments(other, prices)
+  claim puzzle.ewes_cost(plan) + payments(plan, prices)
+    <= puzzle.ewes_cost(other) + payments(other, prices)
 
   if plan.size > 0 {
-    ewes_pay_no_less(choices, plan[..plan.size - 1], other[..plan.size - 1], prices)
-    one_more_ewe(choices, plan)
-    one_more_ewe(choices, other)
+    ewes_pay_no_less(puzzle, plan[..plan.size - 1], other[..plan.size - 1], prices)
+    one_more_ewe(puzzle, plan)
+    one_more_ewe(puzzle, other)
   }
 }
 
-proof fn one_more_ewe(choices: Choices, plan: [u32?]) {
+proof fn one_more_ewe(puzzle: Puzzle, plan: [u32?]) {
   require plan.size > 0
-  claim choices.ewes_cost(plan)
-    == choices.ewes_cost(plan[..plan.size - 1])
-      + choices.own_cost(plan.size - 1, plan[plan.size - 1])
+  claim puzzle.ewes_cost(plan)
+    == puzzle.ewes_cost(plan[..plan.size - 1]) + puzzle.own_cost(plan.size - 1, plan[plan.size - 1])
 }
 
 proof fn ram_does_no_better(size: Int, other: Int, chosen_count: Int, capacity: Int, price: Int) {
@@ -109,26 +108,20 @@ spec fn squares(plan: [u32?], end: Int) -> Int {
   range_list(0, end).sum(ram => mob_size(plan, ram) * mob_size(plan, ram))
 }
 
-proof fn rams_do_no_better(
-  choices: Choices,
-  plan: [u32?],
-  other: [u32?],
-  prices: [Cost],
-  end: Int,
-) {
-  require choices.is_settled(plan, prices), choices.allows(other), 0 <= end <= prices.size
+proof fn rams_do_no_better(puzzle: Puzzle, plan: [u32?], other: [u32?], prices: [Cost], end: Int) {
+  require puzzle.is_settled(plan, prices), puzzle.allows(other), 0 <= end <= prices.size
   decreases end
   claim squares(plan, end) - earnings(plan, prices, end)
     <= squares(other, end) - earnings(other, prices, end)
 
   if end > 0 {
     ram = end - 1
-    rams_do_no_better(choices, plan, other, prices, ram)
+    rams_do_no_better(puzzle, plan, other, prices, ram)
     ram_does_no_better(
       mob_size(plan, ram),
       mob_size(other, ram),
-      mob_size(choices.chosen, ram),
-      choices.capacities[ram],
+      mob_size(puzzle.chosen, ram),
+      puzzle.capacities[ram],
       prices[ram],
     )
   }
@@ -152,36 +145,36 @@ proof fn squares_are_bounded(plan: [u32?], end: Int) {
   }
 }
 
-proof fn total_is_bounded(choices: Choices, plan: [u32?]) {
-  require choices.allows(plan)
-  claim 0 <= choices.total_score(plan) <= whole * plan.size
+proof fn total_is_bounded(puzzle: Puzzle, plan: [u32?]) {
+  require puzzle.allows(plan)
+  claim 0 <= puzzle.total_score(plan) <= whole * plan.size
 }
 
-proof fn no_plan_is_preferred(choices: Choices, plan: [u32?], other: [u32?], prices: [Cost]) {
-  require choices.is_settled(plan, prices), choices.allows(other)
-  claim not choices.prefers(other, plan)
+proof fn no_plan_is_preferred(puzzle: Puzzle, plan: [u32?], other: [u32?], prices: [Cost]) {
+  require puzzle.is_settled(plan, prices), puzzle.allows(other)
+  claim not puzzle.prefers(other, plan)
 
-  ewes_pay_no_less(choices, plan, other, prices)
-  rams_do_no_better(choices, plan, other, prices, prices.size)
+  ewes_pay_no_less(puzzle, plan, other, prices)
+  rams_do_no_better(puzzle, plan, other, prices, prices.size)
   payments_are_earned(plan, prices, prices.size)
   payments_are_earned(other, prices, prices.size)
 
   // The payments cancel, and leave just the two plans' costs.
-  prove choices.ewes_cost(plan) + choices.sum_of_squares(plan)
-    <= choices.ewes_cost(other) + choices.sum_of_squares(other)
+  prove puzzle.ewes_cost(plan) + puzzle.sum_of_squares(plan)
+    <= puzzle.ewes_cost(other) + puzzle.sum_of_squares(other)
 
   squares_are_bounded(plan, prices.size)
   squares_are_bounded(other, prices.size)
-  total_is_bounded(choices, plan)
+  total_is_bounded(puzzle, plan)
 }
 
-proof fn settled_plan_is_best(choices: Choices, plan: [u32?], prices: [Cost]) {
-  require choices.is_settled(plan, prices)
-  claim choices.is_best(plan) and choices.wastes_no_room(plan)
+proof fn settled_plan_is_best(puzzle: Puzzle, plan: [u32?], prices: [Cost]) {
+  require puzzle.is_settled(plan, prices)
+  claim puzzle.is_best(plan) and puzzle.wastes_no_room(plan)
 
   prove every other: List<u32?> {
-    if choices.allows(other) { not choices.prefers(other, plan) }
+    if puzzle.allows(other) { not puzzle.prefers(other, plan) }
   } by {
-    no_plan_is_preferred(choices, plan, other, prices)
+    no_plan_is_preferred(puzzle, plan, other, prices)
   }
 }

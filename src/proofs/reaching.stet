@@ -1,36 +1,38 @@
 // Why adding parents six times reaches just the animals that are on the mates' lines.
 part of flock
 
-spec fn Flock.are_near_mates(self, chosen: [Bool], generations: Generations) -> Bool {
-  chosen.size == @marks.size and every id: Id {
-    if id != nobody { (chosen.get(id) == true) == @is_near_a_mate(id, generations) }
+spec fn Flock.are_near_mates(self, members: [Bool], generations: Generations) -> Bool {
+  members.size == @marks.size and every id: Id {
+    if id != nobody {
+      (members.get(id) == true) == @is_near_a_mate(id, generations)
+    }
   }
 }
 
-// `more` has the chosen animals, and the parents of those below `end`.
-spec fn Flock.adds_parents(self, more: [Bool], chosen: [Bool], end: Int) -> Bool {
-  more.size == chosen.size and end <= min(chosen.size, @parents.size) and every id: Id {
+// `more` has the members, and the parents of those below `end`.
+spec fn Flock.adds_parents(self, more: [Bool], members: [Bool], end: Int) -> Bool {
+  more.size == members.size and end <= min(members.size, @parents.size) and every id: Id {
     is_added = any child in 0..end {
-      chosen[child] and (@parents[child][0] == id or @parents[child][1] == id)
+      members[child] and (@parents[child][0] == id or @parents[child][1] == id)
     }
 
-    (more.get(id) == true) == (chosen.get(id) == true or is_added)
+    (more.get(id) == true) == (members.get(id) == true or is_added)
   }
 }
 
 proof fn one_generation_further(
   flock: Flock,
-  chosen: [Bool],
+  members: [Bool],
   more: [Bool],
   generations: Generations,
 ) {
-  require generations < max_generations, flock.are_near_mates(chosen, generations)
-  require chosen.size <= Id.max_value(), flock.adds_parents(more, chosen, chosen.size)
+  require generations < max_generations, flock.are_near_mates(members, generations)
+  require members.size <= Id.max_value(), flock.adds_parents(more, members, members.size)
   claim flock.are_near_mates(more, generations + 1)
 
-  prove every child in 1..chosen.size {
+  prove every child in 1..members.size {
     every side in 0..2 {
-      if chosen[child] {
+      if members[child] {
         flock.is_near_a_mate(flock.parents[child][side], generations + 1)
       }
     }

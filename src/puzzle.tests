@@ -1,8 +1,8 @@
 import random
-import ./plain_plans { all_plans, best_marks, marks_of, random_choices, with_chosen_rams }
+import ./plain_plans { all_plans, best_marks, marks_of, random_puzzle, with_chosen_rams }
 
 // The second ewe only suits the first ram.
-const crossed = Choices {
+const crossed = Puzzle {
   ewe_count: 2,
   capacities: [1, 1],
   highest: 5,
@@ -24,38 +24,38 @@ test "the check refuses a plan that lacks a ewe or a price, or has a ram that is
 }
 
 test "the check refuses a plan that moves a ewe from her chosen ram, or leaves her out" {
-  choices = Choices { ..crossed, chosen: [0, none] }
+  puzzle = Puzzle { ..crossed, chosen: [0, none] }
   prices: List<Cost> = [unplaced_cost, 0]
-  expect all_plans(choices).filter(plan => choices.is_best_at(plan, prices)) == [[0, none]]
-  expect not choices.is_best_at([1, 0], [5 * score_cost + 1, 1])
+  expect all_plans(puzzle).filter(plan => puzzle.is_best_at(plan, prices)) == [[0, none]]
+  expect not puzzle.is_best_at([1, 0], [5 * score_cost + 1, 1])
 }
 
 test "no prices get a worse plan past the check" (seed: u64) {
   var rng = random.new(seed)
-  free = random_choices(seed, 3, 2)
-  choices = each(free, with_chosen_rams(seed, free))
-  (plans, best) = (all_plans(choices), best_marks(choices))
+  free = random_puzzle(seed, 3, 2)
+  puzzle = each(free, with_chosen_rams(seed, free))
+  (plans, best) = (all_plans(puzzle), best_marks(puzzle))
   for _ in 0..50 {
-    prices = choices.capacities.map(_ => {
+    prices = puzzle.capacities.map(_ => {
       unplaced_cost * rng.below(2) + score_cost * (rng.below(3) - 1) + rng.below(7)
     })
 
     for plan in plans {
-      if choices.is_best_at(plan, prices) { expect marks_of(choices, plan) == best }
+      if puzzle.is_best_at(plan, prices) { expect marks_of(puzzle, plan) == best }
     }
   }
 }
 
 test "a chosen ram clashes if he's above the limit or over his capacity, but not if he's at them" {
-  expect Choices { ..crossed, chosen: [1, 0] }.first_clash() is none
-  expect Choices { ..crossed, chosen: [0, 1] }.first_clash() == :above_limit(1, 1)
-  expect Choices { ..crossed, chosen: [0, 0] }.first_clash() == :over_capacity(0, 0, 2)
+  expect Puzzle { ..crossed, chosen: [1, 0] }.first_clash() is none
+  expect Puzzle { ..crossed, chosen: [0, 1] }.first_clash() == :above_limit(1, 1)
+  expect Puzzle { ..crossed, chosen: [0, 0] }.first_clash() == :over_capacity(0, 0, 2)
 }
 
 test "there's a clash just when no plan can keep the chosen rams" (seed: u64) {
-  free = random_choices(seed, 3, 3)
+  free = random_puzzle(seed, 3, 3)
   for chosen in all_plans(free) {
-    choices = Choices { ..free, chosen }
-    expect (choices.first_clash() is not none) == (best_marks(choices) is none)
+    puzzle = Puzzle { ..free, chosen }
+    expect (puzzle.first_clash() is not none) == (best_marks(puzzle) is none)
   }
 }

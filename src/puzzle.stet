@@ -7,7 +7,8 @@ part proofs/pricing
 import ./plan_book { Capacity }
 import ./score { Score, whole }
 
-pub data Choices {
+// All that decides which plans are allowed, and which are best.
+pub data Puzzle {
   ewe_count: u32,
   capacities: List<Capacity>,  // By ram.
   highest: Score,              // The highest score that's suitable.
@@ -17,11 +18,11 @@ pub data Choices {
   scores: List<u32>,
 } where scores.size == Int(ewe_count) * capacities.size, chosen.size == ewe_count
 
-pub spec fn Choices.score(self, ewe: Int, ram: Int) -> Int {
+pub spec fn Puzzle.score(self, ewe: Int, ram: Int) -> Int {
   @scores.get(ewe * @capacities.size + ram) else 0
 }
 
-pub fn Choices.scores_of(self, ewe: Size) -> [u32] {
+pub fn Puzzle.scores_of(self, ewe: Size) -> [u32] {
   claim result.size == @capacities.size and every ram, each in result { each == @score(ewe, ram) }
 
   @scores[ewe * @capacities.size..][..@capacities.size]
@@ -29,7 +30,7 @@ pub fn Choices.scores_of(self, ewe: Size) -> [u32] {
 
 // ## The rules
 
-pub spec fn Choices.allows(self, plan: [u32?]) -> Bool {
+pub spec fn Puzzle.allows(self, plan: [u32?]) -> Bool {
   // No pair is above the limit.
   are_suitable = every ewe, place in plan {
     if place is some(ram) { ram < @capacities.size and @score(ewe, ram) <= @highest }
@@ -52,16 +53,16 @@ pub spec fn mob_size(plan: [u32?], ram: Int) -> Int {
 
 pub spec fn placed_count(plan: [u32?]) -> Int { plan.count(place => place is not none) }
 
-pub spec fn Choices.total_score(self, plan: [u32?]) -> Int {
+pub spec fn Puzzle.total_score(self, plan: [u32?]) -> Int {
   range_list(0, plan.size).sum(ewe => if plan[ewe] is some(ram) { @score(ewe, ram) } else { 0 })
 }
 
-pub spec fn Choices.sum_of_squares(self, plan: [u32?]) -> Int {
+pub spec fn Puzzle.sum_of_squares(self, plan: [u32?]) -> Int {
   range_list(0, @capacities.size).sum(ram => mob_size(plan, ram) * mob_size(plan, ram))
 }
 
 // The breeder's three tests, in order.
-pub spec fn Choices.prefers(self, plan: [u32?], other: [u32?]) -> Bool {
+pub spec fn Puzzle.prefers(self, plan: [u32?], other: [u32?]) -> Bool {
   if placed_count(plan) != placed_count(other) {
     placed_count(plan) > placed_count(other)
   } else if @total_score(plan) != @total_score(other) {
@@ -71,13 +72,13 @@ pub spec fn Choices.prefers(self, plan: [u32?], other: [u32?]) -> Bool {
   }
 }
 
-pub spec fn Choices.is_best(self, plan: [u32?]) -> Bool {
+pub spec fn Puzzle.is_best(self, plan: [u32?]) -> Bool {
   @allows(plan) and every other: List<u32?> {
     if @allows(other) { not @prefers(other, plan) }
   }
 }
 
-pub spec fn Choices.wastes_no_room(self, plan: [u32?]) -> Bool {
+pub spec fn Puzzle.wastes_no_room(self, plan: [u32?]) -> Bool {
   every ewe, place in plan {
     every ram, capacity in @capacities {
       if place is none and @score(ewe, ram) <= @highest { mob_size(plan, ram) == capacity }
@@ -90,7 +91,7 @@ pub spec fn Choices.wastes_no_room(self, plan: [u32?]) -> Bool {
 // `count` is the number of ewes that he was chosen for.
 pub type Clash = above_limit(ewe: Size, ram: u32) | over_capacity(ewe: Size, ram: u32, count: Int)
 
-pub fn Choices.first_clash(self) -> Clash? {
+pub fn Puzzle.first_clash(self) -> Clash? {
   // There's a clash just when no plan is allowed. Otherwise the chosen pairs alone make one.
   claim if result is none {
     @allows(@chosen)
@@ -124,7 +125,7 @@ pub fn growth_cost(size: Int) -> Cost { 2 * Cost(size) + 1 }
 // Suppose that a ewe pays a ram's price on top of her own cost, and that he earns it. If no ewe and
 // no ram could do better alone at these prices, then no plan costs less, since the payments cancel.
 // A ewe can't leave her chosen ram, and he can't give her up.
-pub fn Choices.is_best_at(self, plan: [u32?], prices: [Cost]) -> Bool {
+pub fn Puzzle.is_best_at(self, plan: [u32?], prices: [Cost]) -> Bool {
   claim if result { @is_best(plan) }
 
   // No ewe is left out while a ram that suits her has room.
@@ -147,7 +148,7 @@ pub fn Choices.is_best_at(self, plan: [u32?], prices: [Cost]) -> Bool {
   true
 }
 
-fn Choices.is_best_for_ewe(self, ewe: Size, place: u32?, prices: [Cost]) -> Bool {
+fn Puzzle.is_best_for_ewe(self, ewe: Size, place: u32?, prices: [Cost]) -> Bool {
   proved require prices.size == @capacities.size
   claim if result { @suits_ewe(ewe, place, prices) }
 
@@ -171,7 +172,7 @@ fn is_best_for_ram(size: Int, chosen_count: Int, capacity: Capacity, price: Cost
 }
 
 // Returns how many ewes each ram was chosen for.
-pub fn Choices.chosen_counts(self) -> List<Int> { mob_sizes(@chosen, @capacities.size) }
+pub fn Puzzle.chosen_counts(self) -> List<Int> { mob_sizes(@chosen, @capacities.size) }
 
 fn mob_sizes(plan: [u32?], ram_count: Size) -> List<Int> {
   claim result.size == ram_count and every ram, size in result { size == mob_size(plan, ram) }
