@@ -5,7 +5,7 @@ import ./pairings { Pairings }
 import ./pedigree { Pedigree }
 import ./placing
 import ./plan_book { Capacity, ChosenRam }
-import ./puzzle { Puzzle, mob_size }
+import ./puzzle { Clash, Puzzle, mob_size }
 import ./ram_index { RamIndex }
 import ./score { Limit, Score }
 
@@ -19,23 +19,25 @@ pub type Plan {
   claim @puzzle.ewe_count == @ewes.size and @puzzle.capacities.size == @index.rams.size
   claim @puzzle.is_best(@places) and @puzzle.wastes_no_room(@places)
 
-// A choice that no plan can keep. `line_number` is the ewe's.
-pub type Problem =
-  | above_limit(line_number: Int, ewe: Text, ram: Text, total: Score, limit: Limit)
-  | over_capacity(line_number: Int, ram: Text, count: Int, capacity: Capacity)
+// A choice that no plan can keep.
+pub type RefusedChoice { ewe: Text, ram: ChosenRam, clash: Clash, limit: Limit }
 
-pub Problem is Shown {
+pub RefusedChoice is Shown {
   fn text(self) -> Text {
-    match self {
-      :above_limit(line_number, ewe, ram, total, limit) => {
-        var out = "line {line_number}: ewe {ewe} and her chosen ram {ram} score "
+    var out = "line {@ram.line_number}: "
+    match @clash {
+      :above_limit(total) => {
+        out.add("ewe {@ewe} and her chosen ram {@ram.tag} score ")
         score.add_with_percent(edit out, total)
-        "{out}, which is above the limit of {limit}"
+        out.add(", which is above the limit of {@limit}")
       }
-      :over_capacity(line_number, ram, count, capacity) =>
-        "line {line_number}: ram {ram} is chosen for {count.with_noun("ewe")}, "
-          + "but his capacity is {capacity.with_commas()}"
+      :over_capacity(count, capacity) => {
+        out.add("ram {@ram.tag} is chosen for {count.with_noun("ewe")}, ")
+        out.add("but his capacity is {capacity.with_commas()}")
+      }
     }
+
+    out
   }
 }
 
@@ -110,16 +112,10 @@ pub fn Plan.new(
     scores: all_scores(flock, index, ewes),
   }
 
-  if puzzle.first_clash() is some(clash) {
-    (:above_limit(ewe, ram) | :over_capacity(ewe, ram, _)) = clash
-    hers = flock.tag(ewes[ewe])
-    ChosenRam { line_number, tag } = chosen.get(hers) else panic("only a chosen ram can clash")
-    fail match clash {
-      :above_limit(_, _) =>
-        Problem.above_limit(line_number, hers, tag, puzzle.scores_of(ewe)[ram], limit)
-      :over_capacity(_, _, count) =>
-        Problem.over_capacity(line_number, tag, count, puzzle.capacities[ram])
-    }
+  if puzzle.first_clash() is some((at, clash)) {
+    ewe = flock.tag(ewes[at])
+    ram = chosen.get(ewe) else panic("only a chosen ram can clash")
+    fail RefusedChoice { ewe, ram, clash, limit }
   }
 
   places = placing.best_plan(puzzle)

@@ -42,7 +42,7 @@ test "a flock's plan is the best by the model's scores, each ram's own capacity 
   if best_marks(expected) is some(best) {
     expect marks_of(expected, Plan(flock, limit, usual, own, by_tag).places) == best
   } else {
-    expect Plan(flock, limit, usual, own, by_tag) fails Problem
+    expect Plan(flock, limit, usual, own, by_tag) fails RefusedChoice
   }
 }
 

@@ -88,10 +88,11 @@ pub spec fn Puzzle.wastes_no_room(self, plan: [u32?]) -> Bool {
 
 // ## Chosen rams that no plan can keep
 
-// `count` is the number of ewes that he was chosen for.
-pub type Clash = above_limit(ewe: Size, ram: u32) | over_capacity(ewe: Size, ram: u32, count: Int)
+// Why a ewe can't have her chosen ram. `count` is the number of ewes that he was chosen for.
+pub type Clash = above_limit(total: Score) | over_capacity(count: Int, capacity: Capacity)
 
-pub fn Puzzle.first_clash(self) -> Clash? {
+// Returns the first ewe whose choice has a clash, with that clash.
+pub fn Puzzle.first_clash(self) -> (Size, Clash)? {
   // There's a clash just when no plan is allowed. Otherwise the chosen pairs alone make one.
   claim if result is none {
     @allows(@chosen)
@@ -102,8 +103,9 @@ pub fn Puzzle.first_clash(self) -> Clash? {
   counts = @chosen_counts()
   for ewe, hers in @chosen {
     ram = hers else continue
-    if @scores_of(ewe)[ram] > @highest { return :above_limit(ewe, ram) }
-    if counts[ram] > @capacities[ram] { return :over_capacity(ewe, ram, counts[ram]) }
+    (total, capacity) = (@scores_of(ewe)[ram], @capacities[ram])
+    if total > @highest { return (ewe, :above_limit(total)) }
+    if counts[ram] > capacity { return (ewe, :over_capacity(counts[ram], capacity)) }
   }
 
   none

@@ -48,8 +48,8 @@ test "no prices get a worse plan past the check" (seed: u64) {
 
 test "a chosen ram clashes if he's above the limit or over his capacity, but not if he's at them" {
   expect Puzzle { ..crossed, chosen: [1, 0] }.first_clash() is none
-  expect Puzzle { ..crossed, chosen: [0, 1] }.first_clash() == :above_limit(1, 1)
-  expect Puzzle { ..crossed, chosen: [0, 0] }.first_clash() == :over_capacity(0, 0, 2)
+  expect Puzzle { ..crossed, chosen: [0, 1] }.first_clash() == (1, :above_limit(6))
+  expect Puzzle { ..crossed, chosen: [0, 0] }.first_clash() == (0, :over_capacity(2, 1))
 }
 
 test "there's a clash just when no plan can keep the chosen rams" (seed: u64) {
