@@ -10,7 +10,7 @@ import system
 import unix { Stderr }
 import ./book
 import ./explain { Wanted }
-import ./notices { Notices }
+import ./output { Notices }
 import ./plan_book
 import ./plan_report
 import ./report
@@ -52,7 +52,7 @@ fn run(command: Command, edit notices: Notices) {
     :explain(file, ram_tag, ewe_tag) => {
       (ram, ewe) = (Wanted(ram_tag), Wanted(ewe_tag))
       flock = book.load(file.path(), [ram.tag, ewe.tag]).flock
-      report.print(explain.pair(flock, ram, ewe))
+      output.print(explain.pair(flock, ram, ewe))
     }
   }
 }

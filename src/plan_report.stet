@@ -4,13 +4,12 @@ import csv
 import unix { Stderr }
 import ./flock { Flock, Id }
 import ./kinship { Scorer }
-import ./notices { Notices }
+import ./output { Notices }
 import ./pedigree { Pedigree }
 import ./plan { Plan }
 import ./plan_book { PlanBook, max_capacity }
 import ./ram_index { RamIndex }
 import ./reasons { Reason }
-import ./report
 import ./score { Limit }
 import ./wording
 
@@ -54,9 +53,9 @@ pub fn write(book: PlanBook, options: Options, edit notices: Notices) {
 
   if options.is_csv {
     notices.print(top)
-    report.print(rows(flock, plan))
+    output.print(rows(flock, plan))
   } else {
-    report.print(top + mobs(flock, plan))
+    output.print(top + mobs(flock, plan))
   }
 }
 

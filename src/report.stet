@@ -1,11 +1,11 @@
 // Writes the list of suitable rams for each ewe.
 import cli
 import cores
-import io
 import parallel
 import ./descent
 import ./flock { Flock, Id }
 import ./matching
+import ./output
 import ./pairings { Pairings }
 import ./pedigree { Pedigree }
 import ./ram_index { RamIndex }
@@ -47,8 +47,8 @@ pub fn write(flock: Flock, options: Options) {
   )
 
   (ewes, phrases) = parallel.both_complete(() => flock.proposed(:ewe), () => Wording(flock, index))
-  print(wording.first_line(ewes.size, index.rams.size, options.limit))
-  print(wording.rowless_list(flock, rowless))
+  output.print(wording.first_line(ewes.size, index.rams.size, options.limit))
+  output.print(wording.rowless_list(flock, rowless))
 
   top = min(options.top else Int.max_value(), index.rams.size)
   lines_per_ewe = top + 2
@@ -66,11 +66,9 @@ pub fn write(flock: Flock, options: Options) {
 
       page.into_bytes()
     },
-    (edit _, take bytes) => print(bytes),
+    (edit _, take bytes) => output.print(bytes),
   )
 }
-
-pub fn print(bytes: [u8]) { io.with_stdout(add => add(bytes)) }
 
 // The scratch space for one page's work.
 type Desk { pairings: Pairings, reasons: List<Reason> }

@@ -1,7 +1,11 @@
-// Writes warnings and summaries to standard error. `io.print_error` would ignore a failed write.
+// How every command writes to standard output and standard error.
+import io
 import unix { Stderr }
 
-// A run carries on after one is lost, so that it still prints its output or finds its fault.
+pub fn print(bytes: [u8]) { io.with_stdout(add => add(bytes)) }
+
+// Writes warnings and summaries to standard error, where `io.print_error` would ignore a failure. A
+// run carries on after one is lost, so that it still prints its output or finds its fault.
 pub type Notices { pub readonly is_any_lost: Bool }
 
 pub fn Notices.new() -> Notices { Notices { is_any_lost: false } }
