@@ -6,12 +6,13 @@ import ./descent
 import ./flock { Flock, Id }
 import ./matching
 import ./output
+import ./pages { Page, Phrasebook }
 import ./pairings { Pairings }
 import ./pedigree { Pedigree }
 import ./ram_index { RamIndex }
 import ./reasons { Reason }
 import ./score { Limit }
-import ./wording { Page, Wording }
+import ./wording
 
 // A long report isn't held in memory. Each core makes a page of about this many lines at a time.
 const lines_per_page = 1 << 11
@@ -46,7 +47,8 @@ pub fn write(flock: Flock, options: Options) {
     () => flock.rowless_parents(),
   )
 
-  (ewes, phrases) = parallel.both_complete(() => flock.proposed(:ewe), () => Wording(flock, index))
+  (ewes, phrases) =
+    parallel.both_complete(() => flock.proposed(:ewe), () => Phrasebook(flock, index))
   output.print(wording.first_line(ewes.size, index.rams.size, options.limit))
   output.print(wording.rowless_list(flock, rowless))
 
