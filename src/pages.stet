@@ -40,6 +40,11 @@ inline fn Cursor.put<n>(edit self, edit line: [u8], phrase: Phrase<n>) {
   @sizes |= phrase.bytes[n - 1]
 }
 
+inline fn Cursor.put_byte(edit self, edit line: [u8], byte: u8) {
+  line[@at] = byte
+  @at += 1
+}
+
 // This holds a line whatever its phrases' last bytes are, so their moves need no tests.
 const line_room = (4 + 2 * named_ancestors) * 256
 
@@ -97,13 +102,13 @@ inline fn Phrasebook.put_ram(self, edit line: [u8], ram: u32, total: u32, reason
     largest = reason.largest()
     for rank in 0..named_ancestors {
       if rank < reason.count {
+        if rank > 0 { cursor.put_byte(edit line, wording.separator) }
         cursor.put(edit line, @ancestors[largest[rank].ancestor()])
         cursor.put(edit line, usual_shares[largest[rank].score() / usual_step])
         all_scores |= largest[rank].score()
       }
     }
 
-    cursor.at -= 1
     if reason.count > named_ancestors { cursor.put(edit line, unnamed[reason.count]) }
   }
 

@@ -38,11 +38,13 @@ pub fn add_ancestor(edit out: Text, flock: Flock, ancestor: Id) {
   out.add(" (")
 }
 
-// The comma after a line's last share has to be dropped.
 pub fn add_share(edit out: Text, share: Score) {
   score.add_fraction(edit out, share)
-  out.add("),")
+  out.push(')')
 }
+
+// This goes between one ancestor's share and the next ancestor.
+pub const separator: u8 = ','
 
 pub fn add_unnamed(edit out: Text, ancestors: Int) {
   if ancestors > named_ancestors { out.add(" and {ancestors - named_ancestors} more") }
@@ -53,12 +55,12 @@ pub fn add_reason(edit out: Text, flock: Flock, index: RamIndex, total: Score, r
   add_total(edit out, total)
   if total == 0 { return }
 
-  for share in reason.largest().first_items(reason.count) {
+  for rank, share in reason.largest().first_items(reason.count) {
+    if rank > 0 { out.push(separator) }
     add_ancestor(edit out, flock, index.ids[share.ancestor()])
     add_share(edit out, share.score())
   }
 
-  out.truncate(out.size - 1)
   add_unnamed(edit out, reason.count)
 }
 
