@@ -196,6 +196,9 @@ fn merge_repeats(edit sires: List<Tag>) -> List<u16> {
     edit position = recent[tags.slot_of(sire, recent_bits)]
     is_new = sires[position] != sire
     sires[kept] = sire
+
+    // Every position so far is below `kept`, so this picks `kept` for a new sire, and otherwise
+    // changes nothing. It saves a branch.
     position = max(position, u16(kept * Int(is_new)))
     positions[row] = position
     kept += Int(is_new)

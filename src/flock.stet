@@ -4,7 +4,7 @@ part proofs/linking, proofs/reaching
 import parallel
 import ./ancestry
 import ./batches { Batch, is_parent, rows_in }
-import ./descent { Generations, Parent, max_generations }
+import ./descent { Generations, max_generations }
 import ./records { Sex }
 import ./shard { Marks, Shard, Slots }
 import ./tags { LongTags, Tag, no_tag, shard_count }
@@ -193,11 +193,6 @@ pub fn Flock.sex(self, id: Id) -> Sex {
 // An animal has no row if it's only named as another's parent.
 pub fn Flock.has_row(self, id: Id) -> Bool { @marks[id] & shard.has_row != 0 }
 
-pub fn Flock.parent(self, child: Id, parent: Parent) -> Id? {
-  id = @parents[child][parent.bit]
-  if id == nobody { none } else { id }
-}
-
 spec fn Flock.proposes(self, sex: Sex, id: Int) -> Bool {
   @marks.get(id) is some(marks) and marks & shard.proposed != 0 and marks & shard.mark_of(sex) != 0
 }
@@ -299,6 +294,8 @@ fn Flock.with_parents(self, members: [Bool]) -> List<Bool> {
 pub fn Flock.sort_by_tag(self, edit ids: [Id]) {
   claim is_permutation(ids, old ids)
 
+  // A tag is unsigned and the key is signed. Flipping the top bit keeps the tags in order, where
+  // those that have it set, such as the long ones, would otherwise be negative and come first.
   ids.sort_by_int(id => Int.wrap(@tags[id] ^ (1 << 63)))
   first_long = ids.partition_point(id => not tags.is_long(@tags[id]))
   ids[first_long..].sort_by(id => {

@@ -41,6 +41,7 @@ pub spec fn are_joins_of(found: [Joins], pair: Pair) -> Bool {
     }
 }
 
+// Only tests call this. It's kept here so that the score that they compare with is a proved one.
 pub fn Scorer.pair_score(edit self, flock: Flock, ram: Pedigree, ewe: Pedigree) -> Score {
   proved require @is_right_about(flock) and are_traced(flock, ram, ewe)
   claim @is_right_about(flock) and result == pair_of(flock, ram, ewe).score()

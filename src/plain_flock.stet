@@ -11,6 +11,8 @@ pub data Animal {
   sex: Sex,
   sire: Id? = none,
   dam: Id? = none,
+
+  // Only tests read these, to compare them with a Flock's.
   has_record: Bool = false,  // It has none if it's only named as another's parent.
   is_proposed: Bool = false,
 }

@@ -1,4 +1,5 @@
-// Finds the best plans the slow way, by the ticket's words, with no costs or prices.
+// Finds the best plans the slow way, by trying every plan against the rules in NOTES.md, with no
+// costs or prices.
 import random
 import ./puzzle { Puzzle }
 import ./score { whole }

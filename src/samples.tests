@@ -2,7 +2,7 @@
 import random
 import ./book
 import ./descent { Parent }
-import ./flock { Flock, Id }
+import ./flock { Flock, Id, nobody }
 import ./plain_flock { PlainFlock }
 import ./records { Sex }
 import ./score { Limit }
@@ -105,7 +105,7 @@ pub fn listing(flock: Flock) -> Text {
   mates = Set.of(flock.proposed(:ram) + flock.proposed(:ewe))
   ids
     .map(id => {
-      parents = Parent.all.map(parent => flock.parent(id, parent).map(at => flock.tag(at)) else "-")
+      parents = flock.parents[id].map(at => if at == nobody { "-" } else { flock.tag(at) })
       listed(flock.tag(id), flock.sex(id), parents, flock.has_row(id), mates.has(id))
     })
     .join("")

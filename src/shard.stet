@@ -176,6 +176,8 @@ pub fn Shard.new(batches: [Batch], number: u8, wanted: [Tag]) -> Shard? {
     roll.mark(roll.slots.find(roll.tags, tag), 0)
   }
 
+  // A lookup that finds no animal gives position 0, which is marked like any other to save a
+  // branch. Those marks mustn't count as an animal that has two sexes, or that's needed.
   roll.marks[0] = 0
   if roll.marks.count(marks => has_two_sexes(marks)) > 0 { return none }
   roll.needed_animals(batches, number)

@@ -56,6 +56,10 @@ pub fn Scanner.add_block(edit self, edit text: [u8], size: u16, edit rows: Rows)
 // Returns true if a quick test shows that the text is simple, and has nothing to trim.
 simd fn capitalize(edit text: [u8]) -> Bool {
   simd512.enable()
+
+  // Apart from LF, every byte has to be from '#' to '~', which leaves out spaces, quotes and CRs. A
+  // lower byte wraps around to a large distance from '#', so one maximum tests both ends of the
+  // range.
   var furthest = u8(0)
   for edit byte in text {
     furthest = max(furthest, if byte == '\n' { 0 } else { byte -% '#' })
