@@ -113,7 +113,7 @@ pub fn Reader.new(text: Str) -> Reader {
 }
 
 // Returns none at the end of the text.
-pub fn Reader.next(edit self) -> Record? {
+pub inline fn Reader.next(edit self) -> Record? {
   if not next_filled_row(edit @rows) {
     // A header that has swallowed rows can be wider than they were. Any later row would show that,
     // by having too few cells.
@@ -159,7 +159,7 @@ fn next_filled_row(edit reader: csv.Reader) -> Bool {
   false
 }
 
-fn Reader.record(self) -> Record {
+inline fn Reader.record(self) -> Record {
   tag = tag_text.read_own_tag(@cell("tag", @columns.tag))
   sex = read_sex(@cell("sex", @columns.sex))
   sire = tag_text.read_animal(@cell("sire", @columns.sire))

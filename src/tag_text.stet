@@ -55,7 +55,7 @@ pub fn read_tag(cell: Cell) -> Text? {
 }
 
 // Reads a cell where any new tag makes an animal, so that ditto marks would make one too.
-pub fn read_animal(cell: Cell) -> Text? {
+pub inline fn read_animal(cell: Cell) -> Text? {
   tag = try read_tag(cell)
   if is_ditto(tag) {
     fail DittoCell { line_number: cell.line_number, column: cell.column }
@@ -65,7 +65,7 @@ pub fn read_animal(cell: Cell) -> Text? {
 }
 
 // Unlike a parent, a row's own animal can't be missing.
-pub fn read_own_tag(cell: Cell) -> Text {
+pub inline fn read_own_tag(cell: Cell) -> Text {
   read_animal(cell) else fail bad_tag(cell, "an animal's tag")
 }
 
