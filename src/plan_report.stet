@@ -10,7 +10,7 @@ import ./plan { Plan }
 import ./plan_book { PlanBook, max_capacity }
 import ./ram_index { RamIndex }
 import ./reasons { Reason }
-import ./score { Limit }
+import ./score { Limit, Score }
 import ./wording
 
 pub type UsualCapacity = Int where 1 <= it <= max_capacity
@@ -82,8 +82,10 @@ fn mobs(flock: Flock, plan: Plan) -> Text {
     for ewe in mob {
       mark = if plan.puzzle.chosen[ewe] is none { "" } else { " (chosen)" }
       out.add("  Ewe {flock.tag(plan.ewes[ewe])}{mark}: ")
-      reason = reason_for(edit scorer, flock, plan.index, plan.index.rams[ram], plan.ewes[ewe])
-      wording.add_reason(edit out, flock, plan.index, plan.puzzle.scores_of(ewe)[ram], reason)
+      total = plan.puzzle.scores_of(ewe)[ram]
+      reason =
+        reason_for(edit scorer, flock, plan.index, plan.index.rams[ram], plan.ewes[ewe], total)
+      wording.add_reason(edit out, flock, plan.index, total, reason)
       add_flag(edit out, flock, plan.ewes[ewe])
     }
   }
@@ -100,10 +102,19 @@ fn mobs(flock: Flock, plan: Plan) -> Text {
   out
 }
 
-// A plan keeps only the scores, so each of its pairs is joined again.
-fn reason_for(edit scorer: Scorer, flock: Flock, index: RamIndex, ram: Id, ewe: Id) -> Reason {
+// A plan keeps only the scores, so a pair is joined again, unless it has no ancestor to name.
+fn reason_for(
+  edit scorer: Scorer,
+  flock: Flock,
+  index: RamIndex,
+  ram: Id,
+  ewe: Id,
+  total: Score,
+) -> Reason {
   proved require scorer.is_right_about(flock)
   claim scorer.is_right_about(flock)
+
+  if total == 0 { return Reason() }
 
   var reason = Reason(), found = scorer.joins(flock, Pedigree(flock, ram), Pedigree(flock, ewe))
   found.sort_by_int(joins => joins.ancestor)
