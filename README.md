@@ -1,54 +1,22 @@
 # flock
 
-Lists the rams that suit each ewe, by how inbred their lamb would be, and shares the ewes out among
-them. Each score is Wright's coefficient of inbreeding, as an exact fraction, over six generations
-behind the ram and the ewe.
+`flock` is a command that helps a sheep breeder to avoid mating close relatives. It reads your flock
+book, and lists the rams that suit each ewe. It can also share the ewes out among those rams, and
+show its working for any one pair.
 
-Build it with `stet build -o tmp/flock`.
+A pair's score says how inbred their lamb would be. It's Wright's coefficient of inbreeding, as an
+exact fraction, over six generations behind the ram and the ewe. Unrelated animals score 0, first
+cousins 1/16, and a father and his daughter 1/4.
 
-## The records
+## Listing the rams for each ewe
 
-They're a CSV file with a row for each animal, in any order, as in [example.csv](example.csv).
+The flock book is a CSV file with each animal's tag, sex, sire and dam, and whether it's up for
+mating. [example.csv](example.csv) is a small one, and [The records](#the-records) has the details.
+Build the program in this folder:
 
-| Column | What it holds |
-|-|-|
-| `tag` | The animal's tag |
-| `sex` | `ram` or `ewe`. It may also be `wether` or blank, if it's not a parent or up for mating |
-| `sire`, `dam` | The father's and the mother's tags, or blank if unknown |
-| `mate` | `yes` if it's up for mating, and `no` or blank if not. Without this column, every ram and ewe is, and `suggest` and `plan` warn of that |
-| `capacity` | Optional, and only for `plan`. The most ewes that this ram may get, in digits from 0 to 1,000,000, or blank for `--capacity`. It's ignored unless he's a ram that's up for mating |
-| `chosen_ram` | Optional, and only for `plan`. The tag of the ram that this ewe is to get. It's read like `sire`, so a blank or any mark for a missing parent means no choice. It's ignored unless she's a ewe that's up for mating |
+    $ stet build -o tmp/flock
 
-Headings may be in any case. `chosen ram` and `chosen-ram`, with a plain hyphen, are the same
-heading as `chosen_ram`. Any other column is ignored. But if its heading contains `chosen` or
-`capacity`, as `Capacity (ewes)` does, `plan` warns of it on standard error, and carries on. There's
-a line for each, counting columns from 1, straight after any warning about `mate`.
-
-    flock: warning: column 6 is ignored, as its heading isn't capacity or chosen_ram
-
-**Write every tag out.** On any row, a `tag`, `sire` or `dam` that's just ditto marks, with or
-without spaces, gets the book rejected. The marks are `" ' “ ” ‘ ’ ″ 〃`. A tag such as `O'B1` is
-fine, and so are ditto marks in a column that's ignored.
-
-In a tag, whether it's in the book or on the command line, the dashes U+2010 to U+2015 and the minus
-sign U+2212 are a plain `-`, and are printed so. A parent that's a lone dash is missing. Other
-lookalikes, such as a Cyrillic A, stay different.
-
-A cell may have line breaks if it's in quotes. But two stray quotes, such as ditto marks, would then
-swallow the rows between them. So a row that runs over several lines is rejected if two of those
-lines each have enough commas for a whole row. That's one fewer than the header has columns,
-counting commas inside quotes. For this test, a lone CR inside quotes ends a line too. A real note
-with that many commas is rejected as well, so take some out.
-
-That's the only test for stray quotes, and they can still lose a row unnoticed in three cases:
-- **A short row.** One quote is on a line that's short of commas, and only one whole row is joined
-  to it.
-- **A note with a line break.** One quote is in the same row as such a note, so that neither part of
-  that row has a whole row's commas.
-- **A stray quote in the header.** With more of them below, it can make the header wider than the
-  rows, so that none of their lines has enough commas.
-
-## Choosing rams
+Then give `suggest` the book, and the highest score that you'll accept:
 
     $ tmp/flock suggest example.csv --limit 1/16
     2 ewes and 3 rams, with a limit of 1/16 over six generations
@@ -153,11 +121,67 @@ first such choice, prints no plan and exits with 1. Change the choice, the limit
 
 It goes on to list every missing parent.
 
-All three commands exit with 1 if the records are rejected, as when an animal is its own ancestor,
-and with 2 for a bad command line, a file that can't be read, or output that can't be written. A run
-that would have exited with 0 also exits with 2 if standard error can't take a warning, or the
-summary of `--csv`. If a pipe on standard output is closed early, as by `head`, they stop quietly
-with 141.
+## The records
+
+The flock book is a CSV file with a header, and then a row for each animal, in any order.
+
+| Column | What it holds |
+|-|-|
+| `tag` | The animal's tag |
+| `sex` | `ram` or `ewe`. It may also be `wether` or blank, if it's not a parent or up for mating |
+| `sire`, `dam` | The father's and the mother's tags, or blank if unknown |
+| `mate` | `yes` if it's up for mating, and `no` or blank if not. Without this column, every ram and ewe is, and `suggest` and `plan` warn of that |
+| `capacity` | Optional, and only for `plan`. The most ewes that this ram may get, in digits from 0 to 1,000,000, or blank for `--capacity`. It's ignored unless he's a ram that's up for mating |
+| `chosen_ram` | Optional, and only for `plan`. The tag of the ram that this ewe is to get. It's read like `sire`, so a blank or any mark for a missing parent means no choice. It's ignored unless she's a ewe that's up for mating |
+
+Headings may be in any case. `chosen ram` and `chosen-ram`, with a plain hyphen, are the same
+heading as `chosen_ram`. Any other column is ignored. But if its heading contains `chosen` or
+`capacity`, as `Capacity (ewes)` does, `plan` warns of it on standard error, and carries on. There's
+a line for each, counting columns from 1, straight after any warning about `mate`.
+
+    flock: warning: column 6 is ignored, as its heading isn't capacity or chosen_ram
+
+### Tags
+
+**Write every tag out.** On any row, a `tag`, `sire` or `dam` that's just ditto marks, with or
+without spaces, gets the book rejected. The marks are `" ' “ ” ‘ ’ ″ 〃`. A tag such as `O'B1` is
+fine, and so are ditto marks in a column that's ignored.
+
+In a tag, whether it's in the book or on the command line, the dashes U+2010 to U+2015 and the minus
+sign U+2212 are a plain `-`, and are printed so. A parent that's a lone dash is missing. Other
+lookalikes, such as a Cyrillic A, stay different.
+
+### Stray quotes
+
+A cell may have line breaks if it's in quotes. But two stray quotes would then swallow the rows
+between them. So a row that runs over several lines is rejected if two of those lines each have
+enough commas for a whole row. That's one fewer than the header has columns, counting commas inside
+quotes. For this test, a lone CR inside quotes ends a line too. A real note with that many commas is
+rejected as well, so take some out.
+
+That's the only test for stray quotes, and they can still lose a row unnoticed in three cases:
+- **A short row.** One quote is on a line that's short of commas, and only one whole row is joined
+  to it.
+- **A note with a line break.** One quote is in the same row as such a note, so that neither part of
+  that row has a whole row's commas.
+- **A stray quote in the header.** With more of them below, it can make the header wider than the
+  rows, so that none of their lines has enough commas.
+
+### A file that's cut short
+
+The last row needs no line ending, so a file that's cut short in its last cell can be accepted. If
+that turns sire 12 into sire 1, a ewe may be offered her own father. Check that a book that you've
+copied or downloaded is whole.
+
+## Exit codes
+
+All three commands exit with 1 if the records are rejected, as when an animal is its own ancestor.
+They exit with 2 for a bad command line, a file that can't be read, or output that can't be written.
+But `--help` exits with 101 if its text can't be written.
+
+If standard error can't take a warning, or the summary of `--csv`, the report or plan is still
+printed in full, and a run that would have exited with 0 exits with 2. If a pipe on standard output
+is closed early, as by `head`, the run stops quietly with 141.
 
 ## How it works
 
@@ -175,12 +199,17 @@ those prices show that no plan is better (src/puzzle.stet). A ewe with a chosen 
 first, and never moves.
 
 The book is read in pieces on every core. Every row is checked, but only parents and mates are kept
-(src/book.stet, src/shard.stet and src/flock.stet).
+(src/book.stet, src/shard.stet and src/flock.stet). The rules for a row are in src/records.stet,
+those for a tag in src/tag_text.stet, and those for a plan's columns in src/plan_book.stet.
+
+Each module's tests are beside it. Those in src/commands/ run whole commands, and the scripts in
+test/ run the built program. `stet test --scripts` runs them all, and `stet prove` proves the
+claims.
 
 ## Speed
 
 `awk -f test/book.awk` prints a book of a million rows, with 300 rams and 25,000 ewes up for mating.
-On four cores, with the output thrown away:
+These are its times on four cores, with the output thrown away.
 
 | Command | Time | Memory |
 |-|-|-|
@@ -199,6 +228,9 @@ in 0.3 s and 200 MB, as is one with an empty row above its header, and one with 
 cells may be. So is a rejected book, to name its first fault, which can take a few seconds and
 400 MB.
 
+With no `mate` column, every ram and ewe in the million-row book is up for mating, and `suggest`
+takes minutes, even with `--top 5`.
+
 `plan` always reads the book whole. It takes 4 s if one ram has nearly all of the room, and about
 5 s for a closely bred flock with as many rams and ewes. It needs 8 bytes for each pair, so with all
 of that book's 513,000 ewes it takes 19 s and 1.3 GB. With all of its rams too, as when the `mate`
@@ -211,7 +243,9 @@ The proofs mostly cover the work between reading the book and printing the answe
 printed is only tested, so a row that's misread can still give a wrong answer. The proofs are about
 runs that finish, and don't rule out a crash or running out of memory.
 
-Proved, for all inputs:
+### Proved
+
+These hold for all inputs.
 - **The limit** is exactly the fraction or percentage that was written, and comparing a score with
   it doesn't round. Any limit up to 100% is accepted, if it's a percentage with at most 16 decimal
   places, or a fraction whose denominator is below 2^63.
@@ -242,42 +276,57 @@ Proved, for all inputs:
 
 The claims are at the top of each function, or below a type, and src/proofs/ has the lemmas.
 
-Checked on every run, which stops with an error if a check fails:
-- **The rules for a plan,** before any of it is printed. No pair is above the limit, and no ram is
-  over his capacity. Each ewe with a chosen ram gets him. No ewe is left out while a suitable ram
-  has room. No other plan that keeps these rules is better, going first by the most ewes placed,
-  then by the lowest total of scores, and then by the most even mobs.
+### Checked on every run
+
+A run stops with an error if one of these checks fails.
+- **The rules for a plan** are checked before any of it is printed. No pair is above the limit, and
+  no ram is over his capacity. Each ewe with a chosen ram gets him. No ewe is left out while a
+  suitable ram has room. No other plan that keeps these rules is better, going first by the most
+  ewes placed, then by the lowest total of scores, and then by the most even mobs.
 - **Each score** is worked out with no rounding, and is at most 1.
 
-Only tested:
-- Reading the file's rows and tags. That's compared with a simpler reader, on generated books that
-  are cut in many places, and when reads fail.
-- Which cells name the same animal. That includes tags that look the same, tags with different
-  dashes, and tags of over 8 bytes.
-- Which cells mean a missing parent, and the warning for a book with no `mate` column.
-- That a cell of ditto marks is never taken for an animal.
-- That other columns and empty rows change nothing.
-- The two-line test for stray quotes, with lines that end in LF, CR LF or a lone CR. Its limits are
-  under [The records](#the-records).
-- That the search always finds a plan that passes the check. Its plans are compared with every
-  possible plan of small flocks, and with a library's cheapest flow for larger ones.
-- Reading the `capacity` and `chosen_ram` columns, and matching their cells to animals by tag. The
-  check on a plan can't notice a capacity or a choice that was missed there.
-- That `plan` either reads or warns of each column whose heading contains `chosen` or `capacity`.
-- That `suggest` and `explain` ignore those columns.
-- That a choice of anything but a ram that's up for mating is rejected, and the message for a clash,
-  including which choice it names.
-- That a printed plan, in either form, shows the pairs and scores that were checked. Also its
-  order, its summary, its decimals, its flags, its `(chosen)` marks and why a ewe is unplaced.
-  Reasons and flags are compared with those of `suggest`'s plain code.
-- That src/wright.stet is the right formula. Scores are compared with textbook values, and on
-  generated flocks with both the tabular method and a plain list of paths.
-- The printed text, including flags and `explain`'s table; which ancestors a reason names, and their
-  shares; and the order of rams with equal scores, and of the parents with no row.
-- That the ewes that `suggest` lists are just those that are up for mating, in tag order, and that
-  `explain` finds the two animals that were asked for.
-- That the order of records makes no difference to a report or a plan, on generated books and on the
-  book of a million rows.
-- That a wether or an unsexed lamb is never up for mating, and that its row changes no report.
-- That a repeated tag or a parent of the wrong sex, such as a wether, is rejected, and each
-  rejection's message and exit code, with loops of up to 200,000 generations.
+### Only tested
+
+Everything below is tested, but isn't proved.
+
+**Reading the book.** The rows and tags that are read are compared with a simpler reader's, on
+generated books that are cut in many places, and when reads fail. Tests show that other columns and
+empty rows change nothing, and that a book with no `mate` column gets its warning. They also show
+that a wether or an unsexed lamb is never up for mating, and that its row changes no report.
+
+**Tags.** Tests cover which cells name the same animal, including tags that look the same, tags with
+different dashes, and tags of over 8 bytes. They also cover which cells mean a missing parent, and
+that a cell of ditto marks is never taken for an animal.
+
+**Rejecting a book.** Tests show that a repeated tag is rejected, as is a parent of the wrong sex,
+such as a wether. They check each rejection's message and exit code, with loops of up to 200,000
+generations. The two-line test for [stray quotes](#stray-quotes) is tried with lines that end in LF,
+CR LF or a lone CR.
+
+**The formula.** No proof can show that src/wright.stet is the right formula. So scores are compared
+with textbook values, and on generated flocks with both the tabular method and a plain list of
+paths.
+
+**What `suggest` and `explain` print.** Tests show that `suggest` lists just the ewes that are up
+for mating, in tag order, and that `explain` finds the two animals that were asked for. They check
+the printed text, including flags, `explain`'s table, and the ancestors and shares in a reason. They
+also check the order of rams with equal scores, and of the parents with no row.
+
+**A plan's columns.** Tests cover reading the `capacity` and `chosen_ram` columns, and matching
+their cells to animals by tag. The check on a plan can't notice a capacity or a choice that was
+missed there. Tests also show that `plan` either reads or warns of each column whose heading
+contains `chosen` or `capacity`, and that `suggest` and `explain` ignore those columns.
+
+**Refused choices.** Tests show that a choice of anything but a ram that's up for mating is
+rejected. They check the message for a clash, including which choice it names.
+
+**Finding a plan.** It isn't proved that the search always finds a plan that passes the check. Its
+plans are compared with every possible plan of small flocks, and with a library's cheapest flow for
+larger ones.
+
+**What `plan` prints.** Tests show that a plan, in either form, has the pairs and scores that were
+checked. They also cover its order, its summary, its decimals, its `(chosen)` marks and why a ewe is
+unplaced. Its reasons and flags are compared with those of `suggest`'s plain code.
+
+**The order of the records.** Tests show that it makes no difference to a report or a plan, on
+generated books and on the book of a million rows.
