@@ -112,7 +112,8 @@ pub fn Reader.new(text: Str) -> Reader {
   Reader { columns: header.columns(), header, rows }
 }
 
-// Returns none at the end of the text.
+// Returns none at the end of the text. This and its steps are inline, since a call for each shows
+// in the time for a large book.
 pub inline fn Reader.next(edit self) -> Record? {
   if not next_filled_row(edit @rows) {
     // A header that has swallowed rows can be wider than they were. Any later row would show that,
